@@ -1,0 +1,86 @@
+// Positive, finite numbers, in the forms that they arrive in.
+
+import big { Nat }
+
+// -1, 0 or 1, as one number is less than, equal to or greater than another.
+pub type Order = Int where -1 <= it <= 1
+
+pub type Word = u64 where it > 0
+pub type PositiveNat = Nat where it.limbs.size > 0
+
+// The exponents of doubles, and of the points halfway between them.
+pub type Twos = Int where -1075 <= it <= 971
+
+// Nothing is reduced to lowest terms, since that would cost more than most comparisons do.
+pub type Magnitude =
+  | binary(Word, Twos)  // A significand times a power of two. An integer's exponent is 0.
+  | decimal(Word, Int)  // A coefficient times a power of ten.
+  | fraction(Word, Word)
+  | long(Frozen<Long>)
+
+// The number numerator / denominator * 2^twos * 10^tens. Every magnitude can be written so.
+pub data Long { numerator: PositiveNat, denominator: PositiveNat, twos: Twos, tens: Int }
+
+// The same, for a magnitude whose numerator and denominator are one word each.
+pub data Short { numerator: Word, denominator: Word = 1, twos: Twos = 0, tens: Int = 0 }
+
+pub fn Magnitude.short(self) -> Short? {
+  match self {
+    :binary(numerator, twos) => Short { numerator, twos }
+    :decimal(numerator, tens) => Short { numerator, tens }
+    :fraction(numerator, denominator) => Short { numerator, denominator }
+    :long(_) => none
+  }
+}
+
+pub fn Magnitude.widened(self) -> Frozen<Long> {
+  if self is :long(long) { return long }
+  short = @short() else panic("every other form is short")
+  Frozen.of(Long {
+    numerator: Nat.from_u64(short.numerator),
+    denominator: Nat.from_u64(short.denominator),
+    twos: short.twos,
+    tens: short.tens,
+  })
+}
+
+pub fn Magnitude.tens(self) -> Int {
+  match self {
+    :binary(_, _) | :fraction(_, _) => 0
+    :decimal(_, tens) => tens
+    :long(long) => long.tens
+  }
+}
+
+// Leaving out its power of ten, the magnitude is above 2^(result - 1) and below 2^(result + 1).
+pub fn Magnitude.bit_length(self) -> Int {
+  match self {
+    :binary(significand, twos) => significand.bit_width() - 1 + twos
+    :decimal(coefficient, _) => coefficient.bit_width() - 1
+    :fraction(numerator, denominator) => numerator.bit_width() - denominator.bit_width()
+    :long(long) => long.numerator.bit_length() - long.denominator.bit_length() + long.twos
+  }
+}
+
+// A number is above 2^low and below 2^high.
+pub data Scale { low: i128, high: i128 }
+
+// 10^65536 has this many bits, so log2(10) is less than this over 65536, and more than one fewer.
+const bits_in_65536_digits = 217_706
+
+// The scale of a number of this `bit_length`, times 10^tens.
+pub fn scale_of(bit_length: Int, tens: i128) -> Scale {
+  under = tens * (bits_in_65536_digits - 1)
+  over = tens * bits_in_65536_digits
+  Scale {
+    low: (min(under, over) >> 16) + bit_length - 1,
+    high: ((max(under, over) + 0xffff) >> 16) + bit_length + 1,
+  }
+}
+
+// Returns n * 2^twos * 5^fives, and ignores an exponent that's negative, which belongs on the other
+// side of the caller's fraction or comparison. The caller has to rule out an enormous one.
+pub fn scaled_up(take n: Nat, twos: Int, fives: Int) -> Nat {
+  product = if fives > 0 { n.mul(Nat.from_u64(5).pow(fives)) } else { n }
+  if twos > 0 { product.shl(twos) } else { product }
+}

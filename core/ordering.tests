@@ -1,0 +1,36 @@
+import big { Nat }
+import random
+import ../tests/samples { any_magnitude, long, magnitude_near, value_of }
+
+fn expect_true_order(a: Magnitude, b: Magnitude) {
+  truth = value_of(a).compare(value_of(b))
+  expect compare(a, b) == truth
+
+  // Each step is tried alone, so that an earlier one can't hide its mistakes.
+  tens = a.tens() - b.tens()
+  if by_bit_lengths(a, b, tens) is some(order) { expect order == truth }
+  expect by_long_products(a.widened(), b.widened(), tens) == truth
+}
+
+test "every step gives the true order, or none" (seed: Int) {
+  var rng = random.new(seed)
+  for _ in 0..10 {
+    a = any_magnitude(edit rng)
+    near = magnitude_near(edit rng, value_of(a))
+    expect_true_order(a, near)
+    expect_true_order(near, a)
+    expect_true_order(a, any_magnitude(edit rng))
+  }
+}
+
+test "enormous exponents are settled by size, or canceled" {
+  (least, most) = (Int.min_value(), Int.max_value())
+  expect compare(:decimal(1, most), :decimal(u64.max_value(), least)) == 1
+  expect compare(:decimal(u64.max_value(), least), :binary(1, -1074)) == -1
+  expect compare(:decimal(10, most - 1), :decimal(1, most)) == 0
+
+  digits = Nat.from_u64(10).pow(100)
+  one = Nat.from_u64(1)
+  expect compare(long(digits, one, least), :decimal(1, least + 100)) == 0
+  expect compare(long(digits.add(one), one, most - 100), :decimal(1, most)) == 1
+}

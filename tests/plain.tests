@@ -1,0 +1,31 @@
+// The plain version that the package is tested against: fractions of big integers, with every power
+// multiplied out. It calls nothing of the package's.
+
+import big { Integer }
+
+// The denominator is positive.
+pub data Ratio { numerator: Integer, denominator: Integer }
+
+pub fn ratio(numerator: Integer, denominator: Integer) -> Ratio {
+  if denominator.negative { return ratio(numerator.neg(), denominator.neg()) }
+  Ratio { numerator, denominator }
+}
+
+pub fn whole(n: i128) -> Ratio { ratio(Integer.from_i128(n), Integer.from_int(1)) }
+
+pub fn power(base: Int, exponent: Int) -> Ratio {
+  product = ratio(Integer.from_int(base).pow(exponent.abs()), Integer.from_int(1))
+  if exponent < 0 { whole(1).over(product) } else { product }
+}
+
+pub fn Ratio.times(self, other: Ratio) -> Ratio {
+  ratio(@numerator.mul(other.numerator), @denominator.mul(other.denominator))
+}
+
+pub fn Ratio.over(self, other: Ratio) -> Ratio {
+  ratio(@numerator.mul(other.denominator), @denominator.mul(other.numerator))
+}
+
+pub fn Ratio.compare(self, other: Ratio) -> Int {
+  @numerator.mul(other.denominator).compare(other.numerator.mul(@denominator))
+}
