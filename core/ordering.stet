@@ -1,5 +1,6 @@
 // Orders two magnitudes, by the cheapest step that can tell them apart.
 
+import ./bounds
 import ./magnitude { Long, Magnitude, Order, scale_of, scaled_up }
 
 pub fn compare(a: Magnitude, b: Magnitude) -> Order {
@@ -8,7 +9,7 @@ pub fn compare(a: Magnitude, b: Magnitude) -> Order {
   if by_bit_lengths(a, b, tens) is some(order) { return order }
 
   // They're of much the same size, so what's left of that power is no longer than their digits.
-  by_long_products(a.widened(), b.widened(), Int(tens))
+  by_leading_words(a, b, Int(tens)) else by_long_products(a.widened(), b.widened(), Int(tens))
 }
 
 // In each step, `tens` is a's decimal exponent less b's. A shortcut returns none if it can't tell.
@@ -17,6 +18,10 @@ fn by_bit_lengths(a: Magnitude, b: Magnitude, tens: i128) -> Order? {
   left = scale_of(a.bit_length(), tens)
   right = scale_of(b.bit_length(), 0)
   if left.high <= right.low { -1 } else if right.high <= left.low { 1 } else { none }
+}
+
+fn by_leading_words(a: Magnitude, b: Magnitude, tens: Int) -> Order? {
+  bounds.of_magnitude(a, max(tens, 0)).compare(bounds.of_magnitude(b, max(-tens, 0)))
 }
 
 fn by_long_products(a: Long, b: Long, tens: Int) -> Order {

@@ -9,6 +9,7 @@ fn expect_true_order(a: Magnitude, b: Magnitude) {
   // Each step is tried alone, so that an earlier one can't hide its mistakes.
   tens = a.tens() - b.tens()
   if by_bit_lengths(a, b, tens) is some(order) { expect order == truth }
+  if by_leading_words(a, b, tens) is some(order) { expect order == truth }
   expect by_long_products(a.widened(), b.widened(), tens) == truth
 }
 
@@ -33,4 +34,12 @@ test "enormous exponents are settled by size, or canceled" {
   one = Nat.from_u64(1)
   expect compare(long(digits, one, least), :decimal(1, least + 100)) == 0
   expect compare(long(digits.add(one), one, most - 100), :decimal(1, most)) == 1
+}
+
+test "leading words settle what bit lengths can't, even with long digits" {
+  one = Nat.from_u64(1)
+  digits = long(Nat.from_u64(10).pow(2000).mul(Nat.from_u64(1_000_000_000_000_001)), one, 0)
+  same_length = Magnitude.decimal(1, 2015)
+  expect by_bit_lengths(digits, same_length, -2015) is none
+  expect by_leading_words(digits, same_length, -2015) == 1
 }
