@@ -1,6 +1,7 @@
 // Positive, finite numbers, in the forms that they arrive in.
 
 import big { Nat }
+import u128 { U128, mul_wide }
 
 // -1, 0 or 1, as one number is less than, equal to or greater than another.
 pub type Order = Int where -1 <= it <= 1
@@ -83,4 +84,14 @@ pub fn scale_of(bit_length: Int, tens: i128) -> Scale {
 pub fn scaled_up(take n: Nat, twos: Int, fives: Int) -> Nat {
   product = if fives > 0 { n.mul(Nat.from_u64(5).pow(fives)) } else { n }
   if twos > 0 { product.shl(twos) } else { product }
+}
+
+// The powers of five that fit in a word.
+const word_fives: List<u64> = List.filled_by(28, n => u64(5).pow(n))
+
+// Returns a * b * 5^fives, and ignores a negative exponent as `scaled_up` does. Returns none unless
+// the power, times one of the factors, fits in a word.
+pub fn word_product(a: Word, b: Word, fives: Int) -> U128? {
+  power = try word_fives.get(max(fives, 0))
+  mul_wide(try min(a, b).checked_mul(power), max(a, b))
 }

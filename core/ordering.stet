@@ -1,7 +1,7 @@
 // Orders two magnitudes, by the cheapest step that can tell them apart.
 
 import ./bounds
-import ./magnitude { Long, Magnitude, Order, scale_of, scaled_up }
+import ./magnitude { Long, Magnitude, Order, scale_of, scaled_up, word_product }
 
 pub fn compare(a: Magnitude, b: Magnitude) -> Order {
   // The power of ten that they share is canceled, and never worked out.
@@ -9,7 +9,10 @@ pub fn compare(a: Magnitude, b: Magnitude) -> Order {
   if by_bit_lengths(a, b, tens) is some(order) { return order }
 
   // They're of much the same size, so what's left of that power is no longer than their digits.
-  by_leading_words(a, b, Int(tens)) else by_long_products(a.widened(), b.widened(), Int(tens))
+  // Multiplying single words is as quick as bounding them, and leaves no doubt.
+  by_word_products(a, b, Int(tens))
+    else by_leading_words(a, b, Int(tens))
+    else by_long_products(a.widened(), b.widened(), Int(tens))
 }
 
 // In each step, `tens` is a's decimal exponent less b's. A shortcut returns none if it can't tell.
@@ -18,6 +21,19 @@ fn by_bit_lengths(a: Magnitude, b: Magnitude, tens: i128) -> Order? {
   left = scale_of(a.bit_length(), tens)
   right = scale_of(b.bit_length(), 0)
   if left.high <= right.low { -1 } else if right.high <= left.low { 1 } else { none }
+}
+
+fn by_word_products(a: Magnitude, b: Magnitude, tens: Int) -> Order? {
+  (x, y) = (try a.short(), try b.short())
+  left = try word_product(x.numerator, y.denominator, tens)
+  right = try word_product(y.numerator, x.denominator, -tens)
+  twos = x.twos - y.twos + tens
+  longer_by = left.bit_width() + twos - right.bit_width()
+  if longer_by != 0 { return longer_by.sign() }
+
+  // The shifted side ends up as long as the other, so it loses no bits.
+  (l, r) = (left.shl(max(twos, 0)), right.shl(max(-twos, 0)))
+  Int(l > r) - Int(l < r)
 }
 
 fn by_leading_words(a: Magnitude, b: Magnitude, tens: Int) -> Order? {

@@ -9,6 +9,7 @@ fn expect_true_order(a: Magnitude, b: Magnitude) {
   // Each step is tried alone, so that an earlier one can't hide its mistakes.
   tens = a.tens() - b.tens()
   if by_bit_lengths(a, b, tens) is some(order) { expect order == truth }
+  if by_word_products(a, b, tens) is some(order) { expect order == truth }
   if by_leading_words(a, b, tens) is some(order) { expect order == truth }
   expect by_long_products(a.widened(), b.widened(), tens) == truth
 }
@@ -42,4 +43,13 @@ test "leading words settle what bit lengths can't, even with long digits" {
   same_length = Magnitude.decimal(1, 2015)
   expect by_bit_lengths(digits, same_length, -2015) is none
   expect by_leading_words(digits, same_length, -2015) == 1
+}
+
+test "close calls between everyday numbers need no long arithmetic" {
+  most = u64.max_value()
+  expect by_word_products(:decimal(1, -1), :fraction(1, 10), -1) == 0
+  expect by_word_products(:decimal(1, -1), :binary(0x1999_9999_9999_9a, -56), -1) == -1
+  expect by_word_products(:fraction(most, most - 1), :fraction(most - 1, most - 2), 0) == -1
+  expect by_word_products(:decimal(3_333_333_333_333_333_333, -19), :fraction(1, 3), -19) == -1
+  expect by_word_products(:decimal(1, 27), :binary(u64(5).pow(27), 27), 27) == 0
 }
