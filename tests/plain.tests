@@ -29,3 +29,15 @@ pub fn Ratio.over(self, other: Ratio) -> Ratio {
 pub fn Ratio.compare(self, other: Ratio) -> Int {
   @numerator.mul(other.denominator).compare(other.numerator.mul(@denominator))
 }
+
+// The value of a finite double, found by doubling it until it's whole.
+pub fn of_float(x: F64) -> Ratio {
+  var scaled = x, doublings = 0
+  while scaled != scaled.floor() {
+    scaled *= 2.0
+    doublings += 1
+  }
+
+  numerator = Integer.from_float(scaled) else panic("it's finite")
+  ratio(numerator, Integer.from_int(1).shl(doublings))
+}
