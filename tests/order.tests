@@ -1,0 +1,94 @@
+import big { Integer }
+import random
+import unlike { Number, ZeroDenominator }
+import ./numbers { crowd }
+
+test "numbers compare as their true values do" (seed: Int) {
+  var rng = random.new(seed)
+  samples = crowd(edit rng)
+  for a in samples {
+    expect a.number.is_negative() == a.value.numerator.negative
+    for b in samples {
+      expect a.number.compare(b.number) == a.value.compare(b.value)
+    }
+  }
+}
+
+test "values that are the same double stay apart, and in a transitive order" {
+  (least, most) = (Int.min_value(), Int.max_value())
+  rising = [
+    Number.float(-F64.infinity()),
+    Number.decimal(-2, most),
+    Number.decimal(-1, most),
+    Number.float(-F64.max_value()),
+    Number.integer(i128.min_value()),
+    Number.integer(i128.min_value() + 1),
+    Number.integer(least),
+    Number.integer(least + 1),
+    Number.float(-5e-324),
+    Number.decimal(-1, least),
+    Number.integer(0),
+    Number.decimal(1, least),
+    Number.decimal(1, least + 1),
+    Number.decimal(4, -324),
+    Number.float(5e-324),
+    Number.decimal(5, -324),
+    Number.decimal(1, -1),
+    Number.float(0.1),
+    Number.float(F32(0.1)),
+    Number.float(1.0 / 3.0),
+    Number.decimal(333_333_333_333_333_333_333_333_333_333, -30),
+    Number.fraction(1, 3),
+    Number.float(9_007_199_254_740_992.0),
+    Number.integer(9_007_199_254_740_993),
+    Number.decimal(90_071_992_547_409_931, -1),
+    Number.integer(most),
+    Number.float(F64(most)),
+    Number.integer(u64.max_value()),
+    Number.float(F64(u64.max_value())),
+    Number.float(1e23),
+    Number.decimal(1, 23),
+    Number.float(F64.max_value()),
+    Number.decimal(17_976_931_348_623_158, 292),
+    Number.decimal(9, most - 1),
+    Number.decimal(1, most),
+    Number.decimal(i128.max_value(), most),
+    Number.float(F64.infinity()),
+    Number.float(F64.nan()),
+  ]
+
+  for i, a in rising {
+    for j, b in rising { expect a.compare(b) == (i - j).sign() }
+  }
+}
+
+type Usd = Decimal(2)
+
+test "one value is equal however it's written" {
+  price: Usd = -2.5
+  long = Integer.from_int(10).pow(60)
+  spellings = [
+    Number.float(-2.5),
+    Number.decimal(-25, -1),
+    Number.fixed_point(price),
+    Number.fraction(5, -2),
+    Number.fraction(-5 << 100, 2 << 100),
+    Number.big_decimal(long.mul_int(-25), -61),
+    Number.big_fraction(long.mul_int(15), long.mul_int(-6)),
+  ]
+
+  expect spellings.all(a => spellings.all(b => a == b))
+  expect Number.fraction(0, -7) == Number.float(-0.0)
+  expect Number.float(F64.nan()) == Number.float(-F64.nan())
+}
+
+test "a fraction over zero is refused" {
+  expect Number.fraction(each(0, 1), 0) fails ZeroDenominator {}
+  expect Number.big_fraction(Integer.from_int(1), Integer.from_int(0)) fails ZeroDenominator {}
+}
+
+test "a float is finite or NaN just as it was" (x: F64) {
+  expect Number.float(x).is_finite() == x.is_finite() and Number.float(x).is_nan() == x.is_nan()
+}
+
+expect Number.decimal(-1, 400).is_finite() and Number.decimal(1, 400).is_finite()
