@@ -1,4 +1,4 @@
-// Orders integers, binary floats, decimals and fractions by their true values.
+// Orders and hashes integers, binary floats, decimals and fractions by their true values.
 //
 //     tenth = Number.decimal(1, -1)
 //     tenth == Number.fraction(1, 10)        // true
@@ -11,9 +11,13 @@ import hint
 import ./core/bracket { Bracket }
 import ./core/magnitude { Long, Magnitude, PositiveNat }
 import ./core/ordering
+import ./core/residue
 
 // -1, 0 or 1, as one number is less than, equal to or greater than another.
 pub type Order = magnitude.Order
+
+// The prime that hashes are remainders of, which is 2^61 - 1.
+pub const hash_prime: u64 = residue.prime
 
 // A number of any type. It allocates only if a part of it needs more than 64 bits.
 pub type Number {
@@ -106,6 +110,17 @@ fn Number.compare_closely(self, other: Number) -> Order {
   b = other.magnitude else panic("zero, the infinities and NaN overlap nothing")
   order = ordering.compare(a, b)
   if @is_negative() { -order } else { order }
+}
+
+// The value's remainder modulo `hash_prime`, so equal numbers hash alike whatever their types. A
+// number that has no remainder hashes to `hash_prime` itself: NaN, an infinity, or a fraction whose
+// lowest denominator is a multiple of the prime.
+//
+// Careful: a small integer hashes to itself, and anyone can make numbers whose hashes collide.
+pub fn Number.hash(self) -> u64 {
+  size = @magnitude else return if @is_finite() { 0 } else { hash_prime }
+  remainder = residue.of_magnitude(size) else return hash_prime
+  if @is_negative() { residue.negated(remainder) } else { remainder }
 }
 
 pub fn Number.is_negative(self) -> Bool { @bracket.low < 0 }

@@ -41,3 +41,14 @@ pub fn of_float(x: F64) -> Ratio {
   numerator = Integer.from_float(scaled) else panic("it's finite")
   ratio(numerator, Integer.from_int(1).shl(doublings))
 }
+
+pub fn Ratio.in_lowest_terms(self) -> Ratio {
+  common = @numerator.magnitude.gcd(@denominator.magnitude).to_integer()
+  ratio(divided(@numerator, common, :down), divided(@denominator, common, :down))
+}
+
+pub fn divided(n: Integer, divisor: Integer, rounding: Round) -> Integer {
+  n.div_rounded(divisor, rounding) else panic("the divisor isn't zero")
+}
+
+pub fn is_multiple(n: Integer, of: Integer) -> Bool { divided(n, of, :down).mul(of) == n }
