@@ -6,6 +6,8 @@
 
 pub module
 
+part text
+
 import big { Integer, Nat }
 import hint
 import ./core/bracket { Bracket }

@@ -1,0 +1,56 @@
+import random
+import unlike { Number }
+import ./numbers { any_sample }
+
+test "a number's text parses to the same value" (seed: Int) {
+  var rng = random.new(seed)
+  for _ in 0..20 {
+    number = any_sample(edit rng).number
+    expect Number.parse("{number}") == number
+  }
+}
+
+test "so does a float's, and a decimal's of any exponent" (x: F64, coefficient: i128, tens: Int) {
+  expect Number.parse("{Number.float(x)}") == Number.float(x)
+  expect Number.parse("{Number.decimal(coefficient, tens)}") == Number.decimal(coefficient, tens)
+}
+
+fn rewritten(text: Str) -> Text { "{Number.parse(text)}" }
+
+test rewritten {
+  "-12"                           => "-12"
+  "+007"                          => "7"
+  "12.50"                         => "12.50"
+  ".5"                            => "0.5"
+  "5."                            => "5"
+  "-0.0"                          => "0"
+  "0.0000001"                     => "0.0000001"
+  "0.00000001"                    => "1e-8"
+  "1.5E+3"                        => "15e2"
+  "-44/14"                        => "-44/14"
+  "1/36893488147419103232"        => "1/36893488147419103232"
+  "0.1e9223372036854775808"       => "1e9223372036854775807"
+  "1e-9223372036854775808"        => "1e-9223372036854775808"
+  "1e+00000000000000000000000002" => "1e2"
+  "0e99999999999999999999999"     => "0"
+  "-Infinity"                     => "-inf"
+  "INF"                           => "inf"
+  "NaN"                           => "nan"
+}
+
+expect "{Number.float(0.1)}" == "0.1000000000000000055511151231257827021181583404541015625"
+expect "{Number.float(-1024.0)} {Number.float(1e23)}" == "-1024 99999999999999991611392"
+
+test "anything else is refused, with the reason" {
+  for text in [
+    "", "-", ".", "e5", "1e", "1e+", "1.2.3", " 1", "1_000", "--1", "-+1", "1/-2", "1/", "1.5/2",
+    "1/2/3", "0x10", "0e٣",
+  ] {
+    expect Number.parse(text) fails :not_a_number
+  }
+
+  expect Number.parse("1/00") fails :zero_denominator
+  for text in ["1e9223372036854775808", "0.1e-9223372036854775808", "1e99999999999999999999"] {
+    expect Number.parse(text) fails :exponent_out_of_range
+  }
+}

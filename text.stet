@@ -1,0 +1,104 @@
+// Writes and reads numbers as text, with no rounding either way.
+
+part of unlike
+
+pub type ParseError = not_a_number | zero_denominator | exponent_out_of_range
+
+ParseError is Shown {
+  fn text(self) -> Text {
+    match self {
+      :not_a_number => "it isn't an integer, a decimal or a fraction"
+      :zero_denominator => "its denominator is zero"
+      :exponent_out_of_range => "its exponent doesn't fit in 64 bits"
+    }
+  }
+}
+
+// The text parses to an equal number. So a float shows all of its digits, and not just enough to
+// tell it from other floats.
+Number is Shown {
+  fn text(self) -> Text {
+    if @is_nan() { return "nan" }
+    sign = if @is_negative() { "-" } else { "" }
+    size = @magnitude else return if @is_finite() { "0" } else { "{sign}inf" }
+    "{sign}{magnitude_text(size)}"
+  }
+}
+
+fn magnitude_text(size: Magnitude) -> Text {
+  match size {
+    :binary(significand, twos) => {
+      // An odd number over 2^places is that number times 5^places, over 10^places.
+      places = max(-twos - significand.trailing_zeros(), 0)
+      odd = significand >> max(-twos - places, 0)
+      decimal_text(magnitude.scaled_up(Nat.from_u64(odd), twos, places).decimal(), -places)
+    }
+    :decimal(coefficient, tens) => decimal_text("{coefficient}", tens)
+    :fraction(numerator, denominator) => "{numerator}/{denominator}"
+    :long(parts) => if parts.denominator.to_u64() == 1 {
+      decimal_text(parts.numerator.decimal(), parts.tens)
+    } else {
+      "{parts.numerator}/{parts.denominator}"
+    }
+  }
+}
+
+// A small decimal is written with an exponent if it would need more zeros than this after its
+// point.
+const max_leading_zeros = 6
+
+fn decimal_text(digits: Str, tens: Int) -> Text {
+  if tens == 0 { return digits }
+  if tens > 0 or tens < -digits.size - max_leading_zeros { return "{digits}e{tens}" }
+  point = digits.size + tens
+  if point > 0 { "{digits[..point]}.{digits[point..]}" } else { "0.{"0".repeat(-point)}{digits}" }
+}
+
+// Reads an integer (-12), a decimal (12.50, .5, 1e-400), a fraction (22/7), or inf, infinity or nan
+// in either case. "0.1" is exactly a tenth: for the double, use `Number.float`.
+//
+// The time grows faster than the number of digits, so limit the size of text that you don't trust.
+pub fn Number.parse(text: Str) -> Number fails ParseError {
+  (is_negative, rest) = split_sign(text)
+  if rest.equals_no_case_ascii("nan") { return Number.float(F64.nan()) }
+  if rest.equals_no_case_ascii("inf") or rest.equals_no_case_ascii("infinity") {
+    return Number.float(if is_negative { -F64.infinity() } else { F64.infinity() })
+  }
+
+  (top, after_slash) = rest.cut('/')
+  bottom = after_slash else return parse_decimal(is_negative, rest)
+  numerator = Integer.from_sign_and_magnitude(is_negative, parse_nat(top))
+  denominator = parse_nat(bottom).to_integer()
+  Number.big_fraction(numerator, denominator) catch _ { fail ParseError.zero_denominator }
+}
+
+const exponent_marks = ascii_set("eE")
+
+fn parse_decimal(is_negative: Bool, text: Str) -> Number fails ParseError {
+  mark = text.find_in(exponent_marks) else text.size
+  (exponent_is_negative, exponent_digits) =
+    split_sign(if mark < text.size { text[mark + 1..] } else { "0" })
+  if not is_digits(exponent_digits) { fail ParseError.not_a_number }
+
+  (whole, after_point) = text[..mark].cut('.')
+  places = after_point else ""
+  coefficient = Integer.from_sign_and_magnitude(is_negative, parse_nat("{whole}{places}"))
+  if coefficient.is_zero() { return zero() }
+
+  written = i128(exponent_digits.to_u64() else fail ParseError.exponent_out_of_range)
+  exponent = Int.of((if exponent_is_negative { -written } else { written }) - places.size)
+  Number.big_decimal(coefficient, exponent else fail ParseError.exponent_out_of_range)
+}
+
+// Returns true if the text begins with a minus sign, and the text after any sign.
+fn split_sign(text: Str) -> (Bool, Str) {
+  if text.strip_prefix("-") is some(rest) { (true, rest) } else { (false, text.trim_prefix("+")) }
+}
+
+fn is_digits(text: Str) -> Bool {
+  not text.is_empty() and text.bytes.all(byte => byte.is_digit())
+}
+
+fn parse_nat(text: Str) -> Nat fails ParseError {
+  Nat.parse_decimal(text, max_digits: text.size) else fail ParseError.not_a_number
+}
