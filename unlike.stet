@@ -6,7 +6,7 @@
 
 pub module
 
-part text
+part conversions, text
 
 import big { Integer, Nat }
 import hint
@@ -14,6 +14,7 @@ import ./core/bracket { Bracket }
 import ./core/magnitude { Long, Magnitude, PositiveNat }
 import ./core/ordering
 import ./core/residue
+import ./core/rounding
 
 // -1, 0 or 1, as one number is less than, equal to or greater than another.
 pub type Order = magnitude.Order

@@ -23,6 +23,11 @@ pub fn of_float(x: F64) -> Bracket {
   Bracket { low: rank, high: rank }
 }
 
+pub fn float_at(rank: Rank) -> F64 {
+  size = F64.from_bits(u64(rank.abs()))
+  if rank < 0 { -size } else { size }
+}
+
 pub fn of_magnitude(magnitude: Magnitude) -> Bracket {
   scale = scale_of(magnitude.bit_length(), magnitude.tens())
   if scale.low >= 1024 { return too_large }

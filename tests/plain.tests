@@ -52,3 +52,8 @@ pub fn divided(n: Integer, divisor: Integer, rounding: Round) -> Integer {
 }
 
 pub fn is_multiple(n: Integer, of: Integer) -> Bool { divided(n, of, :down).mul(of) == n }
+
+pub fn Ratio.plus(self, other: Ratio) -> Ratio {
+  sum = @numerator.mul(other.denominator).add(other.numerator.mul(@denominator))
+  ratio(sum, @denominator.mul(other.denominator))
+}
