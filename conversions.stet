@@ -25,6 +25,31 @@ pub fn Number.to_float(self) -> Converted<F64> {
   converted(if @is_negative() { -nearest } else { nearest }, is_exact)
 }
 
+// NaN and the infinities are out of range, here and in the conversions below.
+pub fn Number.to_int(self, mode: Round = :half_even) -> Converted<Int> { @to_decimal(0, mode) }
+
+pub fn Number.to_u64(self, mode: Round = :half_even) -> Converted<u64> {
+  (units, is_exact) = @in_units(0, mode) else return :out_of_range
+  converted(u64.of(units) else return :out_of_range, is_exact)
+}
+
+// Counts the number in units of 10^-places, so with 2 places 12.5 is 1250. With -3 it's counted in
+// thousands.
+pub fn Number.to_decimal(self, places: Int, mode: Round = :half_even) -> Converted<Int> {
+  (units, is_exact) = @in_units(places, mode) else return :out_of_range
+  converted(Int.of(units) else return :out_of_range, is_exact)
+}
+
+// Returns the rounded count and whether it's exact, or none if it's beyond any 64-bit type.
+fn Number.in_units(self, places: Int, mode: Round) -> (i128, Bool)? {
+  size = @magnitude else return if @is_finite() { (0, true) } else { none }
+  split = try rounding.split(size, places)
+  is_away =
+    split.rest is some(rest) and big.rounds_away(mode, @is_negative(), split.whole % 2 == 1, rest)
+  units = i128(split.whole) + Int(is_away)
+  (if @is_negative() { -units } else { units }, split.rest is none)
+}
+
 fn converted<T>(take value: T, is_exact: Bool) -> Converted<T> {
   if is_exact { :exact(value) } else { :rounded(value) }
 }

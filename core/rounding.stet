@@ -1,7 +1,9 @@
 // Rounds a magnitude to a number that fits in a word or two.
 
+import big { Nat }
+import u128 { U128 }
 import ./bracket { Bracket, Rank, split_rank }
-import ./magnitude { Magnitude }
+import ./magnitude { Magnitude, Order, scale_of, scaled_up, word_product }
 import ./ordering
 
 // Returns the rank of the nearest double, and whether that's the magnitude's exact value. `around`
@@ -19,4 +21,49 @@ fn rounds_above(size: Magnitude, rank: Rank) -> Bool {
   (significand, twos) = split_rank(rank)
   order = ordering.compare(size, :binary(2 * significand + 1, twos - 1))
   order > 0 or (order == 0 and significand % 2 == 1)
+}
+
+// A whole part, and how what's left compares with a half. That's none if nothing is left.
+pub data Split { whole: u64, rest: Order? }
+
+// Splits size * 10^places at its point. Returns none if the whole part doesn't fit in a word.
+pub fn split(size: Magnitude, places: Int) -> Split? {
+  tens = i128(size.tens()) + places
+  scale = scale_of(size.bit_length(), tens)
+  if scale.low >= 64 { return none }
+  if scale.high <= -1 { return Split { whole: 0, rest: -1 } }
+
+  if word_ratio(size, Int(tens)) is some((top, bottom)) {
+    (whole, left) = top.divmod(bottom) else panic("a denominator isn't zero")
+    if whole.high != 0 { return none }
+    missing = bottom.wrapping_sub(left)
+    rest = Int(left > missing) - Int(left < missing)
+    return Split { whole: whole.low, rest: if left == u128.zero { none } else { rest } }
+  }
+
+  (top, bottom) = long_ratio(size, Int(tens))
+  division = top.div_rem(bottom) else panic("a denominator isn't zero")
+  left = division.remainder
+  Split {
+    whole: try division.quotient.to_u64(),
+    rest: if left.is_zero() { none } else { left.shl(1).compare(bottom) },
+  }
+}
+
+// The magnitude as a numerator and a denominator, with 10^tens in place of its own power of ten.
+// The caller has to have ruled out an enormous exponent, by size.
+fn long_ratio(size: Magnitude, tens: Int) -> (Nat, Nat) {
+  long = size.widened()
+  twos = long.twos + tens
+  (scaled_up(long.numerator, twos, tens), scaled_up(long.denominator, -twos, -tens))
+}
+
+// The same, if each fits in two words.
+fn word_ratio(size: Magnitude, tens: Int) -> (U128, U128)? {
+  short = try size.short()
+  top = try word_product(short.numerator, 1, tens)
+  bottom = try word_product(short.denominator, 1, -tens)
+  twos = short.twos + tens
+  if twos > top.leading_zeros() or -twos > bottom.leading_zeros() { return none }
+  (top.shl(max(twos, 0)), bottom.shl(max(-twos, 0)))
 }

@@ -1,7 +1,8 @@
 import random
 import unlike { Converted, Number }
 import ./numbers { Sample, any_sample, sample_near }
-import ./plain { Ratio, power, whole }
+import ./plain { Ratio, divided, is_multiple, power, whole }
+import ./samples { any_exponent, any_word }
 
 fn plain_to_float(value: Ratio) -> Converted<F64> {
   x = value.numerator.divide_to_float(value.denominator) else return :out_of_range
@@ -45,3 +46,64 @@ expect Number.decimal(1, Int.max_value()).to_float() == :out_of_range
 expect Number.decimal(1, Int.min_value()).to_float() == :rounded(0.0)
 expect Number.fraction(3, 4).to_float().if_exact() == 0.75
 expect Number.decimal(1, -1).to_float().if_exact() is none
+
+fn plain_to_int(value: Ratio, mode: Round) -> Converted<Int> {
+  n = divided(value.numerator, value.denominator, mode).to_int() else return :out_of_range
+  if is_multiple(value.numerator, value.denominator) { :exact(n) } else { :rounded(n) }
+}
+
+fn plain_to_u64(value: Ratio, mode: Round) -> Converted<u64> {
+  rounded = divided(value.numerator, value.denominator, mode)
+  if rounded.negative { return :out_of_range }
+  n = rounded.magnitude.to_u64() else return :out_of_range
+  if is_multiple(value.numerator, value.denominator) { :exact(n) } else { :rounded(n) }
+}
+
+fn expect_right_rounding(sample: Sample, places: Int) {
+  scaled = sample.value.times(power(10, places))
+  for mode in Round.all {
+    expect sample.number.to_int(mode) == plain_to_int(sample.value, mode)
+    expect sample.number.to_u64(mode) == plain_to_u64(sample.value, mode)
+    expect sample.number.to_decimal(places, mode) == plain_to_int(scaled, mode)
+  }
+}
+
+test "integers and decimals are rounded rightly in each mode, near wholes and halves" (seed: Int) {
+  var rng = random.new(seed)
+  for _ in 0..5 {
+    places = any_exponent(edit rng, 400)
+    expect_right_rounding(any_sample(edit rng), places)
+
+    halves = whole(any_word(edit rng)).over(whole([1, -1, 2, -2][rng.below(4)]))
+    expect_right_rounding(sample_near(edit rng, halves.over(power(10, places))), places)
+  }
+}
+
+test "the ends of each integer type are in range, and no more" (seed: Int) {
+  var rng = random.new(seed)
+  for edge in [whole(1 << 63), whole(-1 << 63), whole(1 << 64), whole(-1).over(whole(2))] {
+    expect_right_rounding(sample_near(edit rng, edge), 0)
+  }
+}
+
+test "enormous exponents are converted without being multiplied out" {
+  (least, most) = (Int.min_value(), Int.max_value())
+  expect Number.decimal(1, most).to_int() == :out_of_range
+  expect Number.decimal(-1, least).to_int() == :rounded(0)
+  expect Number.decimal(-1, least).to_int(:floor) == :rounded(-1)
+  expect Number.decimal(7, most).to_decimal(-most) == :exact(7)
+  expect Number.decimal(75, least).to_decimal(most) == :rounded(8)
+  expect Number.decimal(1, most).to_decimal(most) == :out_of_range
+  expect Number.float(0.1).to_decimal(least, :up) == :rounded(1)
+  expect Number.integer(0).to_decimal(most) == :exact(0)
+}
+
+test "NaN and the infinities are no integer" {
+  number = Number.float(each(F64.nan(), F64.infinity(), -F64.infinity()))
+  expect number.to_int() == :out_of_range and number.to_u64() == :out_of_range
+}
+
+expect Number.integer(Int.min_value()).to_int() == :exact(Int.min_value())
+expect Number.integer(u64.max_value()).to_u64() == :exact(u64.max_value())
+expect Number.float(2.675).to_decimal(2, :half_up) == :rounded(267)
+expect Number.decimal(2675, -3).to_decimal(2, :half_up) == :rounded(268)
