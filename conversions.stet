@@ -40,6 +40,29 @@ pub fn Number.to_decimal(self, places: Int, mode: Round = :half_even) -> Convert
   converted(Int.of(units) else return :out_of_range, is_exact)
 }
 
+// It's in lowest terms, and the denominator is positive.
+pub data Fraction { numerator: Int, denominator: Int }
+
+// Rounds to the closest fraction of two Ints whose denominator is within the limit. A tie goes to
+// the smaller denominator, and then toward zero. A number beyond an Int's range is out of range.
+pub fn Number.to_fraction(self, max_denominator: Int = Int.max_value()) -> Converted<Fraction> {
+  require max_denominator >= 1
+
+  size = @magnitude else {
+    return if @is_finite() {
+      :exact(Fraction { numerator: 0, denominator: 1 })
+    } else {
+      :out_of_range
+    }
+  }
+
+  max_numerator = u64(Int.max_value()) + u64(@is_negative())
+  if ordering.compare(size, :binary(max_numerator, 0)) > 0 { return :out_of_range }
+  (terms, is_exact) = fractions.closest(size, max_numerator, u64(max_denominator))
+  numerator = if @is_negative() { -i128(terms.numerator) } else { i128(terms.numerator) }
+  converted(Fraction { numerator: Int(numerator), denominator: Int(terms.denominator) }, is_exact)
+}
+
 // Returns the rounded count and whether it's exact, or none if it's beyond any 64-bit type.
 fn Number.in_units(self, places: Int, mode: Round) -> (i128, Bool)? {
   size = @magnitude else return if @is_finite() { (0, true) } else { none }

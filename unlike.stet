@@ -11,6 +11,7 @@ part conversions, text
 import big { Integer, Nat }
 import hint
 import ./core/bracket { Bracket }
+import ./core/fractions
 import ./core/magnitude { Long, Magnitude, PositiveNat }
 import ./core/ordering
 import ./core/residue

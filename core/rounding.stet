@@ -52,14 +52,14 @@ pub fn split(size: Magnitude, places: Int) -> Split? {
 
 // The magnitude as a numerator and a denominator, with 10^tens in place of its own power of ten.
 // The caller has to have ruled out an enormous exponent, by size.
-fn long_ratio(size: Magnitude, tens: Int) -> (Nat, Nat) {
+pub fn long_ratio(size: Magnitude, tens: Int) -> (Nat, Nat) {
   long = size.widened()
   twos = long.twos + tens
   (scaled_up(long.numerator, twos, tens), scaled_up(long.denominator, -twos, -tens))
 }
 
 // The same, if each fits in two words.
-fn word_ratio(size: Magnitude, tens: Int) -> (U128, U128)? {
+pub fn word_ratio(size: Magnitude, tens: Int) -> (U128, U128)? {
   short = try size.short()
   top = try word_product(short.numerator, 1, tens)
   bottom = try word_product(short.denominator, 1, -tens)
