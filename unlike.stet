@@ -6,7 +6,7 @@
 
 pub module
 
-part conversions, text
+part conversions, lists, text
 
 import big { Integer, Nat }
 import hint
