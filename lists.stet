@@ -29,6 +29,67 @@ pub fn sorted_positions(numbers: [Number]) -> List<Size> {
   positions
 }
 
+// For each number, returns the position of the first one that equals it, which may be its own.
+// That's a key for grouping by value.
+pub fn first_equals(numbers: [Number]) -> List<Size> {
+  var first_by_hash = Map<u64, Size>(), firsts = List<Size>(), collided = List<Size>()
+  for at, number in numbers {
+    first = first_by_hash.get_or_insert(number.hash(), at)
+    if first == at or numbers[first] == number {
+      firsts.push(first)
+    } else {
+      firsts.push(at)
+      collided.push(at)
+    }
+  }
+
+  // Anyone can make unequal numbers that hash alike, and searching a list of those would take
+  // quadratic time. So they're sorted, which puts the equal ones together.
+  in_order = sorted_positions(collided.map(at => numbers[at])).map(i => collided[i])
+  for i in 1..in_order.size {
+    (before, at) = (in_order[i - 1], in_order[i])
+    if numbers[before] == numbers[at] { firsts[at] = firsts[before] }
+  }
+
+  firsts
+}
+
+// Returns the first number of each value, in the order that they came.
+pub fn without_duplicates(numbers: [Number]) -> List<Number> {
+  var kept = List<Number>()
+  for at, first in first_equals(numbers) {
+    if first == at { kept.push(numbers[at]) }
+  }
+
+  kept
+}
+
+// Returns each pair of positions (i, j) at which left[i] equals right[j], in ascending order.
+pub fn join(left: [Number], right: [Number]) -> List<(Size, Size)> {
+  // With the right side first, a number that has a match there is led to the earliest one.
+  var both = copy right
+  both.extend(left)
+  firsts = first_equals(both)
+
+  // Each number on the right is linked to the next that equals it, or else to the end.
+  var next = List<Size>.filled(right.size, right.size)
+  for j in reverse 0..right.size {
+    first = firsts[j]
+    if first != j { (next[j], next[first]) = (next[first], j) }
+  }
+
+  var pairs = List<(Size, Size)>()
+  for i, first in firsts[right.size..] {
+    var j = first
+    while j < right.size {
+      pairs.push((i, j))
+      j = next[j]
+    }
+  }
+
+  pairs
+}
+
 data SortEntry { bracket: Bracket, at: Size }
 data Run { size: Size, needs_sorting: Bool }
 

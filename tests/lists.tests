@@ -1,6 +1,7 @@
 import random
 import unlike { Number }
-import ./numbers { crowd }
+import ./numbers { Sample, crowd }
+import ./plain { whole }
 
 test "sorting agrees with a stable sort of the true values" (seed: Int) {
   var rng = random.new(seed)
@@ -32,3 +33,53 @@ test sorted_line {
   // The long half's bracket starts below the others, and it still has to keep its place.
   "0.5 0.500000000000000000000000000000000000000 1/2" => "0.5 0.500000000000000000000000000000000000000 1/2"
 }
+
+// Adds numbers that have only a few hashes among them, and each of those in two spellings.
+fn with_collisions(edit rng: random.Rng) -> List<Sample> {
+  var samples = crowd(edit rng)
+  for _ in 0..6 {
+    n = i128(unlike.hash_prime) * (rng.below(5) - 2) + rng.below(2)
+    samples.push(Sample { number: Number.integer(n), value: whole(n) })
+    samples.push(Sample { number: Number.decimal(n * 1000, -3), value: whole(n) })
+  }
+
+  rng.shuffle(edit samples)
+  samples
+}
+
+fn is_same(a: Sample, b: Sample) -> Bool { a.value.compare(b.value) == 0 }
+
+test "exactly the duplicates are removed, even when hashes collide" (seed: Int) {
+  var rng = random.new(seed)
+  samples = with_collisions(edit rng)
+  numbers = samples.map(sample => sample.number)
+  var kept = List<Number>()
+  for at, first in unlike.first_equals(numbers) {
+    expect samples.find_where(other => is_same(other, samples[at])) == first
+    if first == at { kept.push(numbers[at]) }
+  }
+
+  expect texts(unlike.without_duplicates(numbers)) == texts(kept)
+}
+
+test "a join finds what two nested loops do" (seed: Int) {
+  var rng = random.new(seed)
+  var left = with_collisions(edit rng)
+  right = left.split_off(rng.below(left.size + 1))
+  var expected = List<(Size, Size)>()
+  for i, a in left {
+    for j, b in right {
+      if is_same(a, b) { expected.push((i, j)) }
+    }
+  }
+
+  expect unlike.join(left.map(a => a.number), right.map(b => b.number)) == expected
+}
+
+test "NaN and the infinities share a hash, and each matches only itself" {
+  numbers = parsed("nan inf -inf 1/2305843009213693951 inf nan")
+  expect unlike.first_equals(numbers) == [0, 1, 2, 3, 1, 0]
+  expect unlike.join(parsed("-inf nan"), numbers) == [(0, 2), (1, 0), (1, 5)]
+}
+
+expect unlike.join([], []).is_empty() and unlike.without_duplicates([]).is_empty()
