@@ -136,7 +136,7 @@ pub fn Number.is_finite(self) -> Bool { @magnitude is not none or @bracket.low =
 
 fn zero() -> Number { Number.float(0.0) }
 
-fn signed(is_negative: Bool, take size: Magnitude) -> Number {
+inline fn signed(is_negative: Bool, take size: Magnitude) -> Number {
   positive = bracket.of_magnitude(size)
   Number { bracket: if is_negative { positive.negated() } else { positive }, magnitude: size }
 }

@@ -2,7 +2,7 @@
 // leading word, in that order, so comparing two brackets tries all three at once.
 
 import ./bounds
-import ./magnitude { Magnitude, Order, Twos, scale_of }
+import ./magnitude { Magnitude, Order, Twos, Word, scale_of }
 
 // A double's place among the doubles: the bits of its absolute value, with its sign. So both zeros
 // have rank 0, and neighbors differ by 1. NaN comes last.
@@ -28,7 +28,35 @@ pub fn float_at(rank: Rank) -> F64 {
   if rank < 0 { -size } else { size }
 }
 
-pub fn of_magnitude(magnitude: Magnitude) -> Bracket {
+// Every integer below this is a double, as these powers of ten are.
+const whole_doubles: u64 = 1 << 53
+const whole_tens: List<u64> = List.filled_by(16, n => u64(10).pow(n))
+
+// Most real numbers are a double, or the quotient of two.
+pub inline fn of_magnitude(magnitude: Magnitude) -> Bracket {
+  match magnitude {
+    :binary(n, 0) if n < whole_doubles => of_float(F64(n))
+    :decimal(n, tens) if n < whole_doubles and -whole_tens.size < tens <= 0 =>
+      of_quotient(n, whole_tens[-tens])
+    :fraction(n, d) if max(n, d) < whole_doubles => of_quotient(n, d)
+    else => by_leading_words(magnitude)
+  }
+}
+
+// Dividing doubles gives the nearest one, which leaves only the side that the quotient is on.
+fn of_quotient(n: Word, d: Word) -> Bracket {
+  require n < whole_doubles, d < whole_doubles
+
+  nearest = Int((F64(n) / F64(d)).bits())
+  (significand, twos) = split_rank(nearest)
+
+  // n * 2^-twos and significand * d differ by less than d, so their low words give the difference.
+  scaled = if twos > -64 { n <<% -twos } else { 0 }
+  excess = Int.wrap(scaled -% significand *% d)
+  Bracket { low: nearest - Int(excess < 0), high: nearest + Int(excess > 0) }
+}
+
+fn by_leading_words(magnitude: Magnitude) -> Bracket {
   scale = scale_of(magnitude.bit_length(), magnitude.tens())
   if scale.low >= 1024 { return too_large }
   if scale.high <= -1074 { return too_small }

@@ -1,6 +1,6 @@
 import random
 import ../tests/plain
-import ../tests/samples { any_magnitude, magnitude_near, value_of }
+import ../tests/samples { any_magnitude, any_word, magnitude_near, value_of }
 
 fn expect_inside_bracket(magnitude: Magnitude) {
   bracket = of_magnitude(magnitude)
@@ -25,6 +25,22 @@ test "brackets hold where doubles begin, end and change their spacing" (seed: In
   }
 
   expect_inside_bracket(magnitude_near(edit rng, plain.of_float(F64.max_value())))
+}
+
+test "a quotient of doubles gets the bracket that its leading words give" (seed: Int) {
+  var rng = random.new(seed)
+  ends = [
+    u64(1),
+    3,
+    whole_doubles / 2,
+    whole_doubles - 1,
+    1 + any_word(edit rng) % (whole_doubles - 1),
+  ]
+  for n in ends {
+    for d in ends {
+      expect of_quotient(n, d) == by_leading_words(:fraction(n, d))
+    }
+  }
 }
 
 test "a rank splits into its double" (x: F64) {
