@@ -62,6 +62,10 @@ fn power_of_five(exponent: Size) -> Bounds {
 fn Bounds.shifted(self, twos: Int) -> Bounds { Bounds { ..self, shift: @shift + twos } }
 
 fn Bounds.times(self, other: Bounds) -> Bounds {
+  spec unit = 1 << (result.shift - @shift - other.shift)
+
+  claim result.low * unit <= @low * other.low and @high * other.high <= result.high * unit
+
   low = i128(@low) * other.low
   high = i128(@high) * other.high
   cut = if high >= 1 << 125 { 63 } else { 62 }
@@ -73,6 +77,10 @@ fn Bounds.times(self, other: Bounds) -> Bounds {
 }
 
 fn Bounds.over(self, other: Bounds) -> Bounds {
+  spec unit = 1 << (@shift - other.shift - result.shift)
+
+  claim result.low * other.high <= @low * unit and @high * unit <= result.high * other.low
+
   // This is the scale that gives the upper quotient 63 bits. The last case needs a divisor whose
   // lower bound has fallen short of 63 bits itself.
   scale = if @high < other.low { 63 } else if @high / 2 < other.low { 62 } else { 61 }
@@ -87,6 +95,10 @@ fn Bounds.over(self, other: Bounds) -> Bounds {
 
 // The quotient and remainder of n * 2^scale / divisor.
 fn shifted_division(n: u64, scale: Int, divisor: u64) -> (u64, u64) {
+  require 61 <= scale <= 63
+
+  claim result.0 * divisor + result.1 == n * (1 << scale) and result.1 < divisor
+
   (n >> (64 - scale)).div_wide(n <<% scale, divisor)
 }
 

@@ -2,7 +2,7 @@
 // leading word, in that order, so comparing two brackets tries all three at once.
 
 import ./bounds
-import ./magnitude { Magnitude, Order, Twos, Word, scale_of }
+import ./magnitude { Magnitude, Order, Twos, Word, order_of, scale_of }
 
 // A double's place among the doubles: the bits of its absolute value, with its sign. So both zeros
 // have rank 0, and neighbors differ by 1. NaN comes last.
@@ -92,9 +92,25 @@ pub fn split_rank(rank: Rank) -> (u64, Twos) {
 
 pub fn Bracket.negated(self) -> Bracket { Bracket { low: -@high, high: -@low } }
 
+// Whether the number may be at this place, where double r is at 2 * r and the gap above it is next.
+spec fn Bracket.allows(self, place: Int) -> Bool {
+  if @low == @high { place == 2 * @low } else { 2 * @low < place < 2 * @high }
+}
+
 // Returns none if the brackets overlap. Brackets that only touch don't, unless both are the same
 // double, and then the numbers are equal.
 pub fn Bracket.compare(self, other: Bracket) -> Order? {
+  // An answer is right for any two numbers that the brackets may stand for.
+  claim if result is some(order) {
+    every x: Int {
+      every y: Int {
+        if @allows(x) and other.allows(y) { order == order_of(x, y) }
+      }
+    }
+  }
+
+  claim if @high < other.low or other.high < @low { result is not none }
+
   (is_below, is_above) = (@high <= other.low, other.high <= @low)
   if is_below | is_above { Int(is_above) - Int(is_below) } else { none }
 }

@@ -6,6 +6,10 @@ import u128 { U128, mul_wide }
 // -1, 0 or 1, as one number is less than, equal to or greater than another.
 pub type Order = Int where -1 <= it <= 1
 
+pub spec fn order_of(a: Int, b: Int) -> Int {
+  if a < b { -1 } else if a == b { 0 } else { 1 }
+}
+
 pub type Word = u64 where it > 0
 pub type PositiveNat = Nat where it.limbs.size > 0
 
@@ -82,6 +86,8 @@ pub fn scale_of(bit_length: Int, tens: i128) -> Scale {
 // Returns n * 2^twos * 5^fives, and ignores an exponent that's negative, which belongs on the other
 // side of the caller's fraction or comparison. The caller has to rule out an enormous one.
 pub fn scaled_up(take n: Nat, twos: Int, fives: Int) -> Nat {
+  claim result.value() == (old n).value() * big.power(5, fives) * big.power(2, twos)
+
   product = if fives > 0 { n.mul(Nat.from_u64(5).pow(fives)) } else { n }
   if twos > 0 { product.shl(twos) } else { product }
 }

@@ -18,12 +18,16 @@ pub fn compare(a: Magnitude, b: Magnitude) -> Order {
 // In each step, `tens` is a's decimal exponent less b's. A shortcut returns none if it can't tell.
 
 fn by_bit_lengths(a: Magnitude, b: Magnitude, tens: i128) -> Order? {
+  claim never allocates
+
   left = scale_of(a.bit_length(), tens)
   right = scale_of(b.bit_length(), 0)
   if left.high <= right.low { -1 } else if right.high <= left.low { 1 } else { none }
 }
 
 fn by_word_products(a: Magnitude, b: Magnitude, tens: Int) -> Order? {
+  claim never allocates
+
   (x, y) = (try a.short(), try b.short())
   left = try word_product(x.numerator, y.denominator, tens)
   right = try word_product(y.numerator, x.denominator, -tens)
@@ -37,6 +41,8 @@ fn by_word_products(a: Magnitude, b: Magnitude, tens: Int) -> Order? {
 }
 
 fn by_leading_words(a: Magnitude, b: Magnitude, tens: Int) -> Order? {
+  claim never allocates
+
   bounds.of_magnitude(a, max(tens, 0)).compare(bounds.of_magnitude(b, max(-tens, 0)))
 }
 

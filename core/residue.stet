@@ -67,6 +67,8 @@ fn exact_quotient(n: Nat, divisor: Nat) -> Nat? {
 }
 
 fn of_word(word: u64) -> Residue {
+  claim result == word % prime
+
   folded = (word & prime) + (word >> 61)
   if folded >= prime { folded - prime } else { folded }
 }
@@ -78,6 +80,8 @@ fn of_nat(n: Nat) -> Residue {
 }
 
 fn multiply(a: Residue, b: Residue) -> Residue {
+  claim result == a * b % prime
+
   product = i128(a) * b
   of_word(u64(product & prime) + u64(product >> 61))
 }
@@ -95,6 +99,8 @@ fn divide(top: Residue, bottom: Residue) -> Residue? {
 // Euclid's algorithm, which takes few steps for a small denominator, as most are.
 fn inverse(r: Residue) -> Residue {
   require r > 0
+
+  tested claim result * r % prime == 1
 
   // Modulo the prime, each of the two numbers is r times its factor.
   var larger = Int(prime), smaller = Int(r), larger_factor = 0, smaller_factor = 1
