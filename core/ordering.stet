@@ -1,7 +1,8 @@
 // Orders two magnitudes, by the cheapest step that can tell them apart.
 
+import big
 import ./bounds
-import ./magnitude { Long, Magnitude, Order, scale_of, scaled_up, word_product }
+import ./magnitude { Long, Magnitude, Order, order_of, scale_of, scaled_up, word_product }
 
 pub fn compare(a: Magnitude, b: Magnitude) -> Order {
   // The power of ten that they share is canceled, and never worked out.
@@ -47,6 +48,8 @@ fn by_leading_words(a: Magnitude, b: Magnitude, tens: Int) -> Order? {
 }
 
 fn by_long_products(a: Long, b: Long, tens: Int) -> Order {
+  claim result == order_of(cleared(a, b, tens), cleared(b, a, -tens))
+
   twos = a.twos - b.twos + tens
   (left, right) = if a.denominator == b.denominator {
     (a.numerator, b.numerator)
@@ -54,5 +57,26 @@ fn by_long_products(a: Long, b: Long, tens: Int) -> Order {
     (a.numerator.mul(b.denominator), b.numerator.mul(a.denominator))
   }
 
-  scaled_up(left, twos, tens).compare(scaled_up(right, -twos, -tens))
+  (x, y) = (scaled_up(left, twos, tens), scaled_up(right, -twos, -tens))
+
+  // This is the factor that was left out of both sides.
+  spec common = if a.denominator == b.denominator { a.denominator.value() } else { 1 }
+  prove common > 0 by { a.denominator.equals_by_value(big.Nat.zero()) }
+  prove cleared(a, b, tens) == x.value() * common
+  prove cleared(b, a, -tens) == y.value() * common
+  proof factor_keeps_order(x.value(), y.value(), common)
+  x.compare(y)
+}
+
+proof fn factor_keeps_order(x: Int, y: Int, factor: Int) {
+  require factor > 0
+
+  claim order_of(x * factor, y * factor) == order_of(x, y)
+}
+
+// The side that `a` is on, once the comparison with `b` is cleared of fractions and negative
+// powers.
+spec fn cleared(a: Long, b: Long, tens: Int) -> Int {
+  a.numerator.value() * b.denominator.value() * big.power(5, tens)
+    * big.power(2, a.twos - b.twos + tens)
 }
