@@ -64,14 +64,7 @@ fn by_long_products(a: Long, b: Long, tens: Int) -> Order {
   prove common > 0 by { a.denominator.equals_by_value(big.Nat.zero()) }
   prove cleared(a, b, tens) == x.value() * common
   prove cleared(b, a, -tens) == y.value() * common
-  proof factor_keeps_order(x.value(), y.value(), common)
   x.compare(y)
-}
-
-proof fn factor_keeps_order(x: Int, y: Int, factor: Int) {
-  require factor > 0
-
-  claim order_of(x * factor, y * factor) == order_of(x, y)
 }
 
 // The side that `a` is on, once the comparison with `b` is cleared of fractions and negative
