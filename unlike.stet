@@ -9,7 +9,6 @@ pub module
 part conversions, lists, text
 
 import big { Integer, Nat }
-import hint
 import ./core/bracket { Bracket }
 import ./core/fractions
 import ./core/magnitude { Long, Magnitude, PositiveNat }
@@ -107,8 +106,6 @@ pub fn Number.compare(self, other: Number) -> Order {
 }
 
 fn Number.compare_closely(self, other: Number) -> Order {
-  hint.no_inline()
-
   // No bracket has zero or an infinity inside it, so two that overlap have the same sign too.
   a = @magnitude else panic("zero, the infinities and NaN overlap nothing")
   b = other.magnitude else panic("zero, the infinities and NaN overlap nothing")
