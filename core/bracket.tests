@@ -61,3 +61,7 @@ test "brackets decide only if they don't overlap" {
   expect Bracket { low: 5, high: 6 }.compare(Bracket { low: 5, high: 6 }) is none
   expect Bracket { low: 5, high: 5 }.compare(Bracket { low: 4, high: 6 }) is none
 }
+
+// These are too close to the least double for their scale to tell, and far enough to lose every
+// bit.
+expect around(1 << 62, -1074 - 64) == too_small and around(1 << 62, -1074 - 63) == too_small

@@ -79,6 +79,8 @@ test "one value is equal however it's written" {
 
   expect spellings.all(a => spellings.all(b => a == b))
   expect Number.fraction(0, -7) == Number.float(-0.0)
+  expect Number.big_decimal(Integer.from_int(0), 9)
+    == Number.big_fraction(Integer.from_int(0), long)
   expect Number.float(F64.nan()) == Number.float(-F64.nan())
 }
 
