@@ -92,9 +92,10 @@ pub fn split_rank(rank: Rank) -> (u64, Twos) {
 
 pub fn Bracket.negated(self) -> Bracket { Bracket { low: -@high, high: -@low } }
 
-// Whether the number may be at this place, where double r is at 2 * r and the gap above it is next.
+// Whether the number may be at this place. The double of rank r is at 3 * r, which leaves two
+// places in each gap, since two numbers in one gap can be in either order.
 spec fn Bracket.allows(self, place: Int) -> Bool {
-  if @low == @high { place == 2 * @low } else { 2 * @low < place < 2 * @high }
+  if @low == @high { place == 3 * @low } else { 3 * @low < place < 3 * @high }
 }
 
 // Returns none if the brackets overlap. Brackets that only touch don't, unless both are the same
