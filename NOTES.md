@@ -13,3 +13,11 @@ SPEC.md is silent on these. Each has the answer that the package gives today.
 4. An enormous exponent never causes an enormous allocation.
 5. A conversion is called exact only if nothing was lost, and is called so whenever nothing was.
 6. Sorting, joining and removing duplicates agree on which numbers are equal.
+
+## Other rules
+- A finite number that would round to an infinite double is out of range, and one that's too small for any double is rounded to zero.
+- NaN and the infinities convert exactly to doubles, and are out of range for every other type.
+- `to_int`, `to_u64` and `to_decimal` round before they check the range, so -0.25 is a rounded 0 as a u64. `to_fraction` checks first.
+- By default a tie rounds to the even value. For `to_fraction` it goes to the smaller denominator, and then toward zero.
+- Parsing "0.1" gives exactly a tenth, and a float is printed with all of its digits, so text never changes a value.
+- Parsing allows no spaces or digit separators, and no sign on a denominator. It has no limit on digits.
