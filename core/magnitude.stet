@@ -93,7 +93,7 @@ pub fn scaled_up(take n: Nat, twos: Int, fives: Int) -> Nat {
 }
 
 // The powers of five that fit in a word.
-const word_fives: List<u64> = List.filled_by(28, n => u64(5).pow(n))
+pub const word_fives: List<u64> = List.filled_by(28, n => u64(5).pow(n))
 
 // Returns a * b * 5^fives, and ignores a negative exponent as `scaled_up` does. Returns none unless
 // the power, times one of the factors, fits in a word.

@@ -1,0 +1,184 @@
+// A number's sign, its bit length and its first 85 bits. Equal numbers have the same key whatever
+// their types, and a greater number never has a smaller one.
+
+import u128 { U128, mul_wide }
+import ./estimate { Estimate }
+import ./magnitude { Magnitude, Order, Twos, Word, order_of, scale_of, word_fives }
+import ./rounding
+
+// `bits` are those of the next double toward zero, and `tail` has the 32 bits that follow them. The
+// last of those is set if anything was cut off. So an even tail is exact, and with an odd one the
+// number is strictly between the keys on either side.
+pub data Key { bits: u64, tail: u32 }
+
+const sign_bit: u64 = 1 << 63
+const infinity_bits: u64 = 0x7ff << 52
+const mantissa_mask: u64 = (1 << 52) - 1
+
+pub const zero = Key { bits: 0, tail: 0 }
+pub const nan = Key { bits: infinity_bits | (1 << 51), tail: 0 }
+
+// These stand for every number that's beyond them too.
+const too_large = Key { bits: infinity_bits - 1, tail: 0xffff_ffff }
+const too_small = Key { bits: 0, tail: 1 }
+
+pub inline fn of_float(x: F64) -> Key {
+  if x.is_nan() { nan } else { Key { bits: (x + 0.0).bits(), tail: 0 } }
+}
+
+pub inline fn of_word(word: Word) -> Key { of_normal(estimate.of_words(U128 { low: word }), false) }
+
+// The key of n / d * 2^twos, which has to be in the range of normal doubles. n is below 2^127.
+pub inline fn of_quotient(n: U128, d: Word, twos: Int) -> Key {
+  top = estimate.of_words(n, twos)
+  zeros = d.leading_zeros()
+  divisor = d <<% zeros
+
+  // Halving the dividend, if it's the larger, gives a quotient that just fills two words.
+  halvings = Int(top.digits.high >= divisor)
+  dividend = top.digits.shr(halvings)
+  (high, left) = dividend.high.div_wide(dividend.low, divisor)
+  (low, rest) = left.div_wide(0, divisor)
+  quotient = Estimate {
+    digits: U128 { high, low },
+    twos: top.twos + halvings + zeros - 64,
+    error: 0,
+  }
+
+  of_normal(quotient, rest != 0)
+}
+
+// The key of n * 10^tens, for an n below 2^127, or none if it needs long arithmetic. The caller has
+// to have ruled out an enormous exponent.
+pub inline fn of_decimal(n: U128, tens: Int) -> Key? {
+  if -word_fives.size < tens <= 0 { return of_quotient(n, word_fives[-tens], tens) }
+  of_scientific(n, tens)
+}
+
+fn of_scientific(n: U128, tens: Int) -> Key? {
+  if n.high == 0 and word_fives.get(tens) is some(fives) {
+    return of_normal(estimate.of_words(mul_wide(n.low, fives), tens), false)
+  }
+
+  of_estimate(estimate.of_words(n).times_power_of_ten(tens))
+}
+
+pub fn of_magnitude(size: Magnitude) -> Key {
+  if size is :fraction(n, d) { return of_quotient(U128 { low: n }, d, 0) }
+  scale = scale_of(size.bit_length(), size.tens())
+  if scale.low >= 1024 { return too_large }
+  if scale.high <= -1106 { return too_small }
+  by_leading_words(size) else by_long_division(size, Int(scale.low))
+}
+
+fn by_leading_words(size: Magnitude) -> Key? {
+  match size {
+    :binary(n, twos) => of_digits(estimate.of_words(U128 { low: n }, twos), false)
+    :decimal(n, tens) => of_decimal(U128 { low: n }, tens)
+    :fraction(n, d) => of_quotient(U128 { low: n }, d, 0)
+    :long(long) => {
+      ratio = estimate.of_nat(long.numerator).over(estimate.of_nat(long.denominator))
+      of_estimate(Estimate { ..ratio, twos: ratio.twos + long.twos }.times_power_of_ten(long.tens))
+    }
+  }
+}
+
+// The magnitude is above 2^floor, by a few bits.
+fn by_long_division(size: Magnitude, floor: Int) -> Key {
+  (top, bottom) = rounding.long_ratio(size, size.tens())
+  twos = floor - 90
+  division =
+    top.shl(max(-twos, 0)).div_rem(bottom.shl(max(twos, 0))) else panic("a denominator isn't zero")
+  quotient = estimate.of_nat(division.quotient)
+  is_cut = not division.remainder.is_zero() or division.quotient.bit_length() > 128
+  of_digits(Estimate { ..quotient, twos: quotient.twos + twos }, is_cut)
+}
+
+// Returns none if the error leaves a doubt about the first 84 bits, or about whether more follow.
+fn of_estimate(size: Estimate) -> Key? {
+  (unit, margin) = (1 << 44, 2 * size.error)
+  if margin < Int(size.digits.low % u64(unit)) < unit - margin {
+    of_digits(size, true)
+  } else {
+    none
+  }
+}
+
+// In these two, the first 84 bits of `size` are right, and `is_cut` says that more follow, even if
+// `size` doesn't show them.
+
+fn of_digits(size: Estimate, is_cut: Bool) -> Key {
+  exponent = size.twos + 127
+  if exponent > 1023 { return too_large }
+  if exponent >= -1022 { return of_normal(size, is_cut) }
+
+  dropped = 43 - 1022 - exponent
+  if dropped >= 128 { return too_small }
+  kept = size.digits.shr(dropped)
+  is_inexact = is_cut or kept.shl(dropped) != size.digits
+  Key { bits: kept.shr(32).low, tail: u32.wrap(kept.low) | u32(is_inexact) }
+}
+
+inline fn of_normal(size: Estimate, is_cut: Bool) -> Key {
+  U128 { high, low } = size.digits
+
+  // A normal double's leading bit isn't stored, but adding it in makes up the exponent's bias.
+  Key {
+    bits: (u64(size.twos + 127 + 1022) << 52) + (high >> 11),
+    tail: u32.wrap((high <<% 21) | (low >> 43)) | u32(is_cut | ((low <<% 21) != 0)),
+  }
+}
+
+// The key mustn't be zero's.
+pub inline fn Key.with_sign(self, is_negative: Bool) -> Key {
+  Key { bits: @bits | (u64(is_negative) << 63), tail: @tail }
+}
+
+pub inline fn Key.is_negative(self) -> Bool { @bits >= sign_bit }
+
+pub inline fn Key.is_finite(self) -> Bool { (@bits & ~sign_bit) < infinity_bits }
+
+pub inline fn Key.is_exact(self) -> Bool { (@tail & 1) == 0 }
+
+// Without its sign, a finite key stands for digits * 2^twos.
+pub inline fn Key.digits(self) -> i128 {
+  leading_bit = u64((@bits & infinity_bits) != 0) << 52
+  (i128((@bits & mantissa_mask) | leading_bit) << 32) | i128(@tail)
+}
+
+pub inline fn Key.twos(self) -> Int { max(Int((@bits >> 52) & 0x7ff), 1) - 1075 - 32 }
+
+// Rounds to the nearest double, and a tie to the even one.
+pub inline fn Key.nearest_double(self) -> F64 {
+  F64.from_bits(@bits + ((u64(@tail) + 0x7fff_ffff + (@bits & 1)) >> 32))
+}
+
+// The key's place among all keys, with zero's at 0 and NaN's last.
+pub inline fn Key.place(self) -> i128 {
+  size = (i128(@bits & ~sign_bit) << 32) | i128(@tail)
+  sign = i128(Int.wrap(@bits) >> 63)
+  (size ^ sign) - sign
+}
+
+// Whether the number may be at this point. A key's own point is three times its place, which leaves
+// room for two numbers with one key to be in either order.
+spec fn Key.allows(self, point: Int) -> Bool {
+  if @is_exact() { point == 3 * @place() } else { 3 * @place() - 3 < point < 3 * @place() + 3 }
+}
+
+// Returns none if the keys are the same, and may stand for different numbers.
+pub inline fn Key.compare(self, other: Key) -> Order? {
+  // An answer is right for any two numbers that the keys may stand for.
+  tested claim if result is some(order) {
+    every x: Int {
+      every y: Int {
+        if @allows(x) and other.allows(y) { order == order_of(x, y) }
+      }
+    }
+  }
+
+  tested claim if @place() != other.place() { result is not none }
+
+  (a, b) = (@place(), other.place())
+  if (a != b) | @is_exact() { Int(a > b) - Int(a < b) } else { none }
+}
