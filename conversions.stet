@@ -15,14 +15,11 @@ pub fn Converted.if_exact(take self) -> T? {
 
 // Rounds to the nearest double, and a tie to the even one. A finite number that would round to an
 // infinity is out of range, and one that's too small for any double is rounded to zero.
-pub fn Number.to_float(self) -> Converted<F64> {
-  if @bracket.low == @bracket.high { return :exact(bracket.float_at(@bracket.low)) }
-  size = @magnitude else panic("zero, the infinities and NaN are doubles")
-  around = if @is_negative() { @bracket.negated() } else { @bracket }
-  (rank, is_exact) = rounding.nearest_double(size, around)
-  if rank == bracket.infinity_rank { return :out_of_range }
-  nearest = bracket.float_at(rank)
-  converted(if @is_negative() { -nearest } else { nearest }, is_exact)
+pub inline fn Number.to_float(self) -> Converted<F64> {
+  found = @key()
+  nearest = found.nearest_double()
+  if not nearest.is_finite() and found.is_finite() { return :out_of_range }
+  converted(nearest, found.tail == 0)
 }
 
 // NaN and the infinities are out of range, here and in the conversions below.
@@ -48,7 +45,7 @@ pub data Fraction { numerator: Int, denominator: Int }
 pub fn Number.to_fraction(self, max_denominator: Int = Int.max_value()) -> Converted<Fraction> {
   require max_denominator >= 1
 
-  size = @magnitude else {
+  size = @magnitude() else {
     return if @is_finite() {
       :exact(Fraction { numerator: 0, denominator: 1 })
     } else {
@@ -65,7 +62,7 @@ pub fn Number.to_fraction(self, max_denominator: Int = Int.max_value()) -> Conve
 
 // Returns the rounded count and whether it's exact, or none if it's beyond any 64-bit type.
 fn Number.in_units(self, places: Int, mode: Round) -> (i128, Bool)? {
-  size = @magnitude else return if @is_finite() { (0, true) } else { none }
+  size = @magnitude() else return if @is_finite() { (0, true) } else { none }
   split = try rounding.split(size, places)
   is_away =
     split.rest is some(rest) and big.rounds_away(mode, @is_negative(), split.whole % 2 == 1, rest)

@@ -20,7 +20,7 @@ Number is Shown {
   fn text(self) -> Text {
     if @is_nan() { return "nan" }
     sign = if @is_negative() { "-" } else { "" }
-    size = @magnitude else return if @is_finite() { "0" } else { "{sign}inf" }
+    size = @magnitude() else return if @is_finite() { "0" } else { "{sign}inf" }
     "{sign}{magnitude_text(size)}"
   }
 }

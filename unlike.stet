@@ -9,9 +9,11 @@ pub module
 part conversions, lists, text
 
 import big { Integer, Nat }
-import ./core/bracket { Bracket }
+import u128 { U128 }
+import ./core/form { Denominator, Form, Tens }
 import ./core/fractions
-import ./core/magnitude { Long, Magnitude, PositiveNat }
+import ./core/key { Key }
+import ./core/magnitude { Magnitude, Word, long }
 import ./core/ordering
 import ./core/residue
 import ./core/rounding
@@ -22,13 +24,17 @@ pub type Order = magnitude.Order
 // The prime that hashes are remainders of, which is 2^61 - 1.
 pub const hash_prime: u64 = residue.prime
 
-// A number of any type. It allocates only if a part of it needs more than 64 bits.
-pub type Number {
-  // This has the sign, and settles all but the close calls.
-  bracket: Bracket,
-  // Zero, the infinities and NaN have none.
-  magnitude: Magnitude?,
-}
+// A number of any type, in 16 bytes. It allocates only if it's an integer or a decimal of about 25
+// digits or more, a decimal whose exponent is beyond about 300 either way, or a fraction whose
+// denominator is over 8 million or whose numerator needs more than 64 bits.
+pub type Number { stored: Stored }
+
+type Stored =
+  // A key and a form. They're taken apart so that the case's tag fits beside them.
+  | packed(u8, u16, u32, u64)
+  | boxed(Frozen<Boxed>)
+
+data Boxed { key: Key, magnitude: Magnitude }
 
 // `==` compares values, as `compare` does.
 pub Number is Equal {
@@ -42,24 +48,36 @@ ZeroDenominator is Shown {
 }
 
 // Takes an integer of any built-in type, with or without a sign.
-pub fn Number.integer(n: i128) -> Number {
-  word = word_of(n) else return Number.big_integer(Integer.from_i128(n))
-  if word == 0 { zero() } else { signed(n < 0, :binary(word, 0)) }
+pub inline fn Number.integer(n: i128) -> Number {
+  word = word_of(n) else return wide_decimal(n, 0)
+  if word == 0 { zero() } else { packed(key.of_word(word).with_sign(n < 0), form.binary) }
 }
 
 // Takes an F64 or an F32, at the exact value that it holds. Both zeros are zero.
-pub fn Number.float(x: F64) -> Number {
-  exact = bracket.of_float(x)
-  if x == 0.0 or not x.is_finite() { return Number { bracket: exact, magnitude: none } }
-  (significand, twos) = bracket.split_rank(exact.low.abs())
-  Number { bracket: exact, magnitude: Magnitude.binary(significand, twos) }
-}
+pub inline fn Number.float(x: F64) -> Number { packed(key.of_float(x), form.binary) }
 
 // The number coefficient * 10^exponent, so 12.50 is `Number.decimal(1250, -2)`.
-pub fn Number.decimal(coefficient: i128, exponent: Int) -> Number {
-  word =
-    word_of(coefficient) else return Number.big_decimal(Integer.from_i128(coefficient), exponent)
-  if word == 0 { zero() } else { signed(coefficient < 0, :decimal(word, exponent)) }
+pub inline fn Number.decimal(coefficient: i128, exponent: Int) -> Number {
+  if -form.coefficient_limit < coefficient < form.coefficient_limit
+      and coefficient != 0
+      and Tens.of(exponent) is some(tens)
+      and key.of_decimal(u128.wrap(absolute(coefficient)), tens) is some(size) {
+    return packed(size.with_sign(coefficient < 0), form.of_decimal(tens))
+  }
+
+  boxed_decimal(coefficient, exponent)
+}
+
+fn wide_decimal(coefficient: i128, exponent: Int) -> Number {
+  Number.decimal(coefficient, exponent)
+}
+
+fn boxed_decimal(coefficient: i128, exponent: Int) -> Number {
+  if coefficient == 0 { return zero() }
+  boxed(coefficient < 0, match word_of(coefficient) {
+    some(word) => :decimal(word, exponent)
+    none => long(Integer.from_i128(coefficient).magnitude, Nat.from_u64(1), exponent)
+  })
 }
 
 // Takes one of the language's own decimals, such as a `Decimal(2)`.
@@ -68,24 +86,27 @@ pub fn Number.fixed_point<D: Decimal>(amount: D) -> Number {
 }
 
 // Either part may be negative, and they needn't be in lowest terms.
-pub fn Number.fraction(numerator: i128, denominator: i128) -> Number fails ZeroDenominator {
+pub inline fn Number.fraction(numerator: i128, denominator: i128) -> Number fails ZeroDenominator {
   if denominator == 0 { fail ZeroDenominator {} }
   if numerator == 0 { return zero() }
   if word_of(numerator) is some(top) and word_of(denominator) is some(bottom) {
-    return signed((numerator < 0) != (denominator < 0), :fraction(top, bottom))
+    return word_fraction((numerator < 0) != (denominator < 0), top, bottom)
   }
 
   Number.big_fraction(Integer.from_i128(numerator), Integer.from_i128(denominator))
 }
 
+inline fn word_fraction(is_negative: Bool, top: Word, bottom: Word) -> Number {
+  denominator = Denominator.of(bottom) else return boxed(is_negative, :fraction(top, bottom))
+  size = key.of_quotient(U128 { low: top }, bottom, 0)
+  packed(size.with_sign(is_negative), form.of_fraction(top, denominator, size))
+}
+
 pub fn Number.big_integer(take n: Integer) -> Number { Number.big_decimal(n, 0) }
 
 pub fn Number.big_decimal(take coefficient: Integer, exponent: Int) -> Number {
-  if coefficient.is_zero() { return zero() }
-  signed(coefficient.negative, match coefficient.magnitude.to_u64() {
-    some(word) => :decimal(word, exponent)
-    none => long(coefficient.magnitude, Nat.from_u64(1), exponent)
-  })
+  if coefficient.to_i128() is some(n) { return wide_decimal(n, exponent) }
+  boxed(coefficient.negative, long(coefficient.magnitude, Nat.from_u64(1), exponent))
 }
 
 pub fn Number.big_fraction(take numerator: Integer, take denominator: Integer) -> Number
@@ -94,21 +115,28 @@ pub fn Number.big_fraction(take numerator: Integer, take denominator: Integer) -
   if numerator.is_zero() { return zero() }
   is_negative = numerator.negative != denominator.negative
   if numerator.magnitude.to_u64() is some(top) and denominator.magnitude.to_u64() is some(bottom) {
-    return signed(is_negative, :fraction(top, bottom))
+    return word_fraction(is_negative, top, bottom)
   }
 
-  signed(is_negative, long(numerator.magnitude, denominator.magnitude, 0))
+  boxed(is_negative, long(numerator.magnitude, denominator.magnitude, 0))
 }
 
 // Orders any two numbers by their true values. NaN equals itself, and comes after everything else.
-pub fn Number.compare(self, other: Number) -> Order {
-  @bracket.compare(other.bracket) else @compare_closely(other)
+pub inline fn Number.compare(self, other: Number) -> Order {
+  if @stored is :packed(_, _, _, _) and other.stored is :packed(_, _, _, _) {
+    (a, b) = (@key().place(), other.key().place())
+    if (a != b) | form.key_settles(@form(), other.form()) { return Int(a > b) - Int(a < b) }
+  }
+
+  @compare_closely(other)
 }
 
 fn Number.compare_closely(self, other: Number) -> Order {
-  // No bracket has zero or an infinity inside it, so two that overlap have the same sign too.
-  a = @magnitude else panic("zero, the infinities and NaN overlap nothing")
-  b = other.magnitude else panic("zero, the infinities and NaN overlap nothing")
+  if @key().compare(other.key()) is some(order) { return order }
+
+  // They have the same key, and so the same sign.
+  a = @magnitude() else panic("zero, the infinities and NaN have exact keys")
+  b = other.magnitude() else panic("zero, the infinities and NaN have exact keys")
   order = ordering.compare(a, b)
   if @is_negative() { -order } else { order }
 }
@@ -119,30 +147,51 @@ fn Number.compare_closely(self, other: Number) -> Order {
 //
 // Careful: a small integer hashes to itself, and anyone can make numbers whose hashes collide.
 pub fn Number.hash(self) -> u64 {
-  size = @magnitude else return if @is_finite() { 0 } else { hash_prime }
+  size = @magnitude() else return if @is_finite() { 0 } else { hash_prime }
   remainder = residue.of_magnitude(size) else return hash_prime
   if @is_negative() { residue.negated(remainder) } else { remainder }
 }
 
-pub fn Number.is_negative(self) -> Bool { @bracket.low < 0 }
+pub fn Number.is_negative(self) -> Bool { @key().is_negative() }
 
-pub fn Number.is_nan(self) -> Bool { @bracket.low == bracket.nan_rank }
+pub fn Number.is_nan(self) -> Bool { @key() == key.nan }
 
 // False only for NaN and the two infinities. A decimal that's too large for a double is finite.
-pub fn Number.is_finite(self) -> Bool { @magnitude is not none or @bracket.low == 0 }
+pub fn Number.is_finite(self) -> Bool { @key().is_finite() }
 
-fn zero() -> Number { Number.float(0.0) }
-
-inline fn signed(is_negative: Bool, take size: Magnitude) -> Number {
-  positive = bracket.of_magnitude(size)
-  Number { bracket: if is_negative { positive.negated() } else { positive }, magnitude: size }
+inline fn Number.key(self) -> Key {
+  match @stored {
+    :packed(_, _, tail, bits) => Key { bits, tail }
+    :boxed(parts) => parts.key
+  }
 }
 
-fn long(take numerator: PositiveNat, take denominator: PositiveNat, tens: Int) -> Magnitude {
-  :long(Frozen.of(Long { numerator, denominator, twos: 0, tens }))
+inline fn Number.form(self) -> Form {
+  :packed(low, high, _, _) = @stored else panic("it's packed")
+  (u32(high) << 8) | u32(low)
 }
+
+// Zero, the infinities and NaN have none.
+fn Number.magnitude(self) -> Magnitude? {
+  if @stored is :boxed(parts) { return parts.magnitude }
+  if @key() == key.zero or not @is_finite() { none } else { form.magnitude_of(@key(), @form()) }
+}
+
+inline fn packed(found: Key, written: Form) -> Number {
+  Number { stored: :packed(u8.wrap(written), u16(written >> 8), found.tail, found.bits) }
+}
+
+fn boxed(is_negative: Bool, take size: Magnitude) -> Number {
+  found = key.of_magnitude(size).with_sign(is_negative)
+  Number { stored: :boxed(Frozen.of(Boxed { key: found, magnitude: size })) }
+}
+
+inline fn zero() -> Number { packed(key.zero, form.binary) }
 
 // The absolute value, if it fits in a word.
-fn word_of(n: i128) -> u64? {
-  if n < -i128(u64.max_value()) { none } else { u64.of(n.abs()) }
+inline fn word_of(n: i128) -> u64? {
+  if n < -i128(u64.max_value()) { none } else { u64.of(absolute(n)) }
 }
+
+// This takes no branch, since a column's signs are often hard to predict.
+inline fn absolute(n: i128) -> i128 { (n ^ (n >> 127)) - (n >> 127) }

@@ -29,6 +29,10 @@ pub data Long { numerator: PositiveNat, denominator: PositiveNat, twos: Twos, te
 // The same, for a magnitude whose numerator and denominator are one word each.
 pub data Short { numerator: Word, denominator: Word = 1, twos: Twos = 0, tens: Int = 0 }
 
+pub fn long(take numerator: PositiveNat, take denominator: PositiveNat, tens: Int) -> Magnitude {
+  :long(Frozen.of(Long { numerator, denominator, twos: 0, tens }))
+}
+
 pub fn Magnitude.short(self) -> Short? {
   match self {
     :binary(numerator, twos) => Short { numerator, twos }

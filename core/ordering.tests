@@ -1,6 +1,7 @@
 import big { Nat }
 import random
-import ../tests/samples { any_magnitude, long, magnitude_near, value_of }
+import ./magnitude { long }
+import ../tests/samples { any_magnitude, magnitude_near, value_of }
 
 fn expect_true_order(a: Magnitude, b: Magnitude) {
   truth = value_of(a).compare(value_of(b))

@@ -2,26 +2,7 @@
 
 import big { Nat }
 import u128 { U128 }
-import ./bracket { Bracket, Rank, split_rank }
 import ./magnitude { Magnitude, Order, scale_of, scaled_up, word_product }
-import ./ordering
-
-// Returns the rank of the nearest double, and whether that's the magnitude's exact value. `around`
-// is its bracket, which isn't a single double.
-pub fn nearest_double(size: Magnitude, around: Bracket) -> (Rank, Bool) {
-  rank =
-    around.low + (around.high - around.low).partition_point(i => rounds_above(size, around.low + i))
-  if rank == around.low or rank == around.high { return (rank, false) }
-  (significand, twos) = split_rank(rank)
-  (rank, ordering.compare(size, :binary(significand, twos)) == 0)
-}
-
-// Whether it's past the point halfway to the next double, or is at that point and the next is even.
-fn rounds_above(size: Magnitude, rank: Rank) -> Bool {
-  (significand, twos) = split_rank(rank)
-  order = ordering.compare(size, :binary(2 * significand + 1, twos - 1))
-  order > 0 or (order == 0 and significand % 2 == 1)
-}
 
 // A whole part, and how what's left compares with a half. That's none if nothing is left.
 pub data Split { whole: u64, rest: Order? }

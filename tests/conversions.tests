@@ -1,5 +1,6 @@
 import random
 import unlike { Converted, Number }
+import ./everyday { everyday_crowd, everyday_near }
 import ./numbers { Sample, any_sample, sample_near }
 import ./plain { Ratio, divided, is_multiple, power, whole }
 import ./samples { any_exponent, any_word }
@@ -76,6 +77,18 @@ test "integers and decimals are rounded rightly in each mode, near wholes and ha
 
     halves = whole(any_word(edit rng)).over(whole([1, -1, 2, -2][rng.below(4)]))
     expect_right_rounding(sample_near(edit rng, halves.over(power(10, places))), places)
+  }
+}
+
+test "everyday numbers are converted as the plain version converts them" (seed: Int) {
+  var rng = random.new(seed)
+  for written in everyday_crowd(edit rng) {
+    expect_nearest_double(written.sample)
+    places = rng.below(22) - 1
+    expect_right_rounding(written.sample, places)
+
+    halves = whole(any_word(edit rng)).over(whole([1, -1, 2, -2][rng.below(4)]))
+    expect_right_rounding(everyday_near(edit rng, halves.over(power(10, places))).sample, places)
   }
 }
 

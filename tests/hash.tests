@@ -1,6 +1,7 @@
 import big { Integer, Nat }
 import random
 import unlike { Number, hash_prime }
+import ./everyday { everyday_crowd }
 import ./numbers { Sample, crowd }
 import ./plain { is_multiple, ratio }
 
@@ -24,7 +25,7 @@ fn expect_true_remainder(sample: Sample) {
 
 test "a hash is the value's remainder, so equal numbers hash alike" (seed: Int) {
   var rng = random.new(seed)
-  samples = crowd(edit rng)
+  samples = crowd(edit rng) + everyday_crowd(edit rng).map(written => written.sample)
   for a in samples {
     expect_true_remainder(a)
     for b in samples {

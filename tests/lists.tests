@@ -30,7 +30,7 @@ test sorted_line {
   "nan 2e400 inf 1e-400 0 -inf 1e400 -1e-400 -1e400" => "-inf -1e400 -1e-400 0 1e-400 1e400 2e400 inf nan"
   "1.0000000000000000001 1.0 2/2 0.9999999999999999999 1" => "0.9999999999999999999 1.0 2/2 1 1.0000000000000000001"
 
-  // The long half's bracket starts below the others, and it still has to keep its place.
+  // The long half is stored in another way, and it still has to keep its place.
   "0.5 0.500000000000000000000000000000000000000 1/2" => "0.5 0.500000000000000000000000000000000000000 1/2"
 }
 

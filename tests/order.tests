@@ -1,17 +1,41 @@
 import big { Integer }
 import random
 import unlike { Number, ZeroDenominator }
-import ./numbers { crowd }
+import ./everyday { everyday_crowd }
+import ./numbers { Sample, crowd }
 
-test "numbers compare as their true values do" (seed: Int) {
-  var rng = random.new(seed)
-  samples = crowd(edit rng)
+fn expect_true_order(samples: [Sample]) {
   for a in samples {
     expect a.number.is_negative() == a.value.numerator.negative
     for b in samples {
       expect a.number.compare(b.number) == a.value.compare(b.value)
     }
   }
+}
+
+test "numbers compare as their true values do" (seed: Int) {
+  var rng = random.new(seed)
+  expect_true_order(crowd(edit rng))
+  expect_true_order(everyday_crowd(edit rng).map(written => written.sample))
+}
+
+test "numbers that share their first 85 bits stay apart" {
+  most: i128 = 8_999_999_999_999_999_999_999_999
+  expect_true_order(
+    [
+      everyday.fraction(8, 9),
+      everyday.fraction(16, 18),
+      everyday.decimal(8_888_888_888_888_888_888_888_889, -25),
+      everyday.decimal(88_888_888_888_888_888_888_888_889, -26),
+      everyday.decimal(888_888_888_888_888_888_888_888_889, -27),
+      everyday.fraction(18_446_744_073_709_551_615, 8_000_001),
+      everyday.decimal(2_305_842_720_983_353_828_955_771, -12),
+      everyday.decimal(most - 1, -9),
+      everyday.decimal(most, -9),
+      everyday.decimal(most + 1, -9),
+      everyday.decimal(most * 100 + 1, -11),
+    ].map(written => written.sample)
+  )
 }
 
 test "values that are the same double stay apart, and in a transitive order" {

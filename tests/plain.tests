@@ -57,3 +57,20 @@ pub fn Ratio.plus(self, other: Ratio) -> Ratio {
   sum = @numerator.mul(other.denominator).add(other.numerator.mul(@denominator))
   ratio(sum, @denominator.mul(other.denominator))
 }
+
+pub fn decimal_text(coefficient: Integer, tens: Int) -> Text {
+  if coefficient.is_zero() { return "0" }
+  if coefficient.negative { return "-{decimal_text(coefficient.neg(), tens)}" }
+  digits = coefficient.decimal()
+  if tens == 0 { return digits }
+  if tens > 0 or tens < -digits.size - 6 { return "{digits}e{tens}" }
+  point = digits.size + tens
+  if point > 0 { "{digits[..point]}.{digits[point..]}" } else { "0.{"0".repeat(-point)}{digits}" }
+}
+
+// A finite double is a whole number over 2^places, so it has that many decimal places.
+pub fn float_text(x: F64) -> Text {
+  value = of_float(x)
+  places = value.denominator.magnitude.bit_length() - 1
+  decimal_text(value.numerator.mul(Integer.from_int(5).pow(places)), -places)
+}

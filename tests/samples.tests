@@ -3,7 +3,7 @@
 
 import big { Integer, Nat }
 import random { Rng }
-import ../core/magnitude { Long, Magnitude }
+import ../core/magnitude { Long, Magnitude, long }
 import ./plain { Ratio, power, ratio, whole }
 
 pub fn between(edit rng: Rng, low: Int, high: Int) -> Int { low + rng.below(high - low + 1) }
@@ -109,10 +109,6 @@ pub fn magnitude_near(edit rng: Rng, value: Ratio) -> Magnitude {
       }
     }
   }
-}
-
-pub fn long(numerator: Nat, denominator: Nat, tens: Int) -> Magnitude {
-  :long(Frozen.of(Long { numerator, denominator, twos: 0, tens }))
 }
 
 fn word_of(n: Integer) -> u64? {

@@ -1,5 +1,6 @@
 import random
 import unlike { Number }
+import ./everyday { everyday_crowd }
 import ./numbers { any_sample }
 
 test "a number's text parses to the same value" (seed: Int) {
@@ -13,6 +14,24 @@ test "a number's text parses to the same value" (seed: Int) {
 test "so does a float's, and a decimal's of any exponent" (x: F64, coefficient: i128, tens: Int) {
   expect Number.parse("{Number.float(x)}") == Number.float(x)
   expect Number.parse("{Number.decimal(coefficient, tens)}") == Number.decimal(coefficient, tens)
+}
+
+test "an everyday number is written as the plain version writes it, and read back" (seed: Int) {
+  var rng = random.new(seed)
+  for written in everyday_crowd(edit rng) {
+    expect "{written.sample.number}" == written.text
+    expect rewritten(written.text) == written.text
+    expect Number.parse(written.text) == written.sample.number
+  }
+}
+
+test "a decimal keeps its digits on both sides of each limit on packing" {
+  limit: i128 = 9_000_000_000_000_000_000_000_000
+  written = everyday.decimal(
+    each(1, -1, 1 << 64, limit - 1, 1 - limit, limit),
+    each(-301, -300, -28, -27, 0, 27, 28, 280, 281),
+  )
+  expect "{written.sample.number}" == written.text
 }
 
 fn rewritten(text: Str) -> Text { "{Number.parse(text)}" }
