@@ -59,6 +59,52 @@ fn decimal_text(digits: Str, tens: Int) -> Text {
 //
 // The time grows faster than the number of digits, so limit the size of text that you don't trust.
 pub fn Number.parse(text: Str) -> Number fails ParseError {
+  parse_everyday(text.bytes) else parse_any(text)
+}
+
+// Reads a decimal with no exponent, or a fraction of two words, without allocating. Returns none
+// for anything else, valid or not.
+inline fn parse_everyday(bytes: [u8]) -> Number? {
+  is_negative = (try bytes.first()) == '-'
+  start = Size(Int(is_negative))
+  (whole, point) = numerals.read_run(bytes, start, 0)
+  if point == start or point - start > numerals.most_in_word { return none }
+  if point == bytes.size { return Number.integer(with_sign(is_negative, whole)) }
+
+  if bytes[point] == '/' {
+    (bottom, end) = numerals.read_run(bytes, point + 1, 0)
+    if end < bytes.size or end - point - 1 > numerals.most_in_word { return none }
+    if whole == 0 or bottom == 0 { return none }
+    return word_fraction(is_negative, u64(whole), u64(bottom))
+  }
+
+  if bytes[point] != '.' { return none }
+  places = bytes.size - point - 1
+  if point - start + places > most_packed_digits
+      and parse_double(u64(whole), bytes, point + 1) is some(x) {
+    return Number.float(if is_negative { -x } else { x })
+  }
+
+  if point - start + places > numerals.most_in_two_words { return none }
+  (coefficient, end) = numerals.read_run(bytes, point + 1, whole)
+  if end < bytes.size { none } else { Number.decimal(with_sign(is_negative, coefficient), -places) }
+}
+
+const most_packed_digits = 25
+
+// A double that's written with all of its digits would otherwise be a long decimal. It's read as
+// the double only if that's written in just the same way, with no zeros at its end.
+fn parse_double(whole: u64, bytes: [u8], start: Size) -> F64? {
+  places = bytes.size - start
+  if places > 128 or bytes[bytes.size - 1] != '5' { return none }
+  part = try numerals.read_binary_fraction(bytes, start)
+  if whole != 0 and whole.bit_width() + places > 53 { return none }
+  significand = part.shr(128 - places).bit_or(U128 { low: whole }.shl(min(places, 64)))
+  if significand.bit_width() > 53 { return none }
+  F64(significand.low) * F64.from_bits(u64(1023 - places) << 52)
+}
+
+fn parse_any(text: Str) -> Number fails ParseError {
   (is_negative, rest) = split_sign(text)
   if rest.equals_no_case_ascii("nan") { return Number.float(F64.nan()) }
   if rest.equals_no_case_ascii("inf") or rest.equals_no_case_ascii("infinity") {

@@ -10,6 +10,7 @@ part conversions, lists, text
 
 import big { Integer, Nat }
 import u128 { U128 }
+import ./core/numerals
 import ./core/form { Denominator, Form, Tens }
 import ./core/fractions
 import ./core/key { Key }
@@ -193,5 +194,11 @@ inline fn word_of(n: i128) -> u64? {
   if n < -i128(u64.max_value()) { none } else { u64.of(absolute(n)) }
 }
 
-// This takes no branch, since a column's signs are often hard to predict.
-inline fn absolute(n: i128) -> i128 { (n ^ (n >> 127)) - (n >> 127) }
+// These take no branch, since a column's signs are often hard to predict.
+
+inline fn absolute(n: i128) -> i128 { with_sign(n < 0, n) }
+
+inline fn with_sign(is_negative: Bool, n: i128) -> i128 {
+  mask = -i128(Int(is_negative))
+  (n ^ mask) - mask
+}

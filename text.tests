@@ -1,0 +1,43 @@
+import random
+import sim
+import ./tests/everyday { any_everyday }
+
+// The general parser is the plain version of the fast one.
+fn expect_same_parse(text: Str) {
+  fast = parse_everyday(text.bytes) else return
+  general = parse_any(text)
+  expect fast == general and "{fast}" == "{general}"
+}
+
+test "the fast parser agrees with the general one, on numbers and on damaged ones" (seed: Int) {
+  var rng = random.new(seed)
+  for _ in 0..20 {
+    text = any_everyday(edit rng).text
+    expect_same_parse(text)
+
+    at = rng.below(text.size + 1)
+    extra = ["0", "5", "9", "000000000", ".", "/", ":", "-", "+", "e", " ", "٣"][rng.below(12)]
+    expect_same_parse(text[..at])
+    expect_same_parse("{text}{extra}")
+    expect_same_parse("{text[..at]}{extra}{text[at..]}")
+    expect_same_parse("{text[..at]}{extra}{text[min(at + 1, text.size)..]}")
+  }
+}
+
+test "it agrees on any bytes" (text: Text) { expect_same_parse(text) }
+
+test "it agrees on runs of every length" {
+  (left, right) = ("9".repeat(each(0..22)), "9".repeat(each(0..40)))
+  for mark in [".", "/"] { expect_same_parse("{left}{mark}{right}") }
+}
+
+test "everyday text is parsed without allocating" {
+  text = each(
+    "-7",
+    "1700000000000000001",
+    "-999999.990000000000000000",
+    "22/7",
+    "0.1000000000000000055511151231257827021181583404541015625",
+  )
+  expect sim.bytes_allocated(() => { _ = Number.parse(text) }) == 0
+}
