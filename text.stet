@@ -68,29 +68,35 @@ inline fn parse_everyday(bytes: [u8]) -> Number? {
   is_negative = (try bytes.first()) == '-'
   start = Size(Int(is_negative))
   (whole, point) = numerals.read_run(bytes, start, 0)
-  if point == start or point - start > numerals.most_in_word { return none }
-  if point == bytes.size { return Number.integer(with_sign(is_negative, whole)) }
+  if point == start or point - start > most_in_word { return none }
+  if point == bytes.size {
+    return if whole == 0 { zero() } else { word_integer(is_negative, whole) }
+  }
 
+  after = bytes.size - point - 1
   if bytes[point] == '/' {
     (bottom, end) = numerals.read_run(bytes, point + 1, 0)
-    if end < bytes.size or end - point - 1 > numerals.most_in_word { return none }
-    if whole == 0 or bottom == 0 { return none }
-    return word_fraction(is_negative, u64(whole), u64(bottom))
+    if end < bytes.size or after > most_in_word or whole == 0 or bottom == 0 { return none }
+    return word_fraction(is_negative, whole, bottom)
   }
 
   if bytes[point] != '.' { return none }
-  places = bytes.size - point - 1
-  if point - start + places > most_packed_digits
-      and parse_double(u64(whole), bytes, point + 1) is some(x) {
-    return Number.float(if is_negative { -x } else { x })
+  digit_count = point - start + after
+  if digit_count <= most_in_word {
+    (coefficient, end) = numerals.read_run(bytes, point + 1, whole)
+    if end < bytes.size { return none }
+    return if coefficient == 0 { zero() } else { short_decimal(is_negative, coefficient, after) }
   }
 
-  if point - start + places > numerals.most_in_two_words { return none }
-  (coefficient, end) = numerals.read_run(bytes, point + 1, whole)
-  if end < bytes.size { none } else { Number.decimal(with_sign(is_negative, coefficient), -places) }
-}
+  if after > most_in_word {
+    x = try parse_double(whole, bytes, point + 1)
+    return Number.float(F64.from_bits(x.bits() | (u64(is_negative) << 63)))
+  }
 
-const most_packed_digits = 25
+  (part, end) = numerals.read_run(bytes, point + 1, 0)
+  if end < bytes.size { return none }
+  any_decimal(with_sign(is_negative, i128(whole) * word_tens[after] + part), -after)
+}
 
 // A double that's written with all of its digits would otherwise be a long decimal. It's read as
 // the double only if that's written in just the same way, with no zeros at its end.

@@ -10,10 +10,10 @@ part conversions, lists, text
 
 import big { Integer, Nat }
 import u128 { U128 }
-import ./core/numerals
-import ./core/form { Denominator, Form, Tens }
+import ./core/numerals { most_in_word, word_tens }
+import ./core/form { Denominator, Form, Tens, coefficient_limit }
 import ./core/fractions
-import ./core/key { Key }
+import ./core/key { FewPlaces, Key }
 import ./core/magnitude { Magnitude, Word, long }
 import ./core/ordering
 import ./core/residue
@@ -50,8 +50,12 @@ ZeroDenominator is Shown {
 
 // Takes an integer of any built-in type, with or without a sign.
 pub inline fn Number.integer(n: i128) -> Number {
-  word = word_of(n) else return wide_decimal(n, 0)
-  if word == 0 { zero() } else { packed(key.of_word(word).with_sign(n < 0), form.binary) }
+  if Int.of(n) is some(small) and small != 0 { return word_integer(small < 0, size_of(small)) }
+  if u64.of(n) is some(word) and word != 0 { word_integer(false, word) } else { any_decimal(n, 0) }
+}
+
+inline fn word_integer(is_negative: Bool, word: Word) -> Number {
+  packed(key.of_word(word).with_sign(is_negative), form.binary)
 }
 
 // Takes an F64 or an F32, at the exact value that it holds. Both zeros are zero.
@@ -59,26 +63,32 @@ pub inline fn Number.float(x: F64) -> Number { packed(key.of_float(x), form.bina
 
 // The number coefficient * 10^exponent, so 12.50 is `Number.decimal(1250, -2)`.
 pub inline fn Number.decimal(coefficient: i128, exponent: Int) -> Number {
-  if -form.coefficient_limit < coefficient < form.coefficient_limit
-      and coefficient != 0
-      and Tens.of(exponent) is some(tens)
-      and key.of_decimal(u128.wrap(absolute(coefficient)), tens) is some(size) {
-    return packed(size.with_sign(coefficient < 0), form.of_decimal(tens))
+  if Int.of(coefficient) is some(n) and n != 0 and -18 <= exponent <= 0 {
+    return short_decimal(n < 0, size_of(n), -exponent)
   }
 
-  boxed_decimal(coefficient, exponent)
+  any_decimal(coefficient, exponent)
 }
 
-fn wide_decimal(coefficient: i128, exponent: Int) -> Number {
-  Number.decimal(coefficient, exponent)
+inline fn short_decimal(is_negative: Bool, coefficient: Word, places: FewPlaces) -> Number {
+  packed(key.of_short_decimal(coefficient, places).with_sign(is_negative), form.of_decimal(-places))
 }
 
-fn boxed_decimal(coefficient: i128, exponent: Int) -> Number {
+fn any_decimal(coefficient: i128, exponent: Int) -> Number {
   if coefficient == 0 { return zero() }
-  boxed(coefficient < 0, match word_of(coefficient) {
-    some(word) => :decimal(word, exponent)
-    none => long(Integer.from_i128(coefficient).magnitude, Nat.from_u64(1), exponent)
-  })
+  is_negative = coefficient < 0
+  digits = u128.wrap(with_sign(is_negative, coefficient))
+  if digits.less(coefficient_limit)
+      and Tens.of(exponent) is some(tens)
+      and key.of_decimal(digits, tens) is some(size) {
+    return packed(size.with_sign(is_negative), form.of_decimal(tens))
+  }
+
+  boxed_decimal(is_negative, digits, exponent)
+}
+
+fn boxed_decimal(is_negative: Bool, digits: U128, exponent: Int) -> Number {
+  boxed(is_negative, magnitude.decimal(digits, exponent))
 }
 
 // Takes one of the language's own decimals, such as a `Decimal(2)`.
@@ -89,6 +99,14 @@ pub fn Number.fixed_point<D: Decimal>(amount: D) -> Number {
 // Either part may be negative, and they needn't be in lowest terms.
 pub inline fn Number.fraction(numerator: i128, denominator: i128) -> Number fails ZeroDenominator {
   if denominator == 0 { fail ZeroDenominator {} }
+  if Int.of(numerator) is some(n) and Int.of(denominator) is some(d) and n != 0 and d > 0 {
+    return word_fraction(n < 0, size_of(n), u64(d))
+  }
+
+  any_fraction(numerator, denominator)
+}
+
+fn any_fraction(numerator: i128, denominator: i128) -> Number fails ZeroDenominator {
   if numerator == 0 { return zero() }
   if word_of(numerator) is some(top) and word_of(denominator) is some(bottom) {
     return word_fraction((numerator < 0) != (denominator < 0), top, bottom)
@@ -99,14 +117,14 @@ pub inline fn Number.fraction(numerator: i128, denominator: i128) -> Number fail
 
 inline fn word_fraction(is_negative: Bool, top: Word, bottom: Word) -> Number {
   denominator = Denominator.of(bottom) else return boxed(is_negative, :fraction(top, bottom))
-  size = key.of_quotient(U128 { low: top }, bottom, 0)
+  size = key.of_fraction(top, bottom)
   packed(size.with_sign(is_negative), form.of_fraction(top, denominator, size))
 }
 
 pub fn Number.big_integer(take n: Integer) -> Number { Number.big_decimal(n, 0) }
 
 pub fn Number.big_decimal(take coefficient: Integer, exponent: Int) -> Number {
-  if coefficient.to_i128() is some(n) { return wide_decimal(n, exponent) }
+  if coefficient.to_i128() is some(n) { return Number.decimal(n, exponent) }
   boxed(coefficient.negative, long(coefficient.magnitude, Nat.from_u64(1), exponent))
 }
 
@@ -190,15 +208,19 @@ fn boxed(is_negative: Bool, take size: Magnitude) -> Number {
 inline fn zero() -> Number { packed(key.zero, form.binary) }
 
 // The absolute value, if it fits in a word.
-inline fn word_of(n: i128) -> u64? {
-  if n < -i128(u64.max_value()) { none } else { u64.of(absolute(n)) }
+fn word_of(n: i128) -> u64? {
+  if n < -i128(u64.max_value()) { none } else { u64.of(n.abs()) }
 }
 
 // These take no branch, since a column's signs are often hard to predict.
 
-inline fn absolute(n: i128) -> i128 { with_sign(n < 0, n) }
+inline fn size_of(n: Int) -> u64 {
+  mask = u64.wrap(n >> 63)
+  (u64.wrap(n) ^ mask) -% mask
+}
 
+// The least i128 stays as it is, which is its absolute value once it's read as unsigned.
 inline fn with_sign(is_negative: Bool, n: i128) -> i128 {
-  mask = -i128(Int(is_negative))
-  (n ^ mask) - mask
+  mask = i128(-Int(is_negative))
+  (n ^ mask) -% mask
 }

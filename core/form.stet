@@ -1,11 +1,10 @@
 // How a number was written, in 24 bits. With its key, that's enough to get an everyday number back,
 // since only one coefficient or numerator is close enough to the key.
 
-import big { Nat }
 import u128 { U128 }
 import ./estimate
 import ./key { Key }
-import ./magnitude { Magnitude, Word, long }
+import ./magnitude { Magnitude, Word }
 
 // The lowest bit is set if the number is loose. The rest is a code: 0 for a float or an integer,
 // then one for each exponent of a decimal, and then one for each denominator of a fraction.
@@ -16,7 +15,7 @@ import ./magnitude { Magnitude, Word, long }
 pub type Form = u32 where it < 1 << 24
 
 // A key is off by less than one part in 2^84, so it gives these coefficients to within a half.
-pub const coefficient_limit: i128 = 9_000_000_000_000_000_000_000_000
+pub const coefficient_limit: U128 = u128.wrap(9_000_000_000_000_000_000_000_000)
 
 // With these exponents, every such decimal is in the range of normal doubles.
 pub type Tens = Int where -300 <= it <= 280
@@ -56,11 +55,7 @@ pub fn magnitude_of(found: Key, form: Form) -> Magnitude {
       dropped = if found.tail == 0 { 32 } else { -found.twos() }
       :binary(digits.shr(dropped).low, found.twos() + dropped)
     }
-    :decimal(tens) => {
-      n = u128.wrap(size.times_power_of_ten(-tens).rounded())
-      if n.high == 0 { return :decimal(n.low, tens) }
-      long(Nat.from_limbs([n.low, n.high]), Nat.from_u64(1), tens)
-    }
+    :decimal(tens) => magnitude.decimal(u128.wrap(size.times_power_of_ten(-tens).rounded()), tens)
     :fraction(d) => :fraction(u64(size.times(estimate.of_words(U128 { low: d })).rounded()), d)
   }
 }

@@ -1,6 +1,8 @@
 // A number's sign, its bit length and its first 85 bits. Equal numbers have the same key whatever
 // their types, and a greater number never has a smaller one.
 
+import arrays
+import big { Nat }
 import u128 { U128, mul_wide }
 import ./estimate { Estimate }
 import ./magnitude { Magnitude, Order, Twos, Word, order_of, scale_of, word_fives }
@@ -26,10 +28,56 @@ pub inline fn of_float(x: F64) -> Key {
   if x.is_nan() { nan } else { Key { bits: (x + 0.0).bits(), tail: 0 } }
 }
 
-pub inline fn of_word(word: Word) -> Key { of_normal(estimate.of_words(U128 { low: word }), false) }
+pub inline fn of_word(word: Word) -> Key {
+  zeros = word.leading_zeros()
+  top = word <<% zeros
+  Key { bits: (u64(63 + 1022 - zeros) << 52) + (top >> 11), tail: u32.wrap(top <<% 21) }
+}
+
+// One over a divisor, rounded up to 128 bits. `exponent` is that of its leading bit.
+data Reciprocal { digits: U128, exponent: Int where -64 <= it <= 0 }
+
+pub type FewPlaces = Int where 0 <= it <= 18
+pub type SmallDivisor = u64 where 0 < it <= 1000
+
+const over_tens: [Reciprocal; 19] = arrays.filled_by(places => reciprocal(u64(10).pow(places)))
+const over_small: [Reciprocal; 1000] = arrays.filled_by(i => reciprocal(u64(i + 1)))
+
+fn reciprocal(divisor: Word) -> Reciprocal {
+  width = (divisor - 1).bit_width()
+  scaled = Nat.from_u64(1).shl(127 + width).add(Nat.from_u64(divisor - 1))
+  limbs = (scaled.div_rem(Nat.from_u64(divisor)) else panic("a word isn't zero")).quotient.limbs
+  Reciprocal { digits: U128 { high: limbs[1], low: limbs[0] }, exponent: -width }
+}
+
+// The key of n / 10^places.
+pub inline fn of_short_decimal(n: Word, places: FewPlaces) -> Key {
+  of_product(n, over_tens[places])
+}
+
+pub inline fn of_fraction(n: Word, d: Word) -> Key {
+  if SmallDivisor.of(d) is some(small) { return of_product(n, over_small[small - 1]) }
+  of_quotient(U128 { low: n }, d, 0)
+}
+
+// The product's two leading words are off by less than 1, and are exact if the quotient fits in
+// them. The key drops 43 or 44 of their bits. As the divisor's odd part is below 2^42, a quotient
+// that the key doesn't hold exactly is more than 2 from any that it does, so the error never shows.
+inline fn of_product(n: Word, factor: Reciprocal) -> Key {
+  zeros = n.leading_zeros()
+  top = n <<% zeros
+  product =
+    mul_wide(top, factor.digits.high).wrapping_add(U128 { low: top.mul_high(factor.digits.low) })
+
+  // This doubles the product if its top bit is clear, and takes no branch.
+  top_bit = product.high >> 63
+  mask = top_bit -% 1
+  digits = product.wrapping_add(U128 { high: product.high & mask, low: product.low & mask })
+  of_normal(Estimate { digits, twos: factor.exponent + Int(top_bit) - zeros - 64, error: 0 }, false)
+}
 
 // The key of n / d * 2^twos, which has to be in the range of normal doubles. n is below 2^127.
-pub inline fn of_quotient(n: U128, d: Word, twos: Int) -> Key {
+inline fn of_quotient(n: U128, d: Word, twos: Int) -> Key {
   top = estimate.of_words(n, twos)
   zeros = d.leading_zeros()
   divisor = d <<% zeros
@@ -64,7 +112,7 @@ fn of_scientific(n: U128, tens: Int) -> Key? {
 }
 
 pub fn of_magnitude(size: Magnitude) -> Key {
-  if size is :fraction(n, d) { return of_quotient(U128 { low: n }, d, 0) }
+  if size is :fraction(n, d) { return of_fraction(n, d) }
   scale = scale_of(size.bit_length(), size.tens())
   if scale.low >= 1024 { return too_large }
   if scale.high <= -1106 { return too_small }
@@ -75,7 +123,7 @@ fn by_leading_words(size: Magnitude) -> Key? {
   match size {
     :binary(n, twos) => of_digits(estimate.of_words(U128 { low: n }, twos), false)
     :decimal(n, tens) => of_decimal(U128 { low: n }, tens)
-    :fraction(n, d) => of_quotient(U128 { low: n }, d, 0)
+    :fraction(n, d) => of_fraction(n, d)
     :long(long) => {
       ratio = estimate.of_nat(long.numerator).over(estimate.of_nat(long.denominator))
       of_estimate(Estimate { ..ratio, twos: ratio.twos + long.twos }.times_power_of_ten(long.tens))

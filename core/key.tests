@@ -1,6 +1,9 @@
+import big
 import random
 import ../tests/plain { Ratio, divided, is_multiple, power, whole }
-import ../tests/samples { any_magnitude, any_nat, between, magnitude_near, rough_log2, value_of }
+import ../tests/samples {
+  any_magnitude, any_nat, any_word, between, magnitude_near, rough_log2, value_of,
+}
 
 // Finds the last bit that a key keeps, and divides by that.
 fn plain_key(value: Ratio) -> Key {
@@ -51,6 +54,38 @@ test "keys hold where doubles begin, end and change their spacing" (seed: Int) {
   }
 
   expect_true_key(magnitude_near(edit rng, plain.of_float(F64.max_value())))
+}
+
+test "multiplying by a reciprocal gives the key that dividing does" (seed: Int) {
+  var rng = random.new(seed)
+  n = any_word(edit rng)
+  for d in 1..=1001 {
+    expect of_fraction(n, u64(d)) == of_quotient(U128 { low: n }, u64(d), 0)
+  }
+
+  expect of_word(n) == of_quotient(U128 { low: n }, 1, 0)
+  for places in 0..=18 {
+    fives = word_fives[places]
+    for top in [n, max(n - n % fives, fives), u64.max_value()] {
+      expect of_short_decimal(top, places) == of_quotient(U128 { low: top }, fives, -places)
+    }
+  }
+}
+
+// These leave remainders of 1, 2, -1 and -2, so they're as close to an exact key as any can be.
+test "the reciprocal's error doesn't show on the closest calls" {
+  fives = word_fives[18]
+  inverse = big.pow_mod(
+    Nat.from_u64(fives / 2 + 1),
+    Nat.from_u64(u64(each(60..64))),
+    Nat.from_u64(fives),
+  )?.to_u64() else panic("it's below 5^18")
+  step = inverse * each(u64(1), 2) % fives
+  for multiple in (1 << 21) - 3..(1 << 21) + 3 {
+    for n in [u64(multiple) * fives + step, u64(multiple) * fives - step] {
+      expect of_short_decimal(n, 18) == plain_key(whole(n).times(power(10, -18)))
+    }
+  }
 }
 
 test "a float's key splits into that float" (x: F64) {

@@ -33,6 +33,11 @@ pub fn long(take numerator: PositiveNat, take denominator: PositiveNat, tens: In
   :long(Frozen.of(Long { numerator, denominator, twos: 0, tens }))
 }
 
+pub fn decimal(coefficient: U128, tens: Int) -> Magnitude {
+  if coefficient.high == 0 { return :decimal(coefficient.low, tens) }
+  long(Nat.from_limbs([coefficient.low, coefficient.high]), Nat.from_u64(1), tens)
+}
+
 pub fn Magnitude.short(self) -> Short? {
   match self {
     :binary(numerator, twos) => Short { numerator, twos }

@@ -1,27 +1,27 @@
 // Reads and writes decimal digits eight at a time, as the bytes of one word. The first digit is in
 // the lowest byte.
 
+import arrays
 import u128 { U128 }
 
-// Any number of this many digits fits in a u64, or in an i128.
+// Any number of this many digits fits in a u64.
 pub const most_in_word = 19
-pub const most_in_two_words = 38
+
+pub const word_tens: [u64; 20] = arrays.filled_by(n => u64(10).pow(n))
 
 const ascii_zeros: u64 = 0x3030_3030_3030_3030
-const powers_of_ten: List<u64> = List.filled_by(9, n => u64(10).pow(n))
 
 // Appends the run of digits at `start` to those of `leading`, and returns that and where the run
-// ends. The number wraps, so it's only right if it has at most `most_in_two_words` digits.
-pub inline fn read_run(bytes: [u8], start: Size, leading: i128) -> (i128, Size) {
+// ends. The number wraps, so it's only right if it has at most `most_in_word` digits.
+pub inline fn read_run(bytes: [u8], start: Size, leading: u64) -> (u64, Size) {
   var n = leading, at = start
   loop {
-    word = word_at(bytes, at)
-    count = strays_in(word ^ ascii_zeros).trailing_zeros() >> 3
+    word = word_at(bytes, at) ^ ascii_zeros
+    count = strays_in(word).trailing_zeros() >> 3
 
     // Shifting out what follows the digits leaves zeros before them.
     padding = 32 - 4 * count
-    n = n *% i128(powers_of_ten[count])
-      +% i128(value_of((word ^ ascii_zeros) <<% padding <<% padding))
+    n = n *% word_tens[count] +% value_of(word <<% padding <<% padding)
     at += count
     if (count < 8) | (at == bytes.size) { return (n, at) }
   }
