@@ -4,29 +4,40 @@
 part of unlike
 
 // Sorts in ascending order. Equal numbers keep their order.
-pub fn sort(edit numbers: List<Number>) {
-  numbers = sorted_positions(numbers).map(at => numbers[at])
-}
+pub fn sort(edit numbers: List<Number>) { numbers = sorted(numbers, Sizes {}) }
 
 // Returns the positions of the numbers, from the least number's to the greatest's, as for sorting a
 // table by one column. Equal numbers keep their order.
-pub fn sorted_positions(numbers: [Number]) -> List<Size> {
-  var entries =
-    List.filled_by(numbers.size, at => SortEntry { rank: Int(numbers[at].key().place() >> 32), at })
-  entries.sort_by_int(entry => entry.rank)
-  var positions: List<Size> = entries.map(entry => entry.at)
+pub fn sorted_positions(numbers: [Number]) -> List<Size> { positions_by_value(numbers, Sizes {}) }
 
-  // That's the right order, except within each run of numbers between the same two doubles.
-  var start: Size = 0
-  for run in entries.chunks_by(entry => entry.rank) {
-    if run.size > 1 {
-      sort_exactly(edit positions[start..start + run.size], numbers)
-    }
+fn sorted(column: [Number], sizes: Sizes) -> List<Number> {
+  in_order(column, sizes, zero(), (_, number) => number)
+}
 
-    start += run.size
+fn positions_by_value(column: [Number], sizes: Sizes) -> List<Size> {
+  in_order(column, sizes, Size(0), (at, _) => at)
+}
+
+// Lists what `pick` makes of each position and its number, from the least number to the greatest.
+inline fn in_order<T: Owned + Copy>(
+  column: [Number],
+  sizes: Sizes,
+  blank: T,
+  pick: pure fn(Size, Number) -> T,
+) -> List<T> {
+  if column.size <= sizes.bucket {
+    return ranking_of(column).order.map(i => pick(Size(i), column[Int(i)]))
   }
 
-  positions
+  deal = Deal(column, splitters_for(column, [], sizes), sizes)
+  var picked = List.filled(column.size, blank)
+  parallel.parts(edit picked, deal.bounds(), (bucket, edit part) => {
+    positions = deal.positions_in(bucket)
+    numbers = deal.numbers_at(positions)
+    for k, i in ranking_of(numbers).order { part[k] = pick(positions[Int(i)], numbers[Int(i)]) }
+  })
+
+  picked
 }
 
 // For each number, returns the position of the first one that equals it, which may be its own.
@@ -45,9 +56,9 @@ pub fn first_equals(numbers: [Number]) -> List<Size> {
 
   // Anyone can make unequal numbers that hash alike, and searching a list of those would take
   // quadratic time. So they're sorted, which puts the equal ones together.
-  in_order = sorted_positions(collided.map(at => numbers[at])).map(i => collided[i])
-  for i in 1..in_order.size {
-    (before, at) = (in_order[i - 1], in_order[i])
+  by_value = sorted_positions(collided.map(at => numbers[at])).map(i => collided[i])
+  for i in 1..by_value.size {
+    (before, at) = (by_value[i - 1], by_value[i])
     if numbers[before] == numbers[at] { firsts[at] = firsts[before] }
   }
 
@@ -88,13 +99,4 @@ pub fn join(left: [Number], right: [Number]) -> List<(Size, Size)> {
   }
 
   pairs
-}
-
-data SortEntry { rank: Int, at: Size }
-
-fn sort_exactly(edit positions: [Size], numbers: [Number]) {
-  positions.sort_with((a, b) => {
-    order = numbers[a].compare(numbers[b])
-    order < 0 or (order == 0 and a < b)
-  })
 }

@@ -6,10 +6,12 @@
 
 pub module
 
-part conversions, lists, text
+part buckets, conversions, lists, ranking, text
 
 import big { Integer, Nat }
+import parallel
 import u128 { U128 }
+import sorted/numbers as vector_sorts { sort_u64s }
 import ./core/numerals { most_in_word, word_tens }
 import ./core/form { Denominator, Form, Tens, coefficient_limit }
 import ./core/fractions
@@ -18,6 +20,7 @@ import ./core/magnitude { Magnitude, Word, long }
 import ./core/ordering
 import ./core/residue
 import ./core/rounding
+import ./core/splitters { Splitters, lanes }
 
 // -1, 0 or 1, as one number is less than, equal to or greater than another.
 pub type Order = magnitude.Order
@@ -148,6 +151,13 @@ pub inline fn Number.compare(self, other: Number) -> Order {
   }
 
   @compare_closely(other)
+}
+
+// Whether the keys and forms alone show that the two are equal.
+inline fn Number.is_plainly(self, other: Number) -> Bool {
+  if @stored is :boxed(_) or other.stored is :boxed(_) { return false }
+  (a, b) = (@key(), other.key())
+  (a.bits == b.bits) & (a.tail == b.tail) & form.key_settles(@form(), other.form())
 }
 
 fn Number.compare_closely(self, other: Number) -> Order {

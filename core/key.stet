@@ -208,6 +208,19 @@ pub inline fn Key.place(self) -> i128 {
   (size ^ sign) - sign
 }
 
+// The leading word of the key, in a form that never falls as the number rises.
+pub inline fn Key.rank(self) -> u64 { @bits ^ (@sign_mask() | sign_bit) }
+
+// How far the key is above the rank `low`, to 64 bits, leaving out `zeros` leading bits that are 0.
+pub inline fn Key.leading_bits_above(self, low: u64, zeros: Int) -> u64 {
+  require 0 <= zeros < 64
+
+  rest = u64(@tail ^ u32.wrap(@sign_mask())) << 31
+  ((@rank() - low) <<% zeros) | (rest >> (63 - zeros))
+}
+
+inline fn Key.sign_mask(self) -> u64 { u64.wrap(Int.wrap(@bits) >> 63) }
+
 // Whether the number may be at this point. A key's own point is three times its place, which leaves
 // room for two numbers with one key to be in either order.
 spec fn Key.allows(self, point: Int) -> Bool {
