@@ -18,6 +18,8 @@ type Deal { column: [Number], block_size: Size, bucket_count: Size, blocks: List
 // Bucket b has the places from bounds[b] up to bounds[b + 1], which ascend.
 data Block { places: List<u16>, bounds: List<u32> }
 
+fn Block.places_in(self, bucket: Size) -> [u16] { @places[@bounds[bucket]..@bounds[bucket + 1]] }
+
 // Chooses buckets that suit the two columns together.
 fn splitters_for(left: [Number], right: [Number], sizes: Sizes) -> Splitters {
   total = left.size + right.size
@@ -90,9 +92,7 @@ fn Deal.positions_in(self, bucket: Size) -> List<Size> {
   positions.reserve(count)
   for k, block in @blocks {
     first = Size(k * @block_size)
-    for place in block.places[block.bounds[bucket]..block.bounds[bucket + 1]] {
-      positions.push(first + place)
-    }
+    for place in block.places_in(bucket) { positions.push(first + place) }
   }
 
   positions
@@ -104,4 +104,49 @@ fn Deal.numbers_at(self, positions: [Size]) -> List<Number> {
     column.prefetch(positions[min(i + lookahead, positions.size - 1)])
     column[positions[i]]
   })
+}
+
+// Has `answer` give an item for each number of a bucket, from their positions and the numbers
+// themselves, and returns those items in the column's order.
+inline fn Deal.map<T: Plain>(
+  self,
+  blank: T,
+  answer: pure fn([Size], [Number]) -> List<T>,
+) -> List<T> {
+  answers = parallel.filled_by(@bucket_count, bucket => {
+    positions = @positions_in(bucket)
+    ByBlock { items: answer(positions, @numbers_at(positions)), bounds: @block_bounds_in(bucket) }
+  })
+
+  var items = List.filled(@column.size, blank)
+  items.parallel_chunks(@block_size, (start, edit part) => {
+    k = start / @block_size
+    var dealt = List<T>()
+    dealt.reserve(part.size)
+    for found in answers { dealt.extend(found.of_block(k)) }
+    for i, place in @blocks[k].places { part[place] = dealt[i] }
+  })
+
+  items
+}
+
+// What was found in one bucket. Block k's share is from bounds[k] up to bounds[k + 1].
+data ByBlock<T> { items: List<T>, bounds: List<Int> }
+
+fn ByBlock.of_block(self, k: Size) -> [T] { @items[@bounds[k]..@bounds[k + 1]] }
+
+// Where each block's numbers start in a bucket, and then the bucket's size.
+fn Deal.block_bounds_in(self, bucket: Size) -> List<Int> {
+  bounds_of(@blocks.map(block => Int(block.bounds[bucket + 1] - block.bounds[bucket])))
+}
+
+// Where parts of these sizes start when they're laid end to end, and then where the last one ends.
+fn bounds_of(sizes: [Int]) -> List<Int> {
+  var bounds = List.filled(sizes.size + 1, 0), end = 0
+  for i, size in sizes {
+    end += size
+    bounds[i + 1] = end
+  }
+
+  bounds
 }

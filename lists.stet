@@ -1,4 +1,4 @@
-// Sorts, joins and removes duplicates. Number isn't a Map's key or Ordered, since the language
+// Sorts, groups and removes duplicates. Number isn't a Map's key or Ordered, since the language
 // would then go by its fields.
 
 part of unlike
@@ -42,61 +42,47 @@ inline fn in_order<T: Owned + Copy>(
 
 // For each number, returns the position of the first one that equals it, which may be its own.
 // That's a key for grouping by value.
-pub fn first_equals(numbers: [Number]) -> List<Size> {
-  var first_by_hash = Map<u64, Size>(), firsts = List<Size>(), collided = List<Size>()
-  for at, number in numbers {
-    first = first_by_hash.get_or_insert(number.hash(), at)
-    if first == at or numbers[first] == number {
-      firsts.push(first)
-    } else {
-      firsts.push(at)
-      collided.push(at)
-    }
-  }
-
-  // Anyone can make unequal numbers that hash alike, and searching a list of those would take
-  // quadratic time. So they're sorted, which puts the equal ones together.
-  by_value = sorted_positions(collided.map(at => numbers[at])).map(i => collided[i])
-  for i in 1..by_value.size {
-    (before, at) = (by_value[i - 1], by_value[i])
-    if numbers[before] == numbers[at] { firsts[at] = firsts[before] }
-  }
-
-  firsts
-}
+pub fn first_equals(numbers: [Number]) -> List<Size> { first_positions(numbers, Sizes {}) }
 
 // Returns the first number of each value, in the order that they came.
-pub fn without_duplicates(numbers: [Number]) -> List<Number> {
-  var kept = List<Number>()
-  for at, first in first_equals(numbers) {
-    if first == at { kept.push(numbers[at]) }
-  }
+pub fn without_duplicates(numbers: [Number]) -> List<Number> { distinct_in(numbers, Sizes {}) }
+
+fn first_positions(column: [Number], sizes: Sizes) -> List<Size> {
+  if column.size <= sizes.bucket { return ranking_of(column).first_indexes() }
+  deal = Deal(column, splitters_for(column, [], sizes), sizes)
+  deal.map(
+    Size(0),
+    (positions, numbers) => ranking_of(numbers).first_indexes().map(i => positions[i]),
+  )
+}
+
+fn distinct_in(column: [Number], sizes: Sizes) -> List<Number> {
+  marked_in(column, first_marks(column, sizes), sizes)
+}
+
+// Says for each position whether its number is the first of its value.
+fn first_marks(column: [Number], sizes: Sizes) -> List<Bool> {
+  if column.size <= sizes.bucket { return ranking_of(column).first_marks() }
+  deal = Deal(column, splitters_for(column, [], sizes), sizes)
+  deal.map(false, (_, numbers) => ranking_of(numbers).first_marks())
+}
+
+fn marked_in(column: [Number], marks: [Bool], sizes: Sizes) -> List<Number> {
+  bounds = bounds_of(marks.chunks(sizes.block).map(block => block.count(mark => mark)))
+  var kept = List.filled(bounds[bounds.size - 1], zero())
+  parallel.parts(edit kept, bounds, (k, edit part) => {
+    copy_marked(column.chunk_up_to(k, sizes.block), marks.chunk_up_to(k, sizes.block), edit part)
+  })
 
   kept
 }
 
-// Returns each pair of positions (i, j) at which left[i] equals right[j], in ascending order.
-pub fn join(left: [Number], right: [Number]) -> List<(Size, Size)> {
-  // With the right side first, a number that has a match there is led to the earliest one.
-  var both = copy right
-  both.extend(left)
-  firsts = first_equals(both)
-
-  // Each number on the right is linked to the next that equals it, or else to the end.
-  var next = List<Size>.filled(right.size, right.size)
-  for j in reverse 0..right.size {
-    first = firsts[j]
-    if first != j { (next[j], next[first]) = (next[first], j) }
+// A number that isn't marked is written too, and then overwritten, which saves a branch.
+fn copy_marked(numbers: [Number], marks: [Bool], edit kept: [Number]) {
+  var count = 0, i = 0
+  while count < kept.size {
+    kept[count] = numbers[i]
+    count += Int(marks[i])
+    i += 1
   }
-
-  var pairs = List<(Size, Size)>()
-  for i, first in firsts[right.size..] {
-    var j = first
-    while j < right.size {
-      pairs.push((i, j))
-      j = next[j]
-    }
-  }
-
-  pairs
 }

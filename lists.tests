@@ -28,3 +28,42 @@ test "sorting by buckets agrees with a stable sort of the true values" (seed: In
   expect positions_by_value(column, sizes) == expected
   expect texts(sorted(column, sizes)) == expected.map(at => "{column[at]}")
 }
+
+fn is_same(a: Sample, b: Sample) -> Bool { a.value.compare(b.value) == 0 }
+
+fn expect_plain_groups(samples: [Sample], sizes: Sizes) {
+  column = column_of(samples)
+  var firsts = List<Size>(), kept = List<Number>()
+  for at, sample in samples {
+    first = samples.find_where(other => is_same(other, sample)) else panic("it equals itself")
+    firsts.push(first)
+    if first == at { kept.push(sample.number) }
+  }
+
+  expect first_positions(column, sizes) == firsts
+  expect texts(distinct_in(column, sizes)) == texts(kept)
+}
+
+fn expect_plain_join(left: [Sample], right: [Sample], sizes: Sizes) {
+  var expected = List<Pair>()
+  for i, a in left {
+    for j, b in right {
+      if is_same(a, b) { expected.push((i, j)) }
+    }
+  }
+
+  expect joined(column_of(left), column_of(right), sizes) == expected
+}
+
+test "grouping by buckets agrees with a search from the start" (seed: Int) {
+  var rng = random.new(seed)
+  (samples, sizes) = (any_samples(edit rng), any_sizes(edit rng))
+  expect_plain_groups(samples, sizes)
+}
+
+test "joining by buckets finds what two nested loops do" (seed: Int) {
+  var rng = random.new(seed)
+  var left = any_samples(edit rng)
+  right = left.split_off(rng.below(left.size + 1))
+  expect_plain_join(left, right, any_sizes(edit rng))
+}

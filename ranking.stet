@@ -6,6 +6,24 @@ part of unlike
 // keep their order. `is_first[k]` says that the number at `order[k]` is the first of its value.
 data Ranking { order: List<u64>, is_first: List<Bool> }
 
+// For each index, that of the first number that equals it.
+fn Ranking.first_indexes(self) -> List<Size> {
+  var firsts = List<Size>.filled(@order.size, 0), first: u64 = 0
+  for k, i in @order {
+    first = if @is_first[k] { i } else { first }
+    firsts[Int(i)] = Size(first)
+  }
+
+  firsts
+}
+
+// `is_first`, by index.
+fn Ranking.first_marks(self) -> List<Bool> {
+  var marks = List.filled(@order.size, false)
+  for k, i in @order { marks[Int(i)] = @is_first[k] }
+  marks
+}
+
 simd fn ranking_of(numbers: [Number]) -> Ranking {
   var low = u64.max_value(), high: u64 = 0
   for number in numbers {

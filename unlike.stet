@@ -6,7 +6,7 @@
 
 pub module
 
-part buckets, conversions, lists, ranking, text
+part buckets, conversions, joins, lists, ranking, text
 
 import big { Integer, Nat }
 import parallel
