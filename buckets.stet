@@ -8,6 +8,12 @@ part of unlike
 // Tests use small sizes, so that a short column has many blocks and buckets.
 data Sizes { block: Int where 1 <= it <= 1 << 16 = 1 << 16, bucket: Int where it >= 1 = 4096 }
 
+data Run { start: Size = 0, end: Size = 0 }
+
+fn Sizes.block_span(self, k: Size, column_size: Size) -> Run {
+  Run { start: k * @block, end: min((k + 1) * @block, column_size) }
+}
+
 const samples_per_bucket = 8
 
 // How many numbers ahead a bucket starts to load the ones that it gathers.

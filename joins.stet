@@ -10,6 +10,13 @@ pub fn join(left: [Number], right: [Number]) -> List<(Size, Size)> { joined(left
 fn joined(left: [Number], right: [Number], sizes: Sizes) -> List<Pair> {
   if left.is_empty() or right.is_empty() { return [] }
   if left.size + right.size <= sizes.bucket { return short_join(left, right) }
+  if rises_in(left, sizes) is some(on_left) and rises_in(right, sizes) is some(on_right) {
+    return merge_join(
+      Ascending { numbers: left, rises: on_left },
+      Ascending { numbers: right, rises: on_right },
+      sizes,
+    )
+  }
 
   links = links_by_bucket(left, right, sizes)
   bounds =
@@ -28,8 +35,6 @@ fn short_join(left: [Number], right: [Number]) -> List<Pair> {
 
   pairs
 }
-
-data Run { start: Size = 0, end: Size = 0 }
 
 // The numbers on the right are indexed first, and then those on the left. For each of the latter,
 // `runs` says where in `order` to find the ones on the right that equal it.

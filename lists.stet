@@ -49,6 +49,14 @@ pub fn without_duplicates(numbers: [Number]) -> List<Number> { distinct_in(numbe
 
 fn first_positions(column: [Number], sizes: Sizes) -> List<Size> {
   if column.size <= sizes.bucket { return ranking_of(column).first_indexes() }
+  if rises_in(column, sizes) is some(rises) {
+    var first: Size = 0
+    return List.filled_by(rises.size, at => {
+      first = max(first, at * Int(rises[at]))
+      first
+    })
+  }
+
   deal = Deal(column, splitters_for(column, [], sizes), sizes)
   deal.map(
     Size(0),
@@ -63,6 +71,7 @@ fn distinct_in(column: [Number], sizes: Sizes) -> List<Number> {
 // Says for each position whether its number is the first of its value.
 fn first_marks(column: [Number], sizes: Sizes) -> List<Bool> {
   if column.size <= sizes.bucket { return ranking_of(column).first_marks() }
+  if rises_in(column, sizes) is some(rises) { return rises }
   deal = Deal(column, splitters_for(column, [], sizes), sizes)
   deal.map(false, (_, numbers) => ranking_of(numbers).first_marks())
 }

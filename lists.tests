@@ -67,3 +67,24 @@ test "joining by buckets finds what two nested loops do" (seed: Int) {
   right = left.split_off(rng.below(left.size + 1))
   expect_plain_join(left, right, any_sizes(edit rng))
 }
+
+// Sorts the samples, and then now and then swaps two of them.
+fn nearly_sorted(edit rng: Rng, take samples: List<Sample>) -> List<Sample> {
+  samples.sort_with((a, b) => a.value.compare(b.value) < 0)
+  if samples.size > 1 and rng.below(4) == 0 {
+    at = rng.below(samples.size - 1)
+    samples.swap(at, at + 1)
+  }
+
+  samples
+}
+
+test "sorted and nearly sorted columns are grouped and joined as any others are" (seed: Int) {
+  var rng = random.new(seed)
+  var samples = any_samples(edit rng)
+  rest = samples.split_off(rng.below(samples.size + 1))
+  (left, right) = (nearly_sorted(edit rng, samples), nearly_sorted(edit rng, rest))
+  sizes = any_sizes(edit rng)
+  expect_plain_groups(left, sizes)
+  expect_plain_join(left, right, sizes)
+}

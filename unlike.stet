@@ -6,7 +6,7 @@
 
 pub module
 
-part buckets, conversions, joins, lists, ranking, text
+part ascending, buckets, conversions, joins, lists, ranking, text
 
 import big { Integer, Nat }
 import parallel
