@@ -175,10 +175,16 @@ fn Number.compare_closely(self, other: Number) -> Order {
 // lowest denominator is a multiple of the prime.
 //
 // Careful: a small integer hashes to itself, and anyone can make numbers whose hashes collide.
-pub fn Number.hash(self) -> u64 {
-  size = @magnitude() else return if @is_finite() { 0 } else { hash_prime }
-  remainder = residue.of_magnitude(size) else return hash_prime
-  if @is_negative() { residue.negated(remainder) } else { remainder }
+pub inline fn Number.hash(self) -> u64 {
+  if @stored is :boxed(parts) { return parts.hash() }
+  found = @key()
+  if not found.is_finite() { return hash_prime }
+  residue.with_sign(found.is_negative(), residue.of_packed(found, @form()))
+}
+
+fn Boxed.hash(self) -> u64 {
+  remainder = residue.of_magnitude(@magnitude) else return hash_prime
+  residue.with_sign(@key.is_negative(), remainder)
 }
 
 pub fn Number.is_negative(self) -> Bool { @key().is_negative() }

@@ -3,8 +3,8 @@
 
 import u128 { U128 }
 import ./estimate
-import ./key { Key }
-import ./magnitude { Magnitude, Word }
+import ./key { Divisor, Key }
+import ./magnitude { Magnitude, Word, word_fives }
 
 // The lowest bit is set if the number is loose. The rest is a code: 0 for a float or an integer,
 // then one for each exponent of a decimal, and then one for each denominator of a fraction.
@@ -22,7 +22,7 @@ pub type Tens = Int where -300 <= it <= 280
 pub type Denominator = u64 where 0 < it < (1 << 23) - first_fraction_code
 
 const whole_decimal_code = 301
-const first_fraction_code = 600
+pub const first_fraction_code = 600
 
 pub const binary: Form = 0
 
@@ -44,6 +44,16 @@ pub inline fn spelling(form: Form) -> Spelling {
   if code == 0 { return :binary }
   if code <= first_fraction_code { return :decimal(code - whole_decimal_code) }
   :fraction(u64(code - first_fraction_code))
+}
+
+// What a number has to be multiplied by, to leave only a power of two below the line. Returns none
+// for a decimal whose exponent is positive, or below -18.
+pub fn divisor_of(form: Form) -> Divisor? {
+  match spelling(form) {
+    :binary => 1
+    :decimal(tens) => if -18 <= tens <= 0 { word_fives[-tens] } else { none }
+    :fraction(d) => d
+  }
 }
 
 // The magnitude as it was written. It mustn't be zero, an infinity or NaN.

@@ -196,6 +196,30 @@ pub inline fn Key.digits(self) -> i128 {
 
 pub inline fn Key.twos(self) -> Int { max(Int((@bits >> 52) & 0x7ff), 1) - 1075 - 32 }
 
+// A key's digits times one of these fit in an i128.
+pub type Divisor = u64 where 0 < it < 1 << 42
+
+// A divisor, and the bits of a product that are worth at least twice as much as it.
+pub data Rounder { divisor: Divisor, kept_bits: u64 }
+
+pub inline fn rounder(divisor: Divisor) -> Rounder {
+  Rounder { divisor, kept_bits: ~((u64(1) << (2 * divisor - 1).bit_width()) - 1) }
+}
+
+// Without its sign, the number is exactly result / divisor * 2^twos. It has to be a packed number,
+// and the divisor that of its form.
+//
+// The digits are off by less than 1, so their product is off by less than the divisor. The true
+// product is a numerator of at most 83 bits followed by zeros, so rounding to those restores it.
+pub inline fn Key.numerator_over(self, by: Rounder) -> U128 {
+  raised = @digits_times(by.divisor).wrapping_add(U128 { low: by.divisor })
+  U128 { high: raised.high, low: raised.low & by.kept_bits }
+}
+
+pub inline fn Key.digits_times(self, factor: Divisor) -> U128 {
+  u128.wrap(@digits()).wrapping_mul(U128 { low: factor })
+}
+
 // Rounds to the nearest double, and a tie to the even one.
 pub inline fn Key.nearest_double(self) -> F64 {
   F64.from_bits(@bits + ((u64(@tail) + 0x7fff_ffff + (@bits & 1)) >> 32))

@@ -2,6 +2,8 @@
 // remainder depends only on the value, and a power of any size takes a few steps.
 
 import big { Nat }
+import ./form { Form }
+import ./key { Key, Rounder }
 import ./magnitude { Magnitude, PositiveNat, Word }
 
 // As 2^61 is 1 more than this, reducing is a shift and an add, and doubling rotates 61 bits.
@@ -30,8 +32,46 @@ pub fn of_magnitude(magnitude: Magnitude) -> Residue? {
   }
 }
 
-pub fn negated(r: Residue) -> Residue {
-  if r == 0 { 0 } else { prime - r }
+data Inverted { by: Rounder, inverse: Residue }
+
+// Each form up to that of a fraction with this denominator has its divisor in a table.
+const largest_inverted = 1000
+
+const tabled_forms: List<Inverted?> = List.filled_by(
+  form.first_fraction_code + largest_inverted + 1,
+  code => form.divisor_of(u32(code) << 1)
+    .map(divisor => Inverted { by: key.rounder(divisor), inverse: inverse(divisor) }),
+)
+
+const tabled_inverses: List<Residue> = List.filled_by(largest_inverted, i => inverse(u64(i + 1)))
+
+// The residue of a finite, packed number's magnitude. The common forms all take the same steps.
+pub inline fn of_packed(found: Key, written: Form) -> Residue {
+  if tabled_forms.get(written >> 1) is some(some(inverted)) { return of_key(found, inverted) }
+  of_untabled(found, written)
+}
+
+fn of_untabled(found: Key, written: Form) -> Residue {
+  if form.spelling(written) is :fraction(divisor) {
+    return of_key(found, Inverted { by: key.rounder(divisor), inverse: inverse_by_table(divisor) })
+  }
+
+  of_magnitude(form.magnitude_of(found, written)) else panic("the prime doesn't divide ten")
+}
+
+inline fn of_key(found: Key, inverted: Inverted) -> Residue {
+  n = found.numerator_over(inverted.by)
+  folded = (n.low & prime) + (n.shr(61).low & prime) + (n.high >> 58)
+
+  // Whole turns change nothing, and a remainder is quicker to find if it can't be negative.
+  doubled(multiply(of_word(folded), inverted.inverse), found.twos() + 19 * 61)
+}
+
+// This takes no branch on the sign, which is often hard to predict.
+pub inline fn with_sign(is_negative: Bool, r: Residue) -> Residue {
+  tested claim result == if is_negative { (prime - r) % prime } else { r }
+
+  if r == 0 { 0 } else { r ^ (prime * u64(is_negative)) }
 }
 
 fn of_word_fraction(numerator: Word, denominator: Word) -> Residue? {
@@ -93,24 +133,41 @@ fn doubled(r: Residue, twos: Int) -> Residue {
 }
 
 fn divide(top: Residue, bottom: Residue) -> Residue? {
-  if bottom == 0 { none } else { multiply(top, inverse(bottom)) }
+  if bottom == 0 { none } else { multiply(top, inverse_by_table(bottom)) }
 }
 
-// Euclid's algorithm, which takes few steps for a small denominator, as most are.
 fn inverse(r: Residue) -> Residue {
   require r > 0
 
   tested claim result * r % prime == 1
 
+  small_multiple(r, 1).factor
+}
+
+// The table saves the last steps, which are half of them for a denominator near a million.
+fn inverse_by_table(r: Residue) -> Residue {
+  require r > 0
+
+  tested claim result * r % prime == 1
+
+  multiple = small_multiple(r, largest_inverted)
+  multiply(multiple.factor, tabled_inverses[multiple.product - 1])
+}
+
+// Modulo the prime, some residue times `factor` is `product`.
+data Multiple { factor: Residue, product: Int }
+
+// Finds a product from 1 to `limit` by Euclid's algorithm, which takes few steps for a small r.
+inline fn small_multiple(r: Residue, limit: Int) -> Multiple {
   // Modulo the prime, each of the two numbers is r times its factor.
   var larger = Int(prime), smaller = Int(r), larger_factor = 0, smaller_factor = 1
-  while smaller > 1 {
+  while smaller > limit {
     quotient = larger / smaller
     (larger, smaller) = (smaller, larger % smaller)
     (larger_factor, smaller_factor) = (smaller_factor, larger_factor - quotient * smaller_factor)
   }
 
-  u64(if smaller_factor < 0 { smaller_factor + Int(prime) } else { smaller_factor })
+  Multiple { factor: u64(smaller_factor + Int(prime) * Int(smaller_factor < 0)), product: smaller }
 }
 
 fn power_of_ten(tens: Int) -> Residue {

@@ -34,6 +34,13 @@ test "a hash is the value's remainder, so equal numbers hash alike" (seed: Int) 
   }
 }
 
+test "the widest packed numerators are recovered, on both sides of each table's end" {
+  widest: i128 = 8_999_999_999_999_999_999_999_999
+  top = each(widest, 2 - widest, i128(1))
+  expect_true_remainder(everyday.decimal(top, each(1, 0, -1, -17, -18, -19)).sample)
+  expect_true_remainder(everyday.fraction((1 << 64) - 1, each(1, 1000, 1001, 8_388_007)).sample)
+}
+
 test "the prime may be a factor of either part of a fraction, or of both" {
   powers = [0, 1, 2, 3, 7, 8, 21].map(n => Integer.from_i128(prime).pow(n))
   numerator = each(powers).mul_int(each(-3, 8))
