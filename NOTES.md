@@ -5,6 +5,7 @@ SPEC.md is silent on these. Each has the answer that the package gives today.
 - **Where does NaN go?** The order has to be transitive, so every NaN equals every other, and comes after positive infinity, as in PostgreSQL. So NaNs join with each other.
 - **Is -0.0 a value of its own?** No. It's zero, and it converts back to 0.0 with nothing reported lost.
 - **Which binary floats?** Doubles, and singles, which widen to doubles exactly. So only a decimal can have an enormous exponent, which may be any 64-bit integer.
+- **Must the package's own join and removal of duplicates use the hash?** They don't. They go by the order, which is faster and can't be slowed by colliding hashes. `hash` is for a caller's own tables, which agree with them.
 
 ## Rules that must always hold
 1. Two numbers compare as their true values do, whatever their types. So the order is transitive, and different values never look equal.

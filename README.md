@@ -35,25 +35,26 @@ demo/main.stet joins, deduplicates and sorts two columns. Build it with `stet bu
 | `unlike.without_duplicates(numbers)`, `first_equals(numbers)` | Keeps the first of each value, or says where it is. |
 | `unlike.join(left, right)` | Lists the pairs of positions that hold equal values. |
 
-Both zeros are zero. NaN equals itself, and comes after infinity. A Number can't be a Map's key: group by `first_equals`, which takes n log n comparisons at worst, even if someone has made the hashes collide.
+Both zeros are zero. NaN equals itself, and comes after infinity. A Number can't be a Map's key: group by `first_equals`, which takes n log n comparisons at worst. The calls on lists use all cores for a long column, and give the same answers on any number of them.
 
-## How it compares
-Each step runs only if those before it can't tell.
+## How it works
+A Number is 16 bytes: a *key*, which has its sign, its bit length and its first 85 bits, and a *form*, which says how it was written. That's enough to get an everyday number back exactly. Only a longer one allocates.
 
-| Step | Time |
-|-|-|
-| Each number carries two doubles that it lies between, so one test tries signs, bit lengths and the first 53 bits. | 2 ns |
-| The shared power of ten is canceled, and bit lengths are tried at any size. Numbers of one word are then cross multiplied in 128 bits. | 23 ns |
-| The leading words are multiplied, and rounded outward. | 41 ns |
-| The whole numbers are cross multiplied. By now the exponents differ by no more than the digits and a double's range allow. | 120 ns and up |
+Each step of a comparison runs only if those before it can't tell.
+1. The keys are compared. If they're the same, the forms usually show that the numbers are equal.
+2. The shared power of ten is canceled, and bit lengths are tried at any size. Numbers of one word are then cross multiplied in 128 bits.
+3. The leading words are multiplied, and rounded outward.
+4. The whole numbers are cross multiplied. By now the exponents differ by no more than the digits and a double's range allow.
 
-Making an everyday number takes 6 to 10 ns. Hashing takes 5 ns, or 40 to 230 ns for a fraction. A million mixed numbers are sorted in about 60 ms, and deduplicated in about 90 ms. bench/main.stet gave these times, on one core of a Xeon.
+To sort, group or join a long column, it's dealt into buckets by value, and each bucket is sorted in one core's cache. Columns that are already sorted are grouped and joined by merging.
+
+bench/reconcile.stet times the reconciling of two columns of 3 million numbers, and bench/main.stet times single calls.
 
 ## What's proved
-- When the first step decides, it's right for any two numbers between those doubles, and it always decides if there's a gap between the two pairs. That a number is between its doubles is only tested.
+- When two keys alone decide, they're right for any two numbers that they may stand for, and different keys always decide. That a number gets the right key, and that forms can show two numbers to be equal, is only tested.
 - The shortcuts by bit lengths, single words and leading words never allocate.
 - A product or a quotient of leading words is rounded outward.
 - The last step compares the exact cross products, for the difference of exponents that it's given.
 - The hash's reduction of a word, and its multiplication, are right modulo the prime.
 
-The rest is only tested, which includes that `compare` as a whole is exact and transitive, that equal values hash alike, and that conversions report their losses. Comparisons, hashes, conversions, sorts and joins are checked against plain fractions of big integers (tests/plain.tests), on numbers that are drawn to be close or equal. Exponents at both ends of an Int have tests of their own, and test/large.stet runs numbers of 200,000 digits and columns whose hashes all collide. Overflows and indexes that aren't proved are checked at run time.
+The rest is only tested, which includes that `compare` as a whole is exact and transitive, that equal values hash alike, and that conversions report their losses. Comparisons, hashes, conversions, sorts and joins are checked against plain fractions of big integers (tests/plain.tests), on numbers that are drawn to be close or equal. lists.tests does so with tiny buckets, so that short columns take the paths of long ones. Exponents at both ends of an Int have tests of their own, and test/large.stet runs numbers of 200,000 digits and columns whose hashes all collide. Overflows and indexes that aren't proved are checked at run time.

@@ -1,5 +1,5 @@
 // Runs the inputs that are too large for a test: very long digits, and long columns whose hashes or
-// brackets are all the same. Quadratic work on any of them would take many minutes.
+// keys are all the same. Quadratic work on any of them would take many minutes.
 
 import big { Integer }
 import unlike { Fraction, Number }
