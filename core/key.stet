@@ -254,7 +254,7 @@ spec fn Key.allows(self, point: Int) -> Bool {
 // Returns none if the keys are the same, and may stand for different numbers.
 pub inline fn Key.compare(self, other: Key) -> Order? {
   // An answer is right for any two numbers that the keys may stand for.
-  tested claim if result is some(order) {
+  claim if result is some(order) {
     every x: Int {
       every y: Int {
         if @allows(x) and other.allows(y) { order == order_of(x, y) }
@@ -262,7 +262,7 @@ pub inline fn Key.compare(self, other: Key) -> Order? {
     }
   }
 
-  tested claim if @place() != other.place() { result is not none }
+  claim if @place() != other.place() { result is not none }
 
   (a, b) = (@place(), other.place())
   if (a != b) | @is_exact() { Int(a > b) - Int(a < b) } else { none }

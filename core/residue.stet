@@ -69,7 +69,7 @@ inline fn of_key(found: Key, inverted: Inverted) -> Residue {
 
 // This takes no branch on the sign, which is often hard to predict.
 pub inline fn with_sign(is_negative: Bool, r: Residue) -> Residue {
-  tested claim result == if is_negative { (prime - r) % prime } else { r }
+  claim result == if is_negative { (prime - r) % prime } else { r }
 
   if r == 0 { 0 } else { r ^ (prime * u64(is_negative)) }
 }
