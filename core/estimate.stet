@@ -76,6 +76,8 @@ pub fn Estimate.times_power_of_ten(self, tens: Int) -> Estimate {
 }
 
 fn power_of_five(exponent: Size) -> Estimate {
+  claim terminates
+
   if exponent <= largest_tabled { return tabled_fives[exponent] }
   root = power_of_five(exponent / 2)
   root.times(root).times(tabled_fives[exponent % 2])

@@ -1,7 +1,6 @@
 // A number's sign, its bit length and its first 85 bits. Equal numbers have the same key whatever
 // their types, and a greater number never has a smaller one.
 
-import arrays
 import big { Nat }
 import u128 { U128, mul_wide }
 import ./estimate { Estimate }
@@ -40,8 +39,8 @@ data Reciprocal { digits: U128, exponent: Int where -64 <= it <= 0 }
 pub type FewPlaces = Int where 0 <= it <= 18
 pub type SmallDivisor = u64 where 0 < it <= 1000
 
-const over_tens: [Reciprocal; 19] = arrays.filled_by(places => reciprocal(u64(10).pow(places)))
-const over_small: [Reciprocal; 1000] = arrays.filled_by(i => reciprocal(u64(i + 1)))
+const over_tens: List<Reciprocal> = List.filled_by(19, places => reciprocal(u64(10).pow(places)))
+const over_small: List<Reciprocal> = List.filled_by(1000, i => reciprocal(u64(i + 1)))
 
 fn reciprocal(divisor: Word) -> Reciprocal {
   width = (divisor - 1).bit_width()

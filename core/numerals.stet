@@ -1,13 +1,12 @@
 // Reads and writes decimal digits eight at a time, as the bytes of one word. The first digit is in
 // the lowest byte.
 
-import arrays
 import u128 { U128 }
 
 // Any number of this many digits fits in a u64.
 pub const most_in_word = 19
 
-pub const word_tens: [u64; 20] = arrays.filled_by(n => u64(10).pow(n))
+pub const word_tens: List<u64> = List.filled_by(20, n => u64(10).pow(n))
 
 const ascii_zeros: u64 = 0x3030_3030_3030_3030
 
