@@ -32,7 +32,7 @@ pub fn Number.to_u64(self, mode: Round = :half_even) -> Converted<u64> {
 
 // Counts the number in units of 10^-places, so with 2 places 12.5 is 1250. With -3 it's counted in
 // thousands.
-pub fn Number.to_decimal(self, places: Int, mode: Round = :half_even) -> Converted<Int> {
+pub inline fn Number.to_decimal(self, places: Int, mode: Round = :half_even) -> Converted<Int> {
   (units, is_exact) = @in_units(places, mode) else return :out_of_range
   converted(Int.of(units) else return :out_of_range, is_exact)
 }
@@ -61,13 +61,26 @@ pub fn Number.to_fraction(self, max_denominator: Int = Int.max_value()) -> Conve
 }
 
 // Returns the rounded count and whether it's exact, or none if it's beyond any 64-bit type.
-fn Number.in_units(self, places: Int, mode: Round) -> (i128, Bool)? {
-  size = @magnitude() else return if @is_finite() { (0, true) } else { none }
-  split = try rounding.split(size, places)
-  is_away =
-    split.rest is some(rest) and big.rounds_away(mode, @is_negative(), split.whole % 2 == 1, rest)
-  units = i128(split.whole) + Int(is_away)
-  (if @is_negative() { -units } else { units }, split.rest is none)
+inline fn Number.in_units(self, places: Int, mode: Round) -> (i128, Bool)? {
+  split = try @split(places)
+  (with_sign(@is_negative(), split.rounded(mode, @is_negative())), split.rest == 0)
+}
+
+inline fn Number.split(self, places: Int) -> Split? {
+  if not @is_finite() { return none }
+  if @stored is :packed(_, _, _, _) and FewPlaces.of(places) is some(few) {
+    match @key().count(few, form.is_loose(@form())) {
+      :split(split) => return split
+      :too_many => return none
+      :unsure => {}
+    }
+  }
+
+  @split_by_division(places)
+}
+
+fn Number.split_by_division(self, places: Int) -> Split? {
+  rounding.split(@magnitude() else return Split { whole: 0, rest: 0 }, places)
 }
 
 fn converted<T>(take value: T, is_exact: Bool) -> Converted<T> {

@@ -19,7 +19,7 @@ import ./core/key { FewPlaces, Key }
 import ./core/magnitude { Magnitude, Word, long }
 import ./core/ordering
 import ./core/residue
-import ./core/rounding
+import ./core/rounding { Split }
 import ./core/splitters { Splitters, lanes }
 
 // -1, 0 or 1, as one number is less than, equal to or greater than another.

@@ -34,6 +34,8 @@ pub inline fn of_fraction(numerator: Word, denominator: Denominator, found: Key)
   (u32(first_fraction_code + denominator) << 1) | u32(not (is_short_decimal | found.is_exact()))
 }
 
+pub inline fn is_loose(form: Form) -> Bool { (form & 1) == 1 }
+
 // Whether two numbers of these forms are sure to be equal if they have the same key.
 pub inline fn key_settles(a: Form, b: Form) -> Bool { (((a | b) & 1) == 0) | (a == b) }
 

@@ -5,7 +5,7 @@ import big { Nat }
 import u128 { U128, mul_wide }
 import ./estimate { Estimate }
 import ./magnitude { Magnitude, Order, Twos, Word, order_of, scale_of, word_fives }
-import ./rounding
+import ./rounding { Split }
 
 // `bits` are those of the next double toward zero, and `tail` has the 32 bits that follow them. The
 // last of those is set if anything was cut off. So an even tail is exact, and with an odd one the
@@ -217,6 +217,27 @@ pub inline fn Key.numerator_over(self, by: Rounder) -> U128 {
 
 pub inline fn Key.digits_times(self, factor: Divisor) -> U128 {
   u128.wrap(@digits()).wrapping_mul(U128 { low: factor })
+}
+
+pub type Counted = split(Split) | too_many | unsure
+
+// Splits the number's magnitude times 10^places at its point. The key has to be finite. `is_loose`
+// says that the number may differ from a short decimal that has the same key.
+pub inline fn Key.count(self, places: FewPlaces, is_loose: Bool) -> Counted {
+  half_bit = -@twos() - places - 1
+  if half_bit < 0 { return :too_many }
+  if half_bit > 126 { return :unsure }
+
+  // The true product is less than `margin + 1` from the key's. So the number is on the same side of
+  // each multiple of a half as the key is, unless that multiple has this very key.
+  fives = word_fives[places]
+  margin = (fives - 1) * u64(@tail & 1)
+  raised = @digits_times(fives).wrapping_add(U128 { low: margin }).wrap_to_i128()
+  halves = raised >> half_bit
+  is_at_half = raised - (halves <<% half_bit) <= 2 * margin
+  if is_at_half & is_loose { return :unsure }
+  whole = u64.of(halves >> 1) else return :too_many
+  :split(Split { whole, rest: 2 * Int(halves & 1) + Int(not is_at_half) })
 }
 
 // Rounds to the nearest double, and a tie to the even one.

@@ -4,22 +4,39 @@ import big { Nat }
 import u128 { U128 }
 import ./magnitude { Magnitude, Order, scale_of, scaled_up, word_product }
 
-// A whole part, and how what's left compares with a half. That's none if nothing is left.
-pub data Split { whole: u64, rest: Order? }
+// What's left after a whole part: 0 for nothing, and 1, 2 or 3 for under, at or over a half.
+pub type Rest = Int where 0 <= it <= 3
+
+pub data Split { whole: u64, rest: Rest }
+
+// The whole part, or one more. For a fixed mode this takes no branch.
+pub inline fn Split.rounded(self, mode: Round, is_negative: Bool) -> i128 {
+  most_dropped = match mode {
+    :up => 0
+    :down => 3
+    :ceiling => 3 * Int(is_negative)
+    :floor => 3 * Int(not is_negative)
+    :half_up => 1
+    :half_down => 2
+    :half_even => 2 - Int(@whole & 1)
+  }
+
+  i128(@whole) + Int(@rest > most_dropped)
+}
 
 // Splits size * 10^places at its point. Returns none if the whole part doesn't fit in a word.
 pub fn split(size: Magnitude, places: Int) -> Split? {
   tens = i128(size.tens()) + places
   scale = scale_of(size.bit_length(), tens)
   if scale.low >= 64 { return none }
-  if scale.high <= -1 { return Split { whole: 0, rest: -1 } }
+  if scale.high <= -1 { return Split { whole: 0, rest: 1 } }
 
   if word_ratio(size, Int(tens)) is some((top, bottom)) {
     (whole, left) = top.divmod(bottom) else panic("a denominator isn't zero")
     if whole.high != 0 { return none }
     missing = bottom.wrapping_sub(left)
     rest = Int(left > missing) - Int(left < missing)
-    return Split { whole: whole.low, rest: if left == u128.zero { none } else { rest } }
+    return Split { whole: whole.low, rest: if left == u128.zero { 0 } else { 2 + rest } }
   }
 
   (top, bottom) = long_ratio(size, Int(tens))
@@ -27,7 +44,7 @@ pub fn split(size: Magnitude, places: Int) -> Split? {
   left = division.remainder
   Split {
     whole: try division.quotient.to_u64(),
-    rest: if left.is_zero() { none } else { left.shl(1).compare(bottom) },
+    rest: if left.is_zero() { 0 } else { 2 + left.shl(1).compare(bottom) },
   }
 }
 

@@ -92,6 +92,19 @@ test "everyday numbers are converted as the plain version converts them" (seed: 
   }
 }
 
+test "an amount is counted in cents in each of its types, at, beside and between whole cents" {
+  tenths = each(5, 10, 15, -25, 999_999_995, -123_456_780)
+  step = each(-1, 0, 1)
+  for written in [
+    everyday.decimal(tenths + step, -3),
+    everyday.decimal(i128(tenths) * 1_000_000_000_000_000 + step, -18),
+    everyday.fraction(tenths * 7 + step, 7000),
+    everyday.float(F64(tenths) / 1000.0),
+  ] {
+    expect_right_rounding(written.sample, 2)
+  }
+}
+
 test "the ends of each integer type are in range, and no more" (seed: Int) {
   var rng = random.new(seed)
   for edge in [whole(1 << 63), whole(-1 << 63), whole(1 << 64), whole(-1).over(whole(2))] {
