@@ -18,11 +18,44 @@ ParseError is Shown {
 // tell it from other floats.
 Number is Shown {
   fn text(self) -> Text {
-    if @is_nan() { return "nan" }
-    sign = if @is_negative() { "-" } else { "" }
-    size = @magnitude() else return if @is_finite() { "0" } else { "{sign}inf" }
-    "{sign}{magnitude_text(size)}"
+    var line = Line {}
+    if @write_everyday(edit line) { line.text() } else { @any_text() }
   }
+}
+
+// Writes a packed number from 2^-23 up to 2^64, if it needs no exponent. Returns false for others.
+inline fn Number.write_everyday(self, edit line: Line) -> Bool {
+  found = @key()
+  point = -found.twos()
+  if @stored is :boxed(_) or point < 21 or point > 107 { return false }
+  line.add_if(found.is_negative(), '-')
+
+  // Rounding an inexact key up passes the number by less than a unit in its last place.
+  digits = found.digits() + Int(not found.is_exact())
+  part = u128.wrap(digits <<% (128 - point))
+  places = match form.spelling(@form()) {
+    :binary => 128 - part.trailing_zeros()
+    :decimal(tens) => -tens
+    :fraction(denominator) => {
+      line.add_word(u64((digits * denominator) >> point))
+      line.add_if(true, '/')
+      line.add_word(denominator)
+      return true
+    }
+  }
+
+  if places < 0 { return false }
+  line.add_word(u64(digits >> point))
+  line.add_if(places > 0, '.')
+  line.add_places(part, places)
+  true
+}
+
+fn Number.any_text(self) -> Text {
+  if @is_nan() { return "nan" }
+  sign = if @is_negative() { "-" } else { "" }
+  size = @magnitude() else return if @is_finite() { "0" } else { "{sign}inf" }
+  "{sign}{magnitude_text(size)}"
 }
 
 fn magnitude_text(size: Magnitude) -> Text {

@@ -41,3 +41,16 @@ test "everyday text is parsed without allocating" {
   )
   expect sim.bytes_allocated(() => { _ = Number.parse(text) }) == 0
 }
+
+test "the fast writer agrees with the plain one, at both ends of its range" {
+  widest: i128 = 8_999_999_999_999_999_999_999_999
+  twos = each(-24, -23, -22, 0, 26, 53, 63, 64, 65)
+  var cases =
+    [1.0, -1.0, 1.0.nextafter(0.0), 1.0.nextafter(2.0)].map(x => everyday.float(x.ldexp(twos)))
+  for tens in [-33, -32, -31, -19, -8, -7, -6, -5, 0, 1] {
+    cases.extend([everyday.decimal(1, tens), everyday.decimal(-widest, tens)])
+  }
+
+  cases.push(everyday.fraction((1 << 64) - 1, each(1, 3, 8_388_007)))
+  for written in cases { expect "{written.sample.number}" == written.text }
+}

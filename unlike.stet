@@ -12,7 +12,7 @@ import big { Integer, Nat }
 import parallel
 import u128 { U128 }
 import sorted/numbers as vector_sorts { sort_u64s }
-import ./core/numerals { most_in_word, word_tens }
+import ./core/numerals { Line, most_in_word, word_tens }
 import ./core/form { Denominator, Form, Tens, coefficient_limit }
 import ./core/fractions
 import ./core/key { FewPlaces, Key }

@@ -1,7 +1,7 @@
 // Reads and writes decimal digits eight at a time, as the bytes of one word. The first digit is in
 // the lowest byte.
 
-import u128 { U128 }
+import u128 { U128, mul_wide }
 
 // Any number of this many digits fits in a u64.
 pub const most_in_word = 19
@@ -71,4 +71,74 @@ inline fn value_of(word: u64) -> u64 {
   pairs = ((word *% (1 + (10 << 8))) >> 8) & 0x00ff_00ff_00ff_00ff
   fours = ((pairs *% (1 + (100 << 16))) >> 16) & 0x0000_ffff_0000_ffff
   (fours *% (1 + (10_000 << 32))) >> 32
+}
+
+// Room for a sign, a word, a point and 75 places, and for a last store of eight bytes.
+const line_size = 112
+
+// A short line of text, on the stack.
+pub data Line { bytes: [u8; line_size] = [0; line_size], size: Size = 0 }
+
+// Writes the character in either case, to save a branch.
+pub inline fn Line.add_if(edit self, is_wanted: Bool, character: u8) {
+  @bytes[@size] = character
+  @size += Int(is_wanted)
+}
+
+pub inline fn Line.add_word(edit self, n: u64) {
+  eight: u64 = 100_000_000
+  if n < eight {
+    @add_leading(n)
+    return
+  }
+
+  upper = n / eight
+  if upper < eight {
+    @add_leading(upper)
+  } else {
+    @add_leading(upper / eight)
+    @add_digits(digits_of(upper % eight), 8)
+  }
+
+  @add_digits(digits_of(n % eight), 8)
+}
+
+// Adds the first places of the fraction part / 2^128.
+pub inline fn Line.add_places(edit self, part: U128, places: Size) {
+  end = @size + places
+  var rest = part
+  while @size < end {
+    low = mul_wide(rest.low, 100_000_000)
+    high = mul_wide(rest.high, 100_000_000).wrapping_add(U128 { low: low.high })
+    @add_digits(digits_of(high.high), 8)
+    rest = U128 { high: high.low, low: low.low }
+  }
+
+  @size = end
+}
+
+pub inline fn Line.text(self) -> Text { @bytes[..@size].utf8() else panic("it's all ASCII") }
+
+// Adds a number of up to eight digits, with no zeros before it.
+inline fn Line.add_leading(edit self, n: u64) {
+  digits = digits_of(n)
+  zeros = (digits | (1 << 56)).trailing_zeros() >> 3
+  @add_digits(digits >> (8 * zeros), 8 - zeros)
+}
+
+inline fn Line.add_digits(edit self, digits: u64, count: Size) {
+  @bytes.store_le64(@size, digits | ascii_zeros)
+  @size += count
+}
+
+// Each step splits every part in two, into fours, pairs and then single digits. Multiplying by
+// 10,486 / 2^20 divides by 100, and by 103 / 2^10 divides by 10.
+inline fn digits_of(n: u64) -> u64 {
+  require n < 100_000_000
+
+  fours = (n / 10_000) | ((n % 10_000) << 32)
+  hundreds = ((fours * 10_486) >> 20) & 0x0000_007f_0000_007f
+  pairs = hundreds | ((fours - 100 * hundreds) << 16)
+  tens = ((pairs * 103) >> 10) & 0x000f_000f_000f_000f
+  tens | ((pairs - 10 * tens) << 8)
 }
