@@ -51,6 +51,8 @@ fn time_calls(edit rng: Rng) {
   shares = timing.inputs(words.map(n => fraction(n, 1 + n % 1000)))
   ratios = timing.inputs(words.map(n => fraction(7, n * 8_000_001)))
   texts = timing.inputs(words.map(n => "{Number.decimal(n, -2)}"))
+  fives = timing.inputs(List.filled_by(256, _ => List.filled_by(5, _ => everyday(edit rng))))
+  long_texts = timing.inputs(words.map(n => "{n}{n}{n}{n}e-400"))
 
   report = timing.run(timing.Options { time_per_case: 200ms }, (edit bench) => {
     bench.time("make an integer", ints, n => Number.integer(n))
@@ -60,7 +62,7 @@ fn time_calls(edit rng: Rng) {
     bench.time("parse a decimal", texts, text => Number.parse(text) catch _ { panic("it's valid") })
     bench.time("compare mixed types", pairs, ((a, b)) => a.compare(b))
     bench.time("  the same by big integers", plain_pairs, ((a, b)) => plain_compare(a, b))
-    bench.time("compare by word products", equal, ((a, b)) => a.compare(b))
+    bench.time("compare a decimal and its fraction", equal, ((a, b)) => a.compare(b))
     bench.time("compare by leading words", far_out, ((a, b)) => a.compare(b))
     bench.time("compare by long products", long_equal, ((a, b)) => a.compare(b))
     bench.time("hash a float", floats, n => n.hash())
@@ -70,6 +72,14 @@ fn time_calls(edit rng: Rng) {
     bench.time("decimal to float", prices, n => n.to_float())
     bench.time("float to decimal", floats, n => n.to_decimal(2))
     bench.time("decimal to fraction", prices, n => n.to_fraction())
+    bench.time("write a decimal", prices, n => "{n}")
+    bench.time("parse 50 digits", long_texts, text => Number.parse(text) catch _ {
+      panic("it's valid")
+    })
+
+    bench.time("sort five", fives, five => unlike.sorted_positions(five))
+    bench.time("remove duplicates from five", fives, five => unlike.without_duplicates(five))
+    bench.time("join five with five", fives, five => unlike.join(five, five))
   })
 
   Console.print(report.text())

@@ -75,6 +75,7 @@ pub fn Estimate.times_power_of_ten(self, tens: Int) -> Estimate {
   Estimate { ..scaled, twos: scaled.twos + tens }
 }
 
+// allow(deep-input): each call halves the exponent, so there are fewer than 56
 fn power_of_five(exponent: Size) -> Estimate {
   claim terminates
 

@@ -2,6 +2,7 @@
 // keys are all the same. Quadratic work on any of them would take many minutes.
 
 import big { Integer }
+import random
 import unlike { Fraction, Number }
 
 const digits = 200_000
@@ -52,7 +53,45 @@ fn hostile_columns() {
   })
 }
 
+// Tests run on one thread, so this is where the buckets run side by side, at their real sizes.
+fn mixed_column() {
+  var rng = random.new(1)
+  cents = List.filled_by(column_size, _ => rng.below(column_size) - column_size / 2)
+  var column = cents.map(n => if rng.below(2) == 0 {
+    Number.decimal(n, -2)
+  } else {
+    Number.fraction(3 * n, 300)
+  })
+
+  check_against(cents, column)
+  by_cents = cents.sorted_indexes((a, b) => a < b)
+  check("sorting", () => unlike.sorted_positions(column).map(at => Int(at)) == by_cents)
+
+  expected = by_cents.map(at => "{column[at]}")
+  unlike.sort(edit column)
+  check("sorting in place", () => column.map(number => "{number}") == expected)
+  check_against(cents.sorted(), column)
+}
+
+fn check_against(cents: [Int], column: [Number]) {
+  var places = Map<Int, List<Size>>(), pairs = List<(Size, Size)>(), firsts = List<Size>()
+  for at, n in cents { places.get_or_insert(n, []).push(at) }
+  for i, n in cents {
+    equals = places.get(n) else panic("every amount was added")
+    firsts.push(equals[0])
+    for j in equals { pairs.push((i, j)) }
+  }
+
+  check("grouping", () => unlike.first_equals(column) == firsts)
+  check("joining", () => unlike.join(column, column) == pairs)
+  check(
+    "removing duplicates",
+    () => unlike.without_duplicates(column) == places.map((_, equals) => column[equals[0]]),
+  )
+}
+
 fn main() {
+  mixed_column()
   long_digits()
   hostile_columns()
 }
