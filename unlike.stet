@@ -146,8 +146,8 @@ pub fn Number.big_fraction(take numerator: Integer, take denominator: Integer) -
 // Orders any two numbers by their true values. NaN equals itself, and comes after everything else.
 pub inline fn Number.compare(self, other: Number) -> Order {
   if @stored is :packed(_, _, _, _) and other.stored is :packed(_, _, _, _) {
-    (a, b) = (@key().place(), other.key().place())
-    if (a != b) | form.key_settles(@form(), other.form()) { return Int(a > b) - Int(a < b) }
+    order = @key().order(other.key())
+    if (order != 0) | form.key_settles(@form(), other.form()) { return order }
   }
 
   @compare_closely(other)

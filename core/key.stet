@@ -17,6 +17,7 @@ const infinity_bits: u64 = 0x7ff << 52
 const mantissa_mask: u64 = (1 << 52) - 1
 
 pub const zero = Key { bits: 0, tail: 0 }
+const negative_zero = Key { bits: sign_bit, tail: 0 }
 pub const nan = Key { bits: infinity_bits | (1 << 51), tail: 0 }
 
 // These stand for every number that's beyond them too.
@@ -246,10 +247,20 @@ pub inline fn Key.nearest_double(self) -> F64 {
 }
 
 // The key's place among all keys, with zero's at 0 and NaN's last.
-pub inline fn Key.place(self) -> i128 {
-  size = (i128(@bits & ~sign_bit) << 32) | i128(@tail)
-  sign = i128(Int.wrap(@bits) >> 63)
-  (size ^ sign) - sign
+spec fn Key.place(self) -> Int {
+  size = (@bits % sign_bit) * (1 << 32) + @tail
+  if @is_negative() { -size } else { size }
+}
+
+// Orders the keys themselves, with no branch. No number's key is a negative zero.
+pub inline fn Key.order(self, other: Key) -> Order {
+  claim if self != negative_zero and other != negative_zero {
+    result == order_of(@place(), other.place())
+  }
+
+  // Read without signs, two keys are the wrong way round if either is negative.
+  (a, b) = (U128 { high: @bits, low: @tail }, U128 { high: other.bits, low: other.tail })
+  (Int(b.less(a)) - Int(a.less(b))) * (1 - 2 * Int(max(@bits, other.bits) >> 63))
 }
 
 // The leading word of the key, in a form that never falls as the number rises.
@@ -273,6 +284,8 @@ spec fn Key.allows(self, point: Int) -> Bool {
 
 // Returns none if the keys are the same, and may stand for different numbers.
 pub inline fn Key.compare(self, other: Key) -> Order? {
+  require self != negative_zero, other != negative_zero
+
   // An answer is right for any two numbers that the keys may stand for.
   claim if result is some(order) {
     every x: Int {
@@ -284,6 +297,6 @@ pub inline fn Key.compare(self, other: Key) -> Order? {
 
   claim if @place() != other.place() { result is not none }
 
-  (a, b) = (@place(), other.place())
-  if (a != b) | @is_exact() { Int(a > b) - Int(a < b) } else { none }
+  found = @order(other)
+  if (found != 0) | @is_exact() { found } else { none }
 }
