@@ -4,40 +4,75 @@
 part of unlike
 
 // Sorts in ascending order. Equal numbers keep their order.
-pub fn sort(edit numbers: List<Number>) { numbers = sorted(numbers, Sizes {}) }
+pub fn sort(edit numbers: List<Number>) { sort_column(edit numbers, Sizes {}) }
 
 // Returns the positions of the numbers, from the least number's to the greatest's, as for sorting a
 // table by one column. Equal numbers keep their order.
 pub fn sorted_positions(numbers: [Number]) -> List<Size> { positions_by_value(numbers, Sizes {}) }
 
-fn sorted(column: [Number], sizes: Sizes) -> List<Number> {
-  in_order(column, sizes, zero(), (_, number) => number)
-}
-
 fn positions_by_value(column: [Number], sizes: Sizes) -> List<Size> {
-  in_order(column, sizes, Size(0), (at, _) => at)
+  if column.size <= sizes.bucket { return ranking_of(column).order.map(i => Size(i)) }
+  deal = Deal(column, splitters_for(column, [], sizes), sizes)
+  var by_value = List<Size>.filled(column.size, 0)
+  parallel.parts(edit by_value, deal.bounds(), (bucket, edit part) => {
+    positions = deal.positions_in(bucket)
+    for k, i in ranking_of(deal.numbers_at(positions)).order { part[k] = positions[Int(i)] }
+  })
+
+  by_value
 }
 
-// Lists what `pick` makes of each position and its number, from the least number to the greatest.
-inline fn in_order<T: Owned + Copy>(
-  column: [Number],
-  sizes: Sizes,
-  blank: T,
-  pick: pure fn(Size, Number) -> T,
-) -> List<T> {
+// A packed number as plain data, or the gap that a boxed one goes in. One core would have to fill
+// a second list of Numbers, and search the old one for boxes to free. A list of these needs
+// neither.
+data Slot { bits: u64 = 0, tail: u32 = 0, written: u32 = 0 }
+
+const gap = Slot { written: u32.max_value() }
+
+fn sort_column(edit column: List<Number>, sizes: Sizes) {
   if column.size <= sizes.bucket {
-    return ranking_of(column).order.map(i => pick(Size(i), column[Int(i)]))
+    column = ranking_of(column).order.map(i => column[Int(i)])
+    return
   }
 
   deal = Deal(column, splitters_for(column, [], sizes), sizes)
-  var picked = List.filled(column.size, blank)
-  parallel.parts(edit picked, deal.bounds(), (bucket, edit part) => {
-    positions = deal.positions_in(bucket)
-    numbers = deal.numbers_at(positions)
-    for k, i in ranking_of(numbers).order { part[k] = pick(positions[Int(i)], numbers[Int(i)]) }
+  bounds = deal.bounds()
+  var slots = List.filled(column.size, Slot {})
+  boxes = parallel.map_parts(edit slots, bounds, (bucket, edit part) => {
+    sort_into(edit part, deal.numbers_at(deal.positions_in(bucket)))
   })
 
-  picked
+  parallel.parts(edit column, bounds, (bucket, edit part) => {
+    restore(edit part, slots[bounds[bucket]..bounds[bucket + 1]], boxes[bucket])
+  })
+}
+
+// Returns the boxed numbers, in order.
+fn sort_into(edit slots: [Slot], numbers: [Number]) -> List<Number> {
+  var boxes = List<Number>()
+  for k, i in ranking_of(numbers).order {
+    number = numbers[Int(i)]
+    if number.stored is :packed(_, _, tail, bits) {
+      slots[k] = Slot { bits, tail, written: number.form() }
+    } else {
+      slots[k] = gap
+      boxes.push(number)
+    }
+  }
+
+  boxes
+}
+
+fn restore(edit numbers: [Number], slots: [Slot], boxes: [Number]) {
+  var next_box = 0
+  for k, slot in slots {
+    if Form.of(slot.written) is some(written) {
+      numbers[k] = packed(Key { bits: slot.bits, tail: slot.tail }, written)
+    } else {
+      numbers[k] = boxes[next_box]
+      next_box += 1
+    }
+  }
 }
 
 // For each number, returns the position of the first one that equals it, which may be its own.

@@ -24,9 +24,10 @@ test "sorting by buckets agrees with a stable sort of the true values" (seed: In
   var expected: List<Size> = List.filled_by(samples.size, at => at)
   expected.sort_with((a, b) => samples[a].value.compare(samples[b].value) < 0)
 
-  column = column_of(samples)
+  var column = column_of(samples)
   expect positions_by_value(column, sizes) == expected
-  expect texts(sorted(column, sizes)) == expected.map(at => "{column[at]}")
+  sort_column(edit column, sizes)
+  expect texts(column) == expected.map(at => "{samples[at].number}")
 }
 
 fn is_same(a: Sample, b: Sample) -> Bool { a.value.compare(b.value) == 0 }
