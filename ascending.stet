@@ -18,6 +18,7 @@ fn rises_in(column: [Number], sizes: Sizes) -> List<Bool>? {
 fn mark_rises(column: [Number], start: Size, edit marks: [Bool]) -> Bool {
   for i in 0..marks.size {
     at = start + i
+    column.prefetch(at + 128)
     order = if at == 0 { -1 } else { column[at - 1].compare(column[at]) }
     if order > 0 { return false }
     marks[i] = order < 0

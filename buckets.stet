@@ -50,6 +50,9 @@ fn Deal.new(column: [Number], among: Splitters, sizes: Sizes) -> Deal {
 fn deal_block(numbers: [Number], among: Splitters) -> Block {
   var buckets = List<u16>.filled(numbers.size.round_up(lanes), 0)
   for start in 0..numbers.size by lanes {
+    // Each pass reads two cache lines.
+    numbers.prefetch(start + 128)
+    numbers.prefetch(start + 132)
     var ranks = [u64(0); lanes]
     for k in 0..lanes {
       ranks[k] = numbers[min(start + k, numbers.size - 1)].key().rank()

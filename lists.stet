@@ -113,7 +113,7 @@ fn first_marks(column: [Number], sizes: Sizes) -> List<Bool> {
 
 fn marked_in(column: [Number], marks: [Bool], sizes: Sizes) -> List<Number> {
   bounds = bounds_of(marks.chunks(sizes.block).map(block => block.count(mark => mark)))
-  var kept = List.filled(bounds[bounds.size - 1], zero())
+  var kept = List.filled_by(bounds[bounds.size - 1], _ => zero())
   parallel.parts(edit kept, bounds, (k, edit part) => {
     copy_marked(column.chunk_up_to(k, sizes.block), marks.chunk_up_to(k, sizes.block), edit part)
   })

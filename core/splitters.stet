@@ -31,11 +31,19 @@ pub fn Splitters.bucket_count(self) -> Size { @tree.size }
 // Equal ranks get the same bucket, and a greater rank never gets an earlier one.
 pub inline fn Splitters.buckets_of(self, ranks: [u64; lanes]) -> [Int; lanes] {
   tree = @tree[..]
-  var nodes = [1; lanes]
+
+  // In an array, the nodes would be moved in and out of vectors at each level.
+  var a = 1, b = 1, c = 1, d = 1, e = 1, f = 1, g = 1, h = 1
   for _ in 1..tree.size.bit_width() {
-    for k in 0..lanes { nodes[k] = 2 * nodes[k] + Int(ranks[k] >= tree[nodes[k]]) }
+    (a, b) = (child(tree, a, ranks[0]), child(tree, b, ranks[1]))
+    (c, d) = (child(tree, c, ranks[2]), child(tree, d, ranks[3]))
+    (e, f) = (child(tree, e, ranks[4]), child(tree, f, ranks[5]))
+    (g, h) = (child(tree, g, ranks[6]), child(tree, h, ranks[7]))
   }
 
-  for k in 0..lanes { nodes[k] -= tree.size }
-  nodes
+  var leaves = [a, b, c, d, e, f, g, h]
+  for edit leaf in leaves { leaf -= tree.size }
+  leaves
 }
+
+inline fn child(tree: [u64], node: Int, rank: u64) -> Int { Int(rank >= tree[node]) + 2 * node }
