@@ -48,13 +48,25 @@ Each step of a comparison runs only if those before it can't tell.
 
 To sort, group or join a long column, it's dealt into buckets by value, and each bucket is sorted in one core's cache. Columns that are already sorted are grouped and joined by merging.
 
-bench/reconcile.stet times the reconciling of two columns of 3 million numbers, and bench/main.stet times single calls.
+## Speed
+bench/reconcile.stet reconciles two mixed columns of 3 million numbers in about a second and 200 MB, on four cores of a Xeon. Nearly all of that memory is the columns and the answers. bench/main.stet times single calls and tiny lists.
+
+| Step | Time |
+|-|-|
+| Making both columns, a quarter by parsing | 290 ms |
+| Hashing both | 120 ms |
+| Sorting both | 130 ms |
+| Removing duplicates from both | 85 ms if they're sorted, and 155 ms if not |
+| Joining them | 60 ms if they're sorted, and 175 ms if not |
+| Comparing each number of one with the next | 30 ms |
+| Converting one to doubles, and to cents | 25 ms, and 55 ms |
+| Writing its 1.8 million distinct values | 135 ms |
 
 ## What's proved
 - When two keys alone decide, they're right for any two numbers that they may stand for, and different keys always decide. That a number gets the right key, and that forms can show two numbers to be equal, is only tested.
 - The shortcuts by bit lengths, single words and leading words never allocate.
 - A product or a quotient of leading words is rounded outward.
 - The last step compares the exact cross products, for the difference of exponents that it's given.
-- The hash's reduction of a word, and its multiplication, are right modulo the prime.
+- The hash's reduction of a word, its multiplication and its change of sign are right modulo the prime.
 
-The rest is only tested, which includes that `compare` as a whole is exact and transitive, that equal values hash alike, and that conversions report their losses. Comparisons, hashes, conversions, sorts and joins are checked against plain fractions of big integers (tests/plain.tests), on numbers that are drawn to be close or equal. lists.tests does so with tiny buckets, so that short columns take the paths of long ones. Exponents at both ends of an Int have tests of their own, and test/large.stet runs numbers of 200,000 digits and columns whose hashes all collide. Overflows and indexes that aren't proved are checked at run time.
+The rest is only tested, which includes that `compare` as a whole is exact and transitive, that equal values hash alike, and that conversions report their losses. Comparisons, hashes, conversions, sorts and joins are checked against plain fractions of big integers (tests/plain.tests), on numbers that are drawn to be close or equal. lists.tests does so with tiny buckets, so that short columns take the paths of long ones. Exponents at both ends of an Int have tests of their own, and test/large.stet runs numbers of 200,000 digits, columns whose hashes or keys are all the same, and a long mixed column on several threads. Overflows and indexes that aren't proved are checked at run time.
