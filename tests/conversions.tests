@@ -1,5 +1,6 @@
 import random
 import unlike { Converted, Number }
+import ./close_calls { any_odd_denominator, moved_near, numerator_missing_by }
 import ./everyday { everyday_crowd, everyday_near }
 import ./numbers { Sample, any_sample, sample_near }
 import ./plain { Ratio, divided, is_multiple, power, whole }
@@ -102,6 +103,40 @@ test "an amount is counted in cents in each of its types, at, beside and between
     everyday.float(F64(tenths) / 1000.0),
   ] {
     expect_right_rounding(written.sample, 2)
+  }
+}
+
+test "a fraction that only just misses a whole or a half isn't taken for it" (seed: Int) {
+  var rng = random.new(seed)
+  for places in 0..=18 {
+    d = any_odd_denominator(edit rng)
+    least = numerator_missing_by([1, -1, 2, -2][rng.below(4)], d, places + 1, places)
+
+    // The larger the count, the less of what follows its point is in the key.
+    largest = (i128(d) << (64 - rng.below(4))) / Int(10).pow(places)
+    n = moved_near(least, d, min(largest, u64.max_value())) * [1, -1][rng.below(2)]
+    expect_right_rounding(everyday.fraction(n, d).sample, places)
+  }
+}
+
+// This fraction has the same key as the decimal that it rounds to.
+expect Number.fraction(42_519_835, 5_958_989).to_decimal(18) == :rounded(7_135_410_889_330_388_091)
+
+test "nor is the longest packed decimal, whose last digit is all that misses" (seed: Int) {
+  var rng = random.new(seed)
+  for places in 0..=18 {
+    halves = 17_999_999_999_999_999_999 - i128(rng.below(1 << 62))
+    coefficient = halves * 500_000 + rng.below(3) - 1
+    expect_right_rounding(everyday.decimal(coefficient, -6 - places).sample, places)
+  }
+}
+
+test "numbers of every size are counted, on both sides of where a key can do it" {
+  places = each(0, 1, 18)
+  for twos in -70..=90 {
+    for x in [1.0, -1.5, 2.0.nextafter(0.0)] {
+      expect_right_rounding(everyday.float(x.ldexp(twos)).sample, places)
+    }
   }
 }
 

@@ -1,8 +1,10 @@
 import big { Integer }
 import random
 import unlike { Number, ZeroDenominator }
+import ./close_calls { any_odd_denominator, moved_near, numerator_missing_by }
 import ./everyday { everyday_crowd }
 import ./numbers { Sample, crowd }
+import ./plain { divided, power }
 
 fn expect_true_order(samples: [Sample]) {
   for a in samples {
@@ -10,6 +12,11 @@ fn expect_true_order(samples: [Sample]) {
     for b in samples {
       expect a.number.compare(b.number) == a.value.compare(b.value)
     }
+  }
+
+  // Grouping has a shortcut of its own for equal keys.
+  for at, first in unlike.first_equals(samples.map(sample => sample.number)) {
+    expect samples.find_where(other => other.value.compare(samples[at].value) == 0) == first
   }
 }
 
@@ -36,6 +43,31 @@ test "numbers that share their first 85 bits stay apart" {
       everyday.decimal(most * 100 + 1, -11),
     ].map(written => written.sample)
   )
+}
+
+test "a fraction stays apart from the decimal that it only just misses" (seed: Int) {
+  var rng = random.new(seed)
+  for places in 6..=24 {
+    d = any_odd_denominator(edit rng)
+    least = numerator_missing_by([1, -1][rng.below(2)], d, places, places)
+    largest =
+      (i128(d) << (82 - rng.below(22))) / Int(10).pow(places / 2) / Int(10).pow(places - places / 2)
+    fraction = everyday.fraction(moved_near(least, d, min(largest, u64.max_value())), d).sample
+    units = fraction.value.times(power(10, places))
+    coefficient =
+      divided(units.numerator, units.denominator, :half_even).to_i128() else panic("it has 83 bits")
+    expect_true_order([fraction, everyday.decimal(coefficient, -places).sample])
+  }
+}
+
+test "decimals that differ in their last digit stay apart, however many digits they have" {
+  tens = each(-300, -28, -27, -9, -1, 1, 28, 280)
+  for bits in 80..=86 {
+    for sixteenths in 16..32 {
+      coefficient = i128(sixteenths) << (bits - 4)
+      expect_true_order([1, 2, 3, 4].map(step => everyday.decimal(coefficient - step, tens).sample))
+    }
+  }
 }
 
 test "values that are the same double stay apart, and in a transitive order" {
