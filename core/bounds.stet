@@ -3,68 +3,148 @@
 
 import big { Nat }
 import ./magnitude { Magnitude, Order, PositiveNat, Word }
+import ./rational { Rational, binary }
 
-// The number is low * 2^shift if low == high, and otherwise strictly between that and high *
-// 2^shift. Having 63 bits leaves room to round up.
+// Having 63 bits leaves room to round up.
 pub data Bounds { low: u64, high: u64, shift: Int }
   where 0 < low <= high and 1 << 62 <= high <= 1 << 63
+
+// The number is low * 2^shift if low == high, and otherwise strictly between that and high *
+// 2^shift.
+pub spec fn Bounds.holds(self, x: Rational) -> Bool {
+  gap = Int(@low != @high)
+  x.top > 0 and x.versus(@low, @shift) == gap and x.versus(@high, @shift) == -gap
+}
+
+spec fn five_to(n: Int) -> Rational { Rational { top: 1, fives: n } }
 
 // The bounds of 5^0 to 5^350, which covers each decimal of one word that's in a double's range.
 const largest_tabled = 350
 
-const tabled_fives: List<Bounds> =
-  List.filled_by(largest_tabled + 1, n => of_nat(Nat.from_u64(5).pow(n)))
+type Fives { powers: List<Bounds> }
+  claim every n, power in @powers { power.holds(five_to(n)) }
+
+fn Fives.new(count: Size) -> Fives { Fives { powers: List.filled_by(count, n => exact_five(n)) } }
+
+const tabled = Fives(largest_tabled + 1)
+
+fn exact_five(exponent: Size) -> Bounds {
+  claim result.holds(five_to(exponent)) by {
+    rational.fives_in_top(exponent, result.low, result.shift)
+    rational.fives_in_top(exponent, result.high, result.shift)
+  }
+
+  of_nat(Nat.from_u64(5).pow(exponent))
+}
 
 pub fn of_word(word: Word) -> Bounds {
+  claim result.holds(binary(word, 0))
+
   zeros = word.leading_zeros()
   top = word << zeros
+  proof {
+    rational.cross(binary(word, 0), top >> 1, 1 - zeros)
+    rational.cross(binary(word, 0), (top >> 1) + (top & 1), 1 - zeros)
+  }
+
   Bounds { low: top >> 1, high: (top >> 1) + (top & 1), shift: 1 - zeros }
 }
 
 pub fn of_nat(n: PositiveNat) -> Bounds {
+  claim result.holds(binary(n.value(), 0))
+
+  proof magnitude.is_positive(n)
   last = n.limbs.size - 1
   if last == 0 { return of_word(n.limbs[0]) }
   zeros = n.limbs[last].leading_zeros()
   next = n.limbs[last - 1]
   top = (n.limbs[last] << zeros) | (next >> 1 >> (63 - zeros))
   is_cut = (top & 1) != 0 or (next <<% zeros) != 0 or n.limbs[..last - 1].any(limb => limb != 0)
+  proof {
+    head = n.limbs[last] * (1 << 64) + next
+    is_longer = n.limbs[..last - 1].any(limb => limb != 0)
+    magnitude.leading_limbs(n, last - 1)
+    magnitude.value_of_few(n.limbs[last - 1..])
+    unit = 1 << (65 - zeros)
+    prove (top >> 1) * unit <= head < ((top >> 1) + 1) * unit by { cases zeros }
+    prove ((top >> 1) * unit != head) == ((top & 1) != 0 or (next <<% zeros) != 0) by {
+      cases zeros
+    }
+
+    rational.truncate(binary(n.value(), 0), head, 64 * (last - 1), is_longer, 65 - zeros, top >> 1)
+  }
+
   Bounds { low: top >> 1, high: (top >> 1) + u64(is_cut), shift: 64 * last + 1 - zeros }
 }
 
 // The bounds of a magnitude, with 10^tens in place of its own power of ten. The caller has to have
 // ruled out an enormous exponent, by size.
-pub fn of_magnitude(magnitude: Magnitude, tens: Int) -> Bounds {
-  digits = match magnitude {
+pub fn of_magnitude(size: Magnitude, tens: Int) -> Bounds {
+  claim result.holds(size.with_tens(tens))
+
+  digits = match size {
     :binary(significand, twos) => of_word(significand).shifted(twos)
     :decimal(coefficient, _) => of_word(coefficient)
     :fraction(numerator, denominator) => of_word(numerator).over(of_word(denominator))
     :long(long) => of_nat(long.numerator).over(of_nat(long.denominator)).shifted(long.twos)
   }
 
+  prove digits.holds(size.with_tens(0))
   if tens == 0 { return digits }
   fives = power_of_five(tens.abs())
   (if tens > 0 { digits.times(fives) } else { digits.over(fives) }).shifted(tens)
 }
 
 fn power_of_five(exponent: Size) -> Bounds {
-  if exponent <= largest_tabled { return tabled_fives[exponent] }
-  var product = tabled_fives[exponent % largest_tabled], square = tabled_fives[largest_tabled]
+  claim result.holds(five_to(exponent))
+
+  if exponent <= largest_tabled { return tabled.powers[exponent] }
+  var product = tabled.powers[exponent % largest_tabled], square = tabled.powers[largest_tabled]
   var rest = exponent / largest_tabled
+  spec var done = exponent % largest_tabled
+  spec var step = largest_tabled
   while rest > 0 {
-    if rest % 2 == 1 { product = product.times(square) }
+    invariant product.holds(five_to(done)) and square.holds(five_to(step))
+    invariant rest >= 0 and done + rest * step == exponent
+
+    if rest % 2 == 1 {
+      product = product.times(square)
+      spec done += step
+    }
+
     square = square.times(square)
+    spec step *= 2
     rest /= 2
   }
 
   product
 }
 
-fn Bounds.shifted(self, twos: Int) -> Bounds { Bounds { ..self, shift: @shift + twos } }
+fn Bounds.shifted(self, twos: Int) -> Bounds {
+  claim every x: Rational {
+    if @holds(x) { result.holds(x.shifted(twos)) }
+  } by {
+    rational.shift(x, @low, @shift, twos)
+    rational.shift(x, @high, @shift, twos)
+  }
+
+  Bounds { ..self, shift: @shift + twos }
+}
 
 fn Bounds.times(self, other: Bounds) -> Bounds {
   spec unit = 1 << (result.shift - @shift - other.shift)
 
   claim result.low * unit <= @low * other.low and @high * other.high <= result.high * unit
+  claim every x: Rational {
+    every y: Rational {
+      if @holds(x) and other.holds(y) { result.holds(x.times(y)) }
+    }
+  } by {
+    rational.multiply(x, @low, @shift, y, other.low, other.shift)
+    rational.multiply(x, @high, @shift, y, other.high, other.shift)
+    rational.move(x.times(y), @low * other.low, @shift + other.shift, result.low, result.shift)
+    rational.move(x.times(y), @high * other.high, @shift + other.shift, result.high, result.shift)
+  }
 
   low = i128(@low) * other.low
   high = i128(@high) * other.high
@@ -80,6 +160,19 @@ fn Bounds.over(self, other: Bounds) -> Bounds {
   spec unit = 1 << (@shift - other.shift - result.shift)
 
   claim result.low * other.high <= @low * unit and @high * unit <= result.high * other.low
+  claim every x: Rational {
+    every y: Rational {
+      if @holds(x) and other.holds(y) { result.holds(x.over(y)) }
+    }
+  } by {
+    if y.top > 0 {
+      rational.divide(x, y, result.low, result.shift, other.high, other.shift)
+      rational.divide(x, y, result.high, result.shift, other.low, other.shift)
+    }
+
+    rational.move(x, @low, @shift, result.low * other.high, result.shift + other.shift)
+    rational.move(x, @high, @shift, result.high * other.low, result.shift + other.shift)
+  }
 
   // This is the scale that gives the upper quotient 63 bits. The last case needs a divisor whose
   // lower bound has fallen short of 63 bits itself.
@@ -105,6 +198,19 @@ fn shifted_division(n: u64, scale: Int, divisor: u64) -> (u64, u64) {
 // Returns none if the bounds overlap. Bounds that only touch don't, unless both are exact, and then
 // the numbers are equal.
 pub fn Bounds.compare(self, other: Bounds) -> Order? {
+  claim if result is some(order) {
+    every x: Rational {
+      every y: Rational {
+        if @holds(x) and other.holds(y) { order == x.compare(y) }
+      }
+    }
+  } by {
+    rational.move(x, @high, @shift, other.low, other.shift)
+    rational.move(x, @low, @shift, other.high, other.shift)
+    rational.separate(x, y, other.low, other.shift)
+    rational.separate(x, y, other.high, other.shift)
+  }
+
   gap = @shift - other.shift
   if gap.abs() > 63 { return gap.sign() }
   (up, down) = (max(gap, 0), max(-gap, 0))

@@ -4,7 +4,8 @@
 import big { Nat }
 import u128 { U128, mul_wide }
 import ./estimate { Estimate }
-import ./magnitude { Magnitude, Order, Twos, Word, order_of, scale_of, word_fives }
+import ./magnitude { Magnitude, Order, Twos, Word, scale_of, word_fives }
+import ./rational { Rational, order_of }
 import ./rounding { Split }
 
 // `bits` are those of the next double toward zero, and `tail` has the 32 bits that follow them. The

@@ -1,14 +1,13 @@
 // Positive, finite numbers, in the forms that they arrive in.
 
+part proofs/magnitude
+
 import big { Nat }
 import u128 { U128, mul_wide }
+import ./rational { Rational }
 
 // -1, 0 or 1, as one number is less than, equal to or greater than another.
 pub type Order = Int where -1 <= it <= 1
-
-pub spec fn order_of(a: Int, b: Int) -> Int {
-  if a < b { -1 } else if a == b { 0 } else { 1 }
-}
 
 pub type Word = u64 where it > 0
 pub type PositiveNat = Nat where it.limbs.size > 0
@@ -29,11 +28,38 @@ pub data Long { numerator: PositiveNat, denominator: PositiveNat, twos: Twos, te
 // The same, for a magnitude whose numerator and denominator are one word each.
 pub data Short { numerator: Word, denominator: Word = 1, twos: Twos = 0, tens: Int = 0 }
 
+pub spec fn Magnitude.value(self) -> Rational {
+  claim result.top > 0
+
+  match self {
+    :binary(significand, twos) => rational.binary(significand, twos)
+    :decimal(coefficient, tens) => rational.decimal(coefficient, tens)
+    :fraction(numerator, denominator) => Rational { top: numerator, bottom: denominator }
+    :long(long) => long.with_tens(long.tens)
+  }
+}
+
+// The value with 10^tens in place of its own power of ten.
+pub spec fn Magnitude.with_tens(self, tens: Int) -> Rational {
+  @value().times_ten_to(tens - @value().fives)
+}
+
+pub spec fn Long.with_tens(self, tens: Int) -> Rational {
+  claim result.top > 0
+
+  proof is_positive(@numerator)
+  proof is_positive(@denominator)
+
+  Rational { top: @numerator.value(), bottom: @denominator.value(), twos: @twos }.times_ten_to(tens)
+}
+
 pub fn long(take numerator: PositiveNat, take denominator: PositiveNat, tens: Int) -> Magnitude {
   :long(Frozen.of(Long { numerator, denominator, twos: 0, tens }))
 }
 
 pub fn decimal(coefficient: U128, tens: Int) -> Magnitude {
+  claim result.value() == rational.decimal(coefficient.value(), tens)
+
   if coefficient.high == 0 { return :decimal(coefficient.low, tens) }
   long(Nat.from_limbs([coefficient.low, coefficient.high]), Nat.from_u64(1), tens)
 }
@@ -48,6 +74,8 @@ pub fn Magnitude.short(self) -> Short? {
 }
 
 pub fn Magnitude.widened(self) -> Frozen<Long> {
+  claim result.with_tens(result.tens) == @value()
+
   if self is :long(long) { return long }
   short = @short() else panic("every other form is short")
   Frozen.of(Long {
@@ -59,6 +87,8 @@ pub fn Magnitude.widened(self) -> Frozen<Long> {
 }
 
 pub fn Magnitude.tens(self) -> Int {
+  claim result == @value().fives
+
   match self {
     :binary(_, _) | :fraction(_, _) => 0
     :decimal(_, tens) => tens
@@ -68,6 +98,9 @@ pub fn Magnitude.tens(self) -> Int {
 
 // Leaving out its power of ten, the magnitude is above 2^(result - 1) and below 2^(result + 1).
 pub fn Magnitude.bit_length(self) -> Int {
+  claim @with_tens(0).is_between(result - 1, result + 1)
+
+  proof has_bit_length(self)
   match self {
     :binary(significand, twos) => significand.bit_width() - 1 + twos
     :decimal(coefficient, _) => coefficient.bit_width() - 1
@@ -84,8 +117,13 @@ const bits_in_65536_digits = 217_706
 
 // The scale of a number of this `bit_length`, times 10^tens.
 pub fn scale_of(bit_length: Int, tens: i128) -> Scale {
+  claim rational.decimal(1, tens).versus(1, result.low - bit_length + 1) >= 0
+  claim rational.decimal(1, tens).versus(1, result.high - bit_length - 1) <= 0
+
   under = tens * (bits_in_65536_digits - 1)
   over = tens * bits_in_65536_digits
+  proof ten_against_two(tens, min(under, over) >> 16)
+  proof ten_against_two(tens, (max(under, over) + 0xffff) >> 16)
   Scale {
     low: (min(under, over) >> 16) + bit_length - 1,
     high: ((max(under, over) + 0xffff) >> 16) + bit_length + 1,
@@ -107,6 +145,9 @@ pub const word_fives: List<u64> = List.filled_by(28, n => u64(5).pow(n))
 // Returns a * b * 5^fives, and ignores a negative exponent as `scaled_up` does. Returns none unless
 // the power, times one of the factors, fits in a word.
 pub fn word_product(a: Word, b: Word, fives: Int) -> U128? {
+  claim if result is some(product) { product.value() == a * b * big.power(5, fives) }
+
+  proof word_five(max(fives, 0))
   power = try word_fives.get(max(fives, 0))
   mul_wide(try min(a, b).checked_mul(power), max(a, b))
 }

@@ -1,0 +1,285 @@
+// True values, which only claims use. Nothing here is built into a program.
+
+import big { power }
+import u128
+
+pub spec fn order_of(a: Int, b: Int) -> Int {
+  if a < b { -1 } else if a == b { 0 } else { 1 }
+}
+
+// The number top / bottom * 2^twos * 5^fives. One value has many spellings, so two are equal if
+// `compare` gives 0.
+pub spec data Rational { top: Int, bottom: Int = 1, twos: Int = 0, fives: Int = 0 } where bottom > 0
+
+pub spec fn binary(n: Int, twos: Int) -> Rational { Rational { top: n, twos } }
+
+pub spec fn decimal(n: Int, tens: Int) -> Rational { Rational { top: n, twos: tens, fives: tens } }
+
+pub spec fn Rational.shifted(self, twos: Int) -> Rational {
+  Rational { ..self, twos: @twos + twos }
+}
+
+pub spec fn Rational.times_ten_to(self, tens: Int) -> Rational {
+  Rational { ..self, twos: @twos + tens, fives: @fives + tens }
+}
+
+pub spec fn Rational.times(self, other: Rational) -> Rational {
+  Rational {
+    top: @top * other.top,
+    bottom: @bottom * other.bottom,
+    twos: @twos + other.twos,
+    fives: @fives + other.fives,
+  }
+}
+
+pub spec fn Rational.over(self, other: Rational) -> Rational {
+  require other.top > 0
+
+  Rational {
+    top: @top * other.bottom,
+    bottom: @bottom * other.top,
+    twos: @twos - other.twos,
+    fives: @fives - other.fives,
+  }
+}
+
+// The side that this number is on, once its comparison with the other is cleared of fractions. A
+// `power` is 1 if its exponent is negative, and that power is then on the other side.
+pub spec fn Rational.cleared(self, other: Rational) -> Int {
+  @top * other.bottom * power(5, @fives - other.fives) * power(2, @twos - other.twos)
+}
+
+pub spec fn Rational.compare(self, other: Rational) -> Int {
+  opaque
+
+  claim -1 <= result <= 1
+
+  order_of(@cleared(other), other.cleared(self))
+}
+
+// Compares this number with n * 2^twos.
+pub spec fn Rational.versus(self, n: Int, twos: Int) -> Int { @compare(binary(n, twos)) }
+
+// Whether the number is above 2^low and below 2^high.
+pub spec fn Rational.is_between(self, low: Int, high: Int) -> Bool {
+  @versus(1, low) > 0 and @versus(1, high) < 0
+}
+
+// Whether n is the number of whole 2^twos in this one, and `is_cut` says that more is left.
+pub spec fn Rational.starts_with(self, n: Int, twos: Int, is_cut: Bool) -> Bool {
+  @versus(n, twos) == Int(is_cut) and @versus(n + 1, twos) < 0
+}
+
+// Whether two orders that don't point opposite ways add up to a third, as < and = do to <.
+pub spec fn adds_up(first: Int, second: Int, both: Int) -> Bool {
+  (first < 0 or second < 0 or both == max(first, second))
+    and (first > 0 or second > 0 or both == min(first, second))
+}
+
+pub proof fn scaling_keeps_order(a: Int, b: Int, factor: Int) {
+  require factor > 0
+
+  claim order_of(a * factor, b * factor) == order_of(a, b)
+}
+
+pub proof fn antisymmetric(a: Rational, b: Rational) {
+  claim a.compare(b) == -b.compare(a)
+
+  unfold a.compare(b)
+  unfold b.compare(a)
+}
+
+// The number's top, in units of 2^twos * 5^fives that are no larger than its own.
+pub spec fn Rational.top_in(self, twos: Int, fives: Int) -> Int {
+  @top * power(5, @fives - fives) * power(2, @twos - twos)
+}
+
+// Any units that are small enough give the same order.
+pub proof fn compare_in_units(a: Rational, b: Rational, twos: Int, fives: Int) {
+  require twos <= min(a.twos, b.twos), fives <= min(a.fives, b.fives)
+
+  claim a.compare(b) == order_of(a.top_in(twos, fives) * b.bottom, b.top_in(twos, fives) * a.bottom)
+
+  (m, n) = (min(a.twos, b.twos) - twos, min(a.fives, b.fives) - fives)
+  common = power(5, n) * power(2, m)
+  cleared_in_units(a, b, twos, fives)
+  cleared_in_units(b, a, twos, fives)
+  scaling_keeps_order(a.cleared(b), b.cleared(a), common)
+  unfold a.compare(b)
+}
+
+proof fn cleared_in_units(a: Rational, b: Rational, twos: Int, fives: Int) {
+  spec m = min(a.twos, b.twos) - twos
+  spec n = min(a.fives, b.fives) - fives
+
+  require m >= 0, n >= 0
+
+  claim a.top_in(twos, fives) * b.bottom == a.cleared(b) * (power(5, n) * power(2, m))
+
+  big.exponents_add(2, m, max(a.twos - b.twos, 0))
+  big.exponents_add(5, n, max(a.fives - b.fives, 0))
+  prove power(2, a.twos - twos) == power(2, m) * power(2, a.twos - b.twos)
+  prove power(5, a.fives - fives) == power(5, n) * power(5, a.fives - b.fives)
+}
+
+proof fn fractions_are_transitive(a: Int, p: Int, b: Int, q: Int, c: Int, r: Int) {
+  require p > 0, q > 0, r > 0
+
+  claim adds_up(order_of(a * q, b * p), order_of(b * r, c * q), order_of(a * r, c * p))
+
+  scaling_keeps_order(a * q, b * p, r)
+  scaling_keeps_order(b * r, c * q, p)
+  scaling_keeps_order(a * r, c * p, q)
+}
+
+pub proof fn transitive(a: Rational, b: Rational, c: Rational) {
+  claim adds_up(a.compare(b), b.compare(c), a.compare(c))
+
+  (twos, fives) = (min(a.twos, min(b.twos, c.twos)), min(a.fives, min(b.fives, c.fives)))
+  compare_in_units(a, b, twos, fives)
+  compare_in_units(b, c, twos, fives)
+  compare_in_units(a, c, twos, fives)
+  (x, y, z) = (a.top_in(twos, fives), b.top_in(twos, fives), c.top_in(twos, fives))
+  fractions_are_transitive(x, a.bottom, y, b.bottom, z, c.bottom)
+}
+
+pub proof fn times_keeps_order(a: Rational, b: Rational, factor: Rational) {
+  require factor.top > 0
+
+  claim a.times(factor).compare(b.times(factor)) == a.compare(b)
+
+  (x, y) = (a.times(factor), b.times(factor))
+  common = factor.top * factor.bottom
+  prove x.cleared(y) == a.cleared(b) * common
+  prove y.cleared(x) == b.cleared(a) * common
+  scaling_keeps_order(a.cleared(b), b.cleared(a), common)
+  unfold a.compare(b)
+  unfold x.compare(y)
+}
+
+pub proof fn products(a: Rational, b: Rational, c: Rational, d: Rational) {
+  require b.top > 0, c.top > 0
+
+  claim adds_up(a.compare(b), c.compare(d), a.times(c).compare(b.times(d)))
+
+  times_keeps_order(a, b, c)
+  times_keeps_order(c, d, b)
+  prove b.times(c) == c.times(b) and b.times(d) == d.times(b)
+  transitive(a.times(c), b.times(c), b.times(d))
+}
+
+// Equal values can stand in for each other.
+pub proof fn substitute(a: Rational, b: Rational, other: Rational) {
+  require a.compare(b) == 0
+
+  claim a.compare(other) == b.compare(other)
+
+  transitive(a, b, other)
+}
+
+// The three ways to write a power of two agree.
+pub proof fn two_to(n: Int) {
+  require n >= 0
+
+  claim power(2, n) == 1 << n and u128.pow2(n) == 1 << n
+
+  if n > 0 {
+    two_to(n - 1)
+    shift_of_sum(n - 1, 1)
+  }
+}
+
+// Carries a comparison with m * 2^s over to n * 2^t.
+pub proof fn move(x: Rational, m: Int, s: Int, n: Int, t: Int) {
+  spec order = order_of(m * (1 << max(s - t, 0)), n * (1 << max(t - s, 0)))
+
+  claim adds_up(x.versus(m, s), order, x.versus(n, t))
+  claim adds_up(x.versus(n, t), -order, x.versus(m, s))
+
+  two_to(max(s - t, 0))
+  two_to(max(t - s, 0))
+  prove binary(m, s).versus(n, t) == order by { unfold binary(m, s).compare(binary(n, t)) }
+  antisymmetric(binary(m, s), binary(n, t))
+  transitive(x, binary(m, s), binary(n, t))
+  transitive(x, binary(n, t), binary(m, s))
+}
+
+// Two numbers are in order if n * 2^twos is between them.
+pub proof fn separate(x: Rational, y: Rational, n: Int, twos: Int) {
+  claim adds_up(x.versus(n, twos), -y.versus(n, twos), x.compare(y))
+
+  antisymmetric(y, binary(n, twos))
+  transitive(x, binary(n, twos), y)
+}
+
+pub proof fn shift(x: Rational, n: Int, twos: Int, by: Int) {
+  claim x.shifted(by).versus(n, twos + by) == x.versus(n, twos)
+
+  times_keeps_order(x, binary(n, twos), binary(1, by))
+}
+
+pub proof fn multiply(x: Rational, m: Int, s: Int, y: Rational, n: Int, t: Int) {
+  require m > 0, y.top > 0
+
+  claim adds_up(x.versus(m, s), y.versus(n, t), x.times(y).versus(m * n, s + t))
+
+  products(x, binary(m, s), y, binary(n, t))
+}
+
+// A quotient is compared by multiplying it back.
+pub proof fn divide(x: Rational, y: Rational, q: Int, s: Int, n: Int, t: Int) {
+  require q > 0, y.top > 0
+
+  claim adds_up(x.over(y).versus(q, s), y.versus(n, t), x.versus(q * n, s + t))
+
+  back = x.over(y).times(y)
+  prove back.compare(x) == 0 by { unfold back.compare(x) }
+  multiply(x.over(y), q, s, y, n, t)
+  substitute(back, x, binary(q * n, s + t))
+}
+
+// A number that has no powers of five is compared by cross multiplying.
+pub proof fn cross(x: Rational, n: Int, twos: Int) {
+  require x.fives == 0
+
+  claim x.versus(n, twos)
+    == order_of(x.top * (1 << max(x.twos - twos, 0)), n * x.bottom * (1 << max(twos - x.twos, 0)))
+
+  two_to(max(x.twos - twos, 0))
+  two_to(max(twos - x.twos, 0))
+  unfold x.compare(binary(n, twos))
+}
+
+pub proof fn starts_with_itself(n: Int, twos: Int) {
+  claim binary(n, twos).starts_with(n, twos, false)
+
+  cross(binary(n, twos), n, twos)
+  cross(binary(n, twos), n + 1, twos)
+}
+
+// Dropping the last bits of n leaves `kept`.
+pub proof fn truncate(x: Rational, n: Int, twos: Int, is_cut: Bool, dropped: Int, kept: Int) {
+  require x.starts_with(n, twos, is_cut), dropped >= 0
+  require kept * (1 << dropped) <= n < (kept + 1) * (1 << dropped)
+
+  claim x.starts_with(kept, twos + dropped, is_cut or kept * (1 << dropped) != n)
+
+  move(x, n, twos, kept, twos + dropped)
+  move(x, n + 1, twos, kept + 1, twos + dropped)
+}
+
+pub proof fn fives_in_top(fives: Int, n: Int, twos: Int) {
+  require fives >= 0
+
+  claim Rational { top: 1, fives }.versus(n, twos) == binary(power(5, fives), 0).versus(n, twos)
+
+  unfold Rational { top: 1, fives }.compare(binary(n, twos))
+  unfold binary(power(5, fives), 0).compare(binary(n, twos))
+}
+
+pub proof fn sizes_decide(x: Rational, high: Int, y: Rational, low: Int) {
+  claim if x.versus(1, high) < 0 and high <= low and y.versus(1, low) >= 0 { x.compare(y) < 0 }
+
+  move(x, 1, high, 1, low)
+  separate(x, y, 1, low)
+}
