@@ -3,7 +3,7 @@
 
 import big { Nat }
 import ./magnitude { Magnitude, Order, PositiveNat, Word }
-import ./rational { Rational, binary }
+import ./rational { Rational, binary, five_to }
 
 // Having 63 bits leaves room to round up.
 pub data Bounds { low: u64, high: u64, shift: Int }
@@ -15,8 +15,6 @@ pub spec fn Bounds.holds(self, x: Rational) -> Bool {
   gap = Int(@low != @high)
   x.top > 0 and x.versus(@low, @shift) == gap and x.versus(@high, @shift) == -gap
 }
-
-spec fn five_to(n: Int) -> Rational { Rational { top: 1, fives: n } }
 
 // The bounds of 5^0 to 5^350, which covers each decimal of one word that's in a double's range.
 const largest_tabled = 350
@@ -30,8 +28,10 @@ const tabled = Fives(largest_tabled + 1)
 
 fn exact_five(exponent: Size) -> Bounds {
   claim result.holds(five_to(exponent)) by {
-    rational.fives_in_top(exponent, result.low, result.shift)
-    rational.fives_in_top(exponent, result.high, result.shift)
+    x = binary(big.power(5, exponent), 0)
+    rational.fives_in_top(exponent)
+    rational.substitute(x, five_to(exponent), binary(result.low, result.shift))
+    rational.substitute(x, five_to(exponent), binary(result.high, result.shift))
   }
 
   of_nat(Nat.from_u64(5).pow(exponent))

@@ -15,6 +15,8 @@ pub spec fn binary(n: Int, twos: Int) -> Rational { Rational { top: n, twos } }
 
 pub spec fn decimal(n: Int, tens: Int) -> Rational { Rational { top: n, twos: tens, fives: tens } }
 
+pub spec fn five_to(n: Int) -> Rational { Rational { top: 1, fives: n } }
+
 pub spec fn Rational.shifted(self, twos: Int) -> Rational {
   Rational { ..self, twos: @twos + twos }
 }
@@ -268,13 +270,12 @@ pub proof fn truncate(x: Rational, n: Int, twos: Int, is_cut: Bool, dropped: Int
   move(x, n + 1, twos, kept + 1, twos + dropped)
 }
 
-pub proof fn fives_in_top(fives: Int, n: Int, twos: Int) {
-  require fives >= 0
+pub proof fn fives_in_top(n: Int) {
+  require n >= 0
 
-  claim Rational { top: 1, fives }.versus(n, twos) == binary(power(5, fives), 0).versus(n, twos)
+  claim binary(power(5, n), 0).compare(five_to(n)) == 0
 
-  unfold Rational { top: 1, fives }.compare(binary(n, twos))
-  unfold binary(power(5, fives), 0).compare(binary(n, twos))
+  unfold binary(power(5, n), 0).compare(five_to(n))
 }
 
 pub proof fn sizes_decide(x: Rational, high: Int, y: Rational, low: Int) {
