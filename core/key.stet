@@ -117,7 +117,7 @@ pub fn of_magnitude(size: Magnitude) -> Key {
   scale = scale_of(size.bit_length(), size.tens())
   if scale.low >= 1024 { return too_large }
   if scale.high <= -1106 { return too_small }
-  by_leading_words(size) else by_long_division(size, Int(scale.low))
+  by_leading_words(size) else by_long_division(size)
 }
 
 fn by_leading_words(size: Magnitude) -> Key? {
@@ -132,15 +132,15 @@ fn by_leading_words(size: Magnitude) -> Key? {
   }
 }
 
-// The magnitude is above 2^floor, by a few bits.
-fn by_long_division(size: Magnitude, floor: Int) -> Key {
+fn by_long_division(size: Magnitude) -> Key {
   (top, bottom) = rounding.long_ratio(size, size.tens())
-  twos = floor - 90
+
+  // The quotient then has 90 or 91 bits, which is enough for a key and fits in an estimate.
+  twos = top.bit_length() - bottom.bit_length() - 90
   division =
     top.shl(max(-twos, 0)).div_rem(bottom.shl(max(twos, 0))) else panic("a denominator isn't zero")
   quotient = estimate.of_nat(division.quotient)
-  is_cut = not division.remainder.is_zero() or division.quotient.bit_length() > 128
-  of_digits(Estimate { ..quotient, twos: quotient.twos + twos }, is_cut)
+  of_digits(quotient.shifted(twos), not division.remainder.is_zero())
 }
 
 // Returns none if the error leaves a doubt about the first 84 bits, or about whether more follow.

@@ -26,7 +26,7 @@ fn expect_true_key(size: Magnitude) {
 
   // Each step is tried alone, so that the first can't hide the second's mistakes.
   if by_leading_words(size) is some(found) { expect found == truth }
-  expect by_long_division(size, Int(scale_of(size.bit_length(), size.tens()).low)) == truth
+  expect by_long_division(size) == truth
 }
 
 test "a key has a magnitude's first 85 bits, in whatever form it comes" (seed: Int) {

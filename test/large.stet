@@ -36,6 +36,13 @@ fn long_digits() {
   check("a high power of the prime is canceled", () => unreduced.hash() == third.hash())
 }
 
+// With so long an exponent, a number's size is only known to within 40 bits until it's divided out.
+fn millions_of_zeros() {
+  zeros = 23_000_000
+  one = Number.big_decimal(Integer.from_int(10).pow(zeros), -zeros)
+  check("23 million zeros", () => one == Number.integer(1) and one.to_float() == :exact(1.0))
+}
+
 // Each value comes twice, in descending order.
 fn hostile_columns() {
   values = column_size / 2
@@ -93,5 +100,6 @@ fn check_against(cents: [Int], column: [Number]) {
 fn main() {
   mixed_column()
   long_digits()
+  millions_of_zeros()
   hostile_columns()
 }
