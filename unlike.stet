@@ -81,6 +81,7 @@ fn any_decimal(coefficient: i128, exponent: Int) -> Number {
   if coefficient == 0 { return zero() }
   is_negative = coefficient < 0
   digits = u128.wrap(with_sign(is_negative, coefficient))
+  prove digits.value() == max(coefficient, -coefficient)
   if digits.less(coefficient_limit)
       and Tens.of(exponent) is some(tens)
       and key.of_decimal(digits, tens) is some(size) {
@@ -231,12 +232,15 @@ fn word_of(n: i128) -> u64? {
 // These take no branch, since a column's signs are often hard to predict.
 
 inline fn size_of(n: Int) -> u64 {
+  claim result == max(n, -n)
+
   mask = u64.wrap(n >> 63)
   (u64.wrap(n) ^ mask) -% mask
 }
 
 // The least i128 stays as it is, which is its absolute value once it's read as unsigned.
 inline fn with_sign(is_negative: Bool, n: i128) -> i128 {
-  mask = i128(-Int(is_negative))
-  (n ^ mask) -% mask
+  claim result == if is_negative and n != i128.min_value() { -n } else { n }
+
+  n *% (1 - 2 * Int(is_negative))
 }

@@ -29,6 +29,11 @@ pub spec fn is_near(x: Rational, n: Int, twos: Int, error: Int) -> Bool {
     and x.versus(n * ((1 << 127) + error), twos - 127) <= 0
 }
 
+// Whether `size` has the digits of n * 2^twos, with their top bit set.
+pub spec fn is_normalized(size: Estimate, n: Int, twos: Int) -> Bool {
+  size.twos <= twos and size.digits.value() == n * (1 << (twos - size.twos)) >= 1 << 127
+}
+
 // What one product or quotient adds to the error, by the low words that it leaves out.
 const step_error = 32
 
@@ -77,9 +82,11 @@ pub inline fn of_words(n: U128, twos: Int = 0) -> Estimate {
 
 pub fn of_nat(n: PositiveNat) -> Estimate {
   claim result.holds(binary(n.value(), 0)) and result.error <= 1
+  claim if n.value() < 1 << 128 { is_normalized(result, n.value(), 0) }
 
   proof magnitude.is_positive(n)
   proof magnitude.value_of_few(n.limbs)
+  proof magnitude.limbs_needed(n)
   last = n.limbs.size - 1
   if last == 0 { return of_words(U128 { low: n.limbs[0] }) }
   leading = of_words(U128 { high: n.limbs[last], low: n.limbs[last - 1] }, 64 * (last - 1))

@@ -1,11 +1,13 @@
 // A number's sign, its bit length and its first 85 bits. Equal numbers have the same key whatever
 // their types, and a greater number never has a smaller one.
 
+part proofs/key
+
 import big { Nat }
 import u128 { U128, mul_wide }
 import ./estimate { Estimate }
 import ./magnitude { Magnitude, Order, Twos, Word, scale_of, word_fives }
-import ./rational { Rational, order_of }
+import ./rational { Rational, binary, order_of }
 import ./rounding { Split }
 
 // `bits` are those of the next double toward zero, and `tail` has the 32 bits that follow them. The
@@ -25,46 +27,108 @@ pub const nan = Key { bits: infinity_bits | (1 << 51), tail: 0 }
 const too_large = Key { bits: infinity_bits - 1, tail: 0xffff_ffff }
 const too_small = Key { bits: 0, tail: 1 }
 
+// Without its sign, a finite key stands for significand * 2^last_bit, as a double of 85 bits would.
+pub spec fn Key.exponent_field(self) -> Int { @bits % sign_bit / (1 << 52) }
+
+pub spec fn Key.last_bit(self) -> Int { max(@exponent_field(), 1) - 1107 }
+
+pub spec fn Key.significand(self) -> Int {
+  (min(@exponent_field(), 1) * (1 << 52) + @bits % (1 << 52)) * (1 << 32) + @tail
+}
+
+// Whether this is the key of the positive number x, leaving out its sign.
+pub spec fn Key.holds(self, x: Rational) -> Bool {
+  opaque
+
+  x.top > 0
+    and @exponent_field() < 2047
+    and (x.starts_with(@significand() / 2, @last_bit() + 1, @tail % 2 == 1)
+      or @exponent_field() == 2046 and @significand() == (1 << 85) - 1 and x.versus(1, 1024) >= 0)
+}
+
+// The same, for a key that hasn't been given a sign.
+pub spec fn Key.is_of(self, x: Rational) -> Bool { @bits < sign_bit and @holds(x) }
+
 pub inline fn of_float(x: F64) -> Key {
   if x.is_nan() { nan } else { Key { bits: (x + 0.0).bits(), tail: 0 } }
 }
 
 pub inline fn of_word(word: Word) -> Key {
+  claim result.is_of(binary(word, 0)) and result.is_exact() by { exact_word(word, result) }
+
   zeros = word.leading_zeros()
   top = word <<% zeros
+  prove top == word * (1 << zeros) and top >= 1 << 63
   Key { bits: (u64(63 + 1022 - zeros) << 52) + (top >> 11), tail: u32.wrap(top <<% 21) }
 }
 
 // One over a divisor, rounded up to 128 bits. `exponent` is that of its leading bit.
 data Reciprocal { digits: U128, exponent: Int where -64 <= it <= 0 }
 
+spec fn Reciprocal.is_of(self, divisor: Int) -> Bool {
+  one = 1 << (127 - @exponent)
+  @digits.high >= 1 << 63 and one <= @digits.value() * divisor < one + divisor
+}
+
 pub type FewPlaces = Int where 0 <= it <= 18
 pub type SmallDivisor = u64 where 0 < it <= 1000
 
-const over_tens: List<Reciprocal> = List.filled_by(19, places => reciprocal(u64(10).pow(places)))
-const over_small: List<Reciprocal> = List.filled_by(1000, i => reciprocal(u64(i + 1)))
+type Reciprocals { of_tens: List<Reciprocal>, of_small: List<Reciprocal> }
+  claim every places, factor in @of_tens { factor.is_of(big.power(10, places)) }
+  claim every i, factor in @of_small { factor.is_of(i + 1) }
+
+fn Reciprocals.new() -> Reciprocals {
+  Reciprocals {
+    of_tens: List.filled_by(19, places => reciprocal(u64(10).pow(places))),
+    of_small: List.filled_by(1000, i => reciprocal(u64(i + 1))),
+  }
+}
+
+const reciprocals = Reciprocals()
 
 fn reciprocal(divisor: Word) -> Reciprocal {
+  claim result.is_of(divisor)
+
   width = (divisor - 1).bit_width()
   scaled = Nat.from_u64(1).shl(127 + width).add(Nat.from_u64(divisor - 1))
   limbs = (scaled.div_rem(Nat.from_u64(divisor)) else panic("a word isn't zero")).quotient.limbs
+  proof rounded_up(divisor, width, limbs)
   Reciprocal { digits: U128 { high: limbs[1], low: limbs[0] }, exponent: -width }
 }
 
 // The key of n / 10^places.
 pub inline fn of_short_decimal(n: Word, places: FewPlaces) -> Key {
-  of_product(n, over_tens[places])
+  claim result.is_of(rational.decimal(n, -places)) by { over_fives(result, n, places) }
+
+  proof few_fives(places)
+  of_product(n, reciprocals.of_tens[places], proof_only(word_fives[places]), proof_only(places))
 }
 
 pub inline fn of_fraction(n: Word, d: Word) -> Key {
-  if SmallDivisor.of(d) is some(small) { return of_product(n, over_small[small - 1]) }
+  claim result.is_of(Rational { top: n, bottom: d })
+
+  if SmallDivisor.of(d) is some(small) {
+    return of_product(n, reciprocals.of_small[small - 1], proof_only(small), proof_only(0))
+  }
+
   of_quotient(U128 { low: n }, d, 0)
 }
 
 // The product's two leading words are off by less than 1, and are exact if the quotient fits in
 // them. The key drops 43 or 44 of their bits. As the divisor's odd part is below 2^42, a quotient
 // that the key doesn't hold exactly is more than 2 from any that it does, so the error never shows.
-inline fn of_product(n: Word, factor: Reciprocal) -> Key {
+inline fn of_product(
+  n: Word,
+  factor: Reciprocal,
+  odd: ProofOnly<Divisor>,
+  twos: ProofOnly<FewPlaces>,
+) -> Key {
+  proved require factor.is_of(odd * (1 << twos))
+
+  spec x = Rational { top: n, bottom: odd, twos: -twos }
+
+  claim result.is_of(x)
+
   zeros = n.leading_zeros()
   top = n <<% zeros
   product =
@@ -74,11 +138,27 @@ inline fn of_product(n: Word, factor: Reciprocal) -> Key {
   top_bit = product.high >> 63
   mask = top_bit -% 1
   digits = product.wrapping_add(U128 { high: product.high & mask, low: product.low & mask })
-  of_normal(Estimate { digits, twos: factor.exponent + Int(top_bit) - zeros - 64, error: 0 }, false)
+  size = Estimate { digits, twos: factor.exponent + Int(top_bit) - zeros - 64, error: 0 }
+  proof {
+    prove top == n * (1 << zeros) and top >= 1 << 63
+    leading_words_of(top, factor.digits)
+    prove product.value() == top * factor.digits.value() / (1 << 64)
+    prove product.value() >= 1 << 126
+    prove digits.value() == product.value() * if top_bit == 1 { 1 } else { 2 }
+    product_shows(x, factor, zeros, product.value(), size)
+  }
+
+  of_normal(size, false)
 }
 
 // The key of n / d * 2^twos, which has to be in the range of normal doubles. n is below 2^127.
 inline fn of_quotient(n: U128, d: Word, twos: Int) -> Key {
+  proved require 0 < n.value() < 1 << 127, -64 <= twos <= 0
+
+  spec x = Rational { top: n.value(), bottom: d, twos }
+
+  claim result.is_of(x)
+
   top = estimate.of_words(n, twos)
   zeros = d.leading_zeros()
   divisor = d <<% zeros
@@ -94,57 +174,120 @@ inline fn of_quotient(n: U128, d: Word, twos: Int) -> Key {
     error: 0,
   }
 
+  proof {
+    raised = n.leading_zeros() - halvings
+    prove divisor == d * (1 << zeros) and divisor >= 1 << 63
+    shift_of_sum(n.leading_zeros() - 1, 1)
+    prove top.digits.value() == 2 * (n.value() * (1 << (n.leading_zeros() - 1)))
+    prove dividend.value() == n.value() * (1 << raised)
+    prove quotient.digits.value() * divisor + rest == dividend.value() * (1 << 64)
+    prove 2 * dividend.high + 1 >= divisor and 2 * dividend.value() >= divisor * (1 << 64)
+    prove high >= 1 << 63
+    shift_of_sum(raised, 64)
+    rational.quotient_starts(x, raised + 64, zeros, quotient.digits.value(), rest)
+    starts_show(x, quotient, rest != 0)
+  }
+
   of_normal(quotient, rest != 0)
 }
 
 // The key of n * 10^tens, for an n below 2^127, or none if it needs long arithmetic. The caller has
 // to have ruled out an enormous exponent.
 pub inline fn of_decimal(n: U128, tens: Int) -> Key? {
+  proved require 0 < n.value() < 1 << 127
+
+  claim if result is some(found) { found.is_of(rational.decimal(n.value(), tens)) } by {
+    if result is some(found) and -word_fives.size < tens <= 0 {
+      over_fives(found, n.value(), -tens)
+    }
+  }
+
   if -word_fives.size < tens <= 0 { return of_quotient(n, word_fives[-tens], tens) }
   of_scientific(n, tens)
 }
 
 fn of_scientific(n: U128, tens: Int) -> Key? {
+  claim if result is some(found) { found.is_of(rational.decimal(n.value(), tens)) }
+
   if n.high == 0 and word_fives.get(tens) is some(fives) {
-    return of_normal(estimate.of_words(mul_wide(n.low, fives), tens), false)
+    size = estimate.of_words(mul_wide(n.low, fives), tens)
+    proof times_fives(size, n.low, tens)
+    return of_normal(size, false)
   }
 
   of_estimate(estimate.of_words(n).times_power_of_ten(tens))
 }
 
 pub fn of_magnitude(size: Magnitude) -> Key {
+  claim result.is_of(size.value())
+
   if size is :fraction(n, d) { return of_fraction(n, d) }
   scale = scale_of(size.bit_length(), size.tens())
+  proof magnitude.inside_scale(size, size.bit_length(), size.tens(), scale)
+  proof beyond_keys(size.value(), scale.low, scale.high)
   if scale.low >= 1024 { return too_large }
   if scale.high <= -1106 { return too_small }
   by_leading_words(size) else by_long_division(size)
 }
 
 fn by_leading_words(size: Magnitude) -> Key? {
+  claim if result is some(found) { found.is_of(size.value()) }
+
   match size {
-    :binary(n, twos) => of_digits(estimate.of_words(U128 { low: n }, twos), false)
+    :binary(n, twos) => {
+      digits = estimate.of_words(U128 { low: n }, twos)
+      proof exact_shows(digits, size.value())
+      of_digits(digits, false)
+    }
     :decimal(n, tens) => of_decimal(U128 { low: n }, tens)
     :fraction(n, d) => of_fraction(n, d)
     :long(long) => {
       ratio = estimate.of_nat(long.numerator).over(estimate.of_nat(long.denominator))
-      of_estimate(Estimate { ..ratio, twos: ratio.twos + long.twos }.times_power_of_ten(long.tens))
+      prove ratio.holds(size.with_tens(0).shifted(-long.twos))
+      of_estimate(ratio.shifted(long.twos).times_power_of_ten(long.tens))
     }
   }
 }
 
 fn by_long_division(size: Magnitude) -> Key {
+  claim result.is_of(size.value())
+
   (top, bottom) = rounding.long_ratio(size, size.tens())
 
   // The quotient then has 90 or 91 bits, which is enough for a key and fits in an estimate.
   twos = top.bit_length() - bottom.bit_length() - 90
   division =
     top.shl(max(-twos, 0)).div_rem(bottom.shl(max(twos, 0))) else panic("a denominator isn't zero")
-  quotient = estimate.of_nat(division.quotient)
-  of_digits(quotient.shifted(twos), not division.remainder.is_zero())
+  spec (q, left) = (division.quotient.value(), division.remainder.value())
+  quotient = estimate.of_nat(division.quotient).shifted(twos)
+  is_cut = not division.remainder.is_zero()
+  proof {
+    x = Rational { top: top.value(), bottom: bottom.value() }
+    rational.two_to(max(twos, 0))
+    rational.two_to(max(-twos, 0))
+    rational.quotient_starts(x, max(-twos, 0), max(twos, 0), q, left)
+    rational.substitute(x, size.value(), binary(q, twos))
+    rational.substitute(x, size.value(), binary(q + 1, twos))
+    magnitude.nat_width(top)
+    magnitude.nat_width(bottom)
+    magnitude.ratio_size(x, top.bit_length(), bottom.bit_length())
+    quotient_size(x, q, twos, is_cut)
+    short_quotient_shows(size.value(), q, twos, is_cut, quotient)
+  }
+
+  of_digits(quotient, is_cut)
 }
 
 // Returns none if the error leaves a doubt about the first 84 bits, or about whether more follow.
 fn of_estimate(size: Estimate) -> Key? {
+  claim if result is some(found) {
+    every x: Rational {
+      if size.holds(x) { found.is_of(x) }
+    }
+  } by {
+    clear_of_edges(size, x)
+  }
+
   (unit, margin) = (1 << 44, 2 * size.error)
   if margin < Int(size.digits.low % u64(unit)) < unit - margin {
     of_digits(size, true)
@@ -153,10 +296,25 @@ fn of_estimate(size: Estimate) -> Key? {
   }
 }
 
-// In these two, the first 84 bits of `size` are right, and `is_cut` says that more follow, even if
+// Whether the first 84 bits of `size` are those of x. `is_cut` says that more follow, even if
 // `size` doesn't show them.
+spec fn shows(size: Estimate, is_cut: Bool, x: Rational) -> Bool {
+  opaque
+
+  n = size.digits.value()
+  x.top > 0
+    and n >= 1 << 127
+    and x.starts_with(n / (1 << 44), size.twos + 44, is_cut or n % (1 << 44) != 0)
+}
 
 fn of_digits(size: Estimate, is_cut: Bool) -> Key {
+  claim every x: Rational {
+    if shows(size, is_cut, x) { result.is_of(x) }
+  } by {
+    digits_beyond_keys(size, is_cut, x)
+    if -1106 <= size.twos + 127 < -1022 { subnormal(size, is_cut, x, result) }
+  }
+
   exponent = size.twos + 127
   if exponent > 1023 { return too_large }
   if exponent >= -1022 { return of_normal(size, is_cut) }
@@ -169,6 +327,19 @@ fn of_digits(size: Estimate, is_cut: Bool) -> Key {
 }
 
 inline fn of_normal(size: Estimate, is_cut: Bool) -> Key {
+  proved require -1022 <= size.twos + 127 <= 1023
+
+  claim every x: Rational {
+    if shows(size, is_cut, x) { result.is_of(x) }
+  } by {
+    n = size.digits.value()
+    unfold shows(size, is_cut, x)
+    prove result.exponent_field() == size.twos + 1150 and result.bits < sign_bit
+    prove result.significand() / 2 == n / (1 << 44)
+    prove (result.tail % 2 == 1) == (is_cut or n % (1 << 44) != 0)
+    unfold result.holds(x)
+  }
+
   U128 { high, low } = size.digits
 
   // A normal double's leading bit isn't stored, but adding it in makes up the exponent's bias.
@@ -189,13 +360,18 @@ pub inline fn Key.is_finite(self) -> Bool { (@bits & ~sign_bit) < infinity_bits 
 
 pub inline fn Key.is_exact(self) -> Bool { (@tail & 1) == 0 }
 
-// Without its sign, a finite key stands for digits * 2^twos.
 pub inline fn Key.digits(self) -> i128 {
+  claim result == @significand()
+
   leading_bit = u64((@bits & infinity_bits) != 0) << 52
   (i128((@bits & mantissa_mask) | leading_bit) << 32) | i128(@tail)
 }
 
-pub inline fn Key.twos(self) -> Int { max(Int((@bits >> 52) & 0x7ff), 1) - 1075 - 32 }
+pub inline fn Key.twos(self) -> Int {
+  claim result == @last_bit()
+
+  max(Int((@bits >> 52) & 0x7ff), 1) - 1075 - 32
+}
 
 // A key's digits times one of these fit in an i128.
 pub type Divisor = u64 where 0 < it < 1 << 42

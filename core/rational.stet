@@ -284,3 +284,16 @@ pub proof fn sizes_decide(x: Rational, high: Int, y: Rational, low: Int) {
   move(x, 1, high, 1, low)
   separate(x, y, 1, low)
 }
+
+// Dividing top * 2^up by bottom * 2^down gives the number's first bits.
+pub proof fn quotient_starts(x: Rational, up: Int, down: Int, quotient: Int, remainder: Int) {
+  require x.fives == 0, up >= 0, down >= 0, 0 <= remainder < x.bottom * (1 << down)
+  require quotient * (x.bottom * (1 << down)) + remainder == x.top * (1 << up)
+
+  claim x.starts_with(quotient, x.twos + down - up, remainder != 0)
+
+  cross(x, quotient * (1 << down), x.twos - up)
+  cross(x, (quotient + 1) * (1 << down), x.twos - up)
+  move(x, quotient, x.twos + down - up, quotient * (1 << down), x.twos - up)
+  move(x, quotient + 1, x.twos + down - up, (quotient + 1) * (1 << down), x.twos - up)
+}

@@ -3,6 +3,7 @@
 import big { Nat }
 import u128 { U128 }
 import ./magnitude { Magnitude, Order, scale_of, scaled_up, word_product }
+import ./rational { Rational }
 
 // What's left after a whole part: 0 for nothing, and 1, 2 or 3 for under, at or over a half.
 pub type Rest = Int where 0 <= it <= 3
@@ -48,9 +49,28 @@ pub fn split(size: Magnitude, places: Int) -> Split? {
   }
 }
 
+pub spec fn is_ratio(top: Int, bottom: Int, x: Rational) -> Bool {
+  top > 0 and bottom > 0 and Rational { top, bottom }.compare(x) == 0
+}
+
+proof fn multiplied_out(x: Rational) {
+  spec top = x.top * big.power(5, x.fives) * big.power(2, x.twos)
+  spec bottom = x.bottom * big.power(5, -x.fives) * big.power(2, -x.twos)
+
+  require x.top > 0
+
+  claim is_ratio(top, bottom, x)
+
+  unfold Rational { top, bottom }.compare(x)
+}
+
 // The magnitude as a numerator and a denominator, with 10^tens in place of its own power of ten.
 // The caller has to have ruled out an enormous exponent, by size.
 pub fn long_ratio(size: Magnitude, tens: Int) -> (Nat, Nat) {
+  claim is_ratio(result.0.value(), result.1.value(), size.with_tens(tens)) by {
+    multiplied_out(size.with_tens(tens))
+  }
+
   long = size.widened()
   twos = long.twos + tens
   (scaled_up(long.numerator, twos, tens), scaled_up(long.denominator, -twos, -tens))

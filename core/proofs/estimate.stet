@@ -36,11 +36,6 @@ proof fn near_rescaled(x: Rational, n: Int, twos: Int, error: Int, zeros: Int) {
   unfold is_near(x, m, twos - zeros, error)
 }
 
-// Whether `size` has the digits of n * 2^twos, with their top bit set.
-spec fn is_normalized(size: Estimate, n: Int, twos: Int) -> Bool {
-  size.twos <= twos and size.digits.value() == n * (1 << (twos - size.twos)) >= 1 << 127
-}
-
 proof fn normalized(n: Int, twos: Int, size: Estimate) {
   require n > 0, size.error == 0, is_normalized(size, n, twos)
 

@@ -66,7 +66,7 @@ pub proof fn width_in_twos(n: Int, width: Int, twos: Int) {
   rational.cross(rational.binary(n, twos), 1, width + twos)
 }
 
-proof fn ratio_size(x: Rational, top_width: Int, bottom_width: Int) {
+pub proof fn ratio_size(x: Rational, top_width: Int, bottom_width: Int) {
   spec length = top_width - bottom_width + x.twos
 
   require x.fives == 0, has_width(x.top, top_width), has_width(x.bottom, bottom_width)
@@ -240,4 +240,10 @@ pub proof fn value_of_few(limbs: [u64]) {
   claim if limbs.size == 3 {
     big.limbs_value(limbs) == limbs[2] * (1 << 128) + limbs[1] * (1 << 64) + limbs[0]
   }
+}
+
+pub proof fn limbs_needed(n: Nat) {
+  claim if n.limbs.size > 2 { n.value() >= 1 << 128 }
+
+  if n.limbs.size > 2 { only_zeros_are_zero(n.limbs[2..]) }
 }
