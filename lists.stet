@@ -25,7 +25,8 @@ fn positions_by_value(column: [Number], sizes: Sizes) -> List<Size> {
 // A packed number as plain data, or the gap that a boxed one goes in. One core would have to fill
 // a second list of Numbers, and search the old one for boxes to free. A list of these needs
 // neither.
-data Slot { bits: u64 = 0, tail: u32 = 0, written: u32 = 0 }
+type Slot { bits: u64 = 0, tail: u32 = 0, written: u32 = 0 }
+  claim if Form.of(@written) is some(found) { form.fits(Key { bits: @bits, tail: @tail }, found) }
 
 const gap = Slot { written: u32.max_value() }
 

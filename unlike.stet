@@ -6,7 +6,7 @@
 
 pub module
 
-part ascending, buckets, conversions, joins, lists, ranking, text
+part ascending, buckets, conversions, joins, laws, lists, ranking, text
 
 import big { Integer, Nat }
 import parallel
@@ -18,6 +18,7 @@ import ./core/fractions
 import ./core/key { FewPlaces, Key }
 import ./core/magnitude { Magnitude, Word, long }
 import ./core/ordering
+import ./core/rational { Rational, Value }
 import ./core/residue
 import ./core/rounding { Split }
 import ./core/splitters { Splitters, lanes }
@@ -32,6 +33,10 @@ pub const hash_prime: u64 = residue.prime
 // digits or more, a decimal whose exponent is beyond about 300 either way, or a fraction whose
 // denominator is over 8 million or whose numerator needs more than 64 bits.
 pub type Number { stored: Stored }
+  claim match @stored {
+    :packed(low, high, tail, bits) => form.fits(Key { bits, tail }, form_of(low, high))
+    :boxed(parts) => parts.key.holds(parts.magnitude.value())
+  }
 
 type Stored =
   // A key and a form. They're taken apart so that the case's tag fits beside them.
@@ -39,6 +44,27 @@ type Stored =
   | boxed(Frozen<Boxed>)
 
 data Boxed { key: Key, magnitude: Magnitude }
+
+spec fn form_of(low: u8, high: u16) -> Form { u32(high) * 256 + low }
+
+// The number's true value. Each way to make a number claims what this is.
+spec fn Number.value(self) -> Value {
+  found = @key()
+  if found == key.nan { return :nan }
+  if not found.is_finite() {
+    return if found.is_negative() { :minus_infinity } else { :infinity }
+  }
+
+  :finite(@size().with_sign(found.is_negative()))
+}
+
+// A finite number's absolute value.
+spec fn Number.size(self) -> Rational {
+  match @stored {
+    :packed(low, high, tail, bits) => form.value_of(Key { bits, tail }, form_of(low, high))
+    :boxed(parts) => parts.magnitude.value()
+  }
+}
 
 // `==` compares values, as `compare` does.
 pub Number is Equal {
@@ -53,19 +79,35 @@ ZeroDenominator is Shown {
 
 // Takes an integer of any built-in type, with or without a sign.
 pub inline fn Number.integer(n: i128) -> Number {
+  claim result.value().is_exactly(Rational { top: n })
+
   if Int.of(n) is some(small) and small != 0 { return word_integer(small < 0, size_of(small)) }
   if u64.of(n) is some(word) and word != 0 { word_integer(false, word) } else { any_decimal(n, 0) }
 }
 
 inline fn word_integer(is_negative: Bool, word: Word) -> Number {
-  packed(key.of_word(word).with_sign(is_negative), form.binary)
+  spec x = Rational { top: word }
+
+  claim result.value().is_exactly(x.with_sign(is_negative))
+
+  size = key.of_word(word)
+  proof form.word_fits(size, word)
+  signed(is_negative, size, form.binary, proof_only(x))
 }
 
 // Takes an F64 or an F32, at the exact value that it holds. Both zeros are zero.
-pub inline fn Number.float(x: F64) -> Number { packed(key.of_float(x), form.binary) }
+pub inline fn Number.float(x: F64) -> Number {
+  claim result.value().compare(rational.of_double(x.bits())) == 0 by {
+    spells_double(result, x.bits())
+  }
+
+  packed(key.of_float(x), form.binary)
+}
 
 // The number coefficient * 10^exponent, so 12.50 is `Number.decimal(1250, -2)`.
 pub inline fn Number.decimal(coefficient: i128, exponent: Int) -> Number {
+  claim result.value().is_exactly(rational.decimal(coefficient, exponent))
+
   if Int.of(coefficient) is some(n) and n != 0 and -18 <= exponent <= 0 {
     return short_decimal(n < 0, size_of(n), -exponent)
   }
@@ -74,10 +116,18 @@ pub inline fn Number.decimal(coefficient: i128, exponent: Int) -> Number {
 }
 
 inline fn short_decimal(is_negative: Bool, coefficient: Word, places: FewPlaces) -> Number {
-  packed(key.of_short_decimal(coefficient, places).with_sign(is_negative), form.of_decimal(-places))
+  spec x = rational.decimal(coefficient, -places)
+
+  claim result.value().is_exactly(x.with_sign(is_negative))
+
+  size = key.of_short_decimal(coefficient, places)
+  proof form.decimal_fits(size, coefficient, -places)
+  signed(is_negative, size, form.of_decimal(-places), proof_only(x))
 }
 
 fn any_decimal(coefficient: i128, exponent: Int) -> Number {
+  claim result.value().is_exactly(rational.decimal(coefficient, exponent))
+
   if coefficient == 0 { return zero() }
   is_negative = coefficient < 0
   digits = u128.wrap(with_sign(is_negative, coefficient))
@@ -85,7 +135,9 @@ fn any_decimal(coefficient: i128, exponent: Int) -> Number {
   if digits.less(coefficient_limit)
       and Tens.of(exponent) is some(tens)
       and key.of_decimal(digits, tens) is some(size) {
-    return packed(size.with_sign(is_negative), form.of_decimal(tens))
+    proof form.decimal_fits(size, digits.value(), tens)
+    spec x = rational.decimal(digits.value(), tens)
+    return signed(is_negative, size, form.of_decimal(tens), proof_only(x))
   }
 
   boxed_decimal(is_negative, digits, exponent)
@@ -97,11 +149,18 @@ fn boxed_decimal(is_negative: Bool, digits: U128, exponent: Int) -> Number {
 
 // Takes one of the language's own decimals, such as a `Decimal(2)`.
 pub fn Number.fixed_point<D: Decimal>(amount: D) -> Number {
+  claim result.value().is_exactly(rational.decimal(amount.units, -D.places))
+
   Number.decimal(amount.units, -D.places)
 }
 
 // Either part may be negative, and they needn't be in lowest terms.
 pub inline fn Number.fraction(numerator: i128, denominator: i128) -> Number fails ZeroDenominator {
+  claim fails == (denominator == 0)
+  claim if succeeds {
+    result.value().is_exactly(rational.fraction(numerator, denominator))
+  }
+
   if denominator == 0 { fail ZeroDenominator {} }
   if Int.of(numerator) is some(n) and Int.of(denominator) is some(d) and n != 0 and d > 0 {
     return word_fraction(n < 0, size_of(n), u64(d))
@@ -111,6 +170,10 @@ pub inline fn Number.fraction(numerator: i128, denominator: i128) -> Number fail
 }
 
 fn any_fraction(numerator: i128, denominator: i128) -> Number fails ZeroDenominator {
+  proved require denominator != 0
+
+  claim succeeds and result.value().is_exactly(rational.fraction(numerator, denominator))
+
   if numerator == 0 { return zero() }
   if word_of(numerator) is some(top) and word_of(denominator) is some(bottom) {
     return word_fraction((numerator < 0) != (denominator < 0), top, bottom)
@@ -120,20 +183,35 @@ fn any_fraction(numerator: i128, denominator: i128) -> Number fails ZeroDenomina
 }
 
 inline fn word_fraction(is_negative: Bool, top: Word, bottom: Word) -> Number {
+  spec x = Rational { top, bottom }
+
+  claim result.value().is_exactly(x.with_sign(is_negative))
+
   denominator = Denominator.of(bottom) else return boxed(is_negative, :fraction(top, bottom))
   size = key.of_fraction(top, bottom)
-  packed(size.with_sign(is_negative), form.of_fraction(top, denominator, size))
+  signed(is_negative, size, form.of_fraction(top, denominator, size), proof_only(x))
 }
 
-pub fn Number.big_integer(take n: Integer) -> Number { Number.big_decimal(n, 0) }
+pub fn Number.big_integer(take n: Integer) -> Number {
+  claim result.value().is_exactly(Rational { top: n.value() })
+
+  Number.big_decimal(n, 0)
+}
 
 pub fn Number.big_decimal(take coefficient: Integer, exponent: Int) -> Number {
+  claim result.value().is_exactly(rational.decimal(coefficient.value(), exponent))
+
   if coefficient.to_i128() is some(n) { return Number.decimal(n, exponent) }
   boxed(coefficient.negative, long(coefficient.magnitude, Nat.from_u64(1), exponent))
 }
 
 pub fn Number.big_fraction(take numerator: Integer, take denominator: Integer) -> Number
     fails ZeroDenominator {
+  claim fails == (denominator.value() == 0)
+  claim if succeeds {
+    result.value().is_exactly(rational.fraction(numerator.value(), denominator.value()))
+  }
+
   if denominator.is_zero() { fail ZeroDenominator {} }
   if numerator.is_zero() { return zero() }
   is_negative = numerator.negative != denominator.negative
@@ -146,6 +224,9 @@ pub fn Number.big_fraction(take numerator: Integer, take denominator: Integer) -
 
 // Orders any two numbers by their true values. NaN equals itself, and comes after everything else.
 pub inline fn Number.compare(self, other: Number) -> Order {
+  claim result == @value().compare(other.value())
+
+  proof keys_decide(self, other)
   if @stored is :packed(_, _, _, _) and other.stored is :packed(_, _, _, _) {
     order = @key().order(other.key())
     if (order != 0) | form.key_settles(@form(), other.form()) { return order }
@@ -156,18 +237,26 @@ pub inline fn Number.compare(self, other: Number) -> Order {
 
 // Whether the keys and forms alone show that the two are equal.
 inline fn Number.is_plainly(self, other: Number) -> Bool {
+  claim if result { @value().compare(other.value()) == 0 }
+
+  proof keys_decide(self, other)
   if @stored is :boxed(_) or other.stored is :boxed(_) { return false }
   (a, b) = (@key(), other.key())
   (a.bits == b.bits) & (a.tail == b.tail) & form.key_settles(@form(), other.form())
 }
 
 fn Number.compare_closely(self, other: Number) -> Order {
+  claim result == @value().compare(other.value())
+
+  proof keys_decide(self, other)
   if @key().compare(other.key()) is some(order) { return order }
 
   // They have the same key, and so the same sign.
   a = @magnitude() else panic("zero, the infinities and NaN have exact keys")
   b = other.magnitude() else panic("zero, the infinities and NaN have exact keys")
   order = ordering.compare(a, b)
+  proof rational.substitute_both(a.value(), @size(), b.value(), other.size())
+  proof rational.signs(@size(), other.size())
   if @is_negative() { -order } else { order }
 }
 
@@ -203,26 +292,64 @@ inline fn Number.key(self) -> Key {
 }
 
 inline fn Number.form(self) -> Form {
+  claim if @stored is :packed(low, high, _, _) { result == form_of(low, high) }
+
   :packed(low, high, _, _) = @stored else panic("it's packed")
   (u32(high) << 8) | u32(low)
 }
 
 // Zero, the infinities and NaN have none.
 fn Number.magnitude(self) -> Magnitude? {
+  claim (result is none) == (not @is_finite() or @size().top == 0)
+  claim if result is some(size) { size.value().compare(@size()) == 0 }
+
+  proof has_its_key(self)
+  proof rational.antisymmetric(@size(), @size())
   if @stored is :boxed(parts) { return parts.magnitude }
   if @key() == key.zero or not @is_finite() { none } else { form.magnitude_of(@key(), @form()) }
 }
 
 inline fn packed(found: Key, written: Form) -> Number {
+  proved require form.fits(found, written)
+
+  claim result.key() == found and result.size() == form.value_of(found, written)
+
+  prove form_of(u8.wrap(written), u16(written >> 8)) == written
   Number { stored: :packed(u8.wrap(written), u16(written >> 8), found.tail, found.bits) }
 }
 
+inline fn signed(is_negative: Bool, size: Key, written: Form, x: ProofOnly<Rational>) -> Number {
+  proved require not size.is_negative(), form.spells(size, written, x)
+
+  claim result.value().is_exactly(x.with_sign(is_negative))
+
+  found = size.with_sign(is_negative)
+  proof form.sign_is_ignored(size, found, written, x)
+  proof rational.signs(form.value_of(size, written), x)
+  packed(found, written)
+}
+
 fn boxed(is_negative: Bool, take size: Magnitude) -> Number {
-  found = key.of_magnitude(size).with_sign(is_negative)
+  spec x = (old size).value()
+
+  claim result.value().is_exactly(x.with_sign(is_negative))
+
+  unsigned = key.of_magnitude(size)
+  found = unsigned.with_sign(is_negative)
+  proof key.sign_is_ignored(unsigned, found, x)
+  proof rational.antisymmetric(x.with_sign(is_negative), x.with_sign(is_negative))
   Number { stored: :boxed(Frozen.of(Boxed { key: found, magnitude: size })) }
 }
 
-inline fn zero() -> Number { packed(key.zero, form.binary) }
+inline fn zero() -> Number {
+  claim every x: Rational {
+    if x.top == 0 { result.value().is_exactly(x) }
+  } by {
+    rational.signs(result.size(), x)
+  }
+
+  packed(key.zero, form.binary)
+}
 
 // The absolute value, if it fits in a word.
 fn word_of(n: i128) -> u64? {

@@ -1,10 +1,14 @@
 // How a number was written, in 24 bits. With its key, that's enough to get an everyday number back,
 // since only one coefficient or numerator is close enough to the key.
 
+part proofs/form
+
+import big
 import u128 { U128 }
 import ./estimate
 import ./key { Divisor, Key }
 import ./magnitude { Magnitude, Word, word_fives }
+import ./rational { Rational }
 
 // The lowest bit is set if the number is loose. The rest is a code: 0 for a float or an integer,
 // then one for each exponent of a decimal, and then one for each denominator of a fraction.
@@ -26,9 +30,76 @@ pub const first_fraction_code = 600
 
 pub const binary: Form = 0
 
-pub inline fn of_decimal(tens: Tens) -> Form { u32(whole_decimal_code + tens) << 1 }
+// What a decimal's coefficient or a fraction's numerator counts.
+pub spec fn unit_of(form: Form) -> Rational {
+  code = form / 2
+  if code <= first_fraction_code {
+    rational.decimal(1, code - whole_decimal_code)
+  } else {
+    Rational { top: 1, bottom: code - first_fraction_code }
+  }
+}
+
+// The greatest count of units, up to `limit`, that has this key. `is_only_count` shows that there's
+// no other.
+pub spec fn count_of(found: Key, unit: Rational, limit: Int) -> Int {
+  opaque
+
+  decreases limit
+
+  claim 1 <= result <= max(limit, 1)
+
+  if limit <= 1 { return 1 }
+  if found.holds(unit.scaled(limit)) { limit } else { count_of(found, unit, limit - 1) }
+}
+
+// The true value of a finite, packed number, leaving out its sign.
+pub spec fn value_of(found: Key, form: Form) -> Rational {
+  if form == binary {
+    return rational.binary(found.significand(), found.last_bit())
+  }
+
+  unit_of(form).scaled(count_of(found.unsigned(), unit_of(form), key.short_limit()))
+}
+
+// Whether a key and a form go together.
+pub spec fn fits(found: Key, form: Form) -> Bool {
+  x = value_of(found, form)
+  if form == binary {
+    is_word = -84 <= found.last_bit() <= -21 and found.significand() % (1 << -found.last_bit()) == 0
+    return found != key.negative_zero
+      and (found.tail == 0 or is_word)
+      and (found.exponent_field() < 2047 or found.bits % (1 << 52) == 0 or found == key.nan)
+  }
+
+  is_in_range = if form / 2 <= first_fraction_code {
+    -300 <= x.fives <= 280 and x.top < coefficient_limit.value()
+  } else {
+    x.top < 1 << 64
+  }
+
+  is_in_range
+    and found.is_normal()
+    and found.holds(x)
+    and (form % 2 == 1 or found.tail % 2 == 0 or key.is_short_decimal(x))
+}
+
+// Whether the two stand for x, leaving out the key's sign.
+pub spec fn spells(found: Key, form: Form, x: Rational) -> Bool {
+  fits(found, form) and found.holds(x) and value_of(found, form).compare(x) == 0
+}
+
+pub inline fn of_decimal(tens: Tens) -> Form {
+  claim result == 2 * (whole_decimal_code + tens)
+
+  u32(whole_decimal_code + tens) << 1
+}
 
 pub inline fn of_fraction(numerator: Word, denominator: Denominator, found: Key) -> Form {
+  spec x = Rational { top: numerator, bottom: denominator }
+
+  claim if found.holds(x) { spells(found, result, x) } by { fraction_fits(found, result, x) }
+
   // This makes it a decimal of nine places, whose coefficient is below the limit.
   is_short_decimal = (numerator < 1 << 52) & (u32(1_000_000_000) % u32(denominator) == 0)
   (u32(first_fraction_code + denominator) << 1) | u32(not (is_short_decimal | found.is_exact()))
@@ -60,14 +131,44 @@ pub fn divisor_of(form: Form) -> Divisor? {
 
 // The magnitude as it was written. It mustn't be zero, an infinity or NaN.
 pub fn magnitude_of(found: Key, form: Form) -> Magnitude {
-  digits = u128.wrap(found.digits())
-  size = estimate.of_words(digits, found.twos())
+  proved require fits(found, form), found.exponent_field() < 2047, found.significand() > 0
+
+  spec x = value_of(found, form)
+
+  claim result.value().compare(x) == 0
+
+  proof rational.antisymmetric(x, x)
   match spelling(form) {
     :binary => {
       dropped = if found.tail == 0 { 32 } else { -found.twos() }
-      :binary(digits.shr(dropped).low, found.twos() + dropped)
+      kept = u128.wrap(found.digits()).shr(dropped)
+      proof only_zeros_dropped(found, dropped, kept.value())
+      :binary(kept.low, found.twos() + dropped)
     }
-    :decimal(tens) => magnitude.decimal(u128.wrap(size.times_power_of_ten(-tens).rounded()), tens)
-    :fraction(d) => :fraction(u64(size.times(estimate.of_words(U128 { low: d })).rounded()), d)
+    :decimal(tens) => {
+      coefficient = found.estimate().times_power_of_ten(-tens)
+      prove coefficient.holds(rational.binary(x.top, 0)) by {
+        prove x.times_ten_to(-tens) == rational.binary(x.top, 0)
+      }
+
+      prove 0 < x.top < coefficient_limit.value() and 0 <= coefficient.error <= (1 << 43) + 33
+      prove 100 * x.top * coefficient.error <= 47 << 127
+      digits = coefficient.rounded()
+      prove digits == x.top and x == rational.decimal(digits, tens)
+      magnitude.decimal(u128.wrap(digits), tens)
+    }
+    :fraction(d) => {
+      numerator = found.estimate().times(estimate.of_words(U128 { low: d }))
+      proof {
+        (product, whole) = (x.times(rational.binary(d, 0)), rational.binary(x.top, 0))
+        prove product.compare(whole) == 0 by { unfold product.compare(whole) }
+        estimate.holds_equal(numerator, product, whole)
+        prove 0 < x.top < 1 << 64 and numerator.error == (1 << 43) + 32
+      }
+
+      top = numerator.rounded()
+      prove top == x.top and x == Rational { top, bottom: d }
+      :fraction(u64(top), d)
+    }
   }
 }

@@ -1,7 +1,7 @@
 // A number's sign, its bit length and its first 85 bits. Equal numbers have the same key whatever
 // their types, and a greater number never has a smaller one.
 
-part proofs/key
+part proofs/key, proofs/key_order
 
 import big { Nat }
 import u128 { U128, mul_wide }
@@ -20,7 +20,7 @@ const infinity_bits: u64 = 0x7ff << 52
 const mantissa_mask: u64 = (1 << 52) - 1
 
 pub const zero = Key { bits: 0, tail: 0 }
-const negative_zero = Key { bits: sign_bit, tail: 0 }
+pub const negative_zero = Key { bits: sign_bit, tail: 0 }
 pub const nan = Key { bits: infinity_bits | (1 << 51), tail: 0 }
 
 // These stand for every number that's beyond them too.
@@ -49,12 +49,30 @@ pub spec fn Key.holds(self, x: Rational) -> Bool {
 // The same, for a key that hasn't been given a sign.
 pub spec fn Key.is_of(self, x: Rational) -> Bool { @bits < sign_bit and @holds(x) }
 
+pub spec fn Key.unsigned(self) -> Key { Key { bits: @bits % sign_bit, tail: @tail } }
+
+// Such a key has all 85 bits, and doesn't stand for anything beyond them.
+pub spec fn Key.is_normal(self) -> Bool { 0 < @exponent_field() < 2046 }
+
+// A coefficient or a numerator up to this can be told from its neighbors by its key.
+pub spec fn short_limit() -> Int { 1 << 83 }
+
+pub spec fn is_short_decimal(x: Rational) -> Bool {
+  opaque
+
+  any n in 1..=short_limit() {
+    any tens in -400..400 { x.compare(rational.decimal(n, tens)) == 0 }
+  }
+}
+
 pub inline fn of_float(x: F64) -> Key {
   if x.is_nan() { nan } else { Key { bits: (x + 0.0).bits(), tail: 0 } }
 }
 
 pub inline fn of_word(word: Word) -> Key {
-  claim result.is_of(binary(word, 0)) and result.is_exact() by { exact_word(word, result) }
+  claim result.is_of(binary(word, 0)) and result.is_exact() and -84 <= result.last_bit() <= -21 by {
+    exact_word(word, result)
+  }
 
   zeros = word.leading_zeros()
   top = word <<% zeros
@@ -373,6 +391,20 @@ pub inline fn Key.twos(self) -> Int {
   max(Int((@bits >> 52) & 0x7ff), 1) - 1075 - 32
 }
 
+// The number, as far as the key shows it. The key mustn't be zero's.
+pub inline fn Key.estimate(self) -> Estimate {
+  claim result.error == 1 << 43
+  claim every x: Rational {
+    if @is_normal() and @holds(x) { result.holds(x) }
+  } by {
+    within_one(self, x)
+    estimate.near_by_units(x, @significand(), @last_bit(), 1 << 43)
+    estimate.near_rescaled(x, @significand(), @last_bit(), 1 << 43, @last_bit() - result.twos)
+  }
+
+  Estimate { ..estimate.of_words(u128.wrap(@digits()), @twos()), error: 1 << 43 }
+}
+
 // A key's digits times one of these fit in an i128.
 pub type Divisor = u64 where 0 < it < 1 << 42
 
@@ -424,7 +456,7 @@ pub inline fn Key.nearest_double(self) -> F64 {
 }
 
 // The key's place among all keys, with zero's at 0 and NaN's last.
-spec fn Key.place(self) -> Int {
+pub spec fn Key.place(self) -> Int {
   size = (@bits % sign_bit) * (1 << 32) + @tail
   if @is_negative() { -size } else { size }
 }

@@ -15,7 +15,21 @@ pub spec fn binary(n: Int, twos: Int) -> Rational { Rational { top: n, twos } }
 
 pub spec fn decimal(n: Int, tens: Int) -> Rational { Rational { top: n, twos: tens, fives: tens } }
 
+pub spec fn fraction(top: Int, bottom: Int) -> Rational {
+  require bottom != 0
+
+  Rational { top, bottom: max(bottom, -bottom) }.with_sign(bottom < 0)
+}
+
 pub spec fn five_to(n: Int) -> Rational { Rational { top: 1, fives: n } }
+
+pub spec fn Rational.scaled(self, factor: Int) -> Rational {
+  Rational { ..self, top: @top * factor }
+}
+
+pub spec fn Rational.with_sign(self, is_negative: Bool) -> Rational {
+  Rational { ..self, top: if is_negative { -@top } else { @top } }
+}
 
 pub spec fn Rational.shifted(self, twos: Int) -> Rational {
   Rational { ..self, twos: @twos + twos }
@@ -57,6 +71,57 @@ pub spec fn Rational.compare(self, other: Rational) -> Int {
   claim -1 <= result <= 1
 
   order_of(@cleared(other), other.cleared(self))
+}
+
+// Every value that a Number can have, in ascending order.
+pub spec type Value = minus_infinity | finite(Rational) | infinity | nan
+
+spec fn Value.position(self) -> Int {
+  match self {
+    :minus_infinity => 0
+    :finite(_) => 1
+    :infinity => 2
+    :nan => 3
+  }
+}
+
+pub spec fn Value.compare(self, other: Value) -> Int {
+  if self is :finite(x) and other is :finite(y) { return x.compare(y) }
+  order_of(@position(), other.position())
+}
+
+pub spec fn Value.is_exactly(self, x: Rational) -> Bool { @compare(:finite(x)) == 0 }
+
+// If a is no greater than b, and b no greater than c, then a is no greater than c, and it equals c
+// only if both equal b.
+pub proof fn order_is_transitive(a: Value, b: Value, c: Value) {
+  claim if a.compare(b) <= 0 and b.compare(c) <= 0 {
+    a.compare(c) == min(a.compare(b), b.compare(c))
+  }
+
+  claim a.compare(b) == -b.compare(a)
+
+  if a is :finite(x) and b is :finite(y) {
+    antisymmetric(x, y)
+    if c is :finite(z) { transitive(x, y, z) }
+  }
+}
+
+// What IEEE 754 says that a double's bits mean.
+pub spec fn of_double(bits: u64) -> Value {
+  (is_negative, exponent, fraction) = (bits >= 1 << 63, bits / (1 << 52) % 2048, bits % (1 << 52))
+  if exponent == 2047 and fraction != 0 { return :nan }
+  if exponent == 2047 {
+    return if is_negative { :minus_infinity } else { :infinity }
+  }
+
+  size = if exponent == 0 {
+    binary(fraction, -1074)
+  } else {
+    binary((1 << 52) + fraction, exponent - 1075)
+  }
+
+  :finite(size.with_sign(is_negative))
 }
 
 // Compares this number with n * 2^twos.
@@ -296,4 +361,33 @@ pub proof fn quotient_starts(x: Rational, up: Int, down: Int, quotient: Int, rem
   cross(x, (quotient + 1) * (1 << down), x.twos - up)
   move(x, quotient, x.twos + down - up, quotient * (1 << down), x.twos - up)
   move(x, quotient + 1, x.twos + down - up, (quotient + 1) * (1 << down), x.twos - up)
+}
+
+// Signs decide if they differ, and two minus signs turn the order round.
+pub proof fn signs(a: Rational, b: Rational) {
+  claim if a.top.sign() != b.top.sign() or a.top == 0 { a.compare(b) == order_of(a.top, b.top) }
+  claim a.with_sign(true).compare(b.with_sign(true)) == -a.compare(b)
+
+  prove a.cleared(b).sign() == a.top.sign() and b.cleared(a).sign() == b.top.sign()
+
+  unfold a.compare(b)
+  unfold a.with_sign(true).compare(b.with_sign(true))
+}
+
+// Equal values can stand in on both sides of a comparison.
+pub proof fn substitute_both(a: Rational, b: Rational, c: Rational, d: Rational) {
+  require a.compare(b) == 0, c.compare(d) == 0
+
+  claim a.compare(c) == b.compare(d)
+
+  substitute(a, b, c)
+  transitive(b, c, d)
+}
+
+pub proof fn scale(x: Rational, n: Int, twos: Int, factor: Int) {
+  require factor > 0
+
+  claim x.scaled(factor).versus(n * factor, twos) == x.versus(n, twos)
+
+  times_keeps_order(x, binary(n, twos), binary(factor, 0))
 }

@@ -47,11 +47,15 @@ const tabled_inverses: List<Residue> = List.filled_by(largest_inverted, i => inv
 
 // The residue of a finite, packed number's magnitude. The common forms all take the same steps.
 pub inline fn of_packed(found: Key, written: Form) -> Residue {
+  proved require form.fits(found, written)
+
   if tabled_forms.get(written >> 1) is some(some(inverted)) { return of_key(found, inverted) }
   of_untabled(found, written)
 }
 
 fn of_untabled(found: Key, written: Form) -> Residue {
+  proved require form.fits(found, written), written != form.binary
+
   if form.spelling(written) is :fraction(divisor) {
     return of_key(found, Inverted { by: key.rounder(divisor), inverse: inverse_by_table(divisor) })
   }

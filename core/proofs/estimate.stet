@@ -24,7 +24,7 @@ proof fn near_shifted(x: Rational, n: Int, twos: Int, error: Int, by: Int) {
 }
 
 // Shifting the digits up, and the exponent down, changes nothing.
-proof fn near_rescaled(x: Rational, n: Int, twos: Int, error: Int, zeros: Int) {
+pub proof fn near_rescaled(x: Rational, n: Int, twos: Int, error: Int, zeros: Int) {
   require zeros >= 0, is_near(x, n, twos, error)
 
   claim is_near(x, n * (1 << zeros), twos - zeros, error)

@@ -117,16 +117,10 @@ proof fn has_bit_length(size: Magnitude) {
   ratio_size(x, big.bit_size(x.top), big.bit_size(x.bottom))
 }
 
-// 10^exponent has this many bits.
-type PowerOfTen { exponent: Size, bits: Int }
-  claim big.power(2, @bits - 1) <= big.power(10, @exponent) < big.power(2, @bits)
-
-fn measured(exponent: Size) -> PowerOfTen {
-  PowerOfTen { exponent, bits: Nat.from_u64(10).pow(exponent).bit_length() }
+// So log2(10) is between 485 / 146 and 2136 / 643.
+proof fn log_of_ten() {
+  claim big.power(2, 485) <= big.power(10, 146) and big.power(10, 643) <= big.power(2, 2136)
 }
-
-// This is too large for the prover to work out, so the build does.
-const yardstick = measured(65_536)
 
 pub proof fn same_power(base: Int, n: Int) {
   claim big.power(base, n) == base.power(n)
@@ -169,18 +163,17 @@ pub proof fn ten_to(n: Int) {
   if n > 0 { ten_to(n - 1) }
 }
 
-proof fn ten_against_two(tens: Int, twos: Int) {
+pub proof fn ten_against_two(tens: Int, twos: Int) {
   spec under = tens * (bits_in_65536_digits - 1)
   spec over = tens * bits_in_65536_digits
 
   claim if twos * 65_536 <= min(under, over) { rational.decimal(1, tens).versus(1, twos) >= 0 }
   claim if twos * 65_536 >= max(under, over) { rational.decimal(1, tens).versus(1, twos) <= 0 }
 
-  (digits, bits) = (yardstick.exponent, yardstick.bits)
-  prove digits == 65_536 and bits == bits_in_65536_digits
+  log_of_ten()
   (t, k) = (tens.abs(), if tens < 0 { -twos } else { twos })
-  if 0 <= k and k * digits <= t * (bits - 1) { smaller_ratio(2, bits - 1, 10, digits, k, t) }
-  if k * digits >= t * bits { smaller_ratio(10, digits, 2, bits, t, k) }
+  if 0 <= k and k * 146 <= t * 485 { smaller_ratio(2, 485, 10, 146, k, t) }
+  if k * 643 >= t * 2136 { smaller_ratio(10, 643, 2, 2136, t, k) }
   ten_in_full(tens, twos)
 }
 
