@@ -13,9 +13,27 @@ pub fn Converted.if_exact(take self) -> T? {
   }
 }
 
+// Whether the number is exactly n units of 10^-places.
+spec fn Number.is_count(self, n: Int, places: Int) -> Bool {
+  @value() is :finite(x) and x.times_ten_to(places).versus(n, 0) == 0
+}
+
+// Whether it isn't, but rounds to that.
+spec fn Number.rounds_to(self, n: Int, places: Int, mode: Round) -> Bool {
+  @value() is :finite(x) and x.times_ten_to(places).rounds_to(n, mode) and not @is_count(n, places)
+}
+
 // Rounds to the nearest double, and a tie to the even one. A finite number that would round to an
 // infinity is out of range, and one that's too small for any double is rounded to zero.
 pub inline fn Number.to_float(self) -> Converted<F64> {
+  claim if result is :exact(x) { @value().compare(rational.of_double(x.bits())) == 0 }
+  claim every bits: u64 {
+    if @value().compare(rational.of_double(bits)) == 0 { result is :exact(_) }
+  } by {
+    doubles_have_no_tail(self, bits)
+  }
+
+  proof is_double_without_tail(self)
   found = @key()
   nearest = found.nearest_double()
   if not nearest.is_finite() and found.is_finite() { return :out_of_range }
@@ -23,9 +41,17 @@ pub inline fn Number.to_float(self) -> Converted<F64> {
 }
 
 // NaN and the infinities are out of range, here and in the conversions below.
-pub fn Number.to_int(self, mode: Round = :half_even) -> Converted<Int> { @to_decimal(0, mode) }
+pub fn Number.to_int(self, mode: Round = :half_even) -> Converted<Int> {
+  claim every n: Int { (result == :exact(n)) == @is_count(n, 0) }
+  claim every n: Int { (result == :rounded(n)) == @rounds_to(n, 0, mode) }
+
+  @to_decimal(0, mode)
+}
 
 pub fn Number.to_u64(self, mode: Round = :half_even) -> Converted<u64> {
+  claim every n: u64 { (result == :exact(n)) == @is_count(n, 0) }
+  claim every n: u64 { (result == :rounded(n)) == @rounds_to(n, 0, mode) }
+
   (units, is_exact) = @in_units(0, mode) else return :out_of_range
   converted(u64.of(units) else return :out_of_range, is_exact)
 }
@@ -33,6 +59,9 @@ pub fn Number.to_u64(self, mode: Round = :half_even) -> Converted<u64> {
 // Counts the number in units of 10^-places, so with 2 places 12.5 is 1250. With -3 it's counted in
 // thousands.
 pub inline fn Number.to_decimal(self, places: Int, mode: Round = :half_even) -> Converted<Int> {
+  claim every n: Int { (result == :exact(n)) == @is_count(n, places) }
+  claim every n: Int { (result == :rounded(n)) == @rounds_to(n, places, mode) }
+
   (units, is_exact) = @in_units(places, mode) else return :out_of_range
   converted(Int.of(units) else return :out_of_range, is_exact)
 }
@@ -62,11 +91,35 @@ pub fn Number.to_fraction(self, max_denominator: Int = Int.max_value()) -> Conve
 
 // Returns the rounded count and whether it's exact, or none if it's beyond any 64-bit type.
 inline fn Number.in_units(self, places: Int, mode: Round) -> (i128, Bool)? {
+  claim every n in 1 - (1 << 64)..1 << 64 {
+    (result is some((units, true)) and units == n) == @is_count(n, places)
+      and (result is some((count, false)) and count == n) == @rounds_to(n, places, mode)
+  } by {
+    x = @size().times_ten_to(places)
+    if @is_finite() {
+      if @split(places) is some(found) {
+        rounding.rounds_rightly(found, x, @is_negative(), mode, n)
+      } else {
+        rounding.beyond_words(x, @is_negative(), mode, n)
+      }
+    }
+  }
+
+  proof has_its_key(self)
   split = try @split(places)
   (with_sign(@is_negative(), split.rounded(mode, @is_negative())), split.rest == 0)
 }
 
 inline fn Number.split(self, places: Int) -> Split? {
+  spec x = @size().times_ten_to(places)
+
+  claim if result is some(split) {
+    @is_finite() and split.is_of(x)
+  } else {
+    not @is_finite() or x.versus(1, 64) >= 0
+  }
+
+  proof has_its_key(self)
   if not @is_finite() { return none }
   if @stored is :packed(_, _, _, _) and FewPlaces.of(places) is some(few) {
     match @key().count(few, form.is_loose(@form())) {
@@ -80,7 +133,26 @@ inline fn Number.split(self, places: Int) -> Split? {
 }
 
 fn Number.split_by_division(self, places: Int) -> Split? {
-  rounding.split(@magnitude() else return Split { whole: 0, rest: 0 }, places)
+  spec x = @size().times_ten_to(places)
+
+  claim if @is_finite() {
+    if result is some(split) { split.is_of(x) } else { x.versus(1, 64) >= 0 }
+  }
+
+  proof has_its_key(self)
+  proof rational.signs(x, rational.binary(0, -1))
+  proof rational.signs(x, rational.binary(1, -1))
+  size = @magnitude() else return Split { whole: 0, rest: 0 }
+  prove every n in 0..=1 << 65 {
+    every twos: Int {
+      size.value().times_ten_to(places).versus(n, twos) == x.versus(n, twos)
+    }
+  } by {
+    rational.times_keeps_order(size.value(), @size(), rational.decimal(1, places))
+    rational.substitute(size.value().times_ten_to(places), x, rational.binary(n, twos))
+  }
+
+  rounding.split(size, places)
 }
 
 fn converted<T>(take value: T, is_exact: Bool) -> Converted<T> {

@@ -57,21 +57,72 @@ proof fn keys_decide(a: Number, b: Number) {
 }
 
 // A key with no tail spells the double that has the same bits.
-proof fn spells_double(n: Number, bits: u64) {
+proof fn key_of_double(found: Key, x: Rational) {
+  require found.tail == 0, rational.of_double(found.bits) == :finite(x)
+
+  spec size = rational.binary(found.significand(), found.last_bit())
+
+  claim size.with_sign(found.is_negative()).compare(x) == 0
+
+  prove x == rational.binary(x.top, x.twos)
+  prove size.with_sign(found.is_negative()) == rational.binary(x.top * (1 << 32), x.twos - 32)
+  rational.cross(size.with_sign(found.is_negative()), x.top, x.twos)
+}
+
+proof fn is_double_without_tail(n: Number) {
   spec found = n.key()
 
-  require n.size() == rational.binary(found.significand(), found.last_bit()), found.tail == 0
+  claim if found.tail == 0 { n.value().compare(rational.of_double(found.bits)) == 0 }
+  claim if found.tail == 0 {
+    F64.from_bits(found.bits).bits() == found.bits or found == key.nan
+  }
+
+  claim found.is_finite() or found.tail == 0
+
+  has_its_key(n)
+  if found.tail == 0 and rational.of_double(found.bits) is :finite(x) {
+    size = rational.binary(found.significand(), found.last_bit())
+    key_of_double(found, x)
+    if found == key.zero { rational.signs(n.size(), x) } else { key.within_one(found, n.size()) }
+    rational.signs(n.size(), size)
+    sign = found.is_negative()
+    rational.transitive(n.size().with_sign(sign), size.with_sign(sign), x)
+  }
+}
+
+proof fn doubles_have_no_tail(n: Number, bits: u64) {
+  require n.value().compare(rational.of_double(bits)) == 0
+
+  claim n.key().tail == 0
+
+  (found, double) = (n.key(), Key { bits, tail: 0 })
+  has_its_key(n)
+  if rational.of_double(bits) is :finite(x) and found != key.zero {
+    size = rational.binary(double.significand(), double.last_bit())
+    (mine, its) = (n.size().with_sign(found.is_negative()), size.with_sign(double.is_negative()))
+    key_of_double(double, x)
+    rational.antisymmetric(its, x)
+    rational.transitive(mine, x, its)
+    rational.signs(mine, its)
+    rational.signs(n.size(), size)
+    prove n.size().compare(size) == 0 and size.top > 0
+    key.holds_itself(double, n.size())
+    key.keys_order(found, n.size(), double, n.size())
+    key.keys_order(double, n.size(), found, n.size())
+    rational.antisymmetric(n.size(), n.size())
+  }
+}
+
+// Both zeros have zero's key, and every NaN has NaN's.
+proof fn spells_double(n: Number, bits: u64) {
+  require n.key().tail == 0
   require if bits % (1 << 63) > 0x7ff << 52 {
-    found == key.nan
+    n.key() == key.nan
   } else {
-    found.bits == if bits == 1 << 63 { 0 } else { bits }
+    n.key().bits == if bits == 1 << 63 { 0 } else { bits }
   }
 
   claim n.value().compare(rational.of_double(bits)) == 0
 
-  if rational.of_double(bits) is :finite(x) and n.value() is :finite(y) {
-    prove x == rational.binary(x.top, x.twos)
-    prove y == rational.binary(x.top * (1 << 32), x.twos - 32)
-    rational.cross(y, x.top, x.twos)
-  }
+  is_double_without_tail(n)
 }

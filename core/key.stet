@@ -1,7 +1,7 @@
 // A number's sign, its bit length and its first 85 bits. Equal numbers have the same key whatever
 // their types, and a greater number never has a smaller one.
 
-part proofs/key, proofs/key_order
+part proofs/key, proofs/key_count, proofs/key_order
 
 import big { Nat }
 import u128 { U128, mul_wide }
@@ -426,15 +426,40 @@ pub inline fn Key.numerator_over(self, by: Rounder) -> U128 {
 }
 
 pub inline fn Key.digits_times(self, factor: Divisor) -> U128 {
+  claim result.value() == @significand() * factor < 1 << 127
+
   u128.wrap(@digits()).wrapping_mul(U128 { low: factor })
 }
 
 pub type Counted = split(Split) | too_many | unsure
 
+pub spec fn Counted.is_of(self, x: Rational) -> Bool {
+  match self {
+    :split(split) => split.is_of(x)
+    :too_many => x.versus(1, 64) >= 0
+    :unsure => true
+  }
+}
+
+pub spec fn Key.may_count(self, x: Rational, is_loose: Bool) -> Bool {
+  @holds(x) and (is_loose or @tail % 2 == 0 or is_short_decimal(x))
+}
+
 // Splits the number's magnitude times 10^places at its point. The key has to be finite. `is_loose`
 // says that the number may differ from a short decimal that has the same key.
 pub inline fn Key.count(self, places: FewPlaces, is_loose: Bool) -> Counted {
+  claim if @significand() == 0 { result is :unsure }
+  claim every x: Rational {
+    if @may_count(x, is_loose) { result.is_of(x.times_ten_to(places)) }
+  }
+
   half_bit = -@twos() - places - 1
+  prove every x: Rational {
+    if @holds(x) and half_bit < 0 { x.times_ten_to(places).versus(1, 64) >= 0 }
+  } by {
+    too_long_to_count(self, x, places)
+  }
+
   if half_bit < 0 { return :too_many }
   if half_bit > 126 { return :unsure }
 
@@ -446,12 +471,29 @@ pub inline fn Key.count(self, places: FewPlaces, is_loose: Bool) -> Counted {
   halves = raised >> half_bit
   is_at_half = raised - (halves <<% half_bit) <= 2 * margin
   if is_at_half & is_loose { return :unsure }
+  proof {
+    few_fives(places)
+    prove margin == if @tail % 2 == 0 { 0 } else { fives - 1 }
+    prove raised == @significand() * fives + margin
+    prove halves * (1 << half_bit) <= raised < (halves + 1) * (1 << half_bit)
+    prove is_at_half == (raised - halves * (1 << half_bit) <= 2 * margin)
+    prove every x: Rational {
+      if @may_count(x, is_loose) { has_halves(x.times_ten_to(places), halves, is_at_half) }
+    } by {
+      counted_halves(self, x, places, halves, is_at_half)
+    }
+
+    prove halves >= 0 and halves == 2 * (halves >> 1) + (halves & 1)
+  }
+
   whole = u64.of(halves >> 1) else return :too_many
   :split(Split { whole, rest: 2 * Int(halves & 1) + Int(not is_at_half) })
 }
 
 // Rounds to the nearest double, and a tie to the even one.
 pub inline fn Key.nearest_double(self) -> F64 {
+  claim if @tail == 0 { result.bits() == F64.from_bits(@bits).bits() }
+
   F64.from_bits(@bits + ((u64(@tail) + 0x7fff_ffff + (@bits & 1)) >> 32))
 }
 

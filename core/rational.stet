@@ -137,6 +137,28 @@ pub spec fn Rational.starts_with(self, n: Int, twos: Int, is_cut: Bool) -> Bool 
   @versus(n, twos) == Int(is_cut) and @versus(n + 1, twos) < 0
 }
 
+// Whether rounding this number in this way gives the integer n.
+pub spec fn Rational.rounds_to(self, n: Int, mode: Round) -> Bool {
+  opaque
+
+  side = @versus(2 * n, -1)
+  (is_floor, is_ceiling) =
+    (side >= 0 and @versus(2 * n + 2, -1) < 0, side <= 0 and @versus(2 * n - 2, -1) > 0)
+  (over_lower_half, over_upper_half) = (@versus(2 * n - 1, -1), @versus(2 * n + 1, -1))
+  is_nearest = over_lower_half >= 0 and over_upper_half <= 0
+  is_tie = over_lower_half == 0 or over_upper_half == 0
+  (is_inward, is_outward) = if @top < 0 { (is_ceiling, is_floor) } else { (is_floor, is_ceiling) }
+  match mode {
+    :floor => is_floor
+    :ceiling => is_ceiling
+    :down => is_inward
+    :up => is_outward
+    :half_down => is_nearest and (not is_tie or is_inward)
+    :half_up => is_nearest and (not is_tie or is_outward)
+    :half_even => is_nearest and (not is_tie or n % 2 == 0)
+  }
+}
+
 // Whether two orders that don't point opposite ways add up to a third, as < and = do to <.
 pub spec fn adds_up(first: Int, second: Int, both: Int) -> Bool {
   (first < 0 or second < 0 or both == max(first, second))

@@ -1,14 +1,20 @@
 // Rounds a magnitude to a number that fits in a word or two.
 
+part proofs/rounding
+
 import big { Nat }
 import u128 { U128 }
 import ./magnitude { Magnitude, Order, scale_of, scaled_up, word_product }
-import ./rational { Rational }
+import ./rational { Rational, order_of }
 
 // What's left after a whole part: 0 for nothing, and 1, 2 or 3 for under, at or over a half.
 pub type Rest = Int where 0 <= it <= 3
 
 pub data Split { whole: u64, rest: Rest }
+
+pub spec fn Split.is_of(self, x: Rational) -> Bool {
+  x.top >= 0 and x.starts_with(2 * @whole + @rest / 2, -1, @rest % 2 == 1)
+}
 
 // The whole part, or one more. For a fixed mode this takes no branch.
 pub inline fn Split.rounded(self, mode: Round, is_negative: Bool) -> i128 {
@@ -27,13 +33,21 @@ pub inline fn Split.rounded(self, mode: Round, is_negative: Bool) -> i128 {
 
 // Splits size * 10^places at its point. Returns none if the whole part doesn't fit in a word.
 pub fn split(size: Magnitude, places: Int) -> Split? {
+  spec x = size.value().times_ten_to(places)
+
+  claim if result is some(found) { found.is_of(x) } else { x.versus(1, 64) >= 0 }
+
   tens = i128(size.tens()) + places
   scale = scale_of(size.bit_length(), tens)
+  prove x == size.with_tens(tens)
+  proof magnitude.inside_scale(size, size.bit_length(), tens, scale)
+  proof settled_by_size(x, scale.low, scale.high)
   if scale.low >= 64 { return none }
   if scale.high <= -1 { return Split { whole: 0, rest: 1 } }
 
   if word_ratio(size, Int(tens)) is some((top, bottom)) {
     (whole, left) = top.divmod(bottom) else panic("a denominator isn't zero")
+    proof divided(x, top.value(), bottom.value(), whole.value(), left.value())
     if whole.high != 0 { return none }
     missing = bottom.wrapping_sub(left)
     rest = Int(left > missing) - Int(left < missing)
@@ -43,6 +57,7 @@ pub fn split(size: Magnitude, places: Int) -> Split? {
   (top, bottom) = long_ratio(size, Int(tens))
   division = top.div_rem(bottom) else panic("a denominator isn't zero")
   left = division.remainder
+  proof divided(x, top.value(), bottom.value(), division.quotient.value(), left.value())
   Split {
     whole: try division.quotient.to_u64(),
     rest: if left.is_zero() { 0 } else { 2 + left.shl(1).compare(bottom) },
@@ -51,17 +66,6 @@ pub fn split(size: Magnitude, places: Int) -> Split? {
 
 pub spec fn is_ratio(top: Int, bottom: Int, x: Rational) -> Bool {
   top > 0 and bottom > 0 and Rational { top, bottom }.compare(x) == 0
-}
-
-proof fn multiplied_out(x: Rational) {
-  spec top = x.top * big.power(5, x.fives) * big.power(2, x.twos)
-  spec bottom = x.bottom * big.power(5, -x.fives) * big.power(2, -x.twos)
-
-  require x.top > 0
-
-  claim is_ratio(top, bottom, x)
-
-  unfold Rational { top, bottom }.compare(x)
 }
 
 // The magnitude as a numerator and a denominator, with 10^tens in place of its own power of ten.
@@ -78,10 +82,22 @@ pub fn long_ratio(size: Magnitude, tens: Int) -> (Nat, Nat) {
 
 // The same, if each fits in two words.
 pub fn word_ratio(size: Magnitude, tens: Int) -> (U128, U128)? {
+  claim if result is some((top, bottom)) {
+    is_ratio(top.value(), bottom.value(), size.with_tens(tens))
+  }
+
   short = try size.short()
   top = try word_product(short.numerator, 1, tens)
   bottom = try word_product(short.denominator, 1, -tens)
   twos = short.twos + tens
   if twos > top.leading_zeros() or -twos > bottom.leading_zeros() { return none }
+  proof {
+    magnitude.shift_fits(top, max(twos, 0))
+    magnitude.shift_fits(bottom, max(-twos, 0))
+    rational.two_to(max(twos, 0))
+    rational.two_to(max(-twos, 0))
+    multiplied_out(size.with_tens(tens))
+  }
+
   (top.shl(max(twos, 0)), bottom.shl(max(-twos, 0)))
 }
