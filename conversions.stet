@@ -74,6 +74,21 @@ pub data Fraction { numerator: Int, denominator: Int }
 pub fn Number.to_fraction(self, max_denominator: Int = Int.max_value()) -> Converted<Fraction> {
   require max_denominator >= 1
 
+  claim if result is :exact(found) {
+    found.denominator > 0
+      and @value().is_exactly(rational.fraction(found.numerator, found.denominator))
+  }
+
+  claim every n: Int {
+    every d in 1..=max_denominator {
+      if @value().is_exactly(rational.fraction(n, d)) { result is :exact(_) }
+    }
+  } by {
+    size_as_fraction(self, n, d)
+  }
+
+  proof has_its_key(self)
+  proof rational.signs(@size(), Rational { top: 0 })
   size = @magnitude() else {
     return if @is_finite() {
       :exact(Fraction { numerator: 0, denominator: 1 })
@@ -82,9 +97,25 @@ pub fn Number.to_fraction(self, max_denominator: Int = Int.max_value()) -> Conve
     }
   }
 
+  prove every y: Rational { size.value().compare(y) == @size().compare(y) } by {
+    rational.substitute(size.value(), @size(), y)
+  }
+
+  prove every y: Rational { y.compare(size.value()) == y.compare(@size()) } by {
+    rational.antisymmetric(y, size.value())
+    rational.antisymmetric(y, @size())
+  }
+
   max_numerator = u64(Int.max_value()) + u64(@is_negative())
   if ordering.compare(size, :binary(max_numerator, 0)) > 0 { return :out_of_range }
   (terms, is_exact) = fractions.closest(size, max_numerator, u64(max_denominator))
+  proof if is_exact {
+    found = Rational { top: terms.numerator, bottom: terms.denominator }
+    rational.transitive(found, size.value(), @size())
+    rational.antisymmetric(found, @size())
+    rational.signs(@size(), found)
+  }
+
   numerator = if @is_negative() { -i128(terms.numerator) } else { i128(terms.numerator) }
   converted(Fraction { numerator: Int(numerator), denominator: Int(terms.denominator) }, is_exact)
 }

@@ -126,3 +126,25 @@ proof fn spells_double(n: Number, bits: u64) {
 
   is_double_without_tail(n)
 }
+
+// A number that isn't zero, and equals n / d, has n's sign and is no larger than n.
+proof fn size_as_fraction(number: Number, n: Int, d: Int) {
+  spec top = max(n, -n)
+
+  require d > 0, number.value().is_exactly(rational.fraction(n, d))
+
+  claim number.key().is_finite()
+  claim if number.size().top != 0 {
+    number.key().is_negative() == (n < 0)
+      and rounding.is_ratio(top, d, number.size())
+      and number.size().versus(max(top, (1 << 63) - Int(n > 0)), 0) <= 0
+  }
+
+  (x, y, limit) = (number.size(), Rational { top, bottom: d }, max(top, (1 << 63) - Int(n > 0)))
+  has_its_key(number)
+  rational.signs(x.with_sign(number.key().is_negative()), rational.fraction(n, d))
+  rational.signs(x, y)
+  rational.antisymmetric(x, y)
+  rational.cross(y, limit, 0)
+  rational.transitive(x, y, rational.binary(limit, 0))
+}
