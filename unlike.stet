@@ -266,6 +266,10 @@ fn Number.compare_closely(self, other: Number) -> Order {
 //
 // Careful: a small integer hashes to itself, and anyone can make numbers whose hashes collide.
 pub inline fn Number.hash(self) -> u64 {
+  claim residue.is_hash(result, @value())
+
+  proof has_its_key(self)
+  proof residue.of_signed(@size(), @is_negative())
   if @stored is :boxed(parts) { return parts.hash() }
   found = @key()
   if not found.is_finite() { return hash_prime }
@@ -273,6 +277,9 @@ pub inline fn Number.hash(self) -> u64 {
 }
 
 fn Boxed.hash(self) -> u64 {
+  claim residue.is_hash(result, :finite(@magnitude.value().with_sign(@key.is_negative())))
+
+  proof residue.of_signed(@magnitude.value(), @key.is_negative())
   remainder = residue.of_magnitude(@magnitude) else return hash_prime
   residue.with_sign(@key.is_negative(), remainder)
 }

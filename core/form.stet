@@ -119,9 +119,19 @@ pub inline fn spelling(form: Form) -> Spelling {
   :fraction(u64(code - first_fraction_code))
 }
 
+pub spec fn has_divisor(form: Form) -> Bool { form < 2 or -18 <= unit_of(form).fives <= 0 }
+
+pub spec fn divisor_for(form: Form) -> Int {
+  if form < 2 { 1 } else { unit_of(form).bottom * big.power(5, -unit_of(form).fives) }
+}
+
 // What a number has to be multiplied by, to leave only a power of two below the line. Returns none
 // for a decimal whose exponent is positive, or below -18.
 pub fn divisor_of(form: Form) -> Divisor? {
+  claim (result is not none) == has_divisor(form)
+  claim if result is some(divisor) { divisor == divisor_for(form) }
+
+  proof magnitude.word_five(-unit_of(form).fives)
   match spelling(form) {
     :binary => 1
     :decimal(tens) => if -18 <= tens <= 0 { word_fives[-tens] } else { none }

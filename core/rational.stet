@@ -413,3 +413,26 @@ pub proof fn scale(x: Rational, n: Int, twos: Int, factor: Int) {
 
   times_keeps_order(x, binary(n, twos), binary(factor, 0))
 }
+
+pub proof fn equal_products(a: Rational, b: Rational, c: Rational, d: Rational) {
+  require a.compare(b) == 0, c.compare(d) == 0
+
+  claim a.times(c).compare(b.times(d)) == 0
+
+  times_keeps_equality(a, b, c)
+  times_keeps_equality(c, d, b)
+  prove b.times(c) == c.times(b) and b.times(d) == d.times(b)
+  transitive(a.times(c), b.times(c), b.times(d))
+}
+
+proof fn times_keeps_equality(a: Rational, b: Rational, factor: Rational) {
+  require a.compare(b) == 0
+
+  claim a.times(factor).compare(b.times(factor)) == 0
+
+  (x, y) = (a.times(factor), b.times(factor))
+  prove x.cleared(y) == a.cleared(b) * (factor.top * factor.bottom)
+  prove y.cleared(x) == b.cleared(a) * (factor.top * factor.bottom)
+  unfold a.compare(b)
+  unfold x.compare(y)
+}

@@ -153,3 +153,20 @@ proof fn only_zeros_dropped(found: Key, dropped: Int, kept: Int) {
     found.last_bit(),
   )
 }
+
+// A decimal or a fraction, with its powers of five moved below the line.
+pub spec fn over_divisor(found: Key, form: Form) -> Rational {
+  x = value_of(found, form)
+  Rational { top: x.top, bottom: divisor_for(form), twos: x.twos }
+}
+
+pub proof fn is_over_divisor(found: Key, form: Form) {
+  spec x = over_divisor(found, form)
+
+  require fits(found, form), form != binary, has_divisor(form)
+
+  claim found.is_over(divisor_for(form), x) and x.compare(value_of(found, form)) == 0
+
+  unfold x.compare(value_of(found, form))
+  key.holds_equal(found, x, value_of(found, form))
+}
