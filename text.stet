@@ -59,6 +59,8 @@ fn Number.any_text(self) -> Text {
 }
 
 fn magnitude_text(size: Magnitude) -> Text {
+  claim before magnitude.scaled_up(_, twos, fives) { twos <= 971 and fives <= 1075 }
+
   match size {
     :binary(significand, twos) => {
       // An odd number over 2^places is that number times 5^places, over 10^places.
@@ -81,6 +83,8 @@ fn magnitude_text(size: Magnitude) -> Text {
 const max_leading_zeros = 6
 
 fn decimal_text(digits: Str, tens: Int) -> Text {
+  claim result.size <= digits.size + 21
+
   if tens == 0 { return digits }
   if tens > 0 or tens < -digits.size - max_leading_zeros { return "{digits}e{tens}" }
   point = digits.size + tens

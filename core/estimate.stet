@@ -166,8 +166,13 @@ pub fn Estimate.over(self, other: Estimate) -> Estimate {
   found
 }
 
-// The caller has to have ruled out an enormous exponent, by size.
+// No number that fits in memory has enough digits to make up for an exponent beyond this.
+pub spec fn is_in_reach(tens: Int) -> Bool { -(1 << 53) <= tens <= 1 << 53 }
+
 pub fn Estimate.times_power_of_ten(self, tens: Int) -> Estimate {
+  proved require is_in_reach(tens)
+
+  claim never allocates
   claim every x: Rational {
     if @holds(x) { result.holds(x.times_ten_to(tens)) }
   }

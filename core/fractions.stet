@@ -3,7 +3,7 @@
 part proofs/fractions
 
 import big { Nat }
-import ./magnitude { Magnitude, Word, scale_of }
+import ./magnitude { Magnitude, Word, is_modest, scale_of, scaled_up }
 import ./rational { Rational }
 import ./rounding { is_ratio, long_ratio, word_ratio }
 
@@ -15,16 +15,23 @@ pub data Terms { numerator: u64, denominator: u64 }
 pub fn closest(size: Magnitude, max_numerator: Word, max_denominator: Word) -> (Terms, Bool) {
   spec x = size.value()
 
+  proved require x.versus(max_numerator, 0) <= 0
+
   claim if result.1 { is_ratio(result.0.numerator, result.0.denominator, x) }
   claim every p in 1..=max_numerator {
     every q in 1..=max_denominator {
       if is_ratio(p, q, x) { result.1 }
     }
   }
+  claim before scaled_up(_, twos, fives) { is_modest(twos, size.bits()) and is_modest(fives, size.bits()) }
 
   scale = scale_of(size.bit_length(), size.tens())
+  proof magnitude.inside_scale(size, size.bit_length(), size.tens(), scale)
+  prove scale.low < 64 by {
+    rational.move(x, max_numerator, 0, 1, 64)
+    rational.move(x, 1, 64, 1, scale.low)
+  }
   if scale.high <= -64 {
-    proof magnitude.inside_scale(size, size.bit_length(), size.tens(), scale)
     prove every p in 1..=max_numerator {
       every q in 1..=max_denominator { not is_ratio(p, q, x) }
     } by {

@@ -6,7 +6,7 @@ part proofs/key, proofs/key_count, proofs/key_order
 import big { Nat }
 import u128 { U128, mul_wide }
 import ./estimate { Estimate }
-import ./magnitude { Magnitude, Order, Twos, Word, scale_of, word_fives }
+import ./magnitude { Magnitude, Order, Twos, Word, is_modest, scale_of, scaled_up, word_fives }
 import ./rational { Rational, binary, order_of }
 import ./rounding { Split }
 
@@ -209,10 +209,9 @@ inline fn of_quotient(n: U128, d: Word, twos: Int) -> Key {
   of_normal(quotient, rest != 0)
 }
 
-// The key of n * 10^tens, for an n below 2^127, or none if it needs long arithmetic. The caller has
-// to have ruled out an enormous exponent.
+// The key of n * 10^tens, or none if it needs long arithmetic.
 pub inline fn of_decimal(n: U128, tens: Int) -> Key? {
-  proved require 0 < n.value() < 1 << 127
+  proved require 0 < n.value() < 1 << 127, estimate.is_in_reach(tens)
 
   claim if result is some(found) { found.is_of(rational.decimal(n.value(), tens)) } by {
     if result is some(found) and -word_fives.size < tens <= 0 {
@@ -225,6 +224,8 @@ pub inline fn of_decimal(n: U128, tens: Int) -> Key? {
 }
 
 fn of_scientific(n: U128, tens: Int) -> Key? {
+  proved require estimate.is_in_reach(tens)
+
   claim if result is some(found) { found.is_of(rational.decimal(n.value(), tens)) }
 
   if n.high == 0 and word_fives.get(tens) is some(fives) {
@@ -238,6 +239,9 @@ fn of_scientific(n: U128, tens: Int) -> Key? {
 
 pub fn of_magnitude(size: Magnitude) -> Key {
   claim result.is_of(size.value())
+  claim before scaled_up(_, twos, fives) {
+    is_modest(twos, size.bits()) and is_modest(fives, size.bits())
+  }
 
   if size is :fraction(n, d) { return of_fraction(n, d) }
   scale = scale_of(size.bit_length(), size.tens())
@@ -249,6 +253,8 @@ pub fn of_magnitude(size: Magnitude) -> Key {
 }
 
 fn by_leading_words(size: Magnitude) -> Key? {
+  proved require estimate.is_in_reach(size.value().fives)
+
   claim if result is some(found) { found.is_of(size.value()) }
 
   match size {
@@ -268,6 +274,8 @@ fn by_leading_words(size: Magnitude) -> Key? {
 }
 
 fn by_long_division(size: Magnitude) -> Key {
+  proved require is_modest(size.value().fives, size.bits())
+
   claim result.is_of(size.value())
 
   (top, bottom) = rounding.long_ratio(size, size.tens())

@@ -44,6 +44,17 @@ pub spec fn Magnitude.with_tens(self, tens: Int) -> Rational {
   @value().times_ten_to(tens - @value().fives)
 }
 
+// How many bits its numerator and denominator take. An exponent adds nothing to that.
+pub spec fn Magnitude.bits(self) -> Int {
+  big.bit_size(@value().top) + big.bit_size(@value().bottom)
+}
+
+// Whether a power is small enough to multiply out, for numbers that take this many bits. A digit
+// has more than three, and the rest allows for the range of doubles.
+pub spec fn is_modest(exponent: Int, bits: Int) -> Bool {
+  max(exponent, -exponent) <= bits / 3 + 3000
+}
+
 pub spec fn Long.with_tens(self, tens: Int) -> Rational {
   claim result.top > 0
 
@@ -99,6 +110,7 @@ pub fn Magnitude.tens(self) -> Int {
 // Leaving out its power of ten, the magnitude is above 2^(result - 1) and below 2^(result + 1).
 pub fn Magnitude.bit_length(self) -> Int {
   claim @with_tens(0).is_between(result - 1, result + 1)
+  claim max(result, -result) <= min(@bits(), 1 << 54) + 1075
 
   proof has_bit_length(self)
   match self {
@@ -131,7 +143,7 @@ pub fn scale_of(bit_length: Int, tens: i128) -> Scale {
 }
 
 // Returns n * 2^twos * 5^fives, and ignores an exponent that's negative, which belongs on the other
-// side of the caller's fraction or comparison. The caller has to rule out an enormous one.
+// side of the caller's fraction or comparison. Each caller claims that the exponents are modest.
 pub fn scaled_up(take n: Nat, twos: Int, fives: Int) -> Nat {
   claim result.value() == (old n).value() * big.power(5, fives) * big.power(2, twos)
 

@@ -2,11 +2,14 @@
 
 import big
 import ./bounds
-import ./magnitude { Long, Magnitude, Order, scale_of, scaled_up, word_product }
+import ./magnitude { Long, Magnitude, Order, is_modest, scale_of, scaled_up, word_product }
 import ./rational { order_of }
 
 pub fn compare(a: Magnitude, b: Magnitude) -> Order {
   claim result == a.value().compare(b.value())
+  claim before scaled_up(_, twos, fives) {
+    is_modest(twos, a.bits() + b.bits()) and is_modest(fives, a.bits() + b.bits())
+  }
 
   // The power of ten that they share is canceled, and never worked out.
   tens = i128(a.tens()) - b.tens()

@@ -4,7 +4,7 @@ part proofs/rounding
 
 import big { Nat }
 import u128 { U128 }
-import ./magnitude { Magnitude, Order, scale_of, scaled_up, word_product }
+import ./magnitude { Magnitude, Order, is_modest, scale_of, scaled_up, word_product }
 import ./rational { Rational, order_of }
 
 // What's left after a whole part: 0 for nothing, and 1, 2 or 3 for under, at or over a half.
@@ -36,6 +36,9 @@ pub fn split(size: Magnitude, places: Int) -> Split? {
   spec x = size.value().times_ten_to(places)
 
   claim if result is some(found) { found.is_of(x) } else { x.versus(1, 64) >= 0 }
+  claim before scaled_up(_, twos, fives) {
+    is_modest(twos, size.bits()) and is_modest(fives, size.bits())
+  }
 
   tens = i128(size.tens()) + places
   scale = scale_of(size.bit_length(), tens)
@@ -69,8 +72,9 @@ pub spec fn is_ratio(top: Int, bottom: Int, x: Rational) -> Bool {
 }
 
 // The magnitude as a numerator and a denominator, with 10^tens in place of its own power of ten.
-// The caller has to have ruled out an enormous exponent, by size.
 pub fn long_ratio(size: Magnitude, tens: Int) -> (Nat, Nat) {
+  proved require is_modest(tens, size.bits())
+
   claim is_ratio(result.0.value(), result.1.value(), size.with_tens(tens)) by {
     multiplied_out(size.with_tens(tens))
   }

@@ -1,0 +1,61 @@
+// An enormous exponent never causes an enormous allocation.
+
+import big { Integer }
+import sim
+import unlike { Number }
+
+// Multiplying out the smallest of these would take 400 KB.
+const enormous: List<Int> = [
+  1_000_000,
+  -1_000_000,
+  1 << 40,
+  -1 << 40,
+  Int.max_value(),
+  Int.min_value(),
+]
+
+fn spellings(exponent: Int) -> List<Number> {
+  long = Integer.from_int(10).pow(60)
+  [
+    Number.decimal(7, exponent),
+    Number.decimal(i128.min_value(), exponent),
+    Number.big_decimal(long, exponent),
+    Number.big_decimal(long.add_int(1), exponent),
+    Number.big_decimal(long.mul_int(10), exponent - exponent.sign()),
+    Number.parse("1e{exponent}") catch _ { panic("it's a decimal") },
+  ]
+}
+
+fn expect_little_memory(work: fn()) { expect sim.bytes_allocated(work) < 4000 }
+
+test "making and converting a number takes little memory, whatever its exponent" {
+  exponent = each(enormous)
+  expect_little_memory(() => { _ = spellings(exponent) })
+  for number in spellings(exponent) {
+    expect_little_memory(() => {
+      _ = (number.hash(), number.to_float(), number.to_int(), number.to_u64())
+      _ = (number.to_fraction(), "{number}")
+    })
+
+    for places in enormous {
+      expect_little_memory(() => { _ = number.to_decimal(places) })
+    }
+  }
+}
+
+test "so does counting an everyday number in enormous or tiny units" {
+  number =
+    each(Number.integer(3), Number.float(0.1), Number.decimal(125, -2), Number.fraction(1, 3))
+  for places in enormous {
+    expect_little_memory(() => { _ = number.to_decimal(places) })
+  }
+}
+
+test "so does comparing, even where the keys are the same" {
+  others = spellings(each(enormous)) + [Number.float(5e-324), Number.float(F64.max_value())]
+  for a in spellings(each(enormous)) {
+    for b in others {
+      expect_little_memory(() => { _ = a.compare(b) })
+    }
+  }
+}
