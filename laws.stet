@@ -2,6 +2,24 @@
 
 part of unlike
 
+// Rule 6 rests on this. Equal numbers have one key, and a greater number never has a smaller rank
+// or smaller leading bits. So equal numbers meet in one bucket, and are neighbors there.
+pub proof fn ranks_never_fall(a: Number, b: Number, low: u64, zeros: Size) {
+  require a.value().compare(b.value()) <= 0
+
+  claim if a.value().compare(b.value()) == 0 { a.key() == b.key() }
+  claim a.key().rank() <= b.key().rank()
+  claim a.key().bits_above(low, zeros) <= b.key().bits_above(low, zeros)
+
+  keys_decide(a, b)
+  prove a.key().ordinal() <= b.key().ordinal()
+  mul_monotonic(
+    a.key().ordinal() - low * (1 << 32),
+    b.key().ordinal() - low * (1 << 32),
+    1 << zeros,
+  )
+}
+
 // A number is zero, an infinity or NaN, with that one's exact key, or else its key holds it.
 proof fn has_its_key(n: Number) {
   spec found = n.key()

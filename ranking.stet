@@ -26,7 +26,9 @@ fn Ranking.first_marks(self) -> List<Bool> {
 
 simd fn ranking_of(numbers: [Number]) -> Ranking {
   var low = u64.max_value(), high: u64 = 0
-  for number in numbers {
+  for at, number in numbers {
+    invariant every i in 0..at { low <= numbers[i].key().rank() <= high }
+
     rank = number.key().rank()
     (low, high) = (min(low, rank), max(high, rank))
   }

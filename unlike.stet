@@ -24,7 +24,13 @@ import ./core/rounding { Split }
 import ./core/splitters { Splitters, lanes }
 
 // An exponent is only multiplied out under these, and each claims that it's a modest one.
-claim never uses magnitude.scaled_up except [ordering.compare, key.of_magnitude, rounding.split, fractions.closest, magnitude_text]
+claim never uses magnitude.scaled_up except [
+  ordering.compare,
+  key.of_magnitude,
+  rounding.split,
+  fractions.closest,
+  magnitude_text,
+]
 
 // -1, 0 or 1, as one number is less than, equal to or greater than another.
 pub type Order = magnitude.Order

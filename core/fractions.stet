@@ -23,7 +23,10 @@ pub fn closest(size: Magnitude, max_numerator: Word, max_denominator: Word) -> (
       if is_ratio(p, q, x) { result.1 }
     }
   }
-  claim before scaled_up(_, twos, fives) { is_modest(twos, size.bits()) and is_modest(fives, size.bits()) }
+
+  claim before scaled_up(_, twos, fives) {
+    is_modest(twos, size.bits()) and is_modest(fives, size.bits())
+  }
 
   scale = scale_of(size.bit_length(), size.tens())
   proof magnitude.inside_scale(size, size.bit_length(), size.tens(), scale)
@@ -31,6 +34,7 @@ pub fn closest(size: Magnitude, max_numerator: Word, max_denominator: Word) -> (
     rational.move(x, max_numerator, 0, 1, 64)
     rational.move(x, 1, 64, 1, scale.low)
   }
+
   if scale.high <= -64 {
     prove every p in 1..=max_numerator {
       every q in 1..=max_denominator { not is_ratio(p, q, x) }

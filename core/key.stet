@@ -540,14 +540,32 @@ pub inline fn Key.order(self, other: Key) -> Order {
   (Int(b.less(a)) - Int(a.less(b))) * (1 - 2 * Int(max(@bits, other.bits) >> 63))
 }
 
+// The key's place, as an unsigned number of 96 bits.
+pub spec fn Key.ordinal(self) -> Int { (1 << 95) + @place() - Int(@is_negative()) }
+
 // The leading word of the key, in a form that never falls as the number rises.
-pub inline fn Key.rank(self) -> u64 { @bits ^ (@sign_mask() | sign_bit) }
+pub inline fn Key.rank(self) -> u64 {
+  claim result == @ordinal() / (1 << 32)
+
+  @bits ^ (@sign_mask() | sign_bit)
+}
+
+pub spec fn Key.bits_above(self, low: Int, zeros: Int) -> Int {
+  require zeros >= 0
+
+  (@ordinal() - low * (1 << 32)) * (1 << zeros) / (1 << 32)
+}
 
 // How far the key is above the rank `low`, to 64 bits, leaving out `zeros` leading bits that are 0.
 pub inline fn Key.leading_bits_above(self, low: u64, zeros: Int) -> u64 {
   require 0 <= zeros < 64
+  proved require 0 <= @rank() - low < 1 << (64 - zeros)
+
+  claim result == @bits_above(low, zeros)
 
   rest = u64(@tail ^ u32.wrap(@sign_mask())) << 31
+  prove rest == @ordinal() % (1 << 32) * (1 << 31)
+  proof joined_words(@rank() - low, u32(@ordinal() % (1 << 32)), zeros)
   ((@rank() - low) <<% zeros) | (rest >> (63 - zeros))
 }
 

@@ -142,3 +142,15 @@ pub proof fn is_short(x: Rational, n: Int, tens: Int) {
 
   unfold is_short_decimal(x)
 }
+
+proof fn joined_words(high: u64, low: u32, zeros: Int) {
+  require 0 <= zeros < 64, high < 1 << (64 - zeros)
+
+  spec upper = high <<% zeros
+  spec lower = (u64(low) <<% 31) >> (63 - zeros)
+
+  claim (upper | lower) == (high * (1 << 32) + low) * (1 << zeros) / (1 << 32)
+
+  prove (upper | lower) == upper + lower by bits
+  cases zeros
+}
