@@ -166,3 +166,14 @@ proof fn size_as_fraction(number: Number, n: Int, d: Int) {
   rational.cross(y, limit, 0)
   rational.transitive(x, y, rational.binary(limit, 0))
 }
+
+// What a mask of the lowest bits does to two words.
+proof fn masks(mask: u64, a: u64, b: u64) {
+  require mask & (mask +% 1) == 0
+
+  claim ((a ^ b) > mask) == (a | mask != b | mask) by bits
+  claim if a <= b { a | mask <= b | mask } by bits
+  claim if b <= mask {
+    ((a & ~mask) | b) & mask == b and (a & ~mask) | b | mask == a | mask
+  } by bits
+}

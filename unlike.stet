@@ -58,6 +58,8 @@ spec fn form_of(low: u8, high: u16) -> Form { u32(high) * 256 + low }
 
 // The number's true value. Each way to make a number claims what this is.
 spec fn Number.value(self) -> Value {
+  opaque
+
   found = @key()
   if found == key.nan { return :nan }
   if not found.is_finite() {
