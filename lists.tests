@@ -30,6 +30,24 @@ test "sorting by buckets agrees with a stable sort of the true values" (seed: In
   expect texts(column) == expected.map(at => "{samples[at].number}")
 }
 
+// Text wouldn't show it if sorting forgot that this fraction is loose.
+test "sorting by buckets leaves each number as it was" {
+  (fraction, decimal) =
+    (Number.fraction(42_519_835, 5_958_989), Number.decimal(7_135_410_889_330_388_091, -18))
+  var column: List<Number> = [fraction, decimal, fraction]
+  sort_column(edit column, Sizes { block: 2, bucket: 1 })
+  expect first_equals(column) == [0, 1, 1]
+}
+
+test "a column with as many buckets as there can be is sorted, grouped and joined" {
+  (size, sizes) = (splitters.max_buckets + 1, Sizes { block: 1000, bucket: 1 })
+  column = List.filled_by(size, at => Number.fraction(size - at, 7) catch _ { panic("7 isn't 0") })
+  expect splitters_for(column, [], sizes).bucket_count() == splitters.max_buckets
+  expect positions_by_value(column, sizes) == List.filled_by(size, at => Size(size - 1 - at))
+  expect first_positions(column, sizes) == List.filled_by(size, at => at)
+  expect joined(column, column, sizes) == List.filled_by(size, at => (Size(at), Size(at)))
+}
+
 fn is_same(a: Sample, b: Sample) -> Bool { a.value.compare(b.value) == 0 }
 
 fn expect_plain_groups(samples: [Sample], sizes: Sizes) {

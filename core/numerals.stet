@@ -63,6 +63,10 @@ inline fn padded_digits(bytes: [u8], at: Size) -> u64 {
 
 // Sets the top bit of each byte that's over 9.
 inline fn strays_in(word: u64) -> u64 {
+  claim every i in 0..8 {
+    (result >> (8 * i)) & 0xff == if (word >> (8 * i)) & 0xff > 9 { 0x80 } else { 0 }
+  }
+
   (((word & 0x7f7f_7f7f_7f7f_7f7f) + 0x7676_7676_7676_7676) | word) & 0x8080_8080_8080_8080
 }
 
