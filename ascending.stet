@@ -77,6 +77,8 @@ fn merge_block(left: Ascending, block: Run, right: Ascending) -> Merge {
   // Every step writes a link, and only a match keeps it, so the loop has no branch to mispredict.
   var firsts = List<Link>.filled(on_left.size, 0), count = 0, pair_count = 0, a = 0, b = 0
   while a + 1 < on_left.size and b + 1 < on_right.size {
+    decreases on_left.size + on_right.size - a - b
+
     (i, j) = (on_left[a], on_right[b])
     order = left.numbers[i].compare(right.numbers[j])
     firsts[count] = (j << 16) | (i - block.start)

@@ -126,6 +126,8 @@ fn marked_in(column: [Number], marks: [Bool], sizes: Sizes) -> List<Number> {
 fn copy_marked(numbers: [Number], marks: [Bool], edit kept: [Number]) {
   var count = 0, i = 0
   while count < kept.size {
+    decreases numbers.size - i
+
     kept[count] = numbers[i]
     count += Int(marks[i])
     i += 1

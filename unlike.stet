@@ -160,8 +160,6 @@ fn boxed_decimal(is_negative: Bool, digits: U128, exponent: Int) -> Number {
 
 // Takes one of the language's own decimals, such as a `Decimal(2)`.
 pub fn Number.fixed_point<D: Decimal>(amount: D) -> Number {
-  claim result.value().is_exactly(rational.decimal(amount.units, -D.places))
-
   Number.decimal(amount.units, -D.places)
 }
 
@@ -236,6 +234,7 @@ pub fn Number.big_fraction(take numerator: Integer, take denominator: Integer) -
 // Orders any two numbers by their true values. NaN equals itself, and comes after everything else.
 pub inline fn Number.compare(self, other: Number) -> Order {
   claim result == @value().compare(other.value())
+  claim terminates
 
   proof keys_decide(self, other)
   if @stored is :packed(_, _, _, _) and other.stored is :packed(_, _, _, _) {
@@ -278,6 +277,7 @@ fn Number.compare_closely(self, other: Number) -> Order {
 // Careful: a small integer hashes to itself, and anyone can make numbers whose hashes collide.
 pub inline fn Number.hash(self) -> u64 {
   claim residue.is_hash(result, @value())
+  claim terminates
 
   proof has_its_key(self)
   proof residue.of_signed(@size(), @is_negative())

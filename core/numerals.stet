@@ -15,6 +15,8 @@ const ascii_zeros: u64 = 0x3030_3030_3030_3030
 pub inline fn read_run(bytes: [u8], start: Size, leading: u64) -> (u64, Size) {
   var n = leading, at = start
   loop {
+    decreases bytes.size - at
+
     word = word_at(bytes, at) ^ ascii_zeros
     count = strays_in(word).trailing_zeros() >> 3
 
@@ -112,6 +114,8 @@ pub inline fn Line.add_places(edit self, part: U128, places: Size) {
   end = @size + places
   var rest = part
   while @size < end {
+    decreases end - @size
+
     low = mul_wide(rest.low, 100_000_000)
     high = mul_wide(rest.high, 100_000_000).wrapping_add(U128 { low: low.high })
     @add_digits(digits_of(high.high), 8)

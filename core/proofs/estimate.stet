@@ -204,6 +204,8 @@ proof fn leading_quotient(a: Int, b: U128, rough: U128, excess: Int) {
   odd = rough.high * (b.low % 2)
   prove 0 <= odd < 1 << 64
   prove rough.high * b.low == rough.high * (b.low / 2) * 2 + odd
+  mul_monotonic(rough.high, 1 << 64, b.low / 2)
+  mul_monotonic(1 << 63, b.high, excess)
   prove excess <= 1 << 65
   prove 0 <= excess * b.low < 1 << 129
   prove 0 <= rough.low * b.low < 1 << 128

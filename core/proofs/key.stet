@@ -43,7 +43,7 @@ proof fn exact_word(word: Word, found: Key) {
 proof fn rounded_up(divisor: Word, width: Int, limbs: [u64]) {
   require width == (divisor - 1).bit_width()
   require big.limbs_value(limbs) == (big.power(2, 127 + width) + divisor - 1) / divisor
-  require limbs.size > 0, limbs[limbs.size - 1] != 0
+  require 0 < limbs.size <= Size.max_items(), limbs[limbs.size - 1] != 0
 
   claim limbs.size == 2
   claim Reciprocal { digits: U128 { high: limbs[1], low: limbs[0] }, exponent: -width }.is_of(
