@@ -88,6 +88,9 @@ pub fn Number.to_fraction(self, max_denominator: Int = Int.max_value()) -> Conve
     size_as_fraction(self, n, d)
   }
 
+  // That's what keeps an enormous exponent from being multiplied out there.
+  claim before fractions.closest(given, limit, _) { given.value().versus(limit, 0) <= 0 }
+
   claim terminates
 
   proof has_its_key(self)

@@ -166,11 +166,9 @@ pub fn Estimate.over(self, other: Estimate) -> Estimate {
   found
 }
 
-// No number that fits in memory has enough digits to make up for an exponent beyond this.
-pub spec fn is_in_reach(tens: Int) -> Bool { -(1 << 53) <= tens <= 1 << 53 }
-
+// No number that fits in memory has enough digits to make up for a larger exponent.
 pub fn Estimate.times_power_of_ten(self, tens: Int) -> Estimate {
-  proved require is_in_reach(tens)
+  require -(1 << 53) <= tens <= 1 << 53
 
   claim never allocates
   claim every x: Rational {

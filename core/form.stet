@@ -141,43 +141,43 @@ pub fn divisor_of(form: Form) -> Divisor? {
 
 // The magnitude as it was written. It mustn't be zero, an infinity or NaN.
 pub fn magnitude_of(found: Key, form: Form) -> Magnitude {
-  proved require fits(found, form), found.exponent_field() < 2047, found.significand() > 0
-
   spec x = value_of(found, form)
+  spec is_valid = fits(found, form) and found.exponent_field() < 2047
 
-  claim result.value().compare(x) == 0
+  claim if is_valid { result.value().compare(x) == 0 }
 
   proof rational.antisymmetric(x, x)
   match spelling(form) {
     :binary => {
       dropped = if found.tail == 0 { 32 } else { -found.twos() }
       kept = u128.wrap(found.digits()).shr(dropped)
-      proof only_zeros_dropped(found, dropped, kept.value())
+      proof if is_valid { only_zeros_dropped(found, dropped, kept.value()) }
       :binary(kept.low, found.twos() + dropped)
     }
     :decimal(tens) => {
       coefficient = found.estimate().times_power_of_ten(-tens)
-      prove coefficient.holds(rational.binary(x.top, 0)) by {
+      digits = coefficient.rounded()
+      proof if is_valid {
         prove x.times_ten_to(-tens) == rational.binary(x.top, 0)
+        prove coefficient.holds(rational.binary(x.top, 0))
+        prove 0 < x.top < coefficient_limit.value() and 0 <= coefficient.error <= (1 << 43) + 33
+        prove 100 * x.top * coefficient.error <= 47 << 127
+        prove digits == x.top and x == rational.decimal(digits, tens)
       }
 
-      prove 0 < x.top < coefficient_limit.value() and 0 <= coefficient.error <= (1 << 43) + 33
-      prove 100 * x.top * coefficient.error <= 47 << 127
-      digits = coefficient.rounded()
-      prove digits == x.top and x == rational.decimal(digits, tens)
       magnitude.decimal(u128.wrap(digits), tens)
     }
     :fraction(d) => {
       numerator = found.estimate().times(estimate.of_words(U128 { low: d }))
-      proof {
+      top = numerator.rounded()
+      proof if is_valid {
         (product, whole) = (x.times(rational.binary(d, 0)), rational.binary(x.top, 0))
         prove product.compare(whole) == 0 by { unfold product.compare(whole) }
         estimate.holds_equal(numerator, product, whole)
         prove 0 < x.top < 1 << 64 and numerator.error == (1 << 43) + 32
+        prove top == x.top and x == Rational { top, bottom: d }
       }
 
-      top = numerator.rounded()
-      prove top == x.top and x == Rational { top, bottom: d }
       :fraction(u64(top), d)
     }
   }

@@ -14,8 +14,7 @@ pub data Terms { numerator: u64, denominator: u64 }
 // neither limit above 2^63.
 pub fn closest(size: Magnitude, max_numerator: Word, max_denominator: Word) -> (Terms, Bool) {
   spec x = size.value()
-
-  proved require x.versus(max_numerator, 0) <= 0
+  spec is_in_range = x.versus(max_numerator, 0) <= 0
 
   claim if result.1 { is_ratio(result.0.numerator, result.0.denominator, x) }
   claim every p in 1..=max_numerator {
@@ -25,12 +24,14 @@ pub fn closest(size: Magnitude, max_numerator: Word, max_denominator: Word) -> (
   }
 
   claim before scaled_up(_, twos, fives) {
-    is_modest(twos, size.bits()) and is_modest(fives, size.bits())
+    if is_in_range {
+      is_modest(twos, size.bits()) and is_modest(fives, size.bits())
+    }
   }
 
   scale = scale_of(size.bit_length(), size.tens())
   proof magnitude.inside_scale(size, size.bit_length(), size.tens(), scale)
-  prove scale.low < 64 by {
+  prove if is_in_range { scale.low < 64 } by {
     rational.move(x, max_numerator, 0, 1, 64)
     rational.move(x, 1, 64, 1, scale.low)
   }

@@ -211,7 +211,7 @@ inline fn of_quotient(n: U128, d: Word, twos: Int) -> Key {
 
 // The key of n * 10^tens, or none if it needs long arithmetic.
 pub inline fn of_decimal(n: U128, tens: Int) -> Key? {
-  proved require 0 < n.value() < 1 << 127, estimate.is_in_reach(tens)
+  require (n.high | n.low) != 0, n.high < 1 << 63
 
   claim if result is some(found) { found.is_of(rational.decimal(n.value(), tens)) } by {
     if result is some(found) and -word_fives.size < tens <= 0 {
@@ -224,8 +224,6 @@ pub inline fn of_decimal(n: U128, tens: Int) -> Key? {
 }
 
 fn of_scientific(n: U128, tens: Int) -> Key? {
-  proved require estimate.is_in_reach(tens)
-
   claim if result is some(found) { found.is_of(rational.decimal(n.value(), tens)) }
 
   if n.high == 0 and word_fives.get(tens) is some(fives) {
@@ -243,6 +241,8 @@ pub fn of_magnitude(size: Magnitude) -> Key {
     is_modest(twos, size.bits()) and is_modest(fives, size.bits())
   }
 
+  claim before Estimate.times_power_of_ten(_, tens) { is_modest(tens, size.bits()) }
+
   if size is :fraction(n, d) { return of_fraction(n, d) }
   scale = scale_of(size.bit_length(), size.tens())
   proof magnitude.inside_scale(size, size.bit_length(), size.tens(), scale)
@@ -253,8 +253,6 @@ pub fn of_magnitude(size: Magnitude) -> Key {
 }
 
 fn by_leading_words(size: Magnitude) -> Key? {
-  proved require estimate.is_in_reach(size.value().fives)
-
   claim if result is some(found) { found.is_of(size.value()) }
 
   match size {
@@ -274,8 +272,6 @@ fn by_leading_words(size: Magnitude) -> Key? {
 }
 
 fn by_long_division(size: Magnitude) -> Key {
-  proved require is_modest(size.value().fives, size.bits())
-
   claim result.is_of(size.value())
 
   (top, bottom) = rounding.long_ratio(size, size.tens())
@@ -559,13 +555,17 @@ pub spec fn Key.bits_above(self, low: Int, zeros: Int) -> Int {
 // How far the key is above the rank `low`, to 64 bits, leaving out `zeros` leading bits that are 0.
 pub inline fn Key.leading_bits_above(self, low: u64, zeros: Int) -> u64 {
   require 0 <= zeros < 64
-  proved require 0 <= @rank() - low < 1 << (64 - zeros)
 
-  claim result == @bits_above(low, zeros)
+  spec has_room = @rank() - low < 1 << (64 - zeros)
+
+  claim if has_room { result == @bits_above(low, zeros) }
 
   rest = u64(@tail ^ u32.wrap(@sign_mask())) << 31
   prove rest == @ordinal() % (1 << 32) * (1 << 31)
-  proof joined_words(@rank() - low, u32(@ordinal() % (1 << 32)), zeros)
+  proof if has_room and low <= @rank() {
+    joined_words(@rank() - low, u32(@ordinal() % (1 << 32)), zeros)
+  }
+
   ((@rank() - low) <<% zeros) | (rest >> (63 - zeros))
 }
 

@@ -113,9 +113,7 @@ pub fn of_magnitude(size: Magnitude) -> Residue? {
 
 // The residue of a finite, packed number's magnitude. The common forms all take the same steps.
 pub inline fn of_packed(found: Key, written: Form) -> Residue {
-  proved require form.fits(found, written)
-
-  claim has_remainder(form.value_of(found, written), result)
+  claim if form.fits(found, written) { has_remainder(form.value_of(found, written), result) }
 
   if tabled.forms.get(written >> 1) is some(some(inverted)) {
     return of_key(found, inverted, proof_only(written))
@@ -125,9 +123,9 @@ pub inline fn of_packed(found: Key, written: Form) -> Residue {
 }
 
 fn of_untabled(found: Key, written: Form) -> Residue {
-  proved require form.fits(found, written), written != form.binary
+  proved require written != form.binary
 
-  claim has_remainder(form.value_of(found, written), result)
+  claim if form.fits(found, written) { has_remainder(form.value_of(found, written), result) }
 
   if form.spelling(written) is :fraction(divisor) {
     inverted = Inverted { by: key.rounder(divisor), inverse: inverse_by_table(divisor) }
@@ -136,14 +134,14 @@ fn of_untabled(found: Key, written: Form) -> Residue {
 
   size = form.magnitude_of(found, written)
   r = of_magnitude(size) else panic("the prime doesn't divide ten")
-  proof of_equal(size.value(), form.value_of(found, written), r)
+  proof if form.fits(found, written) { of_equal(size.value(), form.value_of(found, written), r) }
   r
 }
 
 inline fn of_key(found: Key, inverted: Inverted, written: ProofOnly<Form>) -> Residue {
-  proved require form.fits(found, written), is_entry(inverted, written)
+  proved require is_entry(inverted, written)
 
-  claim has_remainder(form.value_of(found, written), result) by {
+  claim if form.fits(found, written) { has_remainder(form.value_of(found, written), result) } by {
     of_numerator(
       found,
       written,
@@ -155,8 +153,7 @@ inline fn of_key(found: Key, inverted: Inverted, written: ProofOnly<Form>) -> Re
 
   n = found.numerator_over(inverted.by)
   folded = (n.low & prime) + (n.shr(61).low & prime) + (n.high >> 58)
-
-  proof {
+  proof if form.fits(found, written) {
     folded_remainder(n, folded)
     of_inverse(inverted.by.divisor, inverted.inverse)
     exact = Rational { top: n.value(), bottom: inverted.by.divisor, twos: found.last_bit() }

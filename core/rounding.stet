@@ -72,9 +72,8 @@ pub spec fn is_ratio(top: Int, bottom: Int, x: Rational) -> Bool {
 }
 
 // The magnitude as a numerator and a denominator, with 10^tens in place of its own power of ten.
+// Each caller claims that the exponent is modest, by the time that it gets to `scaled_up`.
 pub fn long_ratio(size: Magnitude, tens: Int) -> (Nat, Nat) {
-  proved require is_modest(tens, size.bits())
-
   claim is_ratio(result.0.value(), result.1.value(), size.with_tens(tens)) by {
     multiplied_out(size.with_tens(tens))
   }
