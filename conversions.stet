@@ -61,7 +61,6 @@ pub fn Number.to_u64(self, mode: Round = :half_even) -> Converted<u64> {
 pub inline fn Number.to_decimal(self, places: Int, mode: Round = :half_even) -> Converted<Int> {
   claim every n: Int { (result == :exact(n)) == @is_count(n, places) }
   claim every n: Int { (result == :rounded(n)) == @rounds_to(n, places, mode) }
-  claim terminates
 
   (units, is_exact) = @in_units(places, mode) else return :out_of_range
   converted(Int.of(units) else return :out_of_range, is_exact)
@@ -90,8 +89,6 @@ pub fn Number.to_fraction(self, max_denominator: Int = Int.max_value()) -> Conve
 
   // That's what keeps an enormous exponent from being multiplied out there.
   claim before fractions.closest(given, limit, _) { given.value().versus(limit, 0) <= 0 }
-
-  claim terminates
 
   proof has_its_key(self)
   proof rational.signs(@size(), Rational { top: 0 })

@@ -96,8 +96,6 @@ fn decimal_text(digits: Str, tens: Int) -> Text {
 //
 // The time grows faster than the number of digits, so limit the size of text that you don't trust.
 pub fn Number.parse(text: Str) -> Number fails ParseError {
-  claim terminates
-
   parse_everyday(text.bytes) else parse_any(text)
 }
 

@@ -6,6 +6,8 @@
 
 pub module
 
+must terminate
+
 part ascending, buckets, conversions, joins, laws, lists, ranking, text
 
 import big { Integer, Nat }
@@ -234,7 +236,6 @@ pub fn Number.big_fraction(take numerator: Integer, take denominator: Integer) -
 // Orders any two numbers by their true values. NaN equals itself, and comes after everything else.
 pub inline fn Number.compare(self, other: Number) -> Order {
   claim result == @value().compare(other.value())
-  claim terminates
 
   proof keys_decide(self, other)
   if @stored is :packed(_, _, _, _) and other.stored is :packed(_, _, _, _) {
@@ -277,7 +278,6 @@ fn Number.compare_closely(self, other: Number) -> Order {
 // Careful: a small integer hashes to itself, and anyone can make numbers whose hashes collide.
 pub inline fn Number.hash(self) -> u64 {
   claim residue.is_hash(result, @value())
-  claim terminates
 
   proof has_its_key(self)
   proof residue.of_signed(@size(), @is_negative())
