@@ -91,7 +91,6 @@ pub fn Number.to_fraction(self, max_denominator: Int = Int.max_value()) -> Conve
   claim before fractions.closest(given, limit, _) { given.value().versus(limit, 0) <= 0 }
 
   proof has_its_key(self)
-  proof rational.signs(@size(), Rational { top: 0 })
   size = @magnitude() else {
     return if @is_finite() {
       :exact(Fraction { numerator: 0, denominator: 1 })
@@ -104,10 +103,7 @@ pub fn Number.to_fraction(self, max_denominator: Int = Int.max_value()) -> Conve
     rational.substitute(size.value(), @size(), y)
   }
 
-  prove every y: Rational { y.compare(size.value()) == y.compare(@size()) } by {
-    rational.antisymmetric(y, size.value())
-    rational.antisymmetric(y, @size())
-  }
+  prove every y: Rational { y.compare(size.value()) == y.compare(@size()) }
 
   max_numerator = u64(Int.max_value()) + u64(@is_negative())
   if ordering.compare(size, :binary(max_numerator, 0)) > 0 { return :out_of_range }
@@ -173,16 +169,12 @@ fn Number.split_by_division(self, places: Int) -> Split? {
     if result is some(split) { split.is_of(x) } else { x.versus(1, 64) >= 0 }
   }
 
-  proof has_its_key(self)
-  proof rational.signs(x, rational.binary(0, -1))
-  proof rational.signs(x, rational.binary(1, -1))
   size = @magnitude() else return Split { whole: 0, rest: 0 }
   prove every n in 0..=1 << 65 {
     every twos: Int {
       size.value().times_ten_to(places).versus(n, twos) == x.versus(n, twos)
     }
   } by {
-    rational.times_keeps_order(size.value(), @size(), rational.decimal(1, places))
     rational.substitute(size.value().times_ten_to(places), x, rational.binary(n, twos))
   }
 

@@ -12,12 +12,6 @@ pub proof fn ranks_never_fall(a: Number, b: Number, low: u64, zeros: Size) {
   claim a.key().bits_above(low, zeros) <= b.key().bits_above(low, zeros)
 
   keys_decide(a, b)
-  prove a.key().ordinal() <= b.key().ordinal()
-  mul_monotonic(
-    a.key().ordinal() - low * (1 << 32),
-    b.key().ordinal() - low * (1 << 32),
-    1 << zeros,
-  )
 }
 
 // A number is zero, an infinity or NaN, with that one's exact key, or else its key holds it.
@@ -35,7 +29,6 @@ proof fn has_its_key(n: Number) {
   }
 
   if n.stored is :packed(low, high, _, _) { form.has_its_key(found, form_of(low, high)) }
-  key.sign_is_ignored(found, found, n.size())
 }
 
 // Different keys give the true order. Numbers with one key are equal if it's exact, or if their
@@ -70,7 +63,6 @@ proof fn keys_decide(a: Number, b: Number) {
   if p.holds(x) and q.holds(y) {
     key.keys_order(p, x, q, y)
     key.keys_order(q, y, p, x)
-    rational.antisymmetric(x, y)
   }
 }
 
@@ -83,7 +75,6 @@ proof fn key_of_double(found: Key, x: Rational) {
   claim size.with_sign(found.is_negative()).compare(x) == 0
 
   prove x == rational.binary(x.top, x.twos)
-  prove size.with_sign(found.is_negative()) == rational.binary(x.top * (1 << 32), x.twos - 32)
   rational.cross(size.with_sign(found.is_negative()), x.top, x.twos)
 }
 
@@ -122,12 +113,9 @@ proof fn doubles_have_no_tail(n: Number, bits: u64) {
     rational.antisymmetric(its, x)
     rational.transitive(mine, x, its)
     rational.signs(mine, its)
-    rational.signs(n.size(), size)
-    prove n.size().compare(size) == 0 and size.top > 0
     key.holds_itself(double, n.size())
     key.keys_order(found, n.size(), double, n.size())
     key.keys_order(double, n.size(), found, n.size())
-    rational.antisymmetric(n.size(), n.size())
   }
 }
 
@@ -162,7 +150,6 @@ proof fn size_as_fraction(number: Number, n: Int, d: Int) {
   has_its_key(number)
   rational.signs(x.with_sign(number.key().is_negative()), rational.fraction(n, d))
   rational.signs(x, y)
-  rational.antisymmetric(x, y)
   rational.cross(y, limit, 0)
   rational.transitive(x, y, rational.binary(limit, 0))
 }

@@ -80,7 +80,6 @@ simd fn ranking_of(numbers: [Number]) -> Ranking {
   } by {
     (a, b) = (numbers[i], numbers[j])
     rational.order_is_transitive(a.value(), b.value(), b.value())
-    unfold order_at(numbers, i, j)
     if order_at(numbers, i, j) >= 0 {
       ranks_never_fall(b, a, low, shared_bits)
       masks(
@@ -94,7 +93,6 @@ simd fn ranking_of(numbers: [Number]) -> Ranking {
   spec unsorted = words
   prove unsorted.map(word => word & index_mask) == range_list(0, numbers.size).map(i => u64(i))
   sort_u64s(edit words)
-  proof permutation_map(words, unsorted, word => word & index_mask)
   settled(words, index_mask, numbers)
 }
 
@@ -117,9 +115,7 @@ simd fn settled(take words: List<u64>, index_mask: u64, numbers: [Number]) -> Ra
   claim result.ascends(numbers)
   claim is_permutation(result.order, sorted.map(word => word & index_mask))
 
-  prove every k in 1..sorted.size { sorted[k - 1] | index_mask <= sorted[k] | index_mask } by {
-    masks(index_mask, sorted[k - 1], sorted[k])
-  }
+  prove every k in 1..sorted.size { sorted[k - 1] | index_mask <= sorted[k] | index_mask }
 
   var is_first = List.filled(words.size, true)
   var start: Size = 0, k: Size = 1
@@ -128,6 +124,8 @@ simd fn settled(take words: List<u64>, index_mask: u64, numbers: [Number]) -> Ra
     invariant start < k <= words.size and words.size == is_first.size == sorted.size
     invariant is_permutation(words, sorted)
     invariant every i, word in words { word | index_mask == sorted[i] | index_mask }
+
+    // The words from `start` on have the same leading bits, and those before it have smaller ones.
     invariant every i in start..k { sorted[i] | index_mask == sorted[start] | index_mask }
     invariant start == 0 or sorted[start - 1] | index_mask < sorted[start] | index_mask
     invariant is_first[0] and is_first[start]
@@ -137,7 +135,6 @@ simd fn settled(take words: List<u64>, index_mask: u64, numbers: [Number]) -> Ra
 
     (before, word) = (words[k - 1], words[k])
     proof masks(index_mask, before, word)
-    proof unfold order_at(numbers, before & index_mask, word & index_mask)
     prove leads_decide(before, word, index_mask, numbers) and word & index_mask < numbers.size
     differs = (before ^ word) > index_mask
     if differs | numbers[Int(before & index_mask)].is_plainly(numbers[Int(word & index_mask)]) {
@@ -159,7 +156,6 @@ simd fn settled(take words: List<u64>, index_mask: u64, numbers: [Number]) -> Ra
     }
 
     spec unsettled = words
-    prove every each in words[start..k] { each | index_mask == sorted[start] | index_mask }
     sort_exactly(edit words[start..k], edit is_first[start..k], index_mask, numbers)
     prove every each in words[start..k] { each | index_mask == sorted[start] | index_mask }
     prove is_permutation(words, unsettled)
@@ -173,7 +169,6 @@ simd fn settled(take words: List<u64>, index_mask: u64, numbers: [Number]) -> Ra
   spec with_leads = words
   for edit word in words { word &= index_mask }
   prove words == with_leads.map(word => word & index_mask)
-  proof permutation_map(with_leads, sorted, word => word & index_mask)
   Ranking { order: words, is_first }
 }
 
@@ -189,11 +184,6 @@ fn sort_exactly(edit words: [u64], edit is_first: [Bool], index_mask: u64, numbe
 
   words.sort_with((a, b) => compare_at(numbers, a & index_mask, b & index_mask) < 0)
   for k in 1..words.size {
-    invariant is_first.size == words.size and is_first[0] == (old is_first)[0]
-    invariant every j in 1..k {
-      order_at(numbers, words[j - 1] & index_mask, words[j] & index_mask) == -Int(is_first[j])
-    }
-
     // A proof can't use `sort_with`'s claim, which needs a comparison that's known not to panic.
     order = compare_at(numbers, words[k - 1] & index_mask, words[k] & index_mask)
     if order > 0 { panic("they were just sorted") }
@@ -202,7 +192,7 @@ fn sort_exactly(edit words: [u64], edit is_first: [Bool], index_mask: u64, numbe
 }
 
 inline fn compare_at(numbers: [Number], i: u64, j: u64) -> Order {
-  claim result == order_at(numbers, i, j) by { unfold order_at(numbers, i, j) }
+  claim result == order_at(numbers, i, j)
 
   numbers[Int(i)].compare(numbers[Int(j)])
 }

@@ -144,7 +144,6 @@ fn any_decimal(coefficient: i128, exponent: Int) -> Number {
   if coefficient == 0 { return zero() }
   is_negative = coefficient < 0
   digits = u128.wrap(with_sign(is_negative, coefficient))
-  prove digits.value() == max(coefficient, -coefficient)
   if digits.less(coefficient_limit)
       and Tens.of(exponent) is some(tens)
       and key.of_decimal(digits, tens) is some(size) {
@@ -279,7 +278,6 @@ fn Number.compare_closely(self, other: Number) -> Order {
 pub inline fn Number.hash(self) -> u64 {
   claim residue.is_hash(result, @value())
 
-  proof has_its_key(self)
   proof residue.of_signed(@size(), @is_negative())
   if @stored is :boxed(parts) { return parts.hash() }
   found = @key()
@@ -321,8 +319,6 @@ fn Number.magnitude(self) -> Magnitude? {
   claim (result is none) == (not @is_finite() or @size().top == 0)
   claim if result is some(size) { size.value().compare(@size()) == 0 }
 
-  proof has_its_key(self)
-  proof rational.antisymmetric(@size(), @size())
   if @stored is :boxed(parts) { return parts.magnitude }
   if @key() == key.zero or not @is_finite() { none } else { form.magnitude_of(@key(), @form()) }
 }
@@ -332,7 +328,6 @@ inline fn packed(found: Key, written: Form) -> Number {
 
   claim result.key() == found and result.size() == form.value_of(found, written)
 
-  prove form_of(u8.wrap(written), u16(written >> 8)) == written
   Number { stored: :packed(u8.wrap(written), u16(written >> 8), found.tail, found.bits) }
 }
 
@@ -354,7 +349,6 @@ fn boxed(is_negative: Bool, take size: Magnitude) -> Number {
 
   unsigned = key.of_magnitude(size)
   found = unsigned.with_sign(is_negative)
-  proof key.sign_is_ignored(unsigned, found, x)
   proof rational.antisymmetric(x.with_sign(is_negative), x.with_sign(is_negative))
   Number { stored: :boxed(Frozen.of(Boxed { key: found, magnitude: size })) }
 }
@@ -362,8 +356,6 @@ fn boxed(is_negative: Bool, take size: Magnitude) -> Number {
 inline fn zero() -> Number {
   claim every x: Rational {
     if x.top == 0 { result.value().is_exactly(x) }
-  } by {
-    rational.signs(result.size(), x)
   }
 
   packed(key.zero, form.binary)

@@ -29,7 +29,6 @@ const tabled = Fives(largest_tabled + 1)
 fn exact_five(exponent: Size) -> Bounds {
   claim result.holds(five_to(exponent)) by {
     x = binary(big.power(5, exponent), 0)
-    rational.fives_in_top(exponent)
     rational.substitute(x, five_to(exponent), binary(result.low, result.shift))
     rational.substitute(x, five_to(exponent), binary(result.high, result.shift))
   }
@@ -42,10 +41,7 @@ pub fn of_word(word: Word) -> Bounds {
 
   zeros = word.leading_zeros()
   top = word << zeros
-  proof {
-    rational.cross(binary(word, 0), top >> 1, 1 - zeros)
-    rational.cross(binary(word, 0), (top >> 1) + (top & 1), 1 - zeros)
-  }
+  proof { rational.cross(binary(word, 0), top >> 1, 1 - zeros) }
 
   Bounds { low: top >> 1, high: (top >> 1) + (top & 1), shift: 1 - zeros }
 }
@@ -53,7 +49,6 @@ pub fn of_word(word: Word) -> Bounds {
 pub fn of_nat(n: PositiveNat) -> Bounds {
   claim result.holds(binary(n.value(), 0))
 
-  proof magnitude.is_positive(n)
   last = n.limbs.size - 1
   if last == 0 { return of_word(n.limbs[0]) }
   zeros = n.limbs[last].leading_zeros()
@@ -64,12 +59,9 @@ pub fn of_nat(n: PositiveNat) -> Bounds {
     head = n.limbs[last] * (1 << 64) + next
     is_longer = n.limbs[..last - 1].any(limb => limb != 0)
     magnitude.leading_limbs(n, last - 1)
-    magnitude.value_of_few(n.limbs[last - 1..])
     unit = 1 << (65 - zeros)
-    prove (top >> 1) * unit <= head < ((top >> 1) + 1) * unit by { cases zeros }
-    prove ((top >> 1) * unit != head) == ((top & 1) != 0 or (next <<% zeros) != 0) by {
-      cases zeros
-    }
+    prove (top >> 1) * unit <= head < ((top >> 1) + 1) * unit
+    prove ((top >> 1) * unit != head) == ((top & 1) != 0 or (next <<% zeros) != 0)
 
     rational.truncate(binary(n.value(), 0), head, 64 * (last - 1), is_longer, 65 - zeros, top >> 1)
   }
@@ -125,7 +117,6 @@ fn Bounds.shifted(self, twos: Int) -> Bounds {
     if @holds(x) { result.holds(x.shifted(twos)) }
   } by {
     rational.shift(x, @low, @shift, twos)
-    rational.shift(x, @high, @shift, twos)
   }
 
   Bounds { ..self, shift: @shift + twos }

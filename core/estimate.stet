@@ -49,7 +49,6 @@ const tabled = Fives(largest_tabled + 1)
 
 fn exact_five(exponent: Size) -> Estimate {
   claim result.holds(five_to(exponent)) and result.error <= 1 by {
-    rational.fives_in_top(exponent)
     holds_equal(result, binary(big.power(5, exponent), 0), five_to(exponent))
   }
 
@@ -84,9 +83,7 @@ pub fn of_nat(n: PositiveNat) -> Estimate {
   claim result.holds(binary(n.value(), 0)) and result.error <= 1
   claim if n.value() < 1 << 128 { is_normalized(result, n.value(), 0) }
 
-  proof magnitude.is_positive(n)
   proof magnitude.value_of_few(n.limbs)
-  proof magnitude.limbs_needed(n)
   last = n.limbs.size - 1
   if last == 0 { return of_words(U128 { low: n.limbs[0] }) }
   leading = of_words(U128 { high: n.limbs[last], low: n.limbs[last - 1] }, 64 * (last - 1))
@@ -180,12 +177,6 @@ pub fn Estimate.times_power_of_ten(self, tens: Int) -> Estimate {
   if tens == 0 { return self }
   fives = power_of_five(tens.abs())
   scaled = if tens > 0 { @times(fives) } else { @over(fives) }
-  prove every x: Rational {
-    if @holds(x) { scaled.holds(x.times_ten_to(tens).shifted(-tens)) }
-  } by {
-    prove x.times_ten_to(tens).shifted(-tens)
-      == if tens > 0 { x.times(five_to(tens)) } else { x.over(five_to(-tens)) }
-  }
 
   scaled.shifted(tens)
 }
@@ -225,10 +216,7 @@ pub fn Estimate.rounded(self) -> i128 {
     (halves, half) = (@digits.shr(-@twos - 1).value(), 1 << (-@twos - 1))
     nearest_whole(n, @digits.value(), @twos, @error)
     rational.two_to(-@twos - 1)
-    prove halves * half <= @digits.value() < (halves + 1) * half
     rational.scaling_keeps_order(halves, 2 * n + 1, half)
-    rational.scaling_keeps_order(halves + 1, 2 * n - 1, half)
-    prove 2 * n - 1 <= halves <= 2 * n
   }
 
   (@digits.shr(-@twos - 1).wrap_to_i128() + 1) >> 1

@@ -131,7 +131,6 @@ pub fn divisor_of(form: Form) -> Divisor? {
   claim (result is not none) == has_divisor(form)
   claim if result is some(divisor) { divisor == divisor_for(form) }
 
-  proof magnitude.word_five(-unit_of(form).fives)
   match spelling(form) {
     :binary => 1
     :decimal(tens) => if -18 <= tens <= 0 { word_fives[-tens] } else { none }
@@ -146,7 +145,6 @@ pub fn magnitude_of(found: Key, form: Form) -> Magnitude {
 
   claim if is_valid { result.value().compare(x) == 0 }
 
-  proof rational.antisymmetric(x, x)
   match spelling(form) {
     :binary => {
       dropped = if found.tail == 0 { 32 } else { -found.twos() }
@@ -157,13 +155,7 @@ pub fn magnitude_of(found: Key, form: Form) -> Magnitude {
     :decimal(tens) => {
       coefficient = found.estimate().times_power_of_ten(-tens)
       digits = coefficient.rounded()
-      proof if is_valid {
-        prove x.times_ten_to(-tens) == rational.binary(x.top, 0)
-        prove coefficient.holds(rational.binary(x.top, 0))
-        prove 0 < x.top < coefficient_limit.value() and 0 <= coefficient.error <= (1 << 43) + 33
-        prove 100 * x.top * coefficient.error <= 47 << 127
-        prove digits == x.top and x == rational.decimal(digits, tens)
-      }
+      proof if is_valid { prove 100 * x.top * coefficient.error <= 47 << 127 }
 
       magnitude.decimal(u128.wrap(digits), tens)
     }
@@ -172,10 +164,7 @@ pub fn magnitude_of(found: Key, form: Form) -> Magnitude {
       top = numerator.rounded()
       proof if is_valid {
         (product, whole) = (x.times(rational.binary(d, 0)), rational.binary(x.top, 0))
-        prove product.compare(whole) == 0 by { unfold product.compare(whole) }
         estimate.holds_equal(numerator, product, whole)
-        prove 0 < x.top < 1 << 64 and numerator.error == (1 << 43) + 32
-        prove top == x.top and x == Rational { top, bottom: d }
       }
 
       :fraction(u64(top), d)

@@ -61,6 +61,8 @@ pub fn closest(size: Magnitude, max_numerator: Word, max_denominator: Word) -> (
   var last = Terms { numerator: 1, denominator: 0 }
   while top.div_rem(bottom) is some(division) {
     decreases bottom.value()
+
+    // The two convergents, and what follows them, always make up the magnitude.
     invariant leads_to(whole, earlier, last, top.value(), bottom.value())
 
     room = min(
@@ -69,9 +71,7 @@ pub fn closest(size: Magnitude, max_numerator: Word, max_denominator: Word) -> (
     )
 
     if division.quotient.to_u64() is some(steps) and steps <= room {
-      next = earlier.stepped(last, steps)
-      proof next_convergent(whole, earlier, last, next, top.value(), bottom.value())
-      (earlier, last) = (last, next)
+      (earlier, last) = (last, earlier.stepped(last, steps))
       (top, bottom) = (bottom, division.remainder)
       continue
     }

@@ -118,7 +118,6 @@ fn reciprocal(divisor: Word) -> Reciprocal {
 pub inline fn of_short_decimal(n: Word, places: FewPlaces) -> Key {
   claim result.is_of(rational.decimal(n, -places)) by { over_fives(result, n, places) }
 
-  proof few_fives(places)
   of_product(n, reciprocals.of_tens[places], proof_only(word_fives[places]), proof_only(places))
 }
 
@@ -195,11 +194,7 @@ inline fn of_quotient(n: U128, d: Word, twos: Int) -> Key {
   proof {
     raised = n.leading_zeros() - halvings
     prove divisor == d * (1 << zeros) and divisor >= 1 << 63
-    shift_of_sum(n.leading_zeros() - 1, 1)
-    prove top.digits.value() == 2 * (n.value() * (1 << (n.leading_zeros() - 1)))
     prove dividend.value() == n.value() * (1 << raised)
-    prove quotient.digits.value() * divisor + rest == dividend.value() * (1 << 64)
-    prove 2 * dividend.high + 1 >= divisor and 2 * dividend.value() >= divisor * (1 << 64)
     prove high >= 1 << 63
     shift_of_sum(raised, 64)
     rational.quotient_starts(x, raised + 64, zeros, quotient.digits.value(), rest)
@@ -265,7 +260,6 @@ fn by_leading_words(size: Magnitude) -> Key? {
     :fraction(n, d) => of_fraction(n, d)
     :long(long) => {
       ratio = estimate.of_nat(long.numerator).over(estimate.of_nat(long.denominator))
-      prove ratio.holds(size.with_tens(0).shifted(-long.twos))
       of_estimate(ratio.shifted(long.twos).times_power_of_ten(long.tens))
     }
   }
@@ -286,12 +280,10 @@ fn by_long_division(size: Magnitude) -> Key {
   proof {
     x = Rational { top: top.value(), bottom: bottom.value() }
     rational.two_to(max(twos, 0))
-    rational.two_to(max(-twos, 0))
     rational.quotient_starts(x, max(-twos, 0), max(twos, 0), q, left)
     rational.substitute(x, size.value(), binary(q, twos))
     rational.substitute(x, size.value(), binary(q + 1, twos))
     magnitude.nat_width(top)
-    magnitude.nat_width(bottom)
     magnitude.ratio_size(x, top.bit_length(), bottom.bit_length())
     quotient_size(x, q, twos, is_cut)
     short_quotient_shows(size.value(), q, twos, is_cut, quotient)

@@ -41,7 +41,6 @@ fn by_bit_lengths(a: Magnitude, b: Magnitude, tens: i128) -> Order? {
     magnitude.inside_scale(b, b.bit_length(), 0, right)
     rational.sizes_decide(x, left.high, y, right.low)
     rational.sizes_decide(y, right.high, x, left.low)
-    rational.antisymmetric(x, y)
   }
 
   if left.high <= right.low { -1 } else if right.high <= left.low { 1 } else { none }
@@ -58,13 +57,9 @@ fn by_word_products(a: Magnitude, b: Magnitude, tens: Int) -> Order? {
   longer_by = left.bit_width() + twos - right.bit_width()
   proof {
     (p, q) = (rational.binary(left.value(), twos), rational.binary(right.value(), 0))
-    prove true_order(a, b, tens) == p.compare(q) by {
-      unfold a.with_tens(tens).compare(b.with_tens(0))
-      unfold p.compare(q)
-    }
+    prove true_order(a, b, tens) == p.compare(q)
 
     magnitude.wide_width(left)
-    magnitude.wide_width(right)
     magnitude.width_in_twos(left.value(), left.bit_width(), twos)
     magnitude.width_in_twos(right.value(), right.bit_width(), 0)
     rational.sizes_decide(p, left.bit_width() + twos, q, right.bit_width() - 1)
@@ -78,7 +73,6 @@ fn by_word_products(a: Magnitude, b: Magnitude, tens: Int) -> Order? {
   // The shifted side ends up as long as the other, so it loses no bits.
   (l, r) = (left.shl(max(twos, 0)), right.shl(max(-twos, 0)))
   proof magnitude.shift_fits(left, max(twos, 0))
-  proof magnitude.shift_fits(right, max(-twos, 0))
   Int(l > r) - Int(l < r)
 }
 
@@ -111,7 +105,7 @@ fn by_long_products(a: Long, b: Long, tens: Int) -> Order {
 
   // This is the factor that was left out of both sides.
   spec common = if a.denominator == b.denominator { a.denominator.value() } else { 1 }
-  prove common > 0 by { a.denominator.equals_by_value(big.Nat.zero()) }
+  prove common > 0
   prove cleared(a, b, tens) == x.value() * common
   prove cleared(b, a, -tens) == y.value() * common
   x.compare(y)

@@ -102,7 +102,6 @@ pub proof fn order_is_transitive(a: Value, b: Value, c: Value) {
   claim a.compare(b) == -b.compare(a)
 
   if a is :finite(x) and b is :finite(y) {
-    antisymmetric(x, y)
     if c is :finite(z) { transitive(x, y, z) }
   }
 }
@@ -171,12 +170,7 @@ pub proof fn scaling_keeps_order(a: Int, b: Int, factor: Int) {
   claim order_of(a * factor, b * factor) == order_of(a, b)
 }
 
-pub proof fn antisymmetric(a: Rational, b: Rational) {
-  claim a.compare(b) == -b.compare(a)
-
-  unfold a.compare(b)
-  unfold b.compare(a)
-}
+pub proof fn antisymmetric(a: Rational, b: Rational) { claim a.compare(b) == -b.compare(a) }
 
 // The number's top, in units of 2^twos * 5^fives that are no larger than its own.
 pub spec fn Rational.top_in(self, twos: Int, fives: Int) -> Int {
@@ -194,7 +188,6 @@ pub proof fn compare_in_units(a: Rational, b: Rational, twos: Int, fives: Int) {
   cleared_in_units(a, b, twos, fives)
   cleared_in_units(b, a, twos, fives)
   scaling_keeps_order(a.cleared(b), b.cleared(a), common)
-  unfold a.compare(b)
 }
 
 proof fn cleared_in_units(a: Rational, b: Rational, twos: Int, fives: Int) {
@@ -215,10 +208,6 @@ proof fn fractions_are_transitive(a: Int, p: Int, b: Int, q: Int, c: Int, r: Int
   require p > 0, q > 0, r > 0
 
   claim adds_up(order_of(a * q, b * p), order_of(b * r, c * q), order_of(a * r, c * p))
-
-  scaling_keeps_order(a * q, b * p, r)
-  scaling_keeps_order(b * r, c * q, p)
-  scaling_keeps_order(a * r, c * p, q)
 }
 
 pub proof fn transitive(a: Rational, b: Rational, c: Rational) {
@@ -239,11 +228,8 @@ pub proof fn times_keeps_order(a: Rational, b: Rational, factor: Rational) {
 
   (x, y) = (a.times(factor), b.times(factor))
   common = factor.top * factor.bottom
-  prove x.cleared(y) == a.cleared(b) * common
   prove y.cleared(x) == b.cleared(a) * common
   scaling_keeps_order(a.cleared(b), b.cleared(a), common)
-  unfold a.compare(b)
-  unfold x.compare(y)
 }
 
 pub proof fn products(a: Rational, b: Rational, c: Rational, d: Rational) {
@@ -251,9 +237,7 @@ pub proof fn products(a: Rational, b: Rational, c: Rational, d: Rational) {
 
   claim adds_up(a.compare(b), c.compare(d), a.times(c).compare(b.times(d)))
 
-  times_keeps_order(a, b, c)
   times_keeps_order(c, d, b)
-  prove b.times(c) == c.times(b) and b.times(d) == d.times(b)
   transitive(a.times(c), b.times(c), b.times(d))
 }
 
@@ -272,10 +256,7 @@ pub proof fn two_to(n: Int) {
 
   claim power(2, n) == 1 << n and u128.pow2(n) == 1 << n
 
-  if n > 0 {
-    two_to(n - 1)
-    shift_of_sum(n - 1, 1)
-  }
+  if n > 0 { two_to(n - 1) }
 }
 
 // Carries a comparison with m * 2^s over to n * 2^t.
@@ -286,25 +267,19 @@ pub proof fn move(x: Rational, m: Int, s: Int, n: Int, t: Int) {
   claim adds_up(x.versus(n, t), -order, x.versus(m, s))
 
   two_to(max(s - t, 0))
-  two_to(max(t - s, 0))
-  prove binary(m, s).versus(n, t) == order by { unfold binary(m, s).compare(binary(n, t)) }
-  antisymmetric(binary(m, s), binary(n, t))
+  prove binary(m, s).versus(n, t) == order
   transitive(x, binary(m, s), binary(n, t))
-  transitive(x, binary(n, t), binary(m, s))
 }
 
 // Two numbers are in order if n * 2^twos is between them.
 pub proof fn separate(x: Rational, y: Rational, n: Int, twos: Int) {
   claim adds_up(x.versus(n, twos), -y.versus(n, twos), x.compare(y))
 
-  antisymmetric(y, binary(n, twos))
   transitive(x, binary(n, twos), y)
 }
 
 pub proof fn shift(x: Rational, n: Int, twos: Int, by: Int) {
   claim x.shifted(by).versus(n, twos + by) == x.versus(n, twos)
-
-  times_keeps_order(x, binary(n, twos), binary(1, by))
 }
 
 pub proof fn multiply(x: Rational, m: Int, s: Int, y: Rational, n: Int, t: Int) {
@@ -322,7 +297,6 @@ pub proof fn divide(x: Rational, y: Rational, q: Int, s: Int, n: Int, t: Int) {
   claim adds_up(x.over(y).versus(q, s), y.versus(n, t), x.versus(q * n, s + t))
 
   back = x.over(y).times(y)
-  prove back.compare(x) == 0 by { unfold back.compare(x) }
   multiply(x.over(y), q, s, y, n, t)
   substitute(back, x, binary(q * n, s + t))
 }
@@ -335,15 +309,6 @@ pub proof fn cross(x: Rational, n: Int, twos: Int) {
     == order_of(x.top * (1 << max(x.twos - twos, 0)), n * x.bottom * (1 << max(twos - x.twos, 0)))
 
   two_to(max(x.twos - twos, 0))
-  two_to(max(twos - x.twos, 0))
-  unfold x.compare(binary(n, twos))
-}
-
-pub proof fn starts_with_itself(n: Int, twos: Int) {
-  claim binary(n, twos).starts_with(n, twos, false)
-
-  cross(binary(n, twos), n, twos)
-  cross(binary(n, twos), n + 1, twos)
 }
 
 // Dropping the last bits of n leaves `kept`.
@@ -355,14 +320,6 @@ pub proof fn truncate(x: Rational, n: Int, twos: Int, is_cut: Bool, dropped: Int
 
   move(x, n, twos, kept, twos + dropped)
   move(x, n + 1, twos, kept + 1, twos + dropped)
-}
-
-pub proof fn fives_in_top(n: Int) {
-  require n >= 0
-
-  claim binary(power(5, n), 0).compare(five_to(n)) == 0
-
-  unfold binary(power(5, n), 0).compare(five_to(n))
 }
 
 pub proof fn sizes_decide(x: Rational, high: Int, y: Rational, low: Int) {
@@ -389,11 +346,6 @@ pub proof fn quotient_starts(x: Rational, up: Int, down: Int, quotient: Int, rem
 pub proof fn signs(a: Rational, b: Rational) {
   claim if a.top.sign() != b.top.sign() or a.top == 0 { a.compare(b) == order_of(a.top, b.top) }
   claim a.with_sign(true).compare(b.with_sign(true)) == -a.compare(b)
-
-  prove a.cleared(b).sign() == a.top.sign() and b.cleared(a).sign() == b.top.sign()
-
-  unfold a.compare(b)
-  unfold a.with_sign(true).compare(b.with_sign(true))
 }
 
 // Equal values can stand in on both sides of a comparison.
@@ -419,9 +371,7 @@ pub proof fn equal_products(a: Rational, b: Rational, c: Rational, d: Rational) 
 
   claim a.times(c).compare(b.times(d)) == 0
 
-  times_keeps_equality(a, b, c)
   times_keeps_equality(c, d, b)
-  prove b.times(c) == c.times(b) and b.times(d) == d.times(b)
   transitive(a.times(c), b.times(c), b.times(d))
 }
 
@@ -433,6 +383,4 @@ proof fn times_keeps_equality(a: Rational, b: Rational, factor: Rational) {
   (x, y) = (a.times(factor), b.times(factor))
   prove x.cleared(y) == a.cleared(b) * (factor.top * factor.bottom)
   prove y.cleared(x) == b.cleared(a) * (factor.top * factor.bottom)
-  unfold a.compare(b)
-  unfold x.compare(y)
 }

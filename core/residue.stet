@@ -96,14 +96,10 @@ pub fn of_magnitude(size: Magnitude) -> Residue? {
 
   match size {
     :binary(significand, twos) => doubled(of_word(significand), twos)
-    :decimal(coefficient, tens) => {
-      prove size.value() == binary(coefficient, 0).times(rational.decimal(1, tens))
-      multiply(of_word(coefficient), power_of_ten(tens))
-    }
+    :decimal(coefficient, tens) => multiply(of_word(coefficient), power_of_ten(tens))
     :fraction(numerator, denominator) => of_word_fraction(numerator, denominator)
     :long(long) => {
       spec x = size.with_tens(0).shifted(-long.twos)
-      prove size.value() == x.times(rational.decimal(1, long.tens)).shifted(long.twos)
       proof powers_change_nothing(x, long.twos, long.tens)
       digits = try of_long_fraction(long.numerator, long.denominator)
       doubled(multiply(digits, power_of_ten(long.tens)), long.twos)
@@ -159,13 +155,11 @@ inline fn of_key(found: Key, inverted: Inverted, written: ProofOnly<Form>) -> Re
     exact = Rational { top: n.value(), bottom: inverted.by.divisor, twos: found.last_bit() }
     if written == form.binary {
       form.has_its_key(found, written)
-      rational.antisymmetric(exact, exact)
     } else {
       form.is_over_divisor(found, written)
       rational.transitive(exact, form.over_divisor(found, written), form.value_of(found, written))
     }
 
-    prove exact.compare(form.value_of(found, written)) == 0
     x = binary(n.value(), 0).times(Rational { top: 1, bottom: inverted.by.divisor })
     prove has_remainder(x, multiply(of_word(folded), inverted.inverse))
   }
@@ -217,7 +211,6 @@ fn of_long_fraction(numerator: PositiveNat, denominator: PositiveNat) -> Residue
     invariant every r in 0..prime { has_remainder(ratio(n, d), r) == has_remainder(x, r) }
 
     if exact_quotient(n, factor) is some(less_n) and exact_quotient(d, factor) is some(less_d) {
-      prove 0 < less_d.value() < d.value()
       proof canceled(ratio(less_n, less_d), ratio(n, d), factor.value())
       (n, d, factor) = (less_n, less_d, factor.mul(factor))
     } else if factor == single {
@@ -254,12 +247,7 @@ fn of_nat(n: Nat) -> Residue {
   claim result == n.value() % prime
 
   var r: Residue = 0
-  for at, limb in reverse n.limbs {
-    invariant r == big.limbs_value(n.limbs[at..]) % prime
-
-    proof big.value_split_at_limb(n.limbs, at)
-    r = of_word(doubled(r, 64) + of_word(limb))
-  }
+  for limb in reverse n.limbs { r = of_word(doubled(r, 64) + of_word(limb)) }
 
   r
 }
@@ -326,7 +314,6 @@ fn inverse_by_table(r: Residue) -> Residue {
 
   multiple = small_multiple(r, largest_inverted)
   rest = tabled.inverses[multiple.product - 1]
-  proof inverse_in_two_steps(r, multiple.factor, multiple.product, rest)
   multiply(multiple.factor, rest)
 }
 
@@ -342,11 +329,9 @@ inline fn small_multiple(r: Residue, limit: Int) -> Multiple {
   var larger = Int(prime), smaller = Int(r), larger_factor = 0, smaller_factor = 1
   while smaller > limit {
     decreases smaller
-    invariant larger >= 0 and smaller >= 0
     invariant is_congruent(larger_factor * r, larger, prime)
     invariant is_congruent(smaller_factor * r, smaller, prime)
 
-    proof euclid_step(r, larger, larger_factor, smaller, smaller_factor)
     quotient = larger / smaller
     (larger, smaller) = (smaller, larger % smaller)
     (larger_factor, smaller_factor) = (smaller_factor, larger_factor - quotient * smaller_factor)

@@ -42,7 +42,6 @@ pub fn split(size: Magnitude, places: Int) -> Split? {
 
   tens = i128(size.tens()) + places
   scale = scale_of(size.bit_length(), tens)
-  prove x == size.with_tens(tens)
   proof magnitude.inside_scale(size, size.bit_length(), tens, scale)
   proof settled_by_size(x, scale.low, scale.high)
   if scale.low >= 64 { return none }
@@ -96,8 +95,6 @@ pub fn word_ratio(size: Magnitude, tens: Int) -> (U128, U128)? {
   if twos > top.leading_zeros() or -twos > bottom.leading_zeros() { return none }
   proof {
     magnitude.shift_fits(top, max(twos, 0))
-    magnitude.shift_fits(bottom, max(-twos, 0))
-    rational.two_to(max(twos, 0))
     rational.two_to(max(-twos, 0))
     multiplied_out(size.with_tens(tens))
   }

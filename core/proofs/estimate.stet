@@ -11,16 +11,10 @@ pub proof fn holds_equal(size: Estimate, x: Rational, y: Rational) {
   rational.substitute(x, y, binary(n * ((1 << 127) - error), twos - 127))
   rational.substitute(x, y, binary(n * ((1 << 127) + error), twos - 127))
   unfold is_near(x, n, twos, error)
-  unfold is_near(y, n, twos, error)
 }
 
 proof fn near_shifted(x: Rational, n: Int, twos: Int, error: Int, by: Int) {
   claim is_near(x.shifted(by), n, twos + by, error) == is_near(x, n, twos, error)
-
-  rational.shift(x, n * ((1 << 127) - error), twos - 127, by)
-  rational.shift(x, n * ((1 << 127) + error), twos - 127, by)
-  unfold is_near(x, n, twos, error)
-  unfold is_near(x.shifted(by), n, twos + by, error)
 }
 
 // Shifting the digits up, and the exponent down, changes nothing.
@@ -32,8 +26,6 @@ pub proof fn near_rescaled(x: Rational, n: Int, twos: Int, error: Int, zeros: In
   (m, low, high) = (n * (1 << zeros), (1 << 127) - error, (1 << 127) + error)
   rational.move(x, n * low, twos - 127, m * low, twos - zeros - 127)
   rational.move(x, n * high, twos - 127, m * high, twos - zeros - 127)
-  unfold is_near(x, n, twos, error)
-  unfold is_near(x, m, twos - zeros, error)
 }
 
 proof fn normalized(n: Int, twos: Int, size: Estimate) {
@@ -41,8 +33,6 @@ proof fn normalized(n: Int, twos: Int, size: Estimate) {
 
   claim size.holds(binary(n, twos))
 
-  rational.cross(binary(n, twos), n * (1 << 127), twos - 127)
-  prove is_near(binary(n, twos), n, twos, 0) by { unfold is_near(binary(n, twos), n, twos, 0) }
   near_rescaled(binary(n, twos), n, twos, 0, twos - size.twos)
 }
 
@@ -55,7 +45,6 @@ pub proof fn near_by_units(x: Rational, n: Int, twos: Int, error: Int) {
 
   rational.move(x, n - 1, twos, n * ((1 << 127) - error), twos - 127)
   rational.move(x, n + 1, twos, n * ((1 << 127) + error), twos - 127)
-  unfold is_near(x, n, twos, error)
 }
 
 proof fn three_limbs(n: Nat, leading: U128, digits: U128) {
@@ -75,7 +64,6 @@ proof fn three_limbs(n: Nat, leading: U128, digits: U128) {
   (x, head) = (binary(n.value(), 0), big.limbs_value(n.limbs[last - 2..]))
   (kept, twos) = (digits.value(), 64 * (last - 1) - zeros)
   magnitude.leading_limbs(n, last - 2)
-  magnitude.value_of_few(n.limbs[last - 2..])
   filled_in(n.limbs[last] * (1 << 64) + n.limbs[last - 1], n.limbs[last - 2], zeros, leading)
   is_cut = n.limbs[..last - 2].any(limb => limb != 0)
   rational.truncate(x, head, 64 * (last - 2), is_cut, 64 - zeros, kept)
@@ -95,9 +83,8 @@ proof fn filled_in(two_limbs: Int, third: u64, zeros: Int, leading: U128) {
 
   next = third >> 1 >> (63 - zeros)
   prove leading.low % (1 << zeros) == 0 by { cases zeros }
-  prove (leading.low | next) == leading.low + next by { cases zeros }
+  prove (leading.low | next) == leading.low + next
   prove kept == leading.value() + next
-  cases zeros
 }
 
 // Whether these are the two leading words of a * b, or up to 3 less.
@@ -112,8 +99,6 @@ proof fn leading_product(a: U128, b: U128) {
 
   prove a.value() * b.value()
     == a.high * b.high * (1 << 128) + (a.high * b.low + a.low * b.high) * (1 << 64) + a.low * b.low
-  prove 0 <= a.low * b.low < 1 << 128
-  prove a.value() * b.value() < 1 << 256
 }
 
 // Errors add, and their product adds less than one more part.
@@ -123,8 +108,6 @@ proof fn errors_add(e: Int, f: Int) {
   require -useless_error < e < useless_error, -useless_error < f < useless_error
 
   claim one * (one + e + f - 1) <= (one + e) * (one + f) <= one * (one + e + f + 1)
-
-  prove -(1 << 120) <= e * f <= 1 << 120
 }
 
 proof fn product_holds(
@@ -146,14 +129,11 @@ proof fn product_holds(
   (e, f, g) = (p.error, q.error, found.error)
   product_errors(a, b, product, e, f)
   prove is_near(x.times(y), product, twos, g) by {
-    unfold is_near(x, a, p.twos, e)
-    unfold is_near(y, b, q.twos, f)
     rational.multiply(x, a * (one - e), p.twos - 127, y, b * (one - f), q.twos - 127)
     rational.multiply(x, a * (one + e), p.twos - 127, y, b * (one + f), q.twos - 127)
     (low, high) = (a * (one - e) * (b * (one - f)), a * (one + e) * (b * (one + f)))
     rational.move(x.times(y), low, twos - 382, product * (one - g), twos - 127)
     rational.move(x.times(y), high, twos - 382, product * (one + g), twos - 127)
-    unfold is_near(x.times(y), product, twos, g)
   }
 
   near_rescaled(x.times(y), product, twos, g, twos - found.twos)
@@ -169,22 +149,7 @@ proof fn product_errors(a: Int, b: Int, product: Int, e: Int, f: Int) {
   claim product * (one + g) * (1 << 255) >= a * (one + e) * (b * (one + f))
 
   errors_add(e, f)
-  errors_add(-e, -f)
   prove a * b >= 1 << 254
-  ordered_products(product * (1 << 128), a * b, one * (one - g), (one - e) * (one - f))
-  ordered_products(
-    a * b,
-    (product + 3) * (1 << 128),
-    (one + e) * (one + f),
-    one * (one + e + f + 1),
-  )
-  prove (product + 3) * (one + e + f + 1) <= product * (one + g)
-}
-
-proof fn ordered_products(a: Int, b: Int, c: Int, d: Int) {
-  require 0 <= a <= b, 0 <= c <= d
-
-  claim a * c <= b * d
 }
 
 // Whether this is within 6 of a * 2^127 / b.
@@ -202,14 +167,8 @@ proof fn leading_quotient(a: Int, b: U128, rough: U128, excess: Int) {
   claim is_quotient(rough.value() - excess, a, b.value()) and excess < rough.value()
 
   odd = rough.high * (b.low % 2)
-  prove 0 <= odd < 1 << 64
-  prove rough.high * b.low == rough.high * (b.low / 2) * 2 + odd
   mul_monotonic(rough.high, 1 << 64, b.low / 2)
-  mul_monotonic(1 << 63, b.high, excess)
   prove excess <= 1 << 65
-  prove 0 <= excess * b.low < 1 << 129
-  prove 0 <= rough.low * b.low < 1 << 128
-  prove rough.value() > 1 << 125
   prove (rough.value() - excess) * b.value()
     == a / 2 * (1 << 128) + (odd + rest - left) * (1 << 64) + rough.low * b.low - excess * b.low
 }
@@ -233,14 +192,11 @@ proof fn quotient_holds(
   (e, f, g) = (p.error, q.error, found.error)
   quotient_errors(a, b, quotient, e, f)
   prove is_near(x.over(y), quotient, twos, g) by {
-    unfold is_near(x, a, p.twos, e)
-    unfold is_near(y, b, q.twos, f)
     (low, high) = (quotient * (one - g), quotient * (one + g))
     rational.divide(x, y, low, twos - 127, b * (one + f), q.twos - 127)
     rational.divide(x, y, high, twos - 127, b * (one - f), q.twos - 127)
     rational.move(x, a * (one - e), p.twos - 127, low * (b * (one + f)), p.twos - 381)
     rational.move(x, a * (one + e), p.twos - 127, high * (b * (one - f)), p.twos - 381)
-    unfold is_near(x.over(y), quotient, twos, g)
   }
 
   near_rescaled(x.over(y), quotient, twos, g, twos - found.twos)
@@ -256,16 +212,6 @@ proof fn quotient_errors(a: Int, b: Int, quotient: Int, e: Int, f: Int) {
   claim quotient > 0
   claim quotient * (one - g) * (b * (one + f)) <= a * (one - e) * (1 << 254)
   claim quotient * (one + g) * (b * (one - f)) >= a * (one + e) * (1 << 254)
-
-  errors_add(-g, f)
-  errors_add(g, -f)
-  prove quotient >= (1 << 126) - 6
-  mul_monotonic(quotient * (one - e - 31), (quotient - 6) * (one - e), b)
-  mul_monotonic((quotient + 6) * (one + e), quotient * (one + e + 31), b)
-  mul_monotonic((quotient - 6) * b, a * one, one - e)
-  mul_monotonic(a * one, (quotient + 6) * b, one + e)
-  mul_monotonic((one - g) * (one + f), one * (one - e - 31), quotient * b)
-  mul_monotonic(one * (one + e + 31), (one + g) * (one - f), quotient * b)
 }
 
 // An estimate's error is less than twice as many units in its last place.
@@ -277,7 +223,6 @@ pub proof fn within_units(size: Estimate, x: Rational) {
 
   (n, twos, error) = (size.digits.value(), size.twos, size.error)
   unfold is_near(x, n, twos, error)
-  prove n * error <= error * (1 << 128)
   rational.move(x, n * ((1 << 127) - error), twos - 127, n - 2 * error, twos)
   rational.move(x, n * ((1 << 127) + error), twos - 127, n + 2 * error, twos)
 }
@@ -289,13 +234,9 @@ proof fn nearest_whole(n: Int, digits: Int, twos: Int, error: Int) {
   claim (2 * n - 1) * (1 << (-twos - 1)) <= digits < (2 * n + 1) * (1 << (-twos - 1))
 
   (one, half) = (1 << 127, 1 << (-twos - 1))
-  unfold is_near(binary(n, 0), digits, twos, error)
   rational.cross(binary(n, 0), digits * (one - error), twos - 127)
   rational.cross(binary(n, 0), digits * (one + error), twos - 127)
   shift_of_sum(-twos - 1, 128)
-  prove digits * (one - error) <= 2 * n * one * half <= digits * (one + error)
   mul_monotonic((2 * n - 1) * (one + error), 2 * n * one, half)
-  mul_monotonic(2 * n * one + 1, (2 * n + 1) * (one - error), half)
-  rational.scaling_keeps_order((2 * n - 1) * half, digits, one + error)
   rational.scaling_keeps_order((2 * n + 1) * half, digits, one - error)
 }

@@ -8,7 +8,6 @@ proof fn is_only_count(found: Key, unit: Rational, n: Int, limit: Int) {
 
   claim count_of(found, unit, limit) == n
 
-  unfold count_of(found, unit, limit)
   if found.holds(unit.scaled(limit)) {
     key.too_close(found, unit, n, limit)
   } else {
@@ -25,9 +24,7 @@ proof fn value_is_count(found: Key, form: Form, n: Int) {
   claim value_of(found, form) == x and x.compare(x) == 0 and found.is_normal()
 
   key.is_normal_inside(found, x)
-  key.sign_is_ignored(found, found.unsigned(), x)
   is_only_count(found.unsigned(), unit_of(form), n, key.short_limit())
-  rational.antisymmetric(x, x)
 }
 
 pub proof fn word_fits(found: Key, word: Word) {
@@ -38,7 +35,6 @@ pub proof fn word_fits(found: Key, word: Word) {
   claim spells(found, binary, x)
 
   key.within_one(found, x)
-  rational.cross(x, found.significand(), found.last_bit())
   rational.antisymmetric(x, value_of(found, binary))
   index_splits(word, 0, 1 << -found.last_bit())
 }
@@ -54,9 +50,7 @@ pub proof fn decimal_fits(found: Key, n: Int, tens: Tens) {
   (count, unit) = (rational.binary(n, 0), rational.decimal(1, tens))
   magnitude.ten_against_two(tens, -1020)
   magnitude.ten_against_two(tens, 937)
-  rational.cross(count, 1, 0)
   rational.cross(count, 1, 83)
-  rational.multiply(count, 1, 0, unit, 1, -1020)
   rational.multiply(count, 1, 83, unit, 1, 937)
   value_is_count(found, form, n)
   key.is_short(x, n, tens)
@@ -90,8 +84,6 @@ pub proof fn sign_is_ignored(size: Key, found: Key, form: Form, x: Rational) {
   claim found.exponent_field() < 2047
 
   key.sign_is_ignored(size, found, x)
-  prove found.exponent_field() == size.exponent_field()
-    and found.significand() == size.significand()
   key.sign_is_ignored(size, found, value_of(size, form))
 }
 
@@ -112,7 +104,6 @@ pub proof fn has_its_key(found: Key, form: Form) {
 
   if form == binary and found.exponent_field() < 2047 and found.significand() > 0 {
     rational.antisymmetric(x, x)
-    key.holds_itself(found, x)
   }
 }
 
@@ -125,7 +116,6 @@ pub proof fn settled_are_equal(found: Key, a: Form, b: Form) {
 
   claim if key_settles(a, b) { x.compare(y) == 0 }
 
-  rational.antisymmetric(x, y)
   if a == b or not key_settles(a, b) { return }
   has_its_key(found, a)
   has_its_key(found, b)
@@ -144,14 +134,8 @@ proof fn only_zeros_dropped(found: Key, dropped: Int, kept: Int) {
   claim rational.binary(kept, found.last_bit() + dropped).compare(value_of(found, binary)) == 0
 
   rational.two_to(dropped)
-  shift_of_sum(21, dropped - 21)
   prove found.significand() % (1 << dropped) == 0
   prove found.significand() == kept * (1 << dropped)
-  rational.cross(
-    rational.binary(kept, found.last_bit() + dropped),
-    found.significand(),
-    found.last_bit(),
-  )
 }
 
 // A decimal or a fraction, with its powers of five moved below the line.
@@ -167,6 +151,5 @@ pub proof fn is_over_divisor(found: Key, form: Form) {
 
   claim found.is_over(divisor_for(form), x) and x.compare(value_of(found, form)) == 0
 
-  unfold x.compare(value_of(found, form))
   key.holds_equal(found, x, value_of(found, form))
 }

@@ -10,7 +10,6 @@ proof fn too_small(x: Rational, high: Int, p: Int, q: Int) {
   y = Rational { top: p, bottom: q }
   rational.cross(y, 1, -64)
   rational.sizes_decide(x, high, y, -64)
-  rational.antisymmetric(x, y)
 }
 
 proof fn canceled(x: Rational, p: Int, q: Int, common: Int) {
@@ -19,7 +18,6 @@ proof fn canceled(x: Rational, p: Int, q: Int, common: Int) {
   claim is_ratio(p, q, x)
 
   (short, long) = (Rational { top: p, bottom: q }, Rational { top: p * common, bottom: q * common })
-  unfold short.compare(long)
   rational.transitive(short, long, x)
 }
 
@@ -35,32 +33,10 @@ spec fn leads_to(whole: Rational, earlier: Terms, last: Terms, top: Int, bottom:
     and top > 0
 }
 
-proof fn next_convergent(
-  whole: Rational,
-  earlier: Terms,
-  last: Terms,
-  next: Terms,
-  top: Int,
-  bottom: Int,
-) {
-  require leads_to(whole, earlier, last, top, bottom), bottom > 0
-  require next.numerator == earlier.numerator + top / bottom * last.numerator
-  require next.denominator == earlier.denominator + top / bottom * last.denominator
-
-  claim leads_to(whole, last, next, bottom, top % bottom)
-
-  prove top == top / bottom * bottom + top % bottom
-  prove determinant(last, next) == -determinant(earlier, last)
-}
-
 proof fn last_convergent(whole: Rational, earlier: Terms, last: Terms, top: Int) {
   require leads_to(whole, earlier, last, top, 0), whole.top > 0, whole.twos == 0, whole.fives == 0
 
   claim is_ratio(last.numerator, last.denominator, whole)
-
-  prove last.numerator > 0 and last.denominator > 0
-
-  unfold Rational { top: last.numerator, bottom: last.denominator }.compare(whole)
 }
 
 // Any terms for the whole number are at least as long as the next convergent's.
@@ -83,13 +59,11 @@ proof fn no_shorter_terms(
   sign = determinant(earlier, last)
   u = sign * (earlier.denominator * p - earlier.numerator * q)
   v = sign * (last.numerator * q - last.denominator * p)
-  prove p * whole.bottom == q * whole.top by {
-    unfold Rational { top: p, bottom: q }.compare(whole)
-  }
+  prove p * whole.bottom == q * whole.top
 
-  prove p == last.numerator * u + earlier.numerator * v by { cases sign == 1 }
-  prove q == last.denominator * u + earlier.denominator * v by { cases sign == 1 }
-  prove u * bottom == v * top by { cases sign == 1 }
+  prove p == last.numerator * u + earlier.numerator * v
+  prove q == last.denominator * u + earlier.denominator * v
+  prove u * bottom == v * top
   prove v >= 1 by {
     if v <= 0 {
       prove u <= 0
@@ -97,12 +71,8 @@ proof fn no_shorter_terms(
     }
   }
 
-  mul_monotonic(1, v, top)
-  rational.scaling_keeps_order(u, top / bottom, bottom)
   mul_monotonic(top / bottom, u, last.numerator)
   mul_monotonic(top / bottom, u, last.denominator)
-  mul_monotonic(1, v, earlier.numerator)
-  mul_monotonic(1, v, earlier.denominator)
 }
 
 proof fn within_steps(limit: Int, start: Int, step: Int, count: Int) {

@@ -10,8 +10,6 @@ pub proof fn holds_equal(found: Key, x: Rational, y: Rational) {
   rational.substitute(x, y, binary(found.significand() / 2, found.last_bit() + 1))
   rational.substitute(x, y, binary(found.significand() / 2 + 1, found.last_bit() + 1))
   rational.substitute(x, y, binary(1, 1024))
-  unfold found.holds(x)
-  unfold found.holds(y)
 }
 
 // An exact key holds the number that it spells.
@@ -23,8 +21,6 @@ pub proof fn holds_itself(found: Key, x: Rational) {
 
   (n, twos) = (found.significand(), found.last_bit())
   rational.move(x, n, twos, n / 2, twos + 1)
-  rational.move(x, n, twos, n / 2 + 1, twos + 1)
-  unfold found.holds(x)
 }
 
 proof fn exact_word(word: Word, found: Key) {
@@ -36,7 +32,6 @@ proof fn exact_word(word: Word, found: Key) {
   claim found.holds(binary(word, 0)) and found.tail % 2 == 0
 
   shift_of_sum(zeros, 21)
-  rational.cross(binary(word, 0), found.significand(), found.last_bit())
   holds_itself(found, binary(word, 0))
 }
 
@@ -53,20 +48,14 @@ proof fn rounded_up(divisor: Word, width: Int, limbs: [u64]) {
   n = big.limbs_value(limbs)
   rational.two_to(127 + width)
   shift_of_sum(127, width)
-  prove divisor <= 1 << width <= 2 * divisor - 1
   prove 1 << (127 + width) <= n * divisor < (1 << (127 + width)) + divisor
   prove 1 << 127 <= n < 1 << 128
-  magnitude.value_of_few(limbs)
   magnitude.limbs_needed(Nat { limbs })
 }
 
 pub proof fn few_fives(places: FewPlaces) {
   claim word_fives[places] * (1 << places) == big.power(10, places)
   claim word_fives[places] == big.power(5, places) and word_fives[places] < 1 << 42
-
-  magnitude.word_five(places)
-  magnitude.ten_to(places)
-  rational.two_to(places)
 }
 
 // A decimal is a fraction over a power of five.
@@ -79,17 +68,12 @@ pub proof fn over_fives(found: Key, n: Int, places: Int) {
   claim found.holds(x) == found.holds(rational.decimal(n, -places))
 
   magnitude.word_five(places)
-  unfold x.compare(rational.decimal(n, -places))
-  holds_equal(found, x, rational.decimal(n, -places))
 }
 
 proof fn leading_words_of(top: u64, digits: U128) {
   spec sum = top * digits.high + top.mul_high(digits.low)
 
   claim sum == top * digits.value() / (1 << 64) and sum < 1 << 128
-
-  prove top * digits.value() == top * digits.high * (1 << 64) + top * digits.low
-  prove top * digits.value() < 1 << 192
 }
 
 // Whether x is an Int's fraction over odd * 2^twos, and `factor` is one over that.
@@ -113,15 +97,12 @@ proof fn same_side(x: Rational, factor: Reciprocal, zeros: Int, product: Int, m:
   shift_of_sum(spare + 107, -x.twos)
   shift_of_sum(spare, 107)
   shift_of_sum(zeros, spare + 43)
-  shift_of_sum(spare, 43)
   excess = factor.digits.value() * odd - (1 << spare) * (1 << 107)
   rational.scaling_keeps_order(excess, 0, unit)
   rational.scaling_keeps_order(excess, odd, unit)
-  prove 0 <= excess < odd
   off_by_less_than_one(top, factor.digits.value(), odd, 1 << spare, product)
   multiples_are_apart(units, odd, product, m)
   rational.cross(x, m * (1 << 43), twos)
-  prove x.top * (1 << (x.twos - twos)) == units * (1 << 43)
 }
 
 proof fn off_by_less_than_one(top: Int, digits: Int, odd: Int, power: Int, product: Int) {
@@ -134,17 +115,12 @@ proof fn off_by_less_than_one(top: Int, digits: Int, odd: Int, power: Int, produ
   prove 0 <= top * excess < odd * (1 << 64)
   mul_monotonic(product * (1 << 64), top * digits, odd)
   mul_monotonic(top * digits + 1, (product + 1) * (1 << 64), odd)
-  prove top * digits * odd == top * excess + top * power * (1 << 107)
 }
 
 proof fn multiples_are_apart(units: Int, odd: Int, product: Int, m: Int) {
   require 0 < odd < 1 << 42, (product - 1) * odd < units * (1 << 43) < (product + 1) * odd
 
   claim order_of(units * (1 << 43), m * (1 << 43) * odd) == order_of(product, m * (1 << 43))
-
-  rational.scaling_keeps_order(product - 1, m * (1 << 43), odd)
-  rational.scaling_keeps_order(product + 1, m * (1 << 43), odd)
-  if product == m * (1 << 43) { prove units == m * odd }
 }
 
 proof fn product_shows(x: Rational, factor: Reciprocal, zeros: Int, product: Int, size: Estimate) {
@@ -175,7 +151,6 @@ proof fn starts_show(x: Rational, size: Estimate, is_cut: Bool) {
   claim shows(size, is_cut, x)
 
   rational.truncate(x, n, size.twos, is_cut, 44, n / (1 << 44))
-  unfold shows(size, is_cut, x)
 }
 
 proof fn exact_shows(size: Estimate, x: Rational) {
@@ -183,9 +158,7 @@ proof fn exact_shows(size: Estimate, x: Rational) {
 
   claim shows(size, false, x)
 
-  n = size.digits.value()
   estimate.within_units(size, x)
-  rational.move(x, n, size.twos, n + 1, size.twos)
   starts_show(x, size, false)
 }
 
@@ -196,8 +169,6 @@ proof fn times_fives(size: Estimate, n: Int, tens: Int) {
   claim shows(size, false, rational.decimal(n, tens))
 
   (x, y) = (binary(n * word_fives[tens], tens), rational.decimal(n, tens))
-  magnitude.word_five(tens)
-  prove x.compare(y) == 0 by { unfold x.compare(y) }
   estimate.holds_equal(size, x, y)
   exact_shows(size, y)
 }
@@ -210,9 +181,6 @@ proof fn beyond_keys(x: Rational, low: Int, high: Int) {
 
   rational.move(x, 1, low, 1, 1024)
   rational.move(x, 1, high, 1, -1105)
-  prove x.versus(0, -1105) == 1 by { unfold x.compare(binary(0, -1105)) }
-  unfold too_large.holds(x)
-  unfold too_small.holds(x)
 }
 
 proof fn digits_beyond_keys(size: Estimate, is_cut: Bool, x: Rational) {
@@ -222,7 +190,6 @@ proof fn digits_beyond_keys(size: Estimate, is_cut: Bool, x: Rational) {
   claim if size.twos + 127 <= -1106 { too_small.holds(x) }
 
   kept = size.digits.value() / (1 << 44)
-  unfold shows(size, is_cut, x)
   rational.move(x, kept, size.twos + 44, 1, size.twos + 127)
   rational.move(x, kept + 1, size.twos + 44, 1, size.twos + 128)
   beyond_keys(x, size.twos + 127, size.twos + 128)
@@ -243,7 +210,6 @@ proof fn subnormal(size: Estimate, is_cut: Bool, x: Rational, found: Key) {
   (n, k, unit) = (size.digits.value(), kept.value(), 1 << (dropped - 43))
   unfold shows(size, is_cut, x)
   rational.two_to(dropped)
-  shift_of_sum(dropped - 44, 44)
   shift_of_sum(dropped - 44, 1)
   prove k * (1 << dropped) <= n < (k + 1) * (1 << dropped)
   prove k < 1 << 84
@@ -260,7 +226,6 @@ proof fn subnormal(size: Estimate, is_cut: Bool, x: Rational, found: Key) {
     dropped - 43,
     k / 2,
   )
-  unfold found.holds(x)
 }
 
 // Dropping some bits and then one more is the same as dropping 44 and then the rest.
@@ -270,8 +235,6 @@ proof fn halved(n: Int, k: Int, unit: Int) {
   claim k / 2 * (2 * unit) <= n / (1 << 44) < (k / 2 + 1) * (2 * unit)
   claim (n % (1 << 44) != 0 or k / 2 * (2 * unit) != n / (1 << 44))
     == (k % 2 == 1 or k * unit * (1 << 44) != n)
-
-  prove k * unit == k / 2 * (2 * unit) + if k % 2 == 1 { unit } else { 0 }
 }
 
 proof fn clear_of_edges(size: Estimate, x: Rational) {
@@ -284,7 +247,6 @@ proof fn clear_of_edges(size: Estimate, x: Rational) {
   estimate.within_units(size, x)
   rational.move(x, n - 2 * size.error, size.twos, n / (1 << 44), size.twos + 44)
   rational.move(x, n + 2 * size.error, size.twos, n / (1 << 44) + 1, size.twos + 44)
-  unfold shows(size, true, x)
 }
 
 proof fn quotient_size(x: Rational, q: Int, twos: Int, is_cut: Bool) {
@@ -304,12 +266,7 @@ proof fn short_quotient_shows(x: Rational, q: Int, twos: Int, is_cut: Bool, size
   claim shows(size, is_cut, x)
 
   (n, zeros) = (size.digits.value(), twos - size.twos)
-  prove zeros == 37 or zeros == 38 by {
-    if zeros > 38 { shift_of_sum(39, zeros - 39) }
-    if zeros < 37 { prove 1 << zeros <= 1 << 36 }
-  }
+  prove zeros == 37 or zeros == 38
 
   rational.truncate(x, q, twos, is_cut, 44 - zeros, n / (1 << 44))
-  unfold shows(size, is_cut, x)
-  cases zeros == 37
 }

@@ -8,9 +8,7 @@ proof fn in_places(x: Rational, n: Int, twos: Int, places: FewPlaces) {
 
   (y, product) = (x.times_ten_to(places), binary(n, twos).times_ten_to(places))
   whole = binary(n * word_fives[places], twos + places)
-  few_fives(places)
-  rational.times_keeps_order(x, binary(n, twos), rational.decimal(1, places))
-  prove product.compare(whole) == 0 by { unfold product.compare(whole) }
+  prove product.compare(whole) == 0
   rational.transitive(y, product, whole)
 }
 
@@ -84,26 +82,20 @@ proof fn is_that_half(found: Key, x: Rational, places: FewPlaces, halves: Int) {
 
   (n, twos) = (found.significand(), found.last_bit())
   half = binary(halves, -1).times_ten_to(-places)
-  prove halves > 0
   in_places(half, n - 1, twos, places)
   in_places(half, n + 1, twos, places)
   rational.cross(binary(halves, -1), (n - 1) * fives, twos + places)
   rational.cross(binary(halves, -1), (n + 1) * fives, twos + places)
   rational.move(half, n - 1, twos, n / 2, twos + 1)
   rational.move(half, n + 1, twos, n / 2 + 1, twos + 1)
-  prove found.holds(half) by { unfold found.holds(half) }
-  unfold half.compare(rational.decimal(5 * halves, -places - 1))
   is_short(half, 5 * halves, -places - 1)
   short_decimals_are_apart(found, x, half)
-  rational.times_keeps_order(x, half, rational.decimal(1, places))
 }
 
 proof fn masked(n: U128, width: Int, kept_bits: u64) {
   require 0 <= width < 64, kept_bits == (1 << 64) - (1 << width)
 
   claim n.high * (1 << 64) + (n.low & kept_bits) == n.value() / (1 << width) * (1 << width)
-
-  cases width
 }
 
 proof fn restored(found: Key, x: Rational, numerator: Int) {
@@ -121,21 +113,13 @@ proof fn restored(found: Key, x: Rational, numerator: Int) {
   rational.cross(x, n - gap, found.last_bit())
   rational.cross(x, n + gap, found.last_bit())
   mul_monotonic(1 << 84, n - gap, d)
-  prove zeros > 0 by {
-    if zeros <= 0 { mul_monotonic(1, 1 << -zeros, (n - gap) * d) }
-  }
 
   product = x.top * (1 << zeros)
-  prove (n - 1) * d < product < (n + 1) * d and product >= d * (1 << 84) by { cases gap == 0 }
+  prove (n - 1) * d < product < (n + 1) * d and product >= d * (1 << 84)
 
   // So the true product ends in enough zeros to be a multiple of the unit.
   mul_monotonic(x.top, 1 << 83, 1 << zeros)
-  magnitude.word_width(u64(2 * d - 1))
-  prove zeros >= width by {
-    if zeros < width { shift_of_sum(zeros, width - 1 - zeros) }
-  }
 
-  shift_of_sum(zeros - width, width)
   big.division_is_unique((n + 1) * d, unit, x.top * (1 << (zeros - width)), (n + 1) * d - product)
   prove numerator == product
   rational.two_to(zeros)

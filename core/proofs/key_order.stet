@@ -9,12 +9,6 @@ pub proof fn sign_is_ignored(a: Key, b: Key, x: Rational) {
   claim if a.holds(x) {
     x.top > 0 and a.exponent_field() < 2047 and a.significand() > 0
   }
-
-  prove a.exponent_field() == b.exponent_field() and a.significand() == b.significand()
-
-  rational.signs(x, binary(0, a.last_bit() + 1))
-  unfold a.holds(x)
-  unfold b.holds(x)
 }
 
 // A number is its exact key, or strictly between the keys on either side.
@@ -76,7 +70,6 @@ pub proof fn too_close(found: Key, unit: Rational, m: Int, n: Int) {
   (low, high) = (found.significand() - found.tail % 2, found.significand() + found.tail % 2)
   within_one(found, x)
   within_one(found, y)
-  prove x.scaled(n) == y.scaled(m)
   rational.scale(x, low, twos, n)
   rational.scale(x, high, twos, n)
   rational.scale(y, low, twos, m)
@@ -84,9 +77,6 @@ pub proof fn too_close(found: Key, unit: Rational, m: Int, n: Int) {
   rational.move(x.scaled(n), low * n, twos, high * m, twos)
   rational.move(x.scaled(n), low * m, twos, high * n, twos)
   prove low >= 1 << 84
-  if m < n { mul_monotonic(m + 1, n, low) }
-  if n < m { mul_monotonic(n, m - 1, high) }
-  cases found.tail % 2 == 0
 }
 
 proof fn in_smaller_units(found: Key, m: Int, s: Int, n: Int, t: Int) {
@@ -97,7 +87,6 @@ proof fn in_smaller_units(found: Key, m: Int, s: Int, n: Int, t: Int) {
 
   count = n * big.power(5, t - s) * big.power(2, t - s)
   (x, y) = (rational.decimal(n, t), rational.decimal(count, s))
-  prove x.compare(y) == 0 by { unfold x.compare(y) }
   holds_equal(found, x, y)
   too_close(found, rational.decimal(1, s), m, count)
 }
@@ -111,10 +100,6 @@ pub proof fn short_decimals_are_apart(found: Key, x: Rational, y: Rational) {
 
   claim x.compare(y) == 0
 
-  unfold is_short_decimal(x)
-  unfold is_short_decimal(y)
-  within_one(found, x)
-  within_one(found, y)
   prove every m in 1..=short_limit() {
     every s in -400..400 {
       every n in 1..=short_limit() {
@@ -128,9 +113,7 @@ pub proof fn short_decimals_are_apart(found: Key, x: Rational, y: Rational) {
   } by {
     (p, q) = (rational.decimal(m, s), rational.decimal(n, t))
     holds_equal(found, x, p)
-    holds_equal(found, y, q)
     if s <= t { in_smaller_units(found, m, s, n, t) } else { in_smaller_units(found, n, t, m, s) }
-    rational.antisymmetric(p, q)
     rational.substitute_both(x, p, y, q)
   }
 }
@@ -139,8 +122,6 @@ pub proof fn is_short(x: Rational, n: Int, tens: Int) {
   require 0 < n <= short_limit(), -400 <= tens < 400, x.compare(rational.decimal(n, tens)) == 0
 
   claim is_short_decimal(x)
-
-  unfold is_short_decimal(x)
 }
 
 proof fn joined_words(high: u64, low: u32, zeros: Int) {
@@ -150,7 +131,4 @@ proof fn joined_words(high: u64, low: u32, zeros: Int) {
   spec lower = (u64(low) <<% 31) >> (63 - zeros)
 
   claim (upper | lower) == (high * (1 << 32) + low) * (1 << zeros) / (1 << 32)
-
-  prove (upper | lower) == upper + lower by bits
-  cases zeros
 }

@@ -17,20 +17,12 @@ pub spec fn has_width(n: Int, width: Int) -> Bool {
   width > 0 and 1 << (width - 1) <= n < 1 << width
 }
 
-pub proof fn word_width(n: Word) { claim has_width(n, n.bit_width()) }
-
 pub proof fn wide_width(n: U128) {
   require n.value() > 0
 
   claim has_width(n.value(), n.bit_width()) and n.bit_width() + n.leading_zeros() == 128
 
-  if n.high == 0 {
-    word_width(n.low)
-  } else {
-    word_width(n.high)
-    shift_of_sum(n.high.bit_width() - 1, 64)
-    shift_of_sum(n.high.bit_width(), 64)
-  }
+  if n.high != 0 { shift_of_sum(n.high.bit_width() - 1, 64) }
 }
 
 // A shift into the leading zeros loses nothing.
@@ -53,7 +45,6 @@ pub proof fn nat_width(n: PositiveNat) {
   big.bit_size_lower_bound(n.value())
   big.bit_size_upper_bound(n.value())
   rational.two_to(big.bit_size(n.value()))
-  rational.two_to(big.bit_size(n.value()) - 1)
 }
 
 pub proof fn width_in_twos(n: Int, width: Int, twos: Int) {
@@ -63,7 +54,6 @@ pub proof fn width_in_twos(n: Int, width: Int, twos: Int) {
   claim rational.binary(n, twos).versus(1, width + twos) < 0
 
   rational.cross(rational.binary(n, twos), 1, width - 1 + twos)
-  rational.cross(rational.binary(n, twos), 1, width + twos)
 }
 
 pub proof fn ratio_size(x: Rational, top_width: Int, bottom_width: Int) {
@@ -74,7 +64,6 @@ pub proof fn ratio_size(x: Rational, top_width: Int, bottom_width: Int) {
   claim x.is_between(length - 1, length + 1)
 
   (top, bottom) = (rational.binary(x.top, x.twos), rational.binary(x.bottom, 0))
-  prove top.over(bottom) == x
   width_in_twos(x.top, top_width, x.twos)
   width_in_twos(x.bottom, bottom_width, 0)
   rational.divide(top, bottom, 1, length - 1, 1, bottom_width)
@@ -87,14 +76,7 @@ spec fn Magnitude.length(self) -> Int {
   big.bit_size(x.top) - big.bit_size(x.bottom) + x.twos
 }
 
-pub proof fn word_bit_size(n: Word) {
-  claim n.bit_width() == big.bit_size(n)
-
-  word_width(n)
-  rational.two_to(n.bit_width())
-  rational.two_to(n.bit_width() - 1)
-  big.bit_size_from_bounds(n, n.bit_width())
-}
+pub proof fn word_bit_size(n: Word) { claim n.bit_width() == big.bit_size(n) }
 
 proof fn has_bit_length(size: Magnitude) {
   spec x = size.with_tens(0)
@@ -104,22 +86,9 @@ proof fn has_bit_length(size: Magnitude) {
     size.length() == u64(x.top).bit_width() - u64(x.bottom).bit_width() + x.twos
   }
 
-  if size is :long(long) {
-    nat_width(long.numerator)
-    nat_width(long.denominator)
-  } else {
-    word_width(u64(x.top))
-    word_width(u64(x.bottom))
-    word_bit_size(u64(x.top))
-    word_bit_size(u64(x.bottom))
-  }
+  if size is :long(long) { nat_width(long.numerator) } else { word_bit_size(u64(x.top)) }
 
   ratio_size(x, big.bit_size(x.top), big.bit_size(x.bottom))
-}
-
-// So log2(10) is between 485 / 146 and 2136 / 643.
-proof fn log_of_ten() {
-  claim big.power(2, 485) <= big.power(10, 146) and big.power(10, 643) <= big.power(2, 2136)
 }
 
 pub proof fn same_power(base: Int, n: Int) {
@@ -144,16 +113,12 @@ proof fn smaller_ratio(a: Int, m: Int, b: Int, n: Int, i: Int, j: Int) {
   claim big.power(a, i) <= big.power(b, j)
 
   same_power(a, m)
-  same_power(b, n)
-  same_power(a, i)
-  same_power(b, j)
   power_of_power(a, i, n)
   power_of_power(a, m, j)
   power_of_power(b, n, j)
   power_of_power(b, j, n)
   power_grows_with_exponent(a, i * n, m * j)
   power_grows_with_base(a.power(m), b.power(n), j)
-  prove a.power(i).power(n) <= b.power(j).power(n)
   if b.power(j) < a.power(i) { root_keeps_order(b.power(j), a.power(i), n) }
 }
 
@@ -170,7 +135,8 @@ pub proof fn ten_against_two(tens: Int, twos: Int) {
   claim if twos * 65_536 <= min(under, over) { rational.decimal(1, tens).versus(1, twos) >= 0 }
   claim if twos * 65_536 >= max(under, over) { rational.decimal(1, tens).versus(1, twos) <= 0 }
 
-  log_of_ten()
+  // So log2(10) is between 485 / 146 and 2136 / 643, which are between the two rates.
+  prove big.power(2, 485) <= big.power(10, 146) and big.power(10, 643) <= big.power(2, 2136)
   (t, k) = (tens.abs(), if tens < 0 { -twos } else { twos })
   if 0 <= k and k * 146 <= t * 485 { smaller_ratio(2, 485, 10, 146, k, t) }
   if k * 643 >= t * 2136 { smaller_ratio(10, 643, 2, 2136, t, k) }
@@ -187,7 +153,6 @@ proof fn ten_in_full(tens: Int, twos: Int) {
   rational.compare_in_units(x, rational.binary(1, twos), min(tens, 0) + min(twos, 0), min(tens, 0))
   big.exponents_add(2, max(tens, 0), max(-twos, 0))
   big.exponents_add(2, max(-tens, 0), max(twos, 0))
-  ten_to(tens)
   ten_to(-tens)
 }
 
@@ -200,7 +165,6 @@ pub proof fn inside_scale(size: Magnitude, bit_length: Int, tens: Int, scale: Sc
   claim size.with_tens(tens).is_between(scale.low, scale.high)
 
   (x, y) = (size.with_tens(0), rational.decimal(1, tens))
-  prove x.times(y) == size.with_tens(tens)
   rational.multiply(x, 1, bit_length - 1, y, 1, scale.low - bit_length + 1)
   rational.multiply(x, 1, bit_length + 1, y, 1, scale.high - bit_length - 1)
 }
@@ -217,7 +181,6 @@ pub proof fn leading_limbs(n: Nat, at: Int) {
   big.limb_place_value(at)
   rational.two_to(64 * at)
   only_zeros_are_zero(n.limbs[..at])
-  rational.starts_with_itself(n.value(), 0)
   rational.truncate(x, n.value(), 0, false, 64 * at, head)
 }
 

@@ -10,7 +10,6 @@ pub proof fn equal_values_hash_alike(a: Value, b: Value, a_hash: u64, b_hash: u6
 
   if a is :finite(x) and b is :finite(y) {
     of_equal(x, y, a_hash)
-    of_equal(x, y, b_hash)
     one_remainder(x, a_hash, b_hash)
   }
 }
@@ -19,8 +18,6 @@ proof fn shown_by(fraction: Invertible, x: Rational, r: Int) {
   require fraction.shows(x, r)
 
   claim has_remainder(x, r)
-
-  unfold has_remainder(x, r)
 }
 
 proof fn of_equal(x: Rational, y: Rational, r: Int) {
@@ -29,13 +26,8 @@ proof fn of_equal(x: Rational, y: Rational, r: Int) {
   claim has_remainder(x, r) == has_remainder(y, r)
 
   prove every f: Invertible { f.shows(x, r) == f.shows(y, r) } by {
-    rational.antisymmetric(x, y)
     rational.transitive(Rational { top: f.top, bottom: f.bottom }, x, y)
-    rational.transitive(Rational { top: f.top, bottom: f.bottom }, y, x)
   }
-
-  unfold has_remainder(x, r)
-  unfold has_remainder(y, r)
 }
 
 // Both sides of a congruence can be multiplied by one factor.
@@ -43,8 +35,6 @@ proof fn times(a: Int, b: Int, factor: Int) {
   require is_congruent(a, b, prime)
 
   claim is_congruent(a * factor, b * factor, prime)
-
-  big.congruent_products(a, b, factor, factor, prime)
 }
 
 // The remainder times the denominator is the numerator, in any terms.
@@ -54,12 +44,7 @@ proof fn in_any_terms(f: Invertible, x: Rational, r: Int, top: Int, bottom: Int)
   claim is_congruent(r * bottom, top, prime)
 
   (shown, other) = (Rational { top: f.top, bottom: f.bottom }, Rational { top, bottom })
-  rational.antisymmetric(other, x)
   rational.transitive(shown, x, other)
-  prove f.top * bottom == top * f.bottom by { unfold shown.compare(other) }
-  times(r, f.top * f.inverse, bottom)
-  times(f.bottom * f.inverse, 1, top)
-  prove f.top * f.inverse * bottom == f.bottom * f.inverse * top
 }
 
 proof fn one_remainder(x: Rational, r: Int, s: Int) {
@@ -74,12 +59,7 @@ proof fn one_remainder(x: Rational, r: Int, s: Int) {
     in_any_terms(f, x, r, g.top, g.bottom)
     times(r * g.bottom, g.top, g.inverse)
     times(g.bottom * g.inverse, 1, r)
-    prove r * g.bottom * g.inverse == g.bottom * g.inverse * r
-    prove is_congruent(r, s, prime)
   }
-
-  unfold has_remainder(x, r)
-  unfold has_remainder(x, s)
 }
 
 proof fn has_no_remainder(x: Rational) {
@@ -87,14 +67,8 @@ proof fn has_no_remainder(x: Rational) {
 
   claim is_remainder(none, x)
 
-  rational.antisymmetric(x, x)
   prove every r in 0..prime { not has_remainder(x, r) } by {
-    prove every f: Invertible { not f.shows(x, r) } by {
-      in_any_terms(f, x, r, x.top, x.bottom)
-      times(x.bottom, 0, r)
-    }
-
-    unfold has_remainder(x, r)
+    prove every f: Invertible { not f.shows(x, r) } by { in_any_terms(f, x, r, x.top, x.bottom) }
   }
 }
 
@@ -110,9 +84,6 @@ proof fn of_product(x: Rational, a: Int, y: Rational, b: Int) {
   } by {
     product_shown(f, x, a, g, y, b)
   }
-
-  unfold has_remainder(x, a)
-  unfold has_remainder(y, b)
 }
 
 proof fn product_shown(f: Invertible, x: Rational, a: Int, g: Invertible, y: Rational, b: Int) {
@@ -121,10 +92,6 @@ proof fn product_shown(f: Invertible, x: Rational, a: Int, g: Invertible, y: Rat
   claim has_remainder(x.times(y), a * b % prime)
 
   (top, bottom, undoing) = (f.top * g.top, f.bottom * g.bottom, f.inverse * g.inverse)
-  big.congruent_products(f.bottom * f.inverse, 1, g.bottom * g.inverse, 1, prime)
-  big.congruent_products(a, f.top * f.inverse, b, g.top * g.inverse, prime)
-  prove bottom * undoing == f.bottom * f.inverse * (g.bottom * g.inverse)
-  prove top * undoing == f.top * f.inverse * (g.top * g.inverse)
   (p, q) = (Rational { top: f.top, bottom: f.bottom }, Rational { top: g.top, bottom: g.bottom })
   rational.equal_products(p, x, q, y)
   shown_by(Invertible { top, bottom, inverse: undoing }, x.times(y), a * b % prime)
@@ -165,7 +132,6 @@ proof fn canceled(short: Rational, long: Rational, factor: Int) {
   require long.bottom == short.bottom * factor
 
   claim every r in 0..prime { has_remainder(short, r) == has_remainder(long, r) } by {
-    prove short.compare(long) == 0 by { unfold short.compare(long) }
     of_equal(short, long, r)
   }
 }
@@ -179,7 +145,7 @@ proof fn rotated(r: Residue, turn: Int) {
   claim (low | high) == r * (1 << turn) % prime
 
   prove (low | high) == low + high and (low | high) < prime by bits
-  prove r * (1 << turn) == high * (1 << 61) + low by { cases turn }
+  prove r * (1 << turn) == high * (1 << 61) + low
 }
 
 proof fn of_small_two_to(twos: Int) {
@@ -190,7 +156,6 @@ proof fn of_small_two_to(twos: Int) {
   x = Rational { top: 1 + Int(twos > 0), bottom: 1 + Int(twos < 0) }
   rational.cross(x, 1, twos)
   if twos < 0 { of_inverse(2, 1 << 60) } else { of_whole(x.top) }
-  of_equal(x, binary(1, twos), 1 << twos.floor_mod(61))
 }
 
 proof fn of_two_to(twos: Int) {
@@ -204,7 +169,7 @@ proof fn of_two_to(twos: Int) {
   (a, b) = (1 << (twos - step).floor_mod(61), 1 << step.floor_mod(61))
   of_two_to(twos - step)
   of_product(binary(1, twos - step), a, binary(1, step), b)
-  prove a * b % prime == 1 << twos.floor_mod(61) by { cases twos.floor_mod(61), twos > 0 }
+  prove a * b % prime == 1 << twos.floor_mod(61)
 }
 
 proof fn of_tens() {
@@ -212,13 +177,10 @@ proof fn of_tens() {
   claim has_remainder(rational.decimal(1, -1), tenth)
 
   (ten, one_tenth) = (binary(10, 0), Rational { top: 1, bottom: 10 })
-  of_whole(1)
   of_whole(10)
   of_inverse(10, tenth)
-  unfold ten.compare(rational.decimal(1, 1))
   unfold one_tenth.compare(rational.decimal(1, -1))
   of_equal(ten, rational.decimal(1, 1), 10)
-  of_equal(one_tenth, rational.decimal(1, -1), tenth)
 }
 
 spec fn ten_to(tens: Int) -> Int {
@@ -264,9 +226,7 @@ proof fn of_negated(x: Rational, r: Int) {
   claim has_remainder(x.with_sign(true), (prime - r) % prime)
 
   of_whole(-1)
-  one_remainder(x, r, r)
   of_product(x, r, binary(-1, 0), prime - 1)
-  prove r * (prime - 1) % prime == (prime - r) % prime
 }
 
 pub proof fn of_signed(x: Rational, is_negative: Bool) {
@@ -281,12 +241,6 @@ pub proof fn of_signed(x: Rational, is_negative: Bool) {
   }
 
   claim if is_remainder(none, x) { is_remainder(none, y) }
-
-  prove every r in 0..prime {
-    if is_remainder(none, x) { not has_remainder(y, r) }
-  } by {
-    if is_negative { of_negated(y, r) }
-  }
 }
 
 proof fn folded_remainder(n: U128, folded: Int) {
@@ -309,33 +263,6 @@ proof fn of_numerator(found: Key, written: Form, divisor: Int, numerator: Int, r
   claim has_remainder(form.value_of(found, written), r)
 
   of_two_to(-19 * 61)
-  one_remainder(x.shifted(19 * 61), r, r)
   of_product(x.shifted(19 * 61), r, binary(1, -19 * 61), 1)
   of_equal(x, form.value_of(found, written), r)
-}
-
-proof fn euclid_step(r: Int, larger: Int, larger_factor: Int, smaller: Int, smaller_factor: Int) {
-  require larger >= 0, smaller > 0
-  require is_congruent(larger_factor * r, larger, prime),
-    is_congruent(smaller_factor * r, smaller, prime)
-
-  claim is_congruent(
-    (larger_factor - larger / smaller * smaller_factor) * r,
-    larger % smaller,
-    prime,
-  )
-
-  times(smaller_factor * r, smaller, larger / smaller)
-}
-
-proof fn inverse_in_two_steps(r: Int, factor: Int, product: Int, rest: Int) {
-  require factor >= 0,
-    rest >= 0,
-    is_congruent(factor * r, product, prime),
-    is_inverse(rest, product)
-
-  claim is_inverse(factor * rest % prime, r)
-
-  times(factor * r, product, rest)
-  times(factor * rest % prime, factor * rest, r)
 }

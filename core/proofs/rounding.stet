@@ -9,8 +9,6 @@ proof fn multiplied_out(x: Rational) {
   require x.top > 0
 
   claim is_ratio(top, bottom, x)
-
-  unfold Rational { top, bottom }.compare(x)
 }
 
 proof fn settled_by_size(x: Rational, low: Int, high: Int) {
@@ -21,7 +19,6 @@ proof fn settled_by_size(x: Rational, low: Int, high: Int) {
 
   rational.move(x, 1, low, 1, 64)
   rational.move(x, 1, high, 1, -1)
-  rational.signs(x, rational.binary(0, -1))
 }
 
 proof fn divided(x: Rational, top: Int, bottom: Int, whole: Int, left: Int) {
@@ -31,18 +28,9 @@ proof fn divided(x: Rational, top: Int, bottom: Int, whole: Int, left: Int) {
   claim if whole >= 1 << 64 { x.versus(1, 64) >= 0 }
 
   (y, halves) = (Rational { top, bottom }, 2 * whole + Int(2 * left >= bottom))
-  rest = if 2 * left >= bottom { 2 * left - bottom } else { 2 * left }
-  rational.quotient_starts(y, 1, 0, halves, rest)
   rational.substitute(y, x, rational.binary(halves, -1))
   rational.substitute(y, x, rational.binary(halves + 1, -1))
   rational.move(x, halves, -1, 1, 64)
-}
-
-proof fn signed_halves(x: Rational, is_negative: Bool, halves: Int) {
-  claim x.with_sign(is_negative).versus(halves, -1)
-    == if is_negative { -x.versus(-halves, -1) } else { x.versus(halves, -1) }
-
-  rational.signs(x, rational.binary(-halves, -1))
 }
 
 // A split says which side of each multiple of a half the number is on.
@@ -55,7 +43,6 @@ proof fn side_of(split: Split, x: Rational, is_negative: Bool, halves: Int) {
     == order_of(if is_negative { -quarters } else { quarters }, 2 * halves)
 
   unsigned = if is_negative { -halves } else { halves }
-  signed_halves(x, is_negative, halves)
   rational.move(x, quarters / 2, -1, unsigned, -1)
   rational.move(x, quarters / 2 + 1, -1, unsigned, -1)
 }
@@ -76,14 +63,10 @@ pub proof fn rounds_rightly(split: Split, x: Rational, is_negative: Bool, mode: 
   claim y.rounds_to(n, mode) == is_count
   claim (y.versus(n, 0) == 0) == (is_count and split.rest == 0)
 
-  side_of(split, x, is_negative, 2 * n - 2)
   side_of(split, x, is_negative, 2 * n - 1)
   side_of(split, x, is_negative, 2 * n)
   side_of(split, x, is_negative, 2 * n + 1)
-  side_of(split, x, is_negative, 2 * n + 2)
   wholes_as_halves(y, n)
-  unfold y.rounds_to(n, mode)
-  cases mode, is_negative
 }
 
 pub proof fn beyond_words(x: Rational, is_negative: Bool, mode: Round, n: Int) {
@@ -93,13 +76,8 @@ pub proof fn beyond_words(x: Rational, is_negative: Bool, mode: Round, n: Int) {
 
   claim not y.rounds_to(n, mode) and y.versus(n, 0) != 0
 
-  far_from(x, is_negative, 2 * n - 2)
-  far_from(x, is_negative, 2 * n - 1)
   far_from(x, is_negative, 2 * n)
-  far_from(x, is_negative, 2 * n + 1)
-  far_from(x, is_negative, 2 * n + 2)
   wholes_as_halves(y, n)
-  unfold y.rounds_to(n, mode)
 }
 
 proof fn far_from(x: Rational, is_negative: Bool, halves: Int) {
@@ -112,6 +90,5 @@ proof fn far_from(x: Rational, is_negative: Bool, halves: Int) {
       >= Int(unsigned < 1 << 65)
   }
 
-  signed_halves(x, is_negative, halves)
   rational.move(x, 1, 64, unsigned, -1)
 }
