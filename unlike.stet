@@ -81,7 +81,11 @@ spec fn Number.size(self) -> Rational {
 
 // `==` compares values, as `compare` does.
 pub Number is Equal {
-  fn equals(self, other: Self) -> Bool { @compare(other) == 0 }
+  fn equals(self, other: Self) -> Bool {
+    claim result == (@value().compare(other.value()) == 0)
+
+    @compare(other) == 0
+  }
 }
 
 pub data ZeroDenominator {}
