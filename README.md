@@ -63,10 +63,20 @@ bench/reconcile.stet reconciles two mixed columns of 3 million numbers in about 
 | Writing its 1.8 million distinct values | 135 ms |
 
 ## What's proved
-- When two keys alone decide, they're right for any two numbers that they may stand for, and different keys always decide. That a number gets the right key, and that forms can show two numbers to be equal, is only tested.
-- The shortcuts by bit lengths, single words and leading words never allocate.
-- A product or a quotient of leading words is rounded outward.
-- The last step compares the exact cross products, for the difference of exponents that it's given.
-- The hash's reduction of a word, its multiplication and its change of sign are right modulo the prime.
+The claims are about a number's *true value*, an exact fraction that core/rational.stet defines. The longer arguments are in core/proofs/ and laws.stet. Each proof covers every call that returns, and takes the claims of Stet's own libraries as given.
 
-The rest is only tested, which includes that `compare` as a whole is exact and transitive, that equal values hash alike, and that conversions report their losses. Comparisons, hashes, conversions, sorts and joins are checked against plain fractions of big integers (tests/plain.tests), on numbers that are drawn to be close or equal. lists.tests does so with tiny buckets, so that short columns take the paths of long ones. Exponents at both ends of an Int have tests of their own, and test/large.stet runs numbers of 200,000 digits, columns whose hashes or keys are all the same, and a long mixed column on several threads. Overflows and indexes that aren't proved are checked at run time.
+| Rule in NOTES.md | Proved | Only tested |
+|-|-|-|
+| Making a number | `integer`, `float`, `decimal`, `fraction` and the `big_` calls give exactly the value that they were given, and only a zero denominator fails. | `fixed_point`, and reading and writing text. |
+| 1. Order | `compare` and `==` give the true order of any two numbers, and that order is transitive. | |
+| 2. Hashes | `hash` is the value's remainder, or the prime if it has none, so equal numbers hash alike. | |
+| 3. Shortcuts | Whenever keys, forms, bit lengths, single words or leading words decide, they're right. Every number gets its true key, and every estimate is within its error. The last three shortcuts never allocate. | That they decide as often as they should, which only affects speed. |
+| 4. Exponents | Powers are multiplied out by one function. Whatever a number's exponent is, the exponents that reach it are at most 3,000 plus a third of the bits in the digits at hand. | The bytes that a call really allocates, and that no other code multiplies out a power. |
+| 5. Conversions | Each is called exact just when the value fits with nothing lost, and then gives that value. `to_int`, `to_u64` and `to_decimal` otherwise give the right rounding in each mode, or are out of range just when that doesn't fit. | What `to_float` and `to_fraction` give when something is lost, and that a fraction is in lowest terms and within its limit. |
+| 6. Lists | Equal numbers have the same key, and a greater number never gets a smaller rank or an earlier bucket. The ranking of a short column, or of one bucket, has each number once, in true order, and marks just where the value changes. | All that's built on those: dealing, gathering, merging sorted columns, pairing, and that equal numbers keep their order. So the answers of `sort`, `join` and the other calls on lists are only tested. |
+
+Every loop is proved to end. `stet add` looks only briefly, and still counts two.
+
+**Checked at run time.** No proof rules out a panic. About 200 overflows, indexes and ranges are checked as the code runs, and there are 11 calls of `panic`. None is known to be reachable, apart from a `max_denominator` below 1. Two proofs above lean on such a check: that Euclid's algorithm finds an inverse, as it must for a prime, and that std's sort has put a run of close calls in order.
+
+**Tests.** Comparisons, hashes, conversions, sorts and joins are checked against plain fractions of big integers (tests/plain.tests), on numbers that are drawn to be close or equal, and on the closest calls, which tests/close_calls.tests solves for. lists.tests does so with tiny buckets, so that short columns take the paths of long ones. tests/exponents.tests measures the memory that enormous exponents take. test/large.stet runs numbers of 200,000 digits and one of 23 million, columns whose hashes or keys are all the same, and a long mixed column on several threads.
