@@ -161,6 +161,9 @@ simd fn settled(take words: List<u64>, index_mask: u64, numbers: [Number]) -> Ra
     prove is_permutation(words, unsettled)
     proof if start > 0 {
       permutation_transitive(words, unsettled, sorted)
+
+      // Sorting only moved words about, so both were there at first.
+      permutation_all(words, sorted, each => sorted.has(each))
       prove sorted.has(words[start - 1]) and sorted.has(words[start])
       prove leads_decide(words[start - 1], words[start], index_mask, numbers)
     }
