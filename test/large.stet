@@ -60,6 +60,17 @@ fn hostile_columns() {
   })
 }
 
+// Each comparison with the long number takes about a millisecond.
+fn long_among_short() {
+  long = Number.parse("0.{"3".repeat(digits)}4")
+  thirds = [long] + List.filled(column_size, Number.fraction(1, 3))
+  check("a long one among ties", () => unlike.sorted_positions(thirds)[column_size] == 0)
+
+  threes: i128 = 333_333_333_333_333_333_333_333_333_333_333_333
+  just_under = List.filled_by(column_size, i => Number.decimal(threes - column_size + i, -36))
+  check("merging past it", () => unlike.join([Number.integer(0), long], just_under).is_empty())
+}
+
 // Tests run on one thread, so this is where the buckets run side by side, at their real sizes.
 fn mixed_column() {
   var rng = random.new(1)
@@ -102,4 +113,5 @@ fn main() {
   long_digits()
   millions_of_zeros()
   hostile_columns()
+  long_among_short()
 }
