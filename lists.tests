@@ -1,6 +1,7 @@
 // Runs short columns in tiny blocks and buckets, so that they take the paths that long ones do.
 
 import random { Rng }
+import sim
 import ./tests/everyday { everyday_crowd }
 import ./tests/numbers as drawn { Sample, crowd }
 
@@ -106,4 +107,63 @@ test "sorted and nearly sorted columns are grouped and joined as any others are"
   sizes = any_sizes(edit rng)
   expect_plain_groups(left, sizes)
   expect_plain_join(left, right, sizes)
+}
+
+type Call = sort | positions | firsts | distinct | join_on_left | join_on_right
+
+// A close call allocates for all of its digits, so this shows how many digits were multiplied out.
+fn bytes_for(call: Call, column: [Number], other: [Number], sizes: Sizes) -> Int {
+  sim.bytes_allocated(() => match call {
+    :sort => {
+      var sorted = copy column
+      sort_column(edit sorted, sizes)
+    }
+    :positions => { _ = positions_by_value(column, sizes) }
+    :firsts => { _ = first_positions(column, sizes) }
+    :distinct => { _ = distinct_in(column, sizes) }
+    :join_on_left => { _ = joined(column, other, sizes) }
+    :join_on_right => { _ = joined(other, column, sizes) }
+  })
+}
+
+// So many units of 10^-36, and then a 3 in each further place.
+fn with_threes(units: i128, places: Int, is_fraction: Bool) -> Number {
+  digits = "{units}{"3".repeat(places)}"
+  Number.parse(
+    if is_fraction { "{digits}/1{"0".repeat(36 + places)}" } else { "{digits}e-{36 + places}" }
+  )
+}
+
+// The numbers are too close for their keys to tell apart, with many ties or few, and in any order.
+test "no call on lists compares one long number with more than a few others" (seed: Int) {
+  var rng = random.new(seed)
+  size = 1000
+  base = i128(1 + rng.below(1 << 40)) * [1, -1][rng.below(2)] * (1 << 80)
+  sizes = Sizes { block: 300 + rng.below(size), bucket: 1 + rng.below(3 * size / 2) }
+
+  // A join's other column has even units and this one has odd, so that there are no pairs to list.
+  values = [1, 3, size, size][rng.below(4)]
+  var units = List.filled_by([3, size][rng.below(2)], _ => base + 2 * rng.below(values) + 1)
+  var others = List.filled_by(size, _ => base + 2 * rng.below(values))
+  if rng.below(2) == 0 {
+    units.sort()
+    others.sort()
+  }
+
+  at = [0, units.size - 1, rng.below(units.size)][rng.below(3)]
+  if rng.below(3) == 0 { units[at] = base + [-9, 2 * values + 9][rng.below(2)] }
+  other = others.map(n => Number.decimal(n, -36))
+
+  // Lengthening the number doesn't move it, so what that adds is the cost of its own comparisons.
+  is_fraction = rng.below(2) == 0
+  var short = units.map(n => Number.decimal(n, -36))
+  var long = copy short
+  short[at] = with_threes(units[at], 1, is_fraction)
+  long[at] = with_threes(units[at], 2000, is_fraction)
+
+  one_comparison = sim.bytes_allocated(() => { _ = long[at].compare(other[0]) })
+  for call in Call.all {
+    added = bytes_for(call, long, other, sizes) - bytes_for(call, short, other, sizes)
+    expect added / one_comparison <= 2 * size.bit_width().pow(2)
+  }
 }
