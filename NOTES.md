@@ -14,6 +14,7 @@ SPEC.md is silent on these. Each has the answer that the package gives today.
 4. An enormous exponent never causes an enormous allocation.
 5. A conversion is called exact only if nothing was lost, and is called so whenever nothing was.
 6. Sorting, joining and removing duplicates agree on which numbers are equal.
+7. One long number doesn't slow a whole column. The calls on lists multiply it out about log(n)^2 times at worst, and not once for each number that's close to it.
 
 ## Other rules
 - A finite number that would round to an infinite double is out of range, and one that's too small for any double is rounded to zero.

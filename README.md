@@ -46,7 +46,7 @@ Each step of a comparison runs only if those before it can't tell.
 3. The leading words are multiplied, and rounded outward.
 4. The whole numbers are cross multiplied. By now the exponents differ by no more than the digits and a double's range allow.
 
-To sort, group or join a long column, it's dealt into buckets by value, and each bucket is sorted in one core's cache. Columns that are already sorted are grouped and joined by merging.
+To sort, group or join a long column, it's dealt into buckets by value, and each bucket is sorted in one core's cache. Columns that are already sorted are grouped and joined by merging. Among close calls, the sort and the merge both skip ahead in doubling steps, so that a long number isn't compared with every neighbor.
 
 ## Speed
 bench/reconcile.stet reconciles two mixed columns of 3 million numbers in about a second and 200 MB, on four cores of a Xeon. Nearly all of that memory is the columns and the answers. bench/main.stet times single calls and tiny lists.
@@ -74,9 +74,10 @@ The claims are about a number's *true value*, an exact fraction that core/ration
 | 4. Exponents | Powers are multiplied out by one function. Whatever a number's exponent is, the exponents that reach it are at most 3,000 plus a third of the bits in the digits at hand. | The bytes that a call really allocates, and that no other code multiplies out a power. |
 | 5. Conversions | Each is called exact just when the value fits with nothing lost, and then gives that value. `to_int`, `to_u64` and `to_decimal` otherwise give the right rounding in each mode, or are out of range just when that doesn't fit. | What `to_float` and `to_fraction` give when something is lost, and that a fraction is in lowest terms and within its limit. |
 | 6. Lists | Equal numbers have the same key, and a greater number never gets a smaller rank or an earlier bucket. The ranking of a short column, or of one bucket, has each number once, in true order, and marks just where the value changes. | All that's built on those: dealing, gathering, merging sorted columns, pairing, and that equal numbers keep their order. So the answers of `sort`, `join` and the other calls on lists are only tested. |
+| 7. Long numbers in a column | | That no call on lists multiplies one out more than a few times. |
 
 Every loop is proved to end. `stet add` looks only briefly, and still counts two.
 
-**Checked at run time.** No proof rules out a panic. About 200 overflows, indexes and ranges are checked as the code runs, and there are 11 calls of `panic`. None is known to be reachable, apart from a `max_denominator` below 1. Two proofs above lean on such a check: that Euclid's algorithm finds an inverse, as it must for a prime, and that std's sort has put a run of close calls in order.
+**Checked at run time.** No proof rules out a panic. About 200 overflows, indexes and ranges are checked as the code runs, and there are 11 calls of `panic`. None is known to be reachable, apart from a `max_denominator` below 1. Two proofs above lean on such a check: that Euclid's algorithm finds an inverse, as it must for a prime, and that the sort has put a run of close calls in order.
 
-**Tests.** Comparisons, hashes, conversions, sorts and joins are checked against plain fractions of big integers (tests/plain.tests), on numbers that are drawn to be close or equal, and on the closest calls, which tests/close_calls.tests solves for. lists.tests does so with tiny buckets, so that short columns take the paths of long ones. tests/exponents.tests measures the memory that enormous exponents take. test/large.stet runs numbers of 200,000 digits and one of 23 million, columns whose hashes or keys are all the same, and a long mixed column on several threads.
+**Tests.** Comparisons, hashes, conversions, sorts and joins are checked against plain fractions of big integers (tests/plain.tests), on numbers that are drawn to be close or equal, and on the closest calls, which tests/close_calls.tests solves for. lists.tests does so with tiny buckets, so that short columns take the paths of long ones. tests/exponents.tests measures the memory that enormous exponents take. test/large.stet runs numbers of 200,000 digits and one of 23 million, columns whose hashes or keys are all the same, one long number among 200,000 close ones, and a long mixed column on several threads.

@@ -49,6 +49,11 @@ fn Ascending.run_end(self, start: Size, limit: Size) -> Size {
   end
 }
 
+// Counts the runs between these bounds that are less than a number.
+fn Ascending.runs_below(self, limit: Number, bounds: [Size]) -> Size {
+  gallop.count_leading(bounds[..bounds.size - 1], at => @numbers[at].compare(limit) < 0)
+}
+
 fn merge_join(left: Ascending, right: Ascending, sizes: Sizes) -> List<Pair> {
   merges = parallel.filled_by(left.numbers.size.ceil_div(sizes.block), k => {
     merge_block(left, sizes.block_span(k, left.numbers.size), right)
@@ -74,18 +79,28 @@ fn merge_block(left: Ascending, block: Run, right: Ascending) -> Merge {
     right.numbers.partition_point(number => number.compare(greatest) <= 0),
   )
 
-  // Every step writes a link, and only a match keeps it, so the loop has no branch to mispredict.
+  // Every step writes a link, and only a match keeps it, so there's no branch on the order.
   var firsts = List<Link>.filled(on_left.size, 0), count = 0, pair_count = 0, a = 0, b = 0
   while a + 1 < on_left.size and b + 1 < on_right.size {
     decreases on_left.size + on_right.size - a - b
 
     (i, j) = (on_left[a], on_right[b])
-    order = left.numbers[i].compare(right.numbers[j])
+    (x, y) = (left.numbers[i], right.numbers[j])
+    order = x.compare(y)
     firsts[count] = (j << 16) | (i - block.start)
     count += Int(order == 0)
     pair_count += Int(order == 0) * (on_left[a + 1] - i) * (on_right[b + 1] - j)
     a += Int(order <= 0)
     b += Int(order >= 0)
+
+    // After a close call the greater number may be a long one, which mustn't meet each run in turn.
+    if (order != 0) & (x.key() == y.key()) {
+      if order < 0 {
+        a += left.runs_below(y, on_left[a..])
+      } else {
+        b += right.runs_below(x, on_right[b..])
+      }
+    }
   }
 
   Merge { firsts: copy firsts[..count], pair_count }

@@ -185,9 +185,13 @@ fn sort_exactly(edit words: [u64], edit is_first: [Bool], index_mask: u64, numbe
     order_at(numbers, words[k - 1] & index_mask, words[k] & index_mask) == -Int(is_first[k])
   }
 
-  words.sort_with((a, b) => compare_at(numbers, a & index_mask, b & index_mask) < 0)
+  // The words have the same leading bits, so of two equal numbers the earlier has the smaller word.
+  gallop.sort(
+    edit words,
+    (a, b) => compare_at(numbers, a & index_mask, b & index_mask) < Int(a < b),
+  )
   for k in 1..words.size {
-    // A proof can't use `sort_with`'s claim, which needs a comparison that's known not to panic.
+    // The sort isn't proved to put them in order, so this checks that it has.
     order = compare_at(numbers, words[k - 1] & index_mask, words[k] & index_mask)
     if order > 0 { panic("they were just sorted") }
     is_first[k] = order < 0

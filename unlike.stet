@@ -17,6 +17,7 @@ import sorted/numbers as vector_sorts { sort_u64s }
 import ./core/numerals { Line, most_in_word, word_tens }
 import ./core/form { Denominator, Form, Tens, coefficient_limit }
 import ./core/fractions
+import ./core/gallop
 import ./core/key { FewPlaces, Key }
 import ./core/magnitude { Magnitude, Word, long }
 import ./core/ordering
