@@ -109,6 +109,27 @@ test "sorted and nearly sorted columns are grouped and joined as any others are"
   expect_plain_join(left, right, sizes)
 }
 
+// Short runs of close calls are sorted in another way, and a crowd only has those.
+test "a long run of close calls with many ties is sorted, grouped and joined" (seed: Int) {
+  var rng = random.new(seed)
+  base = i128(1 + rng.below(1 << 30)) * [1, -1][rng.below(2)] * (1 << 85)
+  values = 1 + rng.below(40)
+  var samples = List.filled_by(100, _ => {
+    zeros = rng.below(3)
+    everyday.decimal((base + rng.below(values)) * Int(10).pow(zeros), -zeros).sample
+  })
+
+  var expected: List<Size> = List.filled_by(samples.size, at => at)
+  expected.sort_with((a, b) => samples[a].value.compare(samples[b].value) < 0)
+  sizes = any_sizes(edit rng)
+  expect positions_by_value(column_of(samples), sizes) == expected
+  expect_plain_groups(samples, sizes)
+
+  rest = samples.split_off(rng.below(samples.size + 1))
+  expect_plain_join(samples, rest, sizes)
+  expect_plain_join(nearly_sorted(edit rng, samples), nearly_sorted(edit rng, rest), sizes)
+}
+
 type Call = sort | positions | firsts | distinct | join_on_left | join_on_right
 
 // A close call allocates for all of its digits, so this shows how many digits were multiplied out.

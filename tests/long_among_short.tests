@@ -22,12 +22,14 @@ test "a long decimal is sorted among many thirds without being multiplied out fo
   expect cost < thirds / 10
 }
 
-test "nor is it for each value of a sorted column that it's joined with" {
+test "nor is it for each value of a sorted column that it's joined with, on either side" {
   long = just_over_a_third()
   threes: i128 = 333_333_333_333_333_333_333_333_333_333_333_333
   just_under = List.filled_by(2 * thirds, i => Number.decimal(threes - 2 * thirds + i, -36))
+  few: List<Number> = [Number.integer(0), just_under[0], long]
   cost = cost_in_comparisons(long, just_under[0], () => {
-    expect unlike.join([Number.integer(0), long], just_under).is_empty()
+    expect unlike.join(few, just_under) == [(1, 0)]
+    expect unlike.join(just_under + [Number.integer(1)], few) == [(0, 1)]
   })
 
   expect cost < thirds / 10
