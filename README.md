@@ -35,6 +35,8 @@ demo/main.stet joins, deduplicates and sorts two columns. Build it with `stet bu
 | `unlike.without_duplicates(numbers)`, `first_equals(numbers)` | Keeps the first of each value, or says where it is. |
 | `unlike.join(left, right)` | Lists the pairs of positions that hold equal values. |
 
+A small integer hashes to itself, and anyone can make numbers whose hashes collide, so don't key a table of untrusted numbers by `hash` alone.
+
 Both zeros are zero. NaN equals itself, and comes after infinity. A Number can't be a Map's key: group by `first_equals`, which takes n log n comparisons at worst. The calls on lists use all cores for a long column, and give the same answers on any number of them.
 
 ## How it works
@@ -62,6 +64,8 @@ bench/reconcile.stet reconciles two mixed columns of 3 million numbers in about 
 | Converting one to doubles, and to cents | 25 ms, and 55 ms |
 | Writing its 1.8 million distinct values | 135 ms |
 
+Numbers that have the same key are far slower, as each comparison is a close call and one core does them all. Sorting a million takes 8 s if they're 38-digit numbers that share their first 26 digits, and 3 s if they're all beyond a double's range, such as 1e-500.
+
 ## What's proved
 The claims are about a number's *true value*, an exact fraction that core/rational.stet defines. The longer arguments are in core/proofs/ and laws.stet. Each proof covers every call that returns, and takes the claims of Stet's own libraries as given.
 
@@ -72,9 +76,9 @@ The claims are about a number's *true value*, an exact fraction that core/ration
 | 2. Hashes | `hash` is the value's remainder, or the prime if it has none, so equal numbers hash alike. | |
 | 3. Shortcuts | Whenever keys, forms, bit lengths, single words or leading words decide, they're right. Every number gets its true key, and every estimate is within its error. The last three shortcuts never allocate. | That they decide as often as they should, which only affects speed. |
 | 4. Exponents | Powers are multiplied out by one function. Whatever a number's exponent is, the exponents that reach it are at most 3,000 plus a third of the bits in the digits at hand. | The bytes that a call really allocates, and that no other code multiplies out a power. |
-| 5. Conversions | Each is called exact just when the value fits with nothing lost, and then gives that value. `to_int`, `to_u64` and `to_decimal` otherwise give the right rounding in each mode, or are out of range just when that doesn't fit. | What `to_float` and `to_fraction` give when something is lost, and that a fraction is in lowest terms and within its limit. |
-| 6. Lists | Equal numbers have the same key, and a greater number never gets a smaller rank or an earlier bucket. The ranking of a short column, or of one bucket, has each number once, in true order, and marks just where the value changes. | All that's built on those: dealing, gathering, merging sorted columns, pairing, and that equal numbers keep their order. So the answers of `sort`, `join` and the other calls on lists are only tested. |
-| 7. Long numbers in a column | | That no call on lists multiplies one out more than a few times. |
+| 5. Conversions | Each is called exact just when the value fits with nothing lost, and then gives that value. `to_int`, `to_u64` and `to_decimal` otherwise give the right rounding in each mode, or are out of range just when that doesn't fit. | What `to_float` and `to_fraction` give when something is lost, that a fraction is in lowest terms and within its limit, even if it's called exact, and `if_exact`. |
+| 6. Lists | Two inner steps. The search for a bucket gives equal numbers the same one, and never gives a greater number an earlier one. Sorting one bucket lists each of its numbers once, in true order, and marks just where the value changes. | The answers of `sort`, `join` and the other calls on lists, including that equal numbers keep their order. |
+| 7. Long numbers in a column | | That a call on n numbers multiplies a long one out no more than about log(n)^2 times. |
 
 Every loop is proved to end. `stet add` looks only briefly, and still counts two.
 
