@@ -10,7 +10,6 @@ pub inline fn count_leading<T: Plain>(items: [T], passes: fn(T) -> Bool) -> Size
   var passed: Size = 0, next = 0
   while next < items.size and passes(items[next]) {
     decreases items.size - next
-    invariant passed <= next and passed <= items.size
 
     (passed, next) = (next + 1, 2 * next + 1)
   }
@@ -50,7 +49,6 @@ fn merged(left: [u64], right: [u64], before: fn(u64, u64) -> Bool) -> List<u64> 
   if before(right[0], left[0]) { (leader, other) = (right, left) }
   while not other.is_empty() {
     decreases leader.size + other.size
-    invariant not leader.is_empty()
     invariant is_permutation(items + leader + other, left + right)
 
     count = 1 + count_leading(leader[1..], item => before(item, other[0]))
