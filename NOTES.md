@@ -1,25 +1,26 @@
 # Notes
 
 ## Open questions
-SPEC.md is silent on these. Each has the answer that the package gives today.
-- **Where does NaN go?** The order has to be transitive, so every NaN equals every other, and comes after positive infinity, as in PostgreSQL. So NaNs join with each other.
-- **Is -0.0 a value of its own?** No. It's zero, and it converts back to 0.0 with nothing reported lost.
-- **Which binary floats?** Doubles, and singles, which widen to doubles exactly. So only a decimal can have an enormous exponent, which may be any 64-bit integer.
-- **Must the package's own join and removal of duplicates use the hash?** They don't. They go by the order, which is faster and can't be slowed by colliding hashes. `hash` is for a caller's own tables, which agree with them.
-- **Must a column of nothing but close calls be fast?** It isn't. A million 128-bit ids that differ only in their last 40 bits take 8 s to sort, where a million that differ sooner take 0.04 s. Giving such a run a second, longer key might close most of that gap.
-- **Should `parse` limit its digits?** It doesn't, and 10 million take 0.7 s. A server that reads untrusted text has to limit its size.
-- **Is a `max_denominator` below 1 a caller's mistake?** Yes, so `to_fraction` panics, and doesn't fail.
+None.
 
 ## Rules that must always hold
 1. Two numbers compare as their true values do, whatever their types. So the order is transitive, and different values never look equal.
 2. Equal numbers hash alike, however they were written.
 3. A shortcut decides only when its bounds can't overlap.
-4. An enormous exponent never causes an enormous allocation.
+4. An enormous exponent, in a number or a tolerance, never causes an enormous allocation.
 5. A conversion is called exact only if nothing was lost, and is called so whenever nothing was.
 6. Sorting, joining and removing duplicates agree on which numbers are equal.
-7. One long number doesn't slow a whole column. The calls on lists multiply it out about log(n)^2 times at worst, and not once for each number that's close to it.
+7. One long number doesn't slow a whole column. The calls on lists multiply it out about log(n)^2 times at worst, and not once for each number that's close to it. That goes for a long part of a tolerance too.
+8. Two numbers match just when their true difference is within the tolerance, whichever comes first and however they're written. The test, the join and pairing off agree on that.
+9. Pairing off uses no position twice, accounts for every position, and never leaves a left and a right number unpaired that match.
 
 ## Other rules
+- The binary floats are doubles, and singles, which widen to doubles exactly. So only a decimal can have an enormous exponent, which may be any 64-bit integer.
+- -0.0 converts back to 0.0 with nothing reported lost.
+- The package's own calls go by the order, and needn't use the hash. `hash` is for a caller's own tables, which agree with them.
+- A column of nothing but close calls may be as slow as README.md says.
+- `parse` has no limit on digits, and 10 million take 0.7 s. A server that reads untrusted text has to limit its size.
+- A `max_denominator` below 1 is the caller's mistake, so `to_fraction` panics, and doesn't fail.
 - A finite number that would round to an infinite double is out of range, and one that's too small for any double is rounded to zero.
 - NaN and the infinities convert exactly to doubles, and are out of range for every other type.
 - `to_int`, `to_u64` and `to_decimal` round before they check the range, so -0.25 is a rounded 0 as a u64. `to_fraction` checks first.
@@ -27,3 +28,9 @@ SPEC.md is silent on these. Each has the answer that the package gives today.
 - Parsing "0.1" gives exactly a tenth, and a float is printed with all of its digits, so text never changes a value.
 - Parsing allows no spaces or digit separators, and no sign on a denominator.
 - It's the exponent of a decimal's last digit that has to fit in 64 bits, so "1.0e-9223372036854775808" is refused.
+- A tolerance has an absolute and a relative part, each zero if it's left out. Making one fails, and says which part is wrong, if a part is negative, infinite or NaN, or the relative part is 1 or more.
+- If both parts of a tolerance are wrong, the error names the absolute one.
+- Two finite numbers match when their difference is at most the absolute part, or at most the relative part times the larger of their sizes. An infinity matches only itself, and NaN only NaN.
+- A join within a tolerance lists every matching pair, by left position and then right.
+- Pairing off takes the free matching pair with the smallest true difference, until none is left. A tie goes to the smaller left number, then the smaller right number, then the earlier left position, then the earlier right.
+- Two columns of a million everyday numbers are joined or paired off in seconds at most. Only the join's time and memory may grow with the number of matching pairs.
