@@ -8,7 +8,7 @@ pub module
 
 must terminate
 
-part ascending, buckets, conversions, joins, laws, lists, ranking, text
+part ascending, buckets, conversions, joins, laws, lists, ranking, text, tolerance
 
 import big { Integer, Nat }
 import parallel
@@ -25,6 +25,7 @@ import ./core/rational { Rational, Value }
 import ./core/residue
 import ./core/rounding { Split }
 import ./core/splitters { Splitters, lanes }
+import ./core/sums { Term }
 
 // An exponent is only multiplied out under these, and each claims that it's a modest one.
 claim never uses magnitude.scaled_up except [
@@ -33,6 +34,8 @@ claim never uses magnitude.scaled_up except [
   rounding.split,
   fractions.closest,
   magnitude_text,
+  sums.term,
+  sums.Term.plus,
 ]
 
 // -1, 0 or 1, as one number is less than, equal to or greater than another.

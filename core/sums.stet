@@ -2,7 +2,7 @@
 // 1 + 1e-9000000000000000000 stays as two terms, and the larger one decides.
 
 import big { Integer, Nat }
-import ./magnitude { Magnitude, Order, PositiveNat, scale_of, scaled_up }
+import ./magnitude { Magnitude, Order, PositiveNat, is_modest, scale_of, scaled_up }
 
 // The number top / bottom * 10^tens. A quotient's exponent may need more than 64 bits.
 pub data Term { top: Integer, bottom: PositiveNat, tens: i128 }
@@ -12,6 +12,8 @@ pub fn whole(n: Int) -> Term {
 }
 
 pub fn term(is_negative: Bool, size: Magnitude) -> Term {
+  claim before scaled_up(_, twos, fives) { is_modest(twos, 0) and fives == 0 }
+
   long = size.widened()
   Term {
     top: Integer.from_sign_and_magnitude(is_negative, scaled_up(long.numerator, long.twos, 0)),
@@ -19,6 +21,22 @@ pub fn term(is_negative: Bool, size: Magnitude) -> Term {
     tens: long.tens,
   }
 }
+
+pub fn Term.times(self, factor: Int) -> Term { Term { ..self, top: @top.mul_int(factor) } }
+
+pub fn Term.over(self, other: Term) -> Term {
+  require not other.top.is_zero()
+
+  is_negative = @top.negative != other.top.negative
+  Term {
+    top: Integer.from_sign_and_magnitude(is_negative, @top.magnitude.mul(other.bottom)),
+    bottom: @bottom.mul(other.top.magnitude),
+    tens: @tens - other.tens,
+  }
+}
+
+// How many bits its digits take. An exponent adds nothing to that.
+fn Term.bits(self) -> Int { @top.magnitude.bit_length() + @bottom.bit_length() }
 
 // Leaving out its power of ten, the term's size is above 2^(result - 1) and below 2^(result + 1).
 fn Term.bit_length(self) -> Int { @top.magnitude.bit_length() - @bottom.bit_length() }
@@ -34,8 +52,14 @@ fn Term.dwarfs(self, other: Term) -> Bool {
 
 fn Term.is_near(self, other: Term) -> Bool { not @dwarfs(other) and not other.dwarfs(self) }
 
-// The two have to be near, so that their exponents differ by no more than their digits allow.
-fn Term.plus(self, other: Term) -> Term {
+// The exponents of near terms differ by no more than their digits allow.
+pub fn Term.plus(self, other: Term) -> Term {
+  require @is_near(other)
+
+  claim before scaled_up(_, twos, fives) {
+    is_modest(twos, @bits() + other.bits()) and is_modest(fives, @bits() + other.bits())
+  }
+
   gap = Int(@tens - other.tens)
   (left, right) = (@top_over(other.bottom, gap), other.top_over(@bottom, -gap))
   Term { top: left.add(right), bottom: @bottom.mul(other.bottom), tens: min(@tens, other.tens) }

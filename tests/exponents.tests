@@ -2,7 +2,7 @@
 
 import big { Integer }
 import sim
-import unlike { Number }
+import unlike { Number, Tolerance }
 
 // Multiplying out the smallest of these would take 400 KB.
 const enormous: List<Int> = [
@@ -56,6 +56,16 @@ test "so does comparing, even where the keys are the same" {
   for a in spellings(each(enormous)) {
     for b in others {
       expect_little_memory(() => { _ = a.compare(b) })
+    }
+  }
+}
+
+test "so does matching, with such an exponent in either number or in the tolerance" {
+  (limit, exponent) = (each(enormous), each(enormous))
+  tolerance = Tolerance(Number.decimal(7, limit), Number.decimal(7, min(limit, -1)))
+  for a in spellings(exponent) {
+    for b in spellings(limit) + [Number.float(5e-324), Number.integer(-1)] {
+      expect_little_memory(() => { _ = tolerance.matches(a, b) })
     }
   }
 }

@@ -58,6 +58,18 @@ pub fn Ratio.plus(self, other: Ratio) -> Ratio {
   ratio(sum, @denominator.mul(other.denominator))
 }
 
+pub fn Ratio.size(self) -> Ratio { ratio(@numerator.abs(), @denominator) }
+
+pub fn Ratio.distance_to(self, other: Ratio) -> Ratio { @plus(other.times(whole(-1))).size() }
+
+pub data Allowance { absolute: Ratio, relative: Ratio }
+
+pub fn Allowance.matches(self, a: Ratio, b: Ratio) -> Bool {
+  larger = if a.size().compare(b.size()) > 0 { a.size() } else { b.size() }
+  distance = a.distance_to(b)
+  distance.compare(@absolute) <= 0 or distance.compare(@relative.times(larger)) <= 0
+}
+
 pub fn decimal_text(coefficient: Integer, tens: Int) -> Text {
   if coefficient.is_zero() { return "0" }
   if coefficient.negative { return "-{decimal_text(coefficient.neg(), tens)}" }

@@ -1,0 +1,69 @@
+// Says whether two numbers are within a tolerance of each other, by their true values.
+
+part of unlike
+
+// How far apart two numbers may be, and still match.
+pub type Tolerance { absolute: Number, relative: Number }
+
+// The part of a tolerance that's wrong.
+pub type ToleranceError = absolute | relative
+
+ToleranceError is Shown {
+  fn text(self) -> Text {
+    match self {
+      :absolute => "a tolerance's absolute part has to be finite, and not negative"
+      :relative => "a tolerance's relative part has to be at least 0, and less than 1"
+    }
+  }
+}
+
+// The relative part is a share of the larger number's size, so 1/100 allows one percent.
+pub fn Tolerance.new(
+  take absolute: Number = Number.integer(0),
+  take relative: Number = Number.integer(0),
+) -> Tolerance fails ToleranceError {
+  if absolute.is_negative() or not absolute.is_finite() { fail ToleranceError.absolute }
+  if relative.is_negative() or relative.compare(Number.integer(1)) >= 0 {
+    fail ToleranceError.relative
+  }
+
+  Tolerance { absolute, relative }
+}
+
+// Whether the difference is at most the absolute part, or at most the relative part times the
+// larger of the two sizes. The parts aren't added together. An infinity matches only itself, and
+// NaN only NaN.
+//
+// Careful: this isn't transitive. With an absolute part of 1, both 4 and 6 match 5.
+pub fn Tolerance.matches(self, a: Number, b: Number) -> Bool {
+  order = a.compare(b)
+  if order == 0 { true } else if order < 0 { @spans(a, b) } else { @spans(b, a) }
+}
+
+// Whether two numbers match, of which `low` is the lesser.
+fn Tolerance.spans(self, low: Number, high: Number) -> Bool {
+  if not low.is_finite() or not high.is_finite() { return false }
+  if @within_absolute(low, high) { return true }
+
+  // Numbers on both sides of zero differ by more than either's size.
+  if low.is_negative() != high.is_negative() { return false }
+  if low.is_negative() { @within_relative(high, low) } else { @within_relative(low, high) }
+}
+
+fn Tolerance.within_absolute(self, low: Number, high: Number) -> Bool {
+  if @absolute.key() == key.zero { return false }
+  sums.sign_of([@absolute.term(), low.term(), high.term().times(-1)]) >= 0
+}
+
+// The two are on one side of zero, and `near` is nearer to it.
+fn Tolerance.within_relative(self, near: Number, far: Number) -> Bool {
+  if @relative.key() == key.zero { return false }
+
+  // The difference, as a share of the larger size, is 1 - near / far.
+  sums.sign_of([@relative.term(), sums.whole(-1), near.term().over(far.term())]) >= 0
+}
+
+// The number has to be finite.
+fn Number.term(self) -> Term {
+  if @magnitude() is some(size) { sums.term(@is_negative(), size) } else { sums.whole(0) }
+}
