@@ -4,7 +4,7 @@
 // Counts the items that pass, which have to come before the rest. It tries 1, 2, 4 and so on, and
 // so looks no more than twice as far as it gets. A series of searches, each from where the last one
 // ended, then halves its distance to an item each time that it looks at it.
-pub inline fn count_leading<T: Plain>(items: [T], passes: fn(T) -> Bool) -> Size {
+pub inline fn count_leading<T: Any>(items: [T], passes: fn(T) -> Bool) -> Size {
   claim result <= items.size
 
   var passed: Size = 0, next = 0

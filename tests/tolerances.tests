@@ -2,8 +2,8 @@
 
 import random { Rng }
 import unlike { Number, Tolerance }
-import ./everyday { any_everyday, everyday_near }
-import ./numbers { Sample, any_sample, sample_near }
+import ./everyday { any_everyday, everyday_crowd, everyday_near }
+import ./numbers { Sample, any_sample, crowd, sample_near }
 import ./plain { Allowance, Ratio, power, whole }
 import ./samples { rough_log2 }
 
@@ -14,6 +14,8 @@ pub fn number(text: Str) -> Number {
   digits = text.strip_prefix("~") else return Number.parse(text)
   Number.float(digits.to_float() else panic("it's a double"))
 }
+
+pub fn column(line: Str) -> List<Number> { line.words().map(word => number(word)) }
 
 pub fn tolerance(absolute: Str, relative: Str) -> Tolerance {
   Tolerance(number(absolute), number(relative))
@@ -58,4 +60,48 @@ pub fn at_the_edge(edit rng: Rng, a: Ratio, b: Ratio) -> Drawn {
     tolerance: Tolerance(absolute.number, relative.number),
     allowance: Allowance { absolute: absolute.value, relative: relative.value },
   }
+}
+
+pub data Columns { left: List<Sample>, right: List<Sample>, drawn: Drawn }
+
+// Numbers that are a few steps apart, so that many differences tie, or miss a tie by a rounding.
+fn on_a_grid(edit rng: Rng) -> List<Sample> {
+  origin = if rng.below(2) == 0 { whole(0) } else { any_everyday(edit rng).sample.value }
+  step = whole(1).over(whole([1, 3, 100, 1 << 60][rng.below(4)]))
+  (points, is_exact) = (1 + rng.below(40), rng.below(2) == 0)
+  List.filled_by(rng.below(30), _ => {
+    value = origin.plus(step.times(whole(rng.below(points) - points / 3)))
+    if is_exact {
+      Sample { number: Number.big_fraction(value.numerator, value.denominator), value }
+    } else {
+      close_to(edit rng, value)
+    }
+  })
+}
+
+// Two columns in no order, and a tolerance that two of their numbers are at the edge of.
+pub fn any_columns(edit rng: Rng) -> Columns {
+  var left = match rng.below(4) {
+    0 => crowd(edit rng)
+    1 => everyday_crowd(edit rng).map(written => written.sample)
+    else => on_a_grid(edit rng)
+  }
+
+  (a, b) = (rng.choice(left) else zero(), rng.choice(left) else zero())
+  drawn = at_the_edge(edit rng, a.value, b.value)
+  right = left.split_off(rng.below(left.size + 1))
+  Columns { left, right, drawn }
+}
+
+pub fn numbers_of(samples: [Sample]) -> List<Number> { samples.map(sample => sample.number) }
+
+pub fn Columns.matching_pairs(self) -> List<(Size, Size)> {
+  var pairs = List<(Size, Size)>()
+  for i, a in @left {
+    for j, b in @right {
+      if @drawn.allowance.matches(a.value, b.value) { pairs.push((i, j)) }
+    }
+  }
+
+  pairs
 }
