@@ -8,7 +8,7 @@ pub module
 
 must terminate
 
-part ascending, buckets, conversions, joins, laws, lineup, lists, ranking, text, tolerance
+part ascending, buckets, conversions, joins, laws, lineup, lists, pairing, ranking, text, tolerance
 
 import big { Integer, Nat }
 import parallel
