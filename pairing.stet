@@ -100,7 +100,14 @@ fn Market.nearest_match(edit self, v: Size) -> Size? {
 }
 
 fn is_nearer_above(below: Number, middle: Number, above: Number) -> Bool {
+  if gaps_by_keys(below, middle, above) is some(order) { return order > 0 }
   sums.sign_of([middle.term().times(2), below.term().times(-1), above.term().times(-1)]) > 0
+}
+
+// Compares the gap below the middle number with the one above it. Returns none for a close call.
+fn gaps_by_keys(below: Number, middle: Number, above: Number) -> Order? {
+  center = try middle.rough()
+  center.minus(try below.rough()).minus((try above.rough()).minus(center)).sign()
 }
 
 type Skip = Int where it >= 1

@@ -52,15 +52,36 @@ fn Tolerance.spans(self, low: Number, high: Number) -> Bool {
 
 fn Tolerance.within_absolute(self, low: Number, high: Number) -> Bool {
   if @absolute.key() == key.zero { return false }
+  if absolute_by_keys(@absolute, low, high) is some(order) { return order >= 0 }
   sums.sign_of([@absolute.term(), low.term(), high.term().times(-1)]) >= 0
 }
 
 // The two are on one side of zero, and `near` is nearer to it.
 fn Tolerance.within_relative(self, near: Number, far: Number) -> Bool {
   if @relative.key() == key.zero { return false }
+  if relative_by_keys(@relative, near, far) is some(order) { return order >= 0 }
 
   // The difference, as a share of the larger size, is 1 - near / far.
   sums.sign_of([@relative.term(), sums.whole(-1), near.term().over(far.term())]) >= 0
+}
+
+// These compare what a part allows with the difference, and return none for a close call.
+
+fn absolute_by_keys(part: Number, low: Number, high: Number) -> Order? {
+  difference = (try high.rough()).minus(try low.rough())
+  (try part.rough()).minus(difference).sign()
+}
+
+fn relative_by_keys(part: Number, near: Number, far: Number) -> Order? {
+  (smaller, larger) = (try near.rough_size(), try far.rough_size())
+  (try part.rough()).times(larger).minus(larger.minus(smaller)).sign()
+}
+
+inline fn Number.rough(self) -> Rough? { rough.of_key(@key()) }
+
+inline fn Number.rough_size(self) -> Rough? {
+  found = try @rough()
+  if @is_negative() { found.negated() } else { found }
 }
 
 // The number has to be finite.

@@ -23,6 +23,7 @@ import ./core/magnitude { Magnitude, Word, long }
 import ./core/ordering
 import ./core/rational { Rational, Value }
 import ./core/residue
+import ./core/rough { Rough }
 import ./core/rounding { Split }
 import ./core/splitters { Splitters, lanes }
 import ./core/sums { Term }

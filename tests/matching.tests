@@ -1,4 +1,5 @@
 import random
+import sim
 import unlike { Number, Tolerance }
 import ./plain { power, whole }
 import ./tolerances { any_number, at_the_edge, close_to, number, tolerance }
@@ -79,4 +80,10 @@ test "two numbers match just when the plain version says so" (seed: Int) {
     expect drawn.tolerance.matches(a.number, b.number) == expected
     expect drawn.tolerance.matches(b.number, a.number) == expected
   }
+}
+
+test "only a close call allocates" {
+  (within, price) = (tolerance("0.01", "1e-6"), number("19.99"))
+  other = number(each("~19.99", "19.995", "20.01", "-19.99", "1e-400", "19.{"7".repeat(500)}"))
+  expect sim.bytes_allocated(() => { _ = within.matches(price, other) }) == 0
 }
