@@ -38,6 +38,8 @@ pub fn Term.over(self, other: Term) -> Term {
 // How many bits its digits take. An exponent adds nothing to that.
 fn Term.bits(self) -> Int { @top.magnitude.bit_length() + @bottom.bit_length() }
 
+pub fn bits_of(terms: [Term]) -> Int { terms.sum(each => each.bits()) }
+
 // Leaving out its power of ten, the term's size is above 2^(result - 1) and below 2^(result + 1).
 fn Term.bit_length(self) -> Int { @top.magnitude.bit_length() - @bottom.bit_length() }
 
@@ -70,8 +72,24 @@ fn Term.top_over(self, factor: Nat, tens: Int) -> Integer {
   Integer.from_sign_and_magnitude(@top.negative, scaled_up(@top.magnitude.mul(factor), tens, tens))
 }
 
+const kept_digits = 40
+
+// The decimals of about `kept_digits` digits that are next to the term, below it and above. Both
+// are the term itself if that's one of them.
+pub fn Term.shortened(self) -> (Term, Term) {
+  claim before scaled_up(_, twos, fives) { is_modest(twos, @bits()) and is_modest(fives, @bits()) }
+
+  // A bit is about 0.30103 of a digit.
+  dropped = (@bit_length() * 30_103).floor_div(100_000) - kept_digits
+  (one, tens) = (Nat.from_u64(1), @tens + dropped)
+  divisor = scaled_up(@bottom, dropped, dropped).to_integer()
+  division = @top_over(one, -dropped).div_rem_floor(divisor) else panic("a denominator isn't zero")
+  ceiling = division.quotient.add_int(Int(not division.remainder.is_zero()))
+  (Term { top: division.quotient, bottom: one, tens }, Term { top: ceiling, bottom: one, tens })
+}
+
 // Returns terms with the same sum, none of which is zero or near another.
-fn spread(take terms: List<Term>) -> List<Term> {
+pub fn spread(take terms: List<Term>) -> List<Term> {
   var apart = List<Term>()
   for next in take terms {
     var sum = next
