@@ -37,7 +37,7 @@ fn Lineup.new(left: [Number], right: [Number], tolerance: Tolerance) -> Lineup {
 
 // Each end of the run moves by galloping, so that a long number is tested against few others.
 fn match_ends(values: [Number], tolerance: Tolerance) -> List<Size> {
-  var ends = List<Size>(), end: Size = 0
+  var matcher = Matcher { tolerance }, ends = List<Size>(), end: Size = 0
   ends.reserve(values.size)
   while ends.size < values.size {
     decreases values.size - ends.size
@@ -45,9 +45,9 @@ fn match_ends(values: [Number], tolerance: Tolerance) -> List<Size> {
     // This value is the first to match the one at `end`.
     v = ends.size
     end += 1
-    end += gallop.count_leading(values[end..], high => tolerance.spans(values[v], high))
+    end += gallop.count_leading(values[end..], high => matcher.spans(values[v], high))
     short_of_next = if end < values.size {
-      gallop.count_leading(values[v + 1..end], low => not tolerance.spans(low, values[end]))
+      gallop.count_leading(values[v + 1..end], low => not matcher.spans(low, values[end]))
     } else {
       end - v - 1
     }

@@ -51,6 +51,7 @@ type Market {
   left: Pool,
   right: Pool,
   partners: List<Size?>,
+  yardsticks: Map<Multiple, Yardstick> = Map(),
 }
 
 fn Market.new(take lineup: Lineup) -> Market {
@@ -96,12 +97,32 @@ fn Market.nearest_match(edit self, v: Size) -> Size? {
   }
 
   if below < 0 or v >= @ends[below] { return above }
-  if is_nearer_above(@values[below], @values[v], @values[above]) { above } else { below }
+  if @is_nearer_above(below, v, above) { above } else { below }
 }
 
-fn is_nearer_above(below: Number, middle: Number, above: Number) -> Bool {
-  if gaps_by_keys(below, middle, above) is some(order) { return order > 0 }
-  sums.sign_of([middle.term().times(2), below.term().times(-1), above.term().times(-1)]) > 0
+fn Market.is_nearer_above(edit self, below: Size, middle: Size, above: Size) -> Bool {
+  if gaps_by_keys(@values[below], @values[middle], @values[above]) is some(order) {
+    return order > 0
+  }
+
+  // The gap below, less the gap above, is the sum of these values times these factors.
+  var multiples: List<Multiple> = [(middle, 2), (below, -1), (above, -1)]
+  at = multiples.find_max_by(((v, _)) => @values[v].boxed_bits()) else panic("there are three")
+  if @values[multiples[at].0].boxed_bits() <= yardstick.short_bits {
+    return sums.sign_of(multiples.map(multiple => term_of(@values, multiple))) > 0
+  }
+
+  // A long number may be one of the three again and again, while its neighbors are used up.
+  long = multiples.remove(at)
+  edit kept = @yardsticks.get_or_insert_by(long, () => Yardstick(term_of(@values, long)))
+  kept.sign_with(multiples.map(multiple => term_of(@values, multiple))) > 0
+}
+
+// A value's index, and a factor.
+type Multiple = (Size, Int)
+
+fn term_of(values: [Number], multiple: Multiple) -> Term {
+  values[multiple.0].term().times(multiple.1)
 }
 
 // Compares the gap below the middle number with the one above it. Returns none for a close call.

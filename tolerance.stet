@@ -37,11 +37,16 @@ pub fn Tolerance.new(
 // Careful: this isn't transitive. With an absolute part of 1, both 4 and 6 match 5.
 pub fn Tolerance.matches(self, a: Number, b: Number) -> Bool {
   order = a.compare(b)
-  if order == 0 { true } else if order < 0 { @spans(a, b) } else { @spans(b, a) }
+  if order == 0 { return true }
+  var matcher = Matcher { tolerance: self }
+  if order < 0 { matcher.spans(a, b) } else { matcher.spans(b, a) }
 }
 
+// Tests many pairs against one tolerance. A part gets its yardstick at its first close call.
+type Matcher { tolerance: read Tolerance, absolute: Yardstick? = none, relative: Yardstick? = none }
+
 // Whether two numbers match, of which `low` is the lesser.
-fn Tolerance.spans(self, low: Number, high: Number) -> Bool {
+fn Matcher.spans(edit self, low: Number, high: Number) -> Bool {
   if not low.is_finite() or not high.is_finite() { return false }
   if @within_absolute(low, high) { return true }
 
@@ -50,19 +55,29 @@ fn Tolerance.spans(self, low: Number, high: Number) -> Bool {
   if low.is_negative() { @within_relative(high, low) } else { @within_relative(low, high) }
 }
 
-fn Tolerance.within_absolute(self, low: Number, high: Number) -> Bool {
-  if @absolute.key() == key.zero { return false }
-  if absolute_by_keys(@absolute, low, high) is some(order) { return order >= 0 }
-  sums.sign_of([@absolute.term(), low.term(), high.term().times(-1)]) >= 0
+fn Matcher.within_absolute(edit self, low: Number, high: Number) -> Bool {
+  part = @tolerance.absolute
+  if part.key() == key.zero { return false }
+  if absolute_by_keys(part, low, high) is some(order) { return order >= 0 }
+  sign_with(edit @absolute, part, [low.term(), high.term().times(-1)]) >= 0
 }
 
 // The two are on one side of zero, and `near` is nearer to it.
-fn Tolerance.within_relative(self, near: Number, far: Number) -> Bool {
-  if @relative.key() == key.zero { return false }
-  if relative_by_keys(@relative, near, far) is some(order) { return order >= 0 }
+fn Matcher.within_relative(edit self, near: Number, far: Number) -> Bool {
+  part = @tolerance.relative
+  if part.key() == key.zero { return false }
+  if relative_by_keys(part, near, far) is some(order) { return order >= 0 }
 
   // The difference, as a share of the larger size, is 1 - near / far.
-  sums.sign_of([@relative.term(), sums.whole(-1), near.term().over(far.term())]) >= 0
+  sign_with(edit @relative, part, [near.term().over(far.term()), sums.whole(-1)]) >= 0
+}
+
+// The sign of the sum of a part and these terms.
+fn sign_with(edit kept: Yardstick?, part: Number, take others: List<Term>) -> Order {
+  var yardstick = kept.take() else Yardstick(part.term())
+  order = yardstick.sign_with(others)
+  kept = yardstick
+  order
 }
 
 // These compare what a part allows with the difference, and return none for a close call.
@@ -82,6 +97,13 @@ inline fn Number.rough(self) -> Rough? { rough.of_key(@key()) }
 inline fn Number.rough_size(self) -> Rough? {
   found = try @rough()
   if @is_negative() { found.negated() } else { found }
+}
+
+// How many bits its digits take, if it's too long to be packed.
+fn Number.boxed_bits(self) -> Int {
+  :boxed(parts) = @stored else return 0
+  :long(long) = parts.magnitude else return 0
+  long.numerator.bit_length() + long.denominator.bit_length()
 }
 
 // The number has to be finite.

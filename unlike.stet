@@ -27,6 +27,7 @@ import ./core/rough { Rough }
 import ./core/rounding { Split }
 import ./core/splitters { Splitters, lanes }
 import ./core/sums { Term }
+import ./core/yardstick { Yardstick }
 
 // An exponent is only multiplied out under these, and each claims that it's a modest one.
 claim never uses magnitude.scaled_up except [
@@ -37,6 +38,7 @@ claim never uses magnitude.scaled_up except [
   magnitude_text,
   sums.term,
   sums.Term.plus,
+  sums.Term.shortened,
 ]
 
 // -1, 0 or 1, as one number is less than, equal to or greater than another.

@@ -36,9 +36,7 @@ pub fn Term.over(self, other: Term) -> Term {
 }
 
 // How many bits its digits take. An exponent adds nothing to that.
-fn Term.bits(self) -> Int { @top.magnitude.bit_length() + @bottom.bit_length() }
-
-pub fn bits_of(terms: [Term]) -> Int { terms.sum(each => each.bits()) }
+pub fn Term.bits(self) -> Int { @top.magnitude.bit_length() + @bottom.bit_length() }
 
 // Leaving out its power of ten, the term's size is above 2^(result - 1) and below 2^(result + 1).
 fn Term.bit_length(self) -> Int { @top.magnitude.bit_length() - @bottom.bit_length() }

@@ -1,37 +1,37 @@
-// Adds one long sum to many short ones, and seldom multiplies it out.
+// Adds one long term to many short sums, and seldom multiplies it out.
 //
 // Leading digits alone wouldn't do, since 0.33...34 agrees with a third until its last one. So
-// after a close call, the long sum is written as the short one that nearly canceled it, plus the
+// after a close call, the long term is written as the short sum that nearly canceled it, plus the
 // first digits of what was left. That settles any later call, unless it's closer still by all of
 // those.
 
 import ./magnitude { Order }
-import ./sums { Term, bits_of, sign_of }
+import ./sums { Term, sign_of }
 
 // There's a bracket for each rough length of the short sums, so that one of middling length can't
 // leave a bracket that slows the shortest.
-pub type Yardstick { terms: List<Term>, brackets: Map<Int, Bracket> }
+pub type Yardstick { term: Term, brackets: Map<Int, Bracket> }
 
-// Two short sums that the long one is between.
+// Two short sums that the long term is between.
 data Bracket { low: List<Term>, high: List<Term> }
 
 // Multiplying out this many bits is about as quick as trying a bracket.
 pub const short_bits = 1024
 
-pub fn Yardstick.new(take terms: List<Term>) -> Yardstick { Yardstick { terms, brackets: Map() } }
+pub fn Yardstick.new(take term: Term) -> Yardstick { Yardstick { term, brackets: Map() } }
 
-// The sign of the sum of its own terms and these.
-pub fn Yardstick.sign_with(edit self, others: [Term]) -> Order {
-  bits = bits_of(others)
-  if bits_of(@terms) <= short_bits + 4 * bits { return sign_of(@terms + others) }
+// The sign of the sum of its own term and these.
+pub fn Yardstick.sign_with(edit self, take others: List<Term>) -> Order {
+  bits = others.sum(term => term.bits())
+  if @term.bits() <= short_bits + 4 * bits { return sign_of(others + [@term]) }
 
   length = (bits / short_bits).bit_width()
-  if not @brackets.has(length) { @brackets[length] = bracket_of(sums.spread(@terms), []) }
+  if not @brackets.has(length) { @brackets[length] = bracket_of([@term], []) }
   bracket = @brackets.get(length) else panic("it was just added")
   order = sign_of(bracket.low + others)
   if order == sign_of(bracket.high + others) { return order }
 
-  left_over = sums.spread(@terms + others)
+  left_over = sums.spread(others + [@term])
   @brackets[length] = bracket_of(left_over, others)
   sign_of(left_over)
 }

@@ -1,6 +1,7 @@
 import big { Integer, Nat }
 import random
 import sim
+import ../tests/plain { power, whole }
 import ../tests/samples { any_magnitude, magnitude_near, value_of }
 
 fn decimal(digits: Str, tens: Int) -> Term {
@@ -12,29 +13,31 @@ test "it gives each sum's true sign, whatever it was asked before" (seed: Int) {
   var rng = random.new(seed)
   (center, is_negative) = (any_magnitude(edit rng), rng.below(2) == 0)
 
-  // The long sum is the center, with a long denominator, and a tiny offset in sevenths.
-  (short, padding) = (sums.term(is_negative, center), Nat.from_u64(7).pow(3000))
+  // The long term is the center, moved by a few sevenths of 10^-1000.
+  sevenths = rng.below(15) - 7
+  value = value_of(center)
+    .times(whole(if is_negative { -1 } else { 1 }))
+    .plus(whole(sevenths).over(whole(7)).times(power(10, -1000)))
+  padding = Integer.from_int(3).pow(3000)
   long = Term {
-    ..short,
-    top: short.top.mul(padding.to_integer()),
-    bottom: short.bottom.mul(padding),
+    top: value.numerator.mul(padding),
+    bottom: value.denominator.mul(padding).magnitude,
+    tens: 0,
   }
 
-  offset = decimal("{rng.below(15) - 7}", -1000).over(sums.whole(7))
-
-  var yardstick = Yardstick([long, offset])
+  var yardstick = Yardstick(long)
   for _ in 0..20 {
     near = if rng.below(2) == 0 { center } else { magnitude_near(edit rng, value_of(center)) }
     nudge = if rng.below(2) == 0 {
       decimal("{rng.below(15) - 7}", [-500, -1000, -1100][rng.below(3)]).over(sums.whole(7))
     } else {
       places = 30 + rng.below(20)
-      sevenths = Integer.from_int(10).pow(places).mul(offset.top.neg()).add_int(rng.below(3) - 1)
-      Term { ..offset, top: sevenths, tens: -1000 - places }
+      top = Integer.from_int(10).pow(places).mul_int(-sevenths).add_int(rng.below(3) - 1)
+      Term { top, bottom: Nat.from_u64(7), tens: -1000 - places }
     }
 
     others = [sums.term(not is_negative, near), nudge]
-    expect yardstick.sign_with(others) == sign_of([short, offset] + others)
+    expect yardstick.sign_with(others) == sign_of([long] + others)
   }
 }
 
@@ -43,7 +46,7 @@ test "sums that creep up on it don't each multiply it out" {
   minus_a_third = sums.term(true, :fraction(1, 3))
   once = sim.bytes_allocated(() => { _ = sign_of([long, minus_a_third]) })
 
-  var yardstick = Yardstick([long])
+  var yardstick = Yardstick(long)
   all = sim.bytes_allocated(() => {
     for k in reverse -500..500 {
       expect yardstick.sign_with([minus_a_third, decimal("{k}", -40_000)])
@@ -58,7 +61,7 @@ test "nor do sums that dwarf it, each far less than the last" {
   long = decimal("{"3".repeat(50_000)}4", -50_001)
   once = sim.bytes_allocated(() => { _ = sign_of([long, sums.whole(-1)]) })
 
-  var yardstick = Yardstick([long])
+  var yardstick = Yardstick(long)
   all = sim.bytes_allocated(() => {
     for k in reverse 1..1000 {
       expect yardstick.sign_with([decimal("-1", 100 * k).over(sums.whole(3))]) == -1

@@ -1,0 +1,99 @@
+// One long number, in a column or a tolerance, is multiplied out only a few times. As in
+// long_among_short.tests, the bytes that a call asks for show how often.
+
+import random
+import sim
+import unlike { Number, Tolerance, join_within, pair_off }
+
+const size = 1000
+
+// A tenth, in units of 10^-36.
+const step: i128 = 100_000_000_000_000_000_000_000_000_000_000_000
+
+// So many units of 10^-36, and then a 3 in each further place.
+fn with_threes(units: i128, places: Int) -> Number {
+  Number.parse("{units}{"3".repeat(places)}e-{36 + places}")
+}
+
+data Inputs { left: List<Number>, right: List<Number>, tolerance: Tolerance }
+
+// Lengthening the number changes no answer, so what that adds is the cost of multiplying it out.
+// The join's arithmetic is all in lining up the columns, which pairing off does too.
+fn expect_few_long_sums(inputs_with: fn(Int) -> Inputs) {
+  (number, third) = (with_threes(1, 10_000), Number.fraction(4, 30 * step))
+  once = sim.bytes_allocated(() => { _ = number.compare(third) })
+  costs = [2000, 10_000].map(places => {
+    Inputs { left, right, tolerance } = inputs_with(places)
+    sim.bytes_allocated(() => { _ = pair_off(left, right, tolerance) })
+  })
+
+  expect (costs[1] - costs[0]) / once < size / 3
+}
+
+test "a long absolute part that every difference is a close call with" {
+  left = List.filled_by(size, i => Number.fraction(2 * i, 3))
+  right = List.filled_by(size, i => Number.fraction(2 * i + 1, 3))
+  (last, pairs) = each(("3", 0), ("4", 2 * size - 1))
+  inputs = Inputs { left, right, tolerance: Tolerance(Number.parse("0.{"3".repeat(2000)}{last}")) }
+  expect join_within(left, right, inputs.tolerance).size == pairs
+  expect_few_long_sums(places => {
+    Inputs { ..inputs, tolerance: Tolerance(Number.parse("0.{"3".repeat(places)}{last}")) }
+  })
+}
+
+test "a long relative part that every ratio is a close call with" {
+  sign = each(1, -1)
+  left = List.filled_by(size, i => Number.decimal(2 * sign, i - size / 2))
+  right = List.filled_by(size, i => Number.decimal(3 * sign, i - size / 2))
+  (last, pairs) = each(("3", 0), ("4", size))
+  tolerance = Tolerance(relative: Number.parse("0.{"3".repeat(2000)}{last}"))
+  expect join_within(left, right, tolerance).size == pairs
+  expect_few_long_sums(places => {
+    Inputs {
+      left,
+      right,
+      tolerance: Tolerance(relative: Number.parse("0.{"3".repeat(places)}{last}")),
+    }
+  })
+}
+
+// There are three tight clusters, equally far apart, and the long number is at or beside one of
+// them. So keys can't tell which of its neighbors is nearer, nor whether they match.
+test "a long number in a column of close calls" (seed: Int) {
+  var rng = random.new(seed)
+  spread = [1, 3, size, 50 * size][rng.below(4)]
+  var units = [List<i128>(), List<i128>()]
+  for cluster in 1..=3 {
+    for side in 0..2 {
+      (count, width) = ([0, 1, size][rng.below(3)], [1, spread][rng.below(2)])
+      units[side].append(List.filled_by(count, _ => cluster * step + rng.below(width)))
+    }
+  }
+
+  long = (1 + rng.below(3)) * step + [-2 * spread, rng.below(spread), 2 * spread][rng.below(3)]
+  short = units.map(side => side.map(n => Number.decimal(n, -36)))
+  tolerance = match rng.below(3) {
+    0 => Tolerance(Number.integer(1))
+    1 => Tolerance(Number.decimal(step, -36))
+    else => Tolerance(relative: Number.fraction(1, 2 + rng.below(2)))
+  }
+
+  is_on_left = rng.below(2) == 0
+  expect_few_long_sums(places => {
+    with_long = short[0] + [with_threes(long, places)]
+    (left, right) = if is_on_left { (with_long, short[1]) } else { (short[1], with_long) }
+    Inputs { left, right, tolerance }
+  })
+}
+
+test "a long number that's just too far, each time that a repeated one looks for its nearest" {
+  sign = each(1, -1)
+  left = List.filled(size, Number.decimal(sign * 2 * step, -36))
+  nearer = List.filled_by(size, i => Number.decimal(sign * (step + i), -36))
+  tolerance = Tolerance(Number.integer(1))
+  expect pair_off(left, nearer + [with_threes(sign * 3 * step, 2000)], tolerance).unpaired_right
+    == [size]
+  expect_few_long_sums(places => {
+    Inputs { left, right: nearer + [with_threes(sign * 3 * step, places)], tolerance }
+  })
+}
