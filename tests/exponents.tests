@@ -69,3 +69,17 @@ test "so does matching, with such an exponent in either number or in the toleran
     }
   }
 }
+
+test "and so do joining and pairing off" {
+  column = enormous.flat_map(exponent => spellings(exponent)) + [Number.integer(0)]
+  others =
+    enormous.flat_map(exponent => [Number.decimal(3, exponent), Number.decimal(-3, exponent)])
+  long = Number.big_decimal(Integer.from_int(7).pow(1000), each(enormous))
+  tolerance = Tolerance(long, Number.decimal(7, Int.min_value()))
+  bytes = sim.bytes_allocated(() => {
+    _ = unlike.join_within(column + [long], others, tolerance)
+    _ = unlike.pair_off(column + [long], others, tolerance)
+  })
+
+  expect bytes < 400_000
+}
