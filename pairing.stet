@@ -12,22 +12,44 @@ pub data Pairing {
   unpaired_right: List<Size>,
 }
 
+// Whether each position is listed just once, in a pair or as unpaired, and no other is.
+spec fn Pairing.accounts_for(self, left_size: Int, right_size: Int) -> Bool {
+  every k: Int {
+    @pairs.count(pair => pair.0 == k) + @unpaired_left.count(i => i == k) == Int(0 <= k < left_size)
+      and @pairs.count(pair => pair.1 == k) + @unpaired_right.count(j => j == k)
+        == Int(0 <= k < right_size)
+  }
+}
+
 // Of all matching pairs whose two positions are still free, takes the one with the smallest
 // difference, until none is left. A tie goes to the smaller left number, then the smaller right
 // number, then the earlier left position, and then the earlier right.
 //
 // Closest first doesn't always make the most pairs that could be made.
 pub fn pair_off(left: [Number], right: [Number], tolerance: Tolerance) -> Pairing {
+  claim result.accounts_for(left.size, right.size)
+
   var market = Market(Lineup(left, right, tolerance))
   for v in 0..market.values.size { market.pair(v, v) }
   for v in 0..market.values.size { market.settle(v) }
-  pairing_of(market.partners, right.size)
+  pairing_of(market.partners, left.size, right.size)
 }
 
-fn pairing_of(partners: [Size?], right_size: Size) -> Pairing {
+fn pairing_of(partners: [Size?], left_size: Size, right_size: Size) -> Pairing {
+  claim result.accounts_for(left_size, right_size)
+
   var pairs = List<Pair>(), unpaired_left = List<Size>(), is_free = List.filled(right_size, true)
-  for i, partner in partners {
-    if partner is some(j) {
+  for i in 0..left_size {
+    invariant is_free.size == right_size
+    invariant every k: Int {
+      pairs.count(pair => pair.0 == k) + unpaired_left.count(each => each == k) == Int(0 <= k < i)
+    }
+
+    invariant every k: Int {
+      pairs.count(pair => pair.1 == k) == Int(0 <= k < right_size and not is_free[k])
+    }
+
+    if partners[i] is some(j) {
       if not is_free[j] { panic("a position is only handed out once") }
       is_free[j] = false
       pairs.push((i, j))
@@ -38,6 +60,10 @@ fn pairing_of(partners: [Size?], right_size: Size) -> Pairing {
 
   var unpaired_right = List<Size>()
   for j in 0..right_size {
+    invariant every k: Int {
+      unpaired_right.count(each => each == k) == Int(0 <= k < j and is_free[k])
+    }
+
     if is_free[j] { unpaired_right.push(j) }
   }
 
@@ -75,7 +101,9 @@ fn Market.settle(edit self, start: Size) {
 
   // Each value here is the nearest match of the one before it, so the differences only shrink.
   var chain: List<Size> = [start]
-  while chain.last() is some(v) and @nearest_match(v) is some(nearest) {
+  for _ in 0..=3 * @values.size {
+    v = chain.last() else return
+    nearest = @nearest_match(v) else return
     if chain.get(chain.size - 2) != nearest {
       chain.push(nearest)
       continue
@@ -84,6 +112,8 @@ fn Market.settle(edit self, start: Size) {
     if @left.free[v] > 0 { @pair(v, nearest) } else { @pair(nearest, v) }
     chain.truncate(chain.size - if @is_free(nearest) { 1 } else { 2 })
   }
+
+  panic("each pairing uses up a value, and undoes at most two steps")
 }
 
 fn Market.is_free(self, v: Size) -> Bool { @left.free[v] > 0 or @right.free[v] > 0 }

@@ -8,7 +8,18 @@ pub module
 
 must terminate
 
-part ascending, buckets, conversions, joins, laws, lineup, lists, pairing, ranking, text, tolerance
+part ascending
+part buckets
+part conversions
+part joins
+part laws
+part lineup
+part lists
+part pairing
+part ranking
+part text
+part tolerance
+part tolerance_laws
 
 import big { Integer, Nat }
 import parallel
@@ -26,7 +37,8 @@ import ./core/residue
 import ./core/rough { Rough }
 import ./core/rounding { Split }
 import ./core/splitters { Splitters, lanes }
-import ./core/sums { Term }
+import ./core/sums { Term, total }
+import ./core/within { is_inside, is_within, share_order }
 import ./core/yardstick { Yardstick }
 
 // An exponent is only multiplied out under these, and each claims that it's a modest one.

@@ -87,29 +87,14 @@ pub fn of_magnitude(size: Magnitude, tens: Int) -> Bounds {
   (if tens > 0 { digits.times(fives) } else { digits.over(fives) }).shifted(tens)
 }
 
+// allow(deep-input): each call halves the exponent, so there are fewer than 56
 fn power_of_five(exponent: Size) -> Bounds {
+  claim terminates
   claim result.holds(five_to(exponent))
 
   if exponent <= largest_tabled { return tabled.powers[exponent] }
-  var product = tabled.powers[exponent % largest_tabled], square = tabled.powers[largest_tabled]
-  var rest = exponent / largest_tabled
-  spec var done = exponent % largest_tabled
-  spec var step = largest_tabled
-  while rest > 0 {
-    invariant product.holds(five_to(done)) and square.holds(five_to(step))
-    invariant rest >= 0 and done + rest * step == exponent
-
-    if rest % 2 == 1 {
-      product = product.times(square)
-      spec done += step
-    }
-
-    square = square.times(square)
-    spec step *= 2
-    rest /= 2
-  }
-
-  product
+  root = power_of_five(exponent / 2)
+  root.times(root).times(tabled.powers[exponent % 2])
 }
 
 fn Bounds.shifted(self, twos: Int) -> Bounds {

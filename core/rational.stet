@@ -1,5 +1,7 @@
 // True values, which only claims use. Nothing here is built into a program.
 
+part proofs/addition
+
 import big { power }
 import u128
 
@@ -58,6 +60,20 @@ pub spec fn Rational.over(self, other: Rational) -> Rational {
     fives: @fives - other.fives,
   }
 }
+
+pub spec fn Rational.negated(self) -> Rational { @with_sign(true) }
+
+pub spec fn Rational.size(self) -> Rational { @with_sign(@top < 0) }
+
+pub spec fn Rational.plus(self, other: Rational) -> Rational {
+  opaque
+
+  (twos, fives) = (min(@twos, other.twos), min(@fives, other.fives))
+  top = @top_in(twos, fives) * other.bottom + other.top_in(twos, fives) * @bottom
+  Rational { top, bottom: @bottom * other.bottom, twos, fives }
+}
+
+pub spec fn Rational.minus(self, other: Rational) -> Rational { @plus(other.negated()) }
 
 // The side that this number is on, once its comparison with the other is cleared of fractions. A
 // `power` is 1 if its exponent is negative, and that power is then on the other side.

@@ -3,41 +3,152 @@
 
 import ./key { Key }
 import ./magnitude { Order }
+import ./rational { Rational, binary }
 
-// The number is from low * 2^twos up to high * 2^twos.
 pub data Rough { low: i128, high: i128, twos: Int }
+
+pub spec fn Rough.holds(self, x: Rational) -> Bool {
+  x.versus(@low, @twos) >= 0 and x.versus(@high, @twos) <= 0
+}
 
 // Returns none for the largest keys, one of which stands for every number beyond it too.
 pub inline fn of_key(found: Key) -> Rough? {
+  claim if result is some(bounds) {
+    every x: Rational {
+      if found.holds(x) or found == key.zero and x.top == 0 {
+        bounds.holds(x.with_sign(found.is_negative()))
+      }
+    }
+  } by {
+    if found.holds(x) {
+      key.within_one(found, x)
+    } else {
+      rational.signs(x, binary(0, found.last_bit()))
+    }
+  }
+
+  claim if result is some(bounds) {
+    if found.is_negative() { bounds.high <= 0 } else { bounds.low >= 0 }
+  }
+
   if found.twos() >= 939 { return none }
   (digits, margin) = (found.digits(), Int(not found.is_exact()))
   size = Rough { low: digits - margin, high: digits + margin, twos: found.twos() }
   if found.is_negative() { size.negated() } else { size }
 }
 
-pub inline fn Rough.negated(self) -> Rough { Rough { low: -@high, high: -@low, twos: @twos } }
+pub inline fn Rough.negated(self) -> Rough {
+  claim every x: Rational {
+    if @holds(x) { result.holds(x.negated()) }
+  } by {
+    rational.signs(x, binary(@low, @twos))
+    rational.signs(x, binary(@high, @twos))
+  }
+
+  Rough { low: -@high, high: -@low, twos: @twos }
+}
 
 // The same bounds, in units of 2^twos that are no smaller than their own.
 inline fn Rough.coarsened(self, twos: Int) -> Rough {
+  require twos >= @twos
+
+  claim result.twos == twos and (result.low >= 0) == (@low >= 0)
+  claim result.low * (1 << (twos - @twos)) <= @low and @high <= result.high * (1 << (twos - @twos))
+  claim every x: Rational {
+    if @holds(x) { result.holds(x) }
+  } by {
+    rational.move(x, @low, @twos, result.low, twos)
+    rational.move(x, @high, @twos, result.high, twos)
+  }
+
   dropped = min(twos - @twos, 127)
   Rough { low: @low >> dropped, high: -(-@high >> dropped), twos }
 }
 
 pub inline fn Rough.plus(self, other: Rough) -> Rough {
+  claim every x: Rational {
+    every y: Rational {
+      if @holds(x) and other.holds(y) { result.holds(x.plus(y)) }
+    }
+  } by {
+    sum_holds(@coarsened(result.twos), x, other.coarsened(result.twos), y)
+  }
+
   twos = max(@twos, other.twos)
   (a, b) = (@coarsened(twos), other.coarsened(twos))
   Rough { low: a.low + b.low, high: a.high + b.high, twos }
 }
 
-pub inline fn Rough.minus(self, other: Rough) -> Rough { @plus(other.negated()) }
+pub inline fn Rough.minus(self, other: Rough) -> Rough {
+  claim every x: Rational {
+    every y: Rational {
+      if @holds(x) and other.holds(y) { result.holds(x.minus(y)) }
+    }
+  }
+
+  @plus(other.negated())
+}
 
 // Both have to come from the keys of numbers that aren't negative. Each is cut to 62 bits.
 pub inline fn Rough.times(self, other: Rough) -> Rough {
+  require @low >= 0, other.low >= 0
+
+  claim every x: Rational {
+    every y: Rational {
+      if @holds(x) and other.holds(y) { result.holds(x.times(y)) }
+    }
+  } by {
+    product_holds(@coarsened(@twos + 23), x, other.coarsened(other.twos + 23), y)
+  }
+
   (a, b) = (@coarsened(@twos + 23), other.coarsened(other.twos + 23))
   Rough { low: a.low * b.low, high: a.high * b.high, twos: a.twos + b.twos }
 }
 
 // Returns none if the bounds leave a doubt.
 pub inline fn Rough.sign(self) -> Order? {
+  claim if result is some(order) {
+    every x: Rational {
+      if @holds(x) { order == x.top.sign() }
+    }
+  } by {
+    rational.signs(x, binary(@low, @twos))
+    rational.signs(x, binary(@high, @twos))
+  }
+
   if @low > 0 { 1 } else if @high < 0 { -1 } else if @low == @high { 0 } else { none }
+}
+
+proof fn sum_holds(a: Rough, x: Rational, b: Rough, y: Rational) {
+  claim if a.holds(x) and b.holds(y) and a.twos == b.twos {
+    x.plus(y).versus(a.low + b.low, a.twos) >= 0 and x.plus(y).versus(a.high + b.high, a.twos) <= 0
+  }
+
+  for_bound(x, a.low, y, b.low, a.twos)
+  for_bound(x, a.high, y, b.high, a.twos)
+}
+
+proof fn for_bound(x: Rational, m: Int, y: Rational, n: Int, twos: Int) {
+  claim rational.adds_up(x.versus(m, twos), y.versus(n, twos), x.plus(y).versus(m + n, twos))
+
+  prove binary(m, twos).plus(binary(n, twos)) == binary(m + n, twos)
+
+  rational.sums(x, binary(m, twos), y, binary(n, twos))
+}
+
+proof fn product_holds(a: Rough, x: Rational, b: Rough, y: Rational) {
+  spec twos = a.twos + b.twos
+
+  claim if a.holds(x) and b.holds(y) and a.low >= 0 and b.low >= 0 {
+    x.times(y).versus(a.low * b.low, twos) >= 0 and x.times(y).versus(a.high * b.high, twos) <= 0
+  }
+
+  rational.signs(x, binary(a.low, a.twos))
+  rational.signs(x, binary(a.high, a.twos))
+  rational.signs(y, binary(b.low, b.twos))
+  rational.signs(y, binary(b.high, b.twos))
+  rational.signs(x.times(y), binary(a.low * b.low, twos))
+  rational.signs(x.times(y), binary(a.high * b.high, twos))
+  if a.low > 0 and y.top > 0 { rational.multiply(x, a.low, a.twos, y, b.low, b.twos) }
+  if a.high > 0 and y.top > 0 { rational.multiply(x, a.high, a.twos, y, b.high, b.twos) }
 }

@@ -1,17 +1,37 @@
 // Finds the sign of a sum of a few numbers, exactly. Only terms of much the same size are added, so
 // 1 + 1e-9000000000000000000 stays as two terms, and the larger one decides.
 
+part proofs/sums
+
 import big { Integer, Nat }
 import ./magnitude { Magnitude, Order, PositiveNat, is_modest, scale_of, scaled_up }
+import ./rational { Rational }
 
 // The number top / bottom * 10^tens. A quotient's exponent may need more than 64 bits.
 pub data Term { top: Integer, bottom: PositiveNat, tens: i128 }
 
+pub spec fn Term.value(self) -> Rational {
+  proof magnitude.is_positive(@bottom)
+
+  Rational { top: @top.value(), bottom: @bottom.value(), twos: @tens, fives: @tens }
+}
+
+pub spec fn total(terms: [Term]) -> Rational {
+  last = terms.last() else return Rational { top: 0 }
+  total(terms[..terms.size - 1]).plus(last.value())
+}
+
 pub fn whole(n: Int) -> Term {
+  claim result.value() == Rational { top: n }
+
   Term { top: Integer.from_int(n), bottom: Nat.from_u64(1), tens: 0 }
 }
 
 pub fn term(is_negative: Bool, size: Magnitude) -> Term {
+  claim result.value().compare(size.value().with_sign(is_negative)) == 0 by {
+    unfold result.value().compare(size.value().with_sign(is_negative))
+  }
+
   claim before scaled_up(_, twos, fives) { is_modest(twos, 0) and fives == 0 }
 
   long = size.widened()
@@ -22,10 +42,16 @@ pub fn term(is_negative: Bool, size: Magnitude) -> Term {
   }
 }
 
-pub fn Term.times(self, factor: Int) -> Term { Term { ..self, top: @top.mul_int(factor) } }
+pub fn Term.times(self, factor: Int) -> Term {
+  claim result.value() == @value().scaled(factor)
+
+  Term { ..self, top: @top.mul_int(factor) }
+}
 
 pub fn Term.over(self, other: Term) -> Term {
   require not other.top.is_zero()
+
+  claim result.value() == @value().with_sign(other.top.negative).over(other.value().size())
 
   is_negative = @top.negative != other.top.negative
   Term {
@@ -39,7 +65,13 @@ pub fn Term.over(self, other: Term) -> Term {
 pub fn Term.bits(self) -> Int { @top.magnitude.bit_length() + @bottom.bit_length() }
 
 // Leaving out its power of ten, the term's size is above 2^(result - 1) and below 2^(result + 1).
-fn Term.bit_length(self) -> Int { @top.magnitude.bit_length() - @bottom.bit_length() }
+fn Term.bit_length(self) -> Int {
+  claim if @value().top != 0 { @digits().is_between(result - 1, result + 1) } by {
+    has_bit_length(self)
+  }
+
+  @top.magnitude.bit_length() - @bottom.bit_length()
+}
 
 // A term that dwarfs another is over 16 times its size, and so outweighs all the rest of a sum.
 const margin_bits = 4
@@ -47,6 +79,18 @@ pub const most_terms = 1 << margin_bits
 
 // Neither may be zero.
 fn Term.dwarfs(self, other: Term) -> Bool {
+  claim if result and @value().top != 0 and other.value().top != 0 {
+    outweighs(@value(), other.value())
+  } by {
+    scales_decide(
+      self,
+      @bit_length(),
+      other,
+      other.bit_length(),
+      scale_of(@bit_length(), @tens - other.tens).low,
+    )
+  }
+
   scale_of(@bit_length(), @tens - other.tens).low > other.bit_length() + margin_bits
 }
 
@@ -56,6 +100,7 @@ fn Term.is_near(self, other: Term) -> Bool { not @dwarfs(other) and not other.dw
 pub fn Term.plus(self, other: Term) -> Term {
   require @is_near(other)
 
+  claim result.value() == @value().plus(other.value()) by { unfold @value().plus(other.value()) }
   claim before scaled_up(_, twos, fives) {
     is_modest(twos, @bits() + other.bits()) and is_modest(fives, @bits() + other.bits())
   }
@@ -67,6 +112,8 @@ pub fn Term.plus(self, other: Term) -> Term {
 
 // Returns top * factor * 10^tens, and ignores a negative exponent as `scaled_up` does.
 fn Term.top_over(self, factor: Nat, tens: Int) -> Integer {
+  claim result.value() == @top.value() * factor.value() * big.power(5, tens) * big.power(2, tens)
+
   Integer.from_sign_and_magnitude(@top.negative, scaled_up(@top.magnitude.mul(factor), tens, tens))
 }
 
@@ -75,6 +122,11 @@ const kept_digits = 40
 // The decimals of about `kept_digits` digits that are next to the term, below it and above. Both
 // are the term itself if that's one of them.
 pub fn Term.shortened(self) -> (Term, Term) {
+  claim result.0.value().compare(@value()) <= 0 and @value().compare(result.1.value()) <= 0 by {
+    unfold result.0.value().compare(@value())
+    unfold @value().compare(result.1.value())
+  }
+
   claim before scaled_up(_, twos, fives) { is_modest(twos, @bits()) and is_modest(fives, @bits()) }
 
   // A bit is about 0.30103 of a digit.
@@ -87,29 +139,67 @@ pub fn Term.shortened(self) -> (Term, Term) {
 }
 
 // Returns terms with the same sum, none of which is zero or near another.
-pub fn spread(take terms: List<Term>) -> List<Term> {
+pub fn spread(terms: [Term]) -> List<Term> {
+  claim total(result).compare(total(terms)) == 0 and result.size <= terms.size
+  claim are_apart(result)
+
   var apart = List<Term>()
-  for next in take terms {
-    var sum = next
+  for done, next in terms {
+    invariant total(apart).compare(total(terms[..done])) == 0 and apart.size <= done
+    invariant are_apart(apart)
+
+    var sum = copy next
+    spec goal = total(terms[..done + 1])
+    proof rational.plus_keeps_order(total(apart), total(terms[..done]), next.value())
+    prove terms[..done + 1][..done] == terms[..done]
     while not sum.top.is_zero() and apart.find_where(other => other.is_near(sum)) is some(at) {
-      sum = sum.plus(apart.remove(at))
+      decreases apart.size
+      invariant total(apart).plus(sum.value()).compare(goal) == 0 and apart.size <= done
+      invariant are_apart(apart)
+
+      proof total_without(apart, at)
+      proof rational.associates(total(apart.without(at)), apart[at].value(), sum.value())
+      sum = apart.remove(at).plus(sum)
     }
 
+    proof if sum.value().top == 0 {
+      rational.plus_zero(total(apart), sum.value())
+      rational.substitute(total(apart).plus(sum.value()), total(apart), goal)
+    }
+
+    prove (apart + [sum])[..apart.size] == apart
     if not sum.top.is_zero() { apart.push(sum) }
   }
 
   apart
 }
 
-pub fn sign_of(take terms: List<Term>) -> Order {
+pub fn sign_of(terms: [Term]) -> Order {
   require terms.size <= most_terms
 
+  claim result == total(terms).top.sign()
+
   apart = spread(terms)
+  proof rational.signs(total(apart), total(terms))
   if apart.is_empty() { return 0 }
   var largest = 0
   for at in 1..apart.size {
+    invariant 0 <= largest < at
+    invariant every k in 0..at {
+      k == largest or outweighs(apart[largest].value(), apart[k].value())
+    }
+
+    prove every k in 0..at {
+      if outweighs(apart[at].value(), apart[largest].value()) {
+        outweighs(apart[at].value(), apart[k].value())
+      }
+    } by {
+      outweighs_in_turn(apart[at].value(), apart[largest].value(), apart[k].value())
+    }
+
     if apart[at].dwarfs(apart[largest]) { largest = at }
   }
 
+  proof largest_decides(apart, largest)
   apart[largest].top.sign()
 }

@@ -6,45 +6,111 @@
 // those.
 
 import ./magnitude { Order }
-import ./sums { Term, sign_of }
+import ./rational { Rational }
+import ./sums { Term, sign_of, total }
 
 // There's a bracket for each rough length of the short sums, so that one of middling length can't
 // leave a bracket that slows the shortest.
 pub type Yardstick { term: Term, brackets: Map<Int, Bracket> }
+  claim every _, bracket in @brackets { bracket.holds(@term.value()) }
 
 // Two short sums that the long term is between.
 data Bracket { low: List<Term>, high: List<Term> }
 
+spec fn Bracket.holds(self, x: Rational) -> Bool {
+  total(@low).compare(x) <= 0 and x.compare(total(@high)) <= 0
+}
+
+pub spec fn Yardstick.value(self) -> Rational { @term.value() }
+
 // Multiplying out this many bits is about as quick as trying a bracket.
 pub const short_bits = 1024
 
-pub fn Yardstick.new(take term: Term) -> Yardstick { Yardstick { term, brackets: Map() } }
+pub fn Yardstick.new(take term: Term) -> Yardstick {
+  claim result.value() == (old term).value()
+
+  Yardstick { term, brackets: Map() }
+}
 
 // The sign of the sum of its own term and these.
-pub fn Yardstick.sign_with(edit self, take others: List<Term>) -> Order {
+pub fn Yardstick.sign_with(edit self, others: [Term]) -> Order {
+  claim result == @value().plus(total(others)).top.sign() and @value() == (old self).value()
+
+  proof sums.total_of_one(@term)
+  proof sums.total_of_both([@term], others, @value())
   bits = others.sum(term => term.bits())
-  if @term.bits() <= short_bits + 4 * bits { return sign_of(others + [@term]) }
+  if @term.bits() <= short_bits + 4 * bits { return sign_of([@term] + others) }
 
   length = (bits / short_bits).bit_width()
+  proof rational.plus_zero(@value(), total([]))
+  proof rational.transitive(total([@term]), @value(), @value().plus(total([])))
   if not @brackets.has(length) { @brackets[length] = bracket_of([@term], []) }
   bracket = @brackets.get(length) else panic("it was just added")
+  prove bracket.holds(@value())
+  prove total(bracket.high).compare(@value()) >= 0 by {
+    rational.antisymmetric(total(bracket.high), @value())
+  }
+
+  proof sums.total_of_both(bracket.low, others, @value())
+  proof sums.total_of_both(bracket.high, others, @value())
   order = sign_of(bracket.low + others)
   if order == sign_of(bracket.high + others) { return order }
 
-  left_over = sums.spread(others + [@term])
+  left_over = sums.spread([@term] + others)
+  proof rational.signs(total(left_over), total([@term] + others))
+  proof rational.transitive(total(left_over), total([@term] + others), @value().plus(total(others)))
   @brackets[length] = bracket_of(left_over, others)
   sign_of(left_over)
 }
 
 // Brackets the sum of `left_over`, less that of `others`.
 fn bracket_of(left_over: [Term], others: [Term]) -> Bracket {
+  claim every x: Rational {
+    if total(left_over).compare(x.plus(total(others))) == 0 { result.holds(x) }
+  } by {
+    moved_across(x, total(others), total(left_over), total(result.low))
+    moved_across(x, total(others), total(left_over), total(result.high))
+  }
+
   var low = others.map(term => term.times(-1))
+  proof sums.total_of_negated(others, low)
   var high = copy low
-  for term in left_over {
+  for done, term in left_over {
+    invariant total(low).plus(total(others)).compare(total(left_over[..done])) <= 0
+    invariant total(high).plus(total(others)).compare(total(left_over[..done])) >= 0
+
     (below, above) = term.shortened()
+    proof {
+      prove left_over[..done + 1][..done] == left_over[..done]
+      one_more(low, below, total(others), total(left_over[..done]), term.value())
+      one_more(high, above, total(others), total(left_over[..done]), term.value())
+    }
+
     low.push(below)
     high.push(above)
   }
 
   Bracket { low, high }
+}
+
+proof fn moved_across(x: Rational, rest: Rational, sum: Rational, bound: Rational) {
+  claim if sum.compare(x.plus(rest)) == 0 { bound.compare(x) == bound.plus(rest).compare(sum) }
+
+  rational.plus_keeps_order(bound, x, rest)
+  rational.transitive(bound.plus(rest), sum, x.plus(rest))
+}
+
+proof fn one_more(terms: [Term], next: Term, rest: Rational, sum: Rational, added: Rational) {
+  claim rational.adds_up(
+    total(terms).plus(rest).compare(sum),
+    next.value().compare(added),
+    total(terms + [next]).plus(rest).compare(sum.plus(added)),
+  )
+
+  prove (terms + [next])[..terms.size] == terms
+
+  rational.associates(total(terms), next.value(), rest)
+  rational.associates(total(terms), rest, next.value())
+  rational.commutes(rest, next.value())
+  rational.sums(total(terms).plus(rest), sum, next.value(), added)
 }

@@ -1,0 +1,193 @@
+// Why terms can be added in any order, and why the largest of terms that are far apart decides.
+
+part of sums
+
+// The term's size, leaving out its power of ten.
+spec fn Term.digits(self) -> Rational { Rational { ..@value().size(), twos: 0, fives: 0 } }
+
+proof fn has_bit_length(term: Term) {
+  spec x = term.digits()
+  spec length = big.bit_size(x.top) - big.bit_size(x.bottom)
+
+  require x.top != 0
+
+  claim x.is_between(length - 1, length + 1)
+
+  magnitude.nat_width(term.top.magnitude)
+  magnitude.nat_width(term.bottom)
+  magnitude.ratio_size(x, big.bit_size(x.top), big.bit_size(x.bottom))
+}
+
+// A sixteenth of the number's size.
+spec fn share_of(x: Rational) -> Rational { x.size().shifted(-margin_bits) }
+
+spec fn outweighs(a: Rational, b: Rational) -> Bool { b.size().compare(share_of(a)) < 0 }
+
+pub spec fn are_apart(terms: [Term]) -> Bool {
+  every i in 0..terms.size {
+    terms[i].value().top != 0 and every j in 0..i { not terms[j].is_near(terms[i]) }
+  }
+}
+
+proof fn scales_decide(a: Term, a_length: Int, b: Term, b_length: Int, low: Int) {
+  spec gap = rational.decimal(1, a.tens - b.tens)
+
+  require a.value().top != 0, a.digits().is_between(a_length - 1, a_length + 1)
+  require b.digits().is_between(b_length - 1, b_length + 1)
+  require gap.versus(1, low - a_length + 1) >= 0, low > b_length + margin_bits
+
+  claim outweighs(a.value(), b.value())
+
+  x = a.digits().times(gap)
+  rational.multiply(a.digits(), 1, a_length - 1, gap, 1, low - a_length + 1)
+  rational.shift(x, 1, low, -margin_bits)
+  rational.sizes_decide(b.digits(), b_length + 1, x.shifted(-margin_bits), low - margin_bits)
+  rational.times_keeps_order(b.digits(), x.shifted(-margin_bits), rational.decimal(1, b.tens))
+}
+
+proof fn sixteen_shares(x: Rational) {
+  require x.top != 0
+
+  claim x.counts(most_terms * x.top.sign(), share_of(x))
+
+  prove big.power(2, 4) == 16
+
+  unfold x.compare(share_of(x).scaled(most_terms * x.top.sign()))
+}
+
+proof fn outweighs_in_turn(a: Rational, b: Rational, c: Rational) {
+  claim if outweighs(a, b) and outweighs(b, c) { outweighs(a, c) }
+
+  if b.top != 0 {
+    sixteen_shares(b)
+    rational.by_counts(b, most_terms * b.top.sign(), b, most_terms * b.top.sign(), share_of(b))
+    rational.by_counts(share_of(b), 1, b.size(), most_terms, share_of(b))
+  } else {
+    rational.signs(share_of(b), b.size())
+  }
+
+  rational.transitive(c.size(), share_of(b), b.size())
+  rational.transitive(c.size(), b.size(), share_of(a))
+}
+
+proof fn total_without(terms: [Term], at: Int) {
+  require 0 <= at < terms.size
+
+  claim total(terms) == total(terms.without(at)).plus(terms[at].value())
+
+  last = terms.size - 1
+  if at == last {
+    prove terms.without(at) == terms[..last]
+  } else {
+    rest = terms[..last].without(at)
+    total_without(terms[..last], at)
+    prove terms.without(at)[..last - 1] == rest
+    rational.associates(total(rest), terms[at].value(), terms[last].value())
+    rational.associates(total(rest), terms[last].value(), terms[at].value())
+    rational.commutes(terms[at].value(), terms[last].value())
+  }
+}
+
+proof fn total_is_small(terms: [Term], unit: Rational) {
+  require unit.top > 0, every each in terms { each.value().size().compare(unit) < 0 }
+
+  claim total(terms).compare(unit.scaled(terms.size)) <= 0
+  claim total(terms).compare(unit.scaled(-terms.size)) >= 0
+
+  if terms.size == 0 {
+    rational.signs(total(terms), unit.scaled(0))
+    return
+  }
+
+  last = terms.size - 1
+  (rest, x) = (total(terms[..last]), terms[last].value())
+  total_is_small(terms[..last], unit)
+  rational.signs(x, unit)
+  rational.signs(x, unit.scaled(-1))
+  rational.signs(x.size(), unit)
+  prove unit.scaled(1) == unit and unit.scaled(-1) == unit.negated()
+  rational.add_counts(rest, last, x, 1, unit)
+  rational.add_counts(rest, -last, x, -1, unit)
+}
+
+proof fn largest_decides(terms: [Term], largest: Int) {
+  require 0 <= largest < terms.size <= most_terms, terms[largest].value().top != 0
+  require every k in 0..terms.size {
+    k == largest or outweighs(terms[largest].value(), terms[k].value())
+  }
+
+  claim total(terms).top.sign() == terms[largest].value().top.sign()
+
+  (x, rest) = (terms[largest].value(), terms.without(largest))
+  (unit, n) = (share_of(x), most_terms * x.top.sign())
+  total_without(terms, largest)
+  total_is_small(rest, unit)
+  sixteen_shares(x)
+  rational.add_counts(total(rest), rest.size, x, n, unit)
+  rational.add_counts(total(rest), -rest.size, x, n, unit)
+  rational.signs(total(terms), unit.scaled(n + rest.size))
+  rational.signs(total(terms), unit.scaled(n - rest.size))
+}
+
+pub proof fn total_of_one(only: Term) {
+  claim total([only]).compare(only.value()) == 0
+
+  prove [only][..0].size == 0
+
+  rational.plus_zero(only.value(), total([]))
+}
+
+pub proof fn total_of_two(a: Term, b: Term) {
+  claim total([a, b]).compare(a.value().plus(b.value())) == 0
+
+  prove [a, b][..1] == [a]
+
+  total_of_one(a)
+  rational.plus_keeps_order(total([a]), a.value(), b.value())
+}
+
+// Putting x in place of the first terms moves the total as it moves them.
+pub proof fn total_of_both(first: [Term], rest: [Term], x: Rational) {
+  spec order = total(first + rest).compare(x.plus(total(rest)))
+
+  claim order == total(first).compare(x)
+  claim if order <= 0 {
+    total(first + rest).top.sign() <= x.plus(total(rest)).top.sign()
+  }
+
+  claim if order >= 0 {
+    total(first + rest).top.sign() >= x.plus(total(rest)).top.sign()
+  }
+
+  rational.signs(total(first + rest), x.plus(total(rest)))
+  if rest.size == 0 {
+    prove first + rest == first
+    rational.plus_zero(x, total(rest))
+    rational.substitute(x.plus(total(rest)), x, total(first))
+    return
+  }
+
+  (fewer, last) = (rest[..rest.size - 1], rest[rest.size - 1].value())
+  total_of_both(first, fewer, x)
+  prove (first + rest)[..first.size + fewer.size] == first + fewer
+  rational.associates(x, total(fewer), last)
+  rational.plus_keeps_order(total(first + fewer), x.plus(total(fewer)), last)
+}
+
+pub proof fn total_of_negated(terms: [Term], negated: [Term]) {
+  require negated.size == terms.size
+  require every k in 0..terms.size { negated[k].value() == terms[k].value().negated() }
+
+  claim total(negated) == total(terms).negated()
+  claim total(negated).plus(total(terms)).compare(total([])) == 0
+
+  if terms.size > 0 {
+    last = terms.size - 1
+    total_of_negated(terms[..last], negated[..last])
+    rational.commutes(total(terms[..last]), terms[last].value())
+  }
+
+  rational.commutes(total(negated), total(terms))
+  rational.sign_of_difference(total(terms), total(terms))
+  rational.signs(total(negated).plus(total(terms)), total([]))
+}
