@@ -40,7 +40,6 @@ fn pairing_of(partners: [Size?], left_size: Size, right_size: Size) -> Pairing {
 
   var pairs = List<Pair>(), unpaired_left = List<Size>(), is_free = List.filled(right_size, true)
   for i in 0..left_size {
-    invariant is_free.size == right_size
     invariant every k: Int {
       pairs.count(pair => pair.0 == k) + unpaired_left.count(each => each == k) == Int(0 <= k < i)
     }

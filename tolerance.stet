@@ -54,10 +54,7 @@ pub fn Tolerance.new(
       and result.relative.value() == (old relative).value()
   }
 
-  proof is_exact_value(absolute)
-  proof is_exact_value(relative)
   one = Number.integer(1)
-  proof is_exact_value(one)
   proof rational.transitive(relative.exact(), one.exact(), rational.binary(1, 0))
   if absolute.is_negative() or not absolute.is_finite() { fail ToleranceError.absolute }
   if relative.is_negative() or relative.compare(one) >= 0 { fail ToleranceError.relative }
@@ -74,7 +71,6 @@ pub fn Tolerance.matches(self, a: Number, b: Number) -> Bool {
   claim result == @allows(a, b)
 
   proof matching_is_symmetric(self, a, b)
-  proof rational.order_is_transitive(a.value(), b.value(), b.value())
   order = a.compare(b)
   if order == 0 { return true }
   var matcher = Matcher { tolerance: self }
@@ -128,7 +124,6 @@ fn Matcher.within_absolute(edit self, low: Number, high: Number) -> Bool {
   if absolute_by_keys(part, low, high) is some(order) { return order >= 0 }
   terms = [low.term(), high.term().times(-1)]
   proof within.absolute_sum(part.exact(), low.exact(), high.exact(), terms[0], terms[1])
-  prove terms[..] == [terms[0], terms[1]]
   sign_with(edit @absolute, part, terms) >= 0
 }
 
@@ -146,7 +141,6 @@ fn Matcher.within_relative(edit self, near: Number, far: Number) -> Bool {
   part = @tolerance.relative
   proof is_exact_value(part)
   proof is_exact_value(near)
-  proof is_exact_value(far)
   proof within.no_share(part.exact(), near.size(), far.size())
   if part.key() == key.zero { return false }
   if relative_by_keys(part, near, far) is some(order) { return order >= 0 }
@@ -163,7 +157,6 @@ fn Matcher.within_relative(edit self, near: Number, far: Number) -> Bool {
     terms[0],
     terms[1],
   )
-  prove terms[..] == [terms[0], terms[1]]
   sign_with(edit @relative, part, terms) >= 0
 }
 
@@ -212,7 +205,6 @@ inline fn Number.rough_size(self) -> Rough? {
   claim if result is some(bounds) { bounds.holds(@size()) }
 
   found = try @rough()
-  prove @exact().negated() == @size() or not @is_negative()
   if @is_negative() { found.negated() } else { found }
 }
 
@@ -226,7 +218,6 @@ fn Number.boxed_bits(self) -> Int {
 // The number has to be finite.
 fn Number.term(self) -> Term {
   claim if @is_finite() { result.value().compare(@exact()) == 0 } by {
-    rational.signs(result.value(), @exact())
     if @magnitude() is some(size) {
       rational.signs(size.value(), @size())
       rational.transitive(result.value(), size.value().with_sign(@is_negative()), @exact())

@@ -9,7 +9,6 @@ pub proof fn matching_is_symmetric(tolerance: Tolerance, a: Number, b: Number) {
 
   is_exact_value(a)
   is_exact_value(b)
-  is_exact_value(tolerance.absolute)
   within.is_symmetric(a.exact(), b.exact(), tolerance.absolute.exact(), tolerance.relative.exact())
 }
 
@@ -40,7 +39,6 @@ pub proof fn matches_between(tolerance: Tolerance, a: Number, b: Number, c: Numb
   is_exact_value(a)
   is_exact_value(b)
   is_exact_value(c)
-  is_exact_value(tolerance.relative)
   if a.is_finite() and b.is_finite() and c.is_finite() {
     within.is_kept_between(
       a.exact(),
@@ -62,8 +60,6 @@ proof fn is_exact_value(n: Number) {
   }
 
   claim if not n.is_finite() { (n.value() is :minus_infinity) == n.is_negative() }
-
-  has_its_key(n)
 }
 
 // What it takes for two different numbers to match, by which sides of zero they're on.
@@ -89,8 +85,6 @@ proof fn by_sides(tolerance: Tolerance, low: Number, high: Number) {
   }
 
   is_exact_value(low)
-  is_exact_value(high)
-  is_exact_value(tolerance.relative)
   if low.is_finite() and high.is_finite() and x.compare(y) < 0 {
     within.by_sides(x, y, tolerance.absolute.exact(), tolerance.relative.exact())
   }

@@ -20,11 +20,7 @@ pub inline fn of_key(found: Key) -> Rough? {
       }
     }
   } by {
-    if found.holds(x) {
-      key.within_one(found, x)
-    } else {
-      rational.signs(x, binary(0, found.last_bit()))
-    }
+    if found.holds(x) { key.within_one(found, x) }
   }
 
   claim if result is some(bounds) {
@@ -111,9 +107,6 @@ pub inline fn Rough.sign(self) -> Order? {
     every x: Rational {
       if @holds(x) { order == x.top.sign() }
     }
-  } by {
-    rational.signs(x, binary(@low, @twos))
-    rational.signs(x, binary(@high, @twos))
   }
 
   if @low > 0 { 1 } else if @high < 0 { -1 } else if @low == @high { 0 } else { none }
@@ -131,8 +124,6 @@ proof fn sum_holds(a: Rough, x: Rational, b: Rough, y: Rational) {
 proof fn for_bound(x: Rational, m: Int, y: Rational, n: Int, twos: Int) {
   claim rational.adds_up(x.versus(m, twos), y.versus(n, twos), x.plus(y).versus(m + n, twos))
 
-  prove binary(m, twos).plus(binary(n, twos)) == binary(m + n, twos)
-
   rational.sums(x, binary(m, twos), y, binary(n, twos))
 }
 
@@ -148,7 +139,6 @@ proof fn product_holds(a: Rough, x: Rational, b: Rough, y: Rational) {
   rational.signs(y, binary(b.low, b.twos))
   rational.signs(y, binary(b.high, b.twos))
   rational.signs(x.times(y), binary(a.low * b.low, twos))
-  rational.signs(x.times(y), binary(a.high * b.high, twos))
   if a.low > 0 and y.top > 0 { rational.multiply(x, a.low, a.twos, y, b.low, b.twos) }
   if a.high > 0 and y.top > 0 { rational.multiply(x, a.high, a.twos, y, b.high, b.twos) }
 }

@@ -100,7 +100,7 @@ fn Term.is_near(self, other: Term) -> Bool { not @dwarfs(other) and not other.dw
 pub fn Term.plus(self, other: Term) -> Term {
   require @is_near(other)
 
-  claim result.value() == @value().plus(other.value()) by { unfold @value().plus(other.value()) }
+  claim result.value() == @value().plus(other.value())
   claim before scaled_up(_, twos, fives) {
     is_modest(twos, @bits() + other.bits()) and is_modest(fives, @bits() + other.bits())
   }
@@ -122,11 +122,7 @@ const kept_digits = 40
 // The decimals of about `kept_digits` digits that are next to the term, below it and above. Both
 // are the term itself if that's one of them.
 pub fn Term.shortened(self) -> (Term, Term) {
-  claim result.0.value().compare(@value()) <= 0 and @value().compare(result.1.value()) <= 0 by {
-    unfold result.0.value().compare(@value())
-    unfold @value().compare(result.1.value())
-  }
-
+  claim result.0.value().compare(@value()) <= 0 and @value().compare(result.1.value()) <= 0
   claim before scaled_up(_, twos, fives) { is_modest(twos, @bits()) and is_modest(fives, @bits()) }
 
   // A bit is about 0.30103 of a digit.
@@ -146,12 +142,10 @@ pub fn spread(terms: [Term]) -> List<Term> {
   var apart = List<Term>()
   for done, next in terms {
     invariant total(apart).compare(total(terms[..done])) == 0 and apart.size <= done
-    invariant are_apart(apart)
 
     var sum = copy next
     spec goal = total(terms[..done + 1])
     proof rational.plus_keeps_order(total(apart), total(terms[..done]), next.value())
-    prove terms[..done + 1][..done] == terms[..done]
     while not sum.top.is_zero() and apart.find_where(other => other.is_near(sum)) is some(at) {
       decreases apart.size
       invariant total(apart).plus(sum.value()).compare(goal) == 0 and apart.size <= done
@@ -167,7 +161,6 @@ pub fn spread(terms: [Term]) -> List<Term> {
       rational.substitute(total(apart).plus(sum.value()), total(apart), goal)
     }
 
-    prove (apart + [sum])[..apart.size] == apart
     if not sum.top.is_zero() { apart.push(sum) }
   }
 

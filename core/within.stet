@@ -32,13 +32,9 @@ proof fn share_of_count(
   claim d.compare(share.times(larger))
     == rational.order_of(m * below_line(share), above_line(share) * n)
 
-  rational.antisymmetric(share, share)
   rational.equal_products(share, share, larger, unit.scaled(n))
   rational.substitute_both(d, unit.scaled(m), share.times(larger), share.times(unit.scaled(n)))
-  prove rational.binary(m, 0).times(unit) == unit.scaled(m)
-  prove share.scaled(n).times(unit) == share.times(unit.scaled(n))
   rational.times_keeps_order(rational.binary(m, 0), share.scaled(n), unit)
-  unfold rational.binary(m, 0).compare(share.scaled(n))
 }
 
 proof fn in_counts(
@@ -72,24 +68,12 @@ proof fn is_under_one(share: Rational) {
   require share.top >= 0, share.versus(1, 0) < 0
 
   claim 0 <= above_line(share) < below_line(share)
-
-  unfold share.compare(rational.binary(1, 0))
 }
 
 proof fn shares_between(l: Int, m: Int, n: Int, share: Rational) {
   require l <= m <= n, 0 <= above_line(share) < below_line(share), is_share_within(l, n, share)
 
   claim is_share_within(l, m, share) and is_share_within(m, n, share)
-
-  whole_shares_between(l, m, n, above_line(share), below_line(share))
-}
-
-proof fn whole_shares_between(l: Int, m: Int, n: Int, p: Int, q: Int) {
-  require l <= m <= n, 0 <= p < q, (n - l) * q <= p * max(-l, n)
-
-  claim (m - l) * q <= p * max(-l, m) and (n - m) * q <= p * max(-m, n)
-
-  prove l >= 0 or n <= 0
 }
 
 pub proof fn is_kept_between(
@@ -110,7 +94,6 @@ pub proof fn is_kept_between(
   rational.in_shared_unit(x, y)
   rational.in_shared_unit(coarse, z)
   rational.in_finer_unit(x, x.count_beside(y), coarse, factor, unit)
-  rational.in_finer_unit(y, y.count_beside(x), coarse, factor, unit)
   rational.by_counts(x, l, y, m, unit)
   rational.by_counts(y, m, z, n, unit)
   in_counts(x, l, z, n, unit, absolute, relative)
@@ -186,7 +169,6 @@ proof fn share_by_counts(
   claim share_order(share, smaller, larger)
     == rational.order_of(above_line(share) * n, (n - m) * below_line(share))
 
-  rational.by_counts(smaller, m, larger, n, unit)
   rational.by_counts(larger, n, smaller.negated(), -m, unit)
   share_of_count(larger.minus(smaller), n - m, larger, n, unit, share)
   rational.antisymmetric(larger.minus(smaller), share.times(larger))
@@ -198,8 +180,6 @@ pub proof fn no_share(share: Rational, smaller: Rational, larger: Rational) {
   }
 
   rational.sign_of_difference(larger, smaller)
-  rational.antisymmetric(larger, smaller)
-  rational.signs(share.times(larger), larger.minus(smaller))
 }
 
 pub proof fn absolute_sum(
@@ -219,10 +199,8 @@ pub proof fn absolute_sum(
   rational.sums(first.value(), low, second.value(), high.negated())
   rational.commutes(high, low.negated())
   rational.commutes(low, high.negated())
-  prove difference.negated() == low.minus(high)
   rational.transitive(sum, first.value().plus(second.value()), difference.negated())
   rational.plus_keeps_order(sum, difference.negated(), part)
-  rational.commutes(part, sum)
   rational.commutes(part, difference.negated())
   rational.signs(part.plus(sum), part.minus(difference))
   rational.sign_of_difference(part, difference)
@@ -263,18 +241,15 @@ pub proof fn relative_sum(
 
   (smaller, larger, sum) = (near.size(), far.size(), total([first, second]))
   prove top.with_sign(bottom.top < 0) == top.size()
-  prove top.size().compare(smaller) == 0 and bottom.size().compare(larger) == 0
 
   // Multiplying by the larger size clears the fraction.
   ratio = first.value()
-  rational.antisymmetric(ratio, ratio)
   rational.equal_products(ratio, ratio, bottom.size(), larger)
   prove ratio.times(bottom.size()).compare(top.size()) == 0 by {
     unfold ratio.times(bottom.size()).compare(top.size())
   }
 
   rational.substitute_both(ratio.times(bottom.size()), ratio.times(larger), top.size(), smaller)
-  prove second.value().times(larger) == larger.negated()
   rational.antisymmetric(larger.negated(), larger.negated())
   rational.sums(ratio.times(larger), smaller, larger.negated(), larger.negated())
   rational.distributes(ratio, second.value(), larger)
@@ -294,8 +269,6 @@ pub proof fn relative_sum(
   (allowed, difference) = (part.times(larger), larger.minus(smaller))
   rational.commutes(larger, smaller.negated())
   rational.commutes(smaller, larger.negated())
-  prove difference.negated() == smaller.minus(larger)
-  rational.antisymmetric(allowed, allowed)
   rational.sums(allowed, allowed, sum.times(larger), difference.negated())
   rational.distributes(part, sum, larger)
   rational.transitive(

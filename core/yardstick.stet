@@ -107,10 +107,7 @@ proof fn one_more(terms: [Term], next: Term, rest: Rational, sum: Rational, adde
     total(terms + [next]).plus(rest).compare(sum.plus(added)),
   )
 
-  prove (terms + [next])[..terms.size] == terms
-
   rational.associates(total(terms), next.value(), rest)
   rational.associates(total(terms), rest, next.value())
-  rational.commutes(rest, next.value())
   rational.sums(total(terms).plus(rest), sum, next.value(), added)
 }

@@ -11,8 +11,6 @@ proof fn top_in_steps(x: Rational, twos: Int, fives: Int, less_twos: Int, less_f
 
   big.exponents_add(2, x.twos - twos, twos - less_twos)
   big.exponents_add(5, x.fives - fives, fives - less_fives)
-  prove power(2, x.twos - less_twos) == power(2, x.twos - twos) * power(2, twos - less_twos)
-  prove power(5, x.fives - less_fives) == power(5, x.fives - fives) * power(5, fives - less_fives)
 }
 
 proof fn plus_in_units(a: Rational, b: Rational, twos: Int, fives: Int) {
@@ -25,7 +23,6 @@ proof fn plus_in_units(a: Rational, b: Rational, twos: Int, fives: Int) {
   claim sum.top_in(twos, fives)
     == a.top_in(twos, fives) * b.bottom + b.top_in(twos, fives) * a.bottom
 
-  unfold a.plus(b)
   top_in_steps(a, sum.twos, sum.fives, twos, fives)
   top_in_steps(b, sum.twos, sum.fives, twos, fives)
 }
@@ -41,16 +38,12 @@ pub proof fn associates(a: Rational, b: Rational, c: Rational) {
   (twos, fives) = (min(a.twos, min(b.twos, c.twos)), min(a.fives, min(b.fives, c.fives)))
   plus_in_units(a, b, twos, fives)
   plus_in_units(b, c, twos, fives)
-  plus_in_units(a.plus(b), c, twos, fives)
-  plus_in_units(a, b.plus(c), twos, fives)
 }
 
 proof fn fraction_sums(a: Int, p: Int, b: Int, q: Int, c: Int, r: Int) {
   require p > 0, q > 0, r > 0
 
   claim order_of((a * r + c * p) * (q * r), (b * r + c * q) * (p * r)) == order_of(a * q, b * p)
-
-  scaling_keeps_order(a * q, b * p, r * r)
 }
 
 pub proof fn plus_keeps_order(a: Rational, b: Rational, c: Rational) {
@@ -68,10 +61,7 @@ pub proof fn plus_keeps_order(a: Rational, b: Rational, c: Rational) {
 pub proof fn sums(a: Rational, b: Rational, c: Rational, d: Rational) {
   claim adds_up(a.compare(b), c.compare(d), a.plus(c).compare(b.plus(d)))
 
-  plus_keeps_order(a, b, c)
   plus_keeps_order(c, d, b)
-  commutes(b, c)
-  commutes(b, d)
   transitive(a.plus(c), b.plus(c), b.plus(d))
 }
 
@@ -83,14 +73,12 @@ pub proof fn plus_zero(a: Rational, zero: Rational) {
   (twos, fives) = (min(a.twos, zero.twos), min(a.fives, zero.fives))
   plus_in_units(a, zero, twos, fives)
   compare_in_units(a.plus(zero), a, twos, fives)
-  commutes(a, zero)
 }
 
 pub proof fn sign_of_difference(a: Rational, b: Rational) {
   claim a.minus(b).top.sign() == a.compare(b)
 
   compare_in_units(a, b, min(a.twos, b.twos), min(a.fives, b.fives))
-  unfold a.plus(b.negated())
 }
 
 // Whether the number is n of a positive unit.
@@ -103,12 +91,6 @@ pub proof fn multiples(unit: Rational, m: Int, n: Int) {
 
   claim unit.scaled(m).compare(unit.scaled(n)) == order_of(m, n)
   claim unit.scaled(m).plus(unit.scaled(n)).counts(m + n, unit)
-
-  (a, b) = (unit.scaled(m), unit.scaled(n))
-  scaling_keeps_order(m, n, unit.top * unit.bottom)
-  unfold a.compare(b)
-  unfold a.plus(b)
-  unfold a.plus(b).compare(unit.scaled(m + n))
 }
 
 pub proof fn add_counts(x: Rational, m: Int, y: Rational, n: Int, unit: Rational) {
@@ -138,8 +120,6 @@ pub proof fn by_counts(x: Rational, m: Int, y: Rational, n: Int, unit: Rational)
   substitute_both(x, a, y, b)
   signs(x, a)
   add_counts(x, m, y, n, unit)
-  prove a.negated() == unit.scaled(-m)
-  prove a.top.sign() == m.sign()
 }
 
 // A unit that both are whole numbers of.
@@ -171,10 +151,6 @@ pub proof fn in_finer_unit(x: Rational, n: Int, coarse: Rational, factor: Int, f
 
   claim x.counts(n * factor, fine)
 
-  antisymmetric(binary(n, 0), binary(n, 0))
-  equal_products(coarse, fine.scaled(factor), binary(n, 0), binary(n, 0))
-  prove coarse.times(binary(n, 0)) == coarse.scaled(n)
-  prove fine.scaled(factor).times(binary(n, 0)) == fine.scaled(n * factor)
   transitive(x, coarse.scaled(n), fine.scaled(n * factor))
 }
 
@@ -190,21 +166,9 @@ pub proof fn distributes(a: Rational, b: Rational, factor: Rational) {
   times_in_units(b, factor, twos, fives)
   times_in_units(a.plus(b), factor, twos, fives)
   compare_in_units(a.plus(b).times(factor), x.plus(y), all_twos, all_fives)
-  fractions_distribute(
-    a.top_in(twos, fives),
-    a.bottom,
-    b.top_in(twos, fives),
-    b.bottom,
-    factor.top,
-    factor.bottom,
-  )
 }
 
 proof fn times_in_units(x: Rational, factor: Rational, twos: Int, fives: Int) {
   claim x.times(factor).top_in(twos + factor.twos, fives + factor.fives)
     == x.top_in(twos, fives) * factor.top
-}
-
-proof fn fractions_distribute(a: Int, p: Int, b: Int, q: Int, c: Int, r: Int) {
-  claim (a * q + b * p) * c * (p * r * (q * r)) == (a * c * (q * r) + b * c * (p * r)) * (p * q * r)
 }

@@ -14,7 +14,6 @@ proof fn has_bit_length(term: Term) {
   claim x.is_between(length - 1, length + 1)
 
   magnitude.nat_width(term.top.magnitude)
-  magnitude.nat_width(term.bottom)
   magnitude.ratio_size(x, big.bit_size(x.top), big.bit_size(x.bottom))
 }
 
@@ -40,9 +39,7 @@ proof fn scales_decide(a: Term, a_length: Int, b: Term, b_length: Int, low: Int)
 
   x = a.digits().times(gap)
   rational.multiply(a.digits(), 1, a_length - 1, gap, 1, low - a_length + 1)
-  rational.shift(x, 1, low, -margin_bits)
   rational.sizes_decide(b.digits(), b_length + 1, x.shifted(-margin_bits), low - margin_bits)
-  rational.times_keeps_order(b.digits(), x.shifted(-margin_bits), rational.decimal(1, b.tens))
 }
 
 proof fn sixteen_shares(x: Rational) {
@@ -51,8 +48,6 @@ proof fn sixteen_shares(x: Rational) {
   claim x.counts(most_terms * x.top.sign(), share_of(x))
 
   prove big.power(2, 4) == 16
-
-  unfold x.compare(share_of(x).scaled(most_terms * x.top.sign()))
 }
 
 proof fn outweighs_in_turn(a: Rational, b: Rational, c: Rational) {
@@ -60,10 +55,7 @@ proof fn outweighs_in_turn(a: Rational, b: Rational, c: Rational) {
 
   if b.top != 0 {
     sixteen_shares(b)
-    rational.by_counts(b, most_terms * b.top.sign(), b, most_terms * b.top.sign(), share_of(b))
     rational.by_counts(share_of(b), 1, b.size(), most_terms, share_of(b))
-  } else {
-    rational.signs(share_of(b), b.size())
   }
 
   rational.transitive(c.size(), share_of(b), b.size())
@@ -76,15 +68,11 @@ proof fn total_without(terms: [Term], at: Int) {
   claim total(terms) == total(terms.without(at)).plus(terms[at].value())
 
   last = terms.size - 1
-  if at == last {
-    prove terms.without(at) == terms[..last]
-  } else {
+  if at < last {
     rest = terms[..last].without(at)
     total_without(terms[..last], at)
-    prove terms.without(at)[..last - 1] == rest
     rational.associates(total(rest), terms[at].value(), terms[last].value())
     rational.associates(total(rest), terms[last].value(), terms[at].value())
-    rational.commutes(terms[at].value(), terms[last].value())
   }
 }
 
@@ -94,18 +82,12 @@ proof fn total_is_small(terms: [Term], unit: Rational) {
   claim total(terms).compare(unit.scaled(terms.size)) <= 0
   claim total(terms).compare(unit.scaled(-terms.size)) >= 0
 
-  if terms.size == 0 {
-    rational.signs(total(terms), unit.scaled(0))
-    return
-  }
+  if terms.size == 0 { return }
 
   last = terms.size - 1
   (rest, x) = (total(terms[..last]), terms[last].value())
   total_is_small(terms[..last], unit)
-  rational.signs(x, unit)
   rational.signs(x, unit.scaled(-1))
-  rational.signs(x.size(), unit)
-  prove unit.scaled(1) == unit and unit.scaled(-1) == unit.negated()
   rational.add_counts(rest, last, x, 1, unit)
   rational.add_counts(rest, -last, x, -1, unit)
 }
@@ -132,15 +114,11 @@ proof fn largest_decides(terms: [Term], largest: Int) {
 pub proof fn total_of_one(only: Term) {
   claim total([only]).compare(only.value()) == 0
 
-  prove [only][..0].size == 0
-
   rational.plus_zero(only.value(), total([]))
 }
 
 pub proof fn total_of_two(a: Term, b: Term) {
   claim total([a, b]).compare(a.value().plus(b.value())) == 0
-
-  prove [a, b][..1] == [a]
 
   total_of_one(a)
   rational.plus_keeps_order(total([a]), a.value(), b.value())
@@ -161,7 +139,6 @@ pub proof fn total_of_both(first: [Term], rest: [Term], x: Rational) {
 
   rational.signs(total(first + rest), x.plus(total(rest)))
   if rest.size == 0 {
-    prove first + rest == first
     rational.plus_zero(x, total(rest))
     rational.substitute(x.plus(total(rest)), x, total(first))
     return
@@ -169,7 +146,6 @@ pub proof fn total_of_both(first: [Term], rest: [Term], x: Rational) {
 
   (fewer, last) = (rest[..rest.size - 1], rest[rest.size - 1].value())
   total_of_both(first, fewer, x)
-  prove (first + rest)[..first.size + fewer.size] == first + fewer
   rational.associates(x, total(fewer), last)
   rational.plus_keeps_order(total(first + fewer), x.plus(total(fewer)), last)
 }
@@ -186,8 +162,4 @@ pub proof fn total_of_negated(terms: [Term], negated: [Term]) {
     total_of_negated(terms[..last], negated[..last])
     rational.commutes(total(terms[..last]), terms[last].value())
   }
-
-  rational.commutes(total(negated), total(terms))
-  rational.sign_of_difference(total(terms), total(terms))
-  rational.signs(total(negated).plus(total(terms)), total([]))
 }
