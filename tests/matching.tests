@@ -1,6 +1,6 @@
 import random
 import sim
-import unlike { Number, Tolerance }
+import unlike { Number, Tolerance, ToleranceError }
 import ./plain { power, whole }
 import ./tolerances { any_number, at_the_edge, close_to, number, tolerance }
 
@@ -56,6 +56,9 @@ test "a tolerance is refused, by the name of the part that's wrong" {
   expect Tolerance(wrong, wrong) fails :absolute
   expect Tolerance(relative: number(each("1", "3/2", "7/7", "1e400"))) fails :relative
 }
+
+expect "{ToleranceError.absolute}".contains("absolute")
+  and "{ToleranceError.relative}".contains("relative")
 
 test "a part may be a negative zero, or left out, and the relative one may be just under 1" {
   (one, two) = (Number.integer(1), Number.integer(2))

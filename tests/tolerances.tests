@@ -1,5 +1,6 @@
 // Draws tolerances that two numbers are right at the edge of, along with their true values.
 
+import big { Integer }
 import random { Rng }
 import unlike { Number, Tolerance }
 import ./everyday { any_everyday, everyday_crowd, everyday_near }
@@ -43,11 +44,23 @@ pub fn any_number(edit rng: Rng) -> Sample {
   }
 }
 
+// Now and then gives the same number in thousands of bits, or one that's a hair further from zero.
+fn sometimes_long(edit rng: Rng, take sample: Sample) -> Sample {
+  if rng.below(8) != 0 { return sample }
+  factor = Integer.from_int(7).pow(1500)
+  value = plain.ratio(
+    sample.value.numerator.mul(factor.add_int(rng.below(2))),
+    sample.value.denominator.mul(factor),
+  )
+
+  Sample { number: Number.big_fraction(value.numerator, value.denominator), value }
+}
+
 // Each part is zero, or about as large as it takes for the two to match.
 pub fn at_the_edge(edit rng: Rng, a: Ratio, b: Ratio) -> Drawn {
   distance = a.distance_to(b)
   larger = if a.size().compare(b.size()) > 0 { a.size() } else { b.size() }
-  absolute = if rng.below(2) == 0 { close_to(edit rng, distance) } else { zero() }
+  var absolute = if rng.below(2) == 0 { close_to(edit rng, distance) } else { zero() }
   var relative = zero()
   if rng.below(2) == 0 and not distance.numerator.is_zero() {
     relative = close_to(edit rng, distance.over(larger))
@@ -56,6 +69,7 @@ pub fn at_the_edge(edit rng: Rng, a: Ratio, b: Ratio) -> Drawn {
     }
   }
 
+  (absolute, relative) = (sometimes_long(edit rng, absolute), sometimes_long(edit rng, relative))
   Drawn {
     tolerance: Tolerance(absolute.number, relative.number),
     allowance: Allowance { absolute: absolute.value, relative: relative.value },
@@ -89,6 +103,7 @@ pub fn any_columns(edit rng: Rng) -> Columns {
 
   (a, b) = (rng.choice(left) else zero(), rng.choice(left) else zero())
   drawn = at_the_edge(edit rng, a.value, b.value)
+  if rng.below(3) == 0 { left = left.map(sample => sometimes_long(edit rng, sample)) }
   right = left.split_off(rng.below(left.size + 1))
   Columns { left, right, drawn }
 }
