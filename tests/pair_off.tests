@@ -1,3 +1,4 @@
+import big { Integer }
 import random
 import unlike { Number, Pairing, Tolerance, join_within, pair_off }
 import ./tolerances { Columns, any_columns, column, numbers_of, tolerance }
@@ -96,6 +97,22 @@ test "enormous exponents are joined and paired as modest ones are" (seed: Int) {
     }
 
     (join_within(left, right, within), pair_off(left, right, within))
+  })
+
+  expect answers[0] == answers[1]
+}
+
+test "thirds that are written with many digits are paired as short ones are" (seed: Int) {
+  answers = [0, 1500].map(length => {
+    var rng = random.new(seed)
+    factor = Integer.from_int(7).pow(length)
+    var left = List.filled_by(20, _ => {
+      padding = if rng.below(2) == 0 { factor } else { Integer.from_int(1) }
+      Number.big_fraction(padding.mul_int(rng.below(30)), padding.mul_int(3))
+    })
+
+    right = left.split_off(rng.below(left.size + 1))
+    pair_off(left, right, tolerance("2", "0"))
   })
 
   expect answers[0] == answers[1]
