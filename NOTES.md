@@ -28,9 +28,5 @@ None.
 - Parsing "0.1" gives exactly a tenth, and a float is printed with all of its digits, so text never changes a value.
 - Parsing allows no spaces or digit separators, and no sign on a denominator.
 - It's the exponent of a decimal's last digit that has to fit in 64 bits, so "1.0e-9223372036854775808" is refused.
-- A tolerance has an absolute and a relative part, each zero if it's left out. Making one fails, and says which part is wrong, if a part is negative, infinite or NaN, or the relative part is 1 or more.
 - If both parts of a tolerance are wrong, the error names the absolute one.
-- Two finite numbers match when their difference is at most the absolute part, or at most the relative part times the larger of their sizes. An infinity matches only itself, and NaN only NaN.
-- A join within a tolerance lists every matching pair, by left position and then right.
-- Pairing off takes the free matching pair with the smallest true difference, until none is left. A tie goes to the smaller left number, then the smaller right number, then the earlier left position, then the earlier right.
 - Two columns of a million everyday numbers are joined or paired off in seconds at most. Only the join's time and memory may grow with the number of matching pairs.
