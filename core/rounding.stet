@@ -31,6 +31,18 @@ pub inline fn Split.rounded(self, mode: Round, is_negative: Bool) -> i128 {
   i128(@whole) + Int(@rest > most_dropped)
 }
 
+// The split as one signed count. An even one is the number of quarters exactly, and with an odd one
+// the number is strictly between the counts on either side.
+pub inline fn Split.quarters(self, is_negative: Bool) -> i128 {
+  count = 4 * i128(@whole) + @rest
+  if is_negative { -count } else { count }
+}
+
+// Returns none if the count is negative, or its whole part doesn't fit in a word.
+pub inline fn of_quarters(count: i128) -> Split? {
+  Split { whole: try u64.of(count >> 2), rest: Int(count & 3) }
+}
+
 // Splits size * 10^places at its point. Returns none if the whole part doesn't fit in a word.
 pub fn split(size: Magnitude, places: Int) -> Split? {
   spec x = size.value().times_ten_to(places)

@@ -94,7 +94,7 @@ fn Term.dwarfs(self, other: Term) -> Bool {
   scale_of(@bit_length(), @tens - other.tens).low > other.bit_length() + margin_bits
 }
 
-fn Term.is_near(self, other: Term) -> Bool { not @dwarfs(other) and not other.dwarfs(self) }
+pub fn Term.is_near(self, other: Term) -> Bool { not @dwarfs(other) and not other.dwarfs(self) }
 
 // The exponents of near terms differ by no more than their digits allow.
 pub fn Term.plus(self, other: Term) -> Term {

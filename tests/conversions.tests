@@ -49,7 +49,7 @@ expect Number.decimal(1, Int.min_value()).to_float() == :rounded(0.0)
 expect Number.fraction(3, 4).to_float().if_exact() == 0.75
 expect Number.decimal(1, -1).to_float().if_exact() is none
 
-fn plain_to_int(value: Ratio, mode: Round) -> Converted<Int> {
+pub fn plain_to_int(value: Ratio, mode: Round) -> Converted<Int> {
   n = divided(value.numerator, value.denominator, mode).to_int() else return :out_of_range
   if is_multiple(value.numerator, value.denominator) { :exact(n) } else { :rounded(n) }
 }

@@ -60,7 +60,9 @@ pub fn Ratio.plus(self, other: Ratio) -> Ratio {
 
 pub fn Ratio.size(self) -> Ratio { ratio(@numerator.abs(), @denominator) }
 
-pub fn Ratio.distance_to(self, other: Ratio) -> Ratio { @plus(other.times(whole(-1))).size() }
+pub fn Ratio.minus(self, other: Ratio) -> Ratio { @plus(other.times(whole(-1))) }
+
+pub fn Ratio.distance_to(self, other: Ratio) -> Ratio { @minus(other).size() }
 
 pub data Allowance { absolute: Ratio, relative: Ratio }
 
