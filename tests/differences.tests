@@ -116,3 +116,39 @@ test "a finite number minus zero is what it converts to" (seed: Int) {
     }
   }
 }
+
+test "a tiny number still breaks a tie, and keeps a count from being exact" {
+  tiny = Number.decimal(1, Int.min_value())
+  expect number("1.5").minus(tiny, 0) == :rounded(1)
+  expect tiny.minus(number("-2.5"), 0) == :rounded(3)
+  expect number("1").minus(tiny, 0, :down) == :rounded(0)
+  expect number("1/3").minus(tiny, 0) == :rounded(0)
+  expect number("9223372036854775808").minus(tiny, 0, :floor) == :rounded(Int.max_value())
+  expect tiny.minus(number("2e-9223372036854775808"), 0, :floor) == :rounded(-1)
+}
+
+test "enormous numbers cancel, and are counted in enormous or tiny units" {
+  (least, most) = (Int.min_value(), Int.max_value())
+  expect Number.decimal(10, most - 1).minus(Number.decimal(1, most), most) == :exact(0)
+  expect Number.decimal(7, most).minus(Number.decimal(25, most - 1), -most) == :rounded(4)
+  expect Number.decimal(7, most).minus(Number.decimal(6, most), 0) == :out_of_range
+  expect Number.decimal(7, most).minus(Number.decimal(1, least), least, :up) == :rounded(1)
+  expect Number.decimal(73, least).minus(Number.decimal(13, least), most) == :exact(6)
+  expect Number.decimal(1 << 100, least).minus(Number.decimal((1 << 100) - 30, least), most)
+    == :exact(3)
+  expect Number.decimal(1, most).minus(Number.decimal(1, least), 0) == :out_of_range
+}
+
+// Small coefficients can't make up for 30 places, so wider gaps between the exponents change
+// nothing.
+test "enormous exponents are subtracted as modest ones are" (seed: Int) {
+  answers = [30, 9_000_000_000_000_000_000].map(gap => {
+    var rng = random.new(seed)
+    exponents = List.filled_by(3, _ => gap * (rng.below(3) - 1) + rng.below(3))
+    a = Number.decimal(rng.below(61) - 30, exponents[0])
+    b = Number.decimal(rng.below(61) - 30, exponents[1])
+    Round.all.map(mode => a.minus(b, -exponents[2], mode))
+  })
+
+  expect answers[0] == answers[1]
+}

@@ -70,6 +70,18 @@ test "so does matching, with such an exponent in either number or in the toleran
   }
 }
 
+test "so does subtracting, with such an exponent in either number or in the places" {
+  (first, second) = (each(enormous), each(enormous))
+  for a in spellings(first) {
+    for b in spellings(second) + [Number.float(5e-324), Number.fraction(-1, 3)] {
+      // The last one brings the first number's digits to the point.
+      for places in enormous + [0, -1 - first] {
+        expect_little_memory(() => { _ = a.minus(b, places) })
+      }
+    }
+  }
+}
+
 test "and so do joining and pairing off" {
   column = enormous.flat_map(exponent => spellings(exponent)) + [Number.integer(0)]
   others =
