@@ -11,6 +11,7 @@ must terminate
 part ascending
 part buckets
 part conversions
+part difference_laws
 part differences
 part joins
 part laws

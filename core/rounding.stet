@@ -31,15 +31,36 @@ pub inline fn Split.rounded(self, mode: Round, is_negative: Bool) -> i128 {
   i128(@whole) + Int(@rest > most_dropped)
 }
 
-// The split as one signed count. An even one is the number of quarters exactly, and with an odd one
-// the number is strictly between the counts on either side.
+// An even count is the number of quarters exactly, and with an odd one the number is strictly
+// between the counts on either side.
+pub spec fn is_quarters(count: Int, x: Rational) -> Bool {
+  x.starts_with(count >> 1, -1, count % 2 != 0)
+}
+
+// The split as one signed count, of the kind that `is_quarters` describes.
 pub inline fn Split.quarters(self, is_negative: Bool) -> i128 {
+  claim every x: Rational {
+    if @is_of(x) { is_quarters(result, x.with_sign(is_negative)) }
+  } by {
+    side_of(self, x, is_negative, result >> 1)
+    side_of(self, x, is_negative, (result >> 1) + 1)
+  }
+
   count = 4 * i128(@whole) + @rest
   if is_negative { -count } else { count }
 }
 
 // Returns none if the count is negative, or its whole part doesn't fit in a word.
 pub inline fn of_quarters(count: i128) -> Split? {
+  claim every x: Rational {
+    if x.top > 0 and is_quarters(count, x) {
+      if result is some(found) { found.is_of(x) } else { x.versus(1, 64) >= 0 }
+    }
+  } by {
+    rational.signs(x, rational.binary((count >> 1) + 1, -1))
+    rational.move(x, count >> 1, -1, 1, 64)
+  }
+
   Split { whole: try u64.of(count >> 2), rest: Int(count & 3) }
 }
 

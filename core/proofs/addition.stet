@@ -172,3 +172,21 @@ proof fn times_in_units(x: Rational, factor: Rational, twos: Int, fives: Int) {
   claim x.times(factor).top_in(twos + factor.twos, fives + factor.fives)
     == x.top_in(twos, fives) * factor.top
 }
+
+// Counting in other units changes no order, and no difference.
+pub proof fn in_places(a: Rational, b: Rational, places: Int) {
+  spec (x, y) = (a.times_ten_to(places), b.times_ten_to(places))
+
+  claim x.compare(y) == a.compare(b)
+  claim x.minus(y) == a.minus(b).times_ten_to(places)
+}
+
+// Equal values can stand in on both sides of a subtraction.
+pub proof fn equal_differences(a: Rational, b: Rational, c: Rational, d: Rational) {
+  require a.compare(b) == 0, c.compare(d) == 0
+
+  claim a.minus(c).compare(b.minus(d)) == 0
+
+  signs(c, d)
+  sums(a, b, c.negated(), d.negated())
+}

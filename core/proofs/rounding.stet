@@ -92,3 +92,71 @@ proof fn far_from(x: Rational, is_negative: Bool, halves: Int) {
 
   rational.move(x, 1, 64, unsigned, -1)
 }
+
+// Counts of quarters subtract as their numbers do, unless both are odd. Then the difference is
+// within a half of theirs, and one comparison places it.
+pub proof fn quarters_subtract(x: Rational, m: Int, y: Rational, n: Int) {
+  spec side = if m % 2 != 0 and n % 2 != 0 { x.minus(y).versus((m - n) / 2, -1) } else { 0 }
+
+  require is_quarters(m, x), is_quarters(n, y)
+
+  claim is_quarters(m - n + side, x.minus(y))
+
+  halves_subtract(x, m >> 1, y, n >> 1)
+  halves_subtract(x, (m >> 1) + 1, y, n >> 1)
+  halves_subtract(x, m >> 1, y, (n >> 1) + 1)
+}
+
+proof fn halves_subtract(x: Rational, m: Int, y: Rational, n: Int) {
+  claim rational.adds_up(x.versus(m, -1), -y.versus(n, -1), x.minus(y).versus(m - n, -1))
+
+  rational.signs(y, rational.binary(n, -1))
+  rational.add_counts(x, m, y.negated(), -n, rational.binary(1, -1))
+}
+
+// Three quarters of a word's range is well beyond an Int's.
+pub spec fn is_beyond_ints(x: Rational) -> Bool { x.versus(3, 62) >= 0 }
+
+pub proof fn beyond_ints(x: Rational, is_negative: Bool, mode: Round, n: Int) {
+  spec y = x.with_sign(is_negative)
+
+  require is_beyond_ints(x), -(1 << 63) <= n < 1 << 63
+
+  claim not y.rounds_to(n, mode) and y.versus(n, 0) != 0
+
+  halves = if is_negative { -2 * n } else { 2 * n }
+  rational.move(x, 3, 62, halves, -1)
+  rational.move(x, 3, 62, halves + 1, -1)
+  rational.move(x, 3, 62, halves + 2, -1)
+  rational.signs(x, rational.binary(halves, -1))
+  rational.signs(x, rational.binary(halves + 1, -1))
+  rational.signs(x, rational.binary(halves + 2, -1))
+  wholes_as_halves(y, n)
+}
+
+// Equal values round alike.
+pub proof fn rounds_alike(x: Rational, y: Rational, mode: Round, n: Int) {
+  require x.compare(y) == 0
+
+  claim x.rounds_to(n, mode) == y.rounds_to(n, mode) and x.versus(n, 0) == y.versus(n, 0)
+
+  rational.signs(x, y)
+  rational.substitute(x, y, rational.binary(n, 0))
+  rational.substitute(x, y, rational.binary(2 * n - 2, -1))
+  rational.substitute(x, y, rational.binary(2 * n - 1, -1))
+  rational.substitute(x, y, rational.binary(2 * n, -1))
+  rational.substitute(x, y, rational.binary(2 * n + 1, -1))
+  rational.substitute(x, y, rational.binary(2 * n + 2, -1))
+}
+
+// And they split alike.
+pub proof fn splits_alike(x: Rational, y: Rational, split: Split) {
+  require x.compare(y) == 0
+
+  claim split.is_of(x) == split.is_of(y)
+
+  halves = 2 * split.whole + split.rest / 2
+  rational.signs(x, y)
+  rational.substitute(x, y, rational.binary(halves, -1))
+  rational.substitute(x, y, rational.binary(halves + 1, -1))
+}

@@ -163,3 +163,56 @@ pub proof fn total_of_negated(terms: [Term], negated: [Term]) {
     rational.commutes(total(terms[..last]), terms[last].value())
   }
 }
+
+// The sum of terms that aren't near keeps three quarters of the size of each.
+pub proof fn far_terms_never_cancel(a: Term, b: Term) {
+  spec sum = a.value().plus(b.value())
+
+  require not a.is_near(b)
+
+  claim keeps_most_of(sum, a.value()) and keeps_most_of(sum, b.value())
+
+  little_cancels(a.value(), b.value())
+  little_cancels(b.value(), a.value())
+  rational.commutes(a.value(), b.value())
+}
+
+pub spec fn keeps_most_of(sum: Rational, x: Rational) -> Bool {
+  sum.size().compare(x.size().scaled(3).shifted(-2)) >= 0
+}
+
+proof fn little_cancels(x: Rational, y: Rational) {
+  claim if y.top == 0 or outweighs(x, y) {
+    keeps_most_of(x.plus(y), x) and keeps_most_of(x.plus(y), y)
+  }
+
+  (m, n, unit) = (x.count_beside(y), y.count_beside(x), rational.shared_unit(x, y))
+  rational.in_shared_unit(x, y)
+  rational.by_counts(x, m, y, n, unit)
+  rational.by_counts(y, n, x, m, unit)
+  rational.by_counts(x.plus(y), m + n, x, m, unit)
+  against_share(y.size(), max(n, -n), x.size(), max(m, -m), unit, 1, margin_bits)
+  against_share(x.plus(y).size(), max(m + n, -m - n), x.size(), max(m, -m), unit, 3, 2)
+  against_share(x.plus(y).size(), max(m + n, -m - n), y.size(), max(n, -n), unit, 3, 2)
+}
+
+// Compares x with parts / 2^bits of y, by their counts.
+proof fn against_share(
+  x: Rational,
+  m: Int,
+  y: Rational,
+  n: Int,
+  unit: Rational,
+  parts: Int,
+  bits: Int,
+) {
+  require x.counts(m, unit), y.counts(n, unit), parts > 0, bits >= 0
+
+  claim x.compare(y.scaled(parts).shifted(-bits)) == rational.order_of(m * (1 << bits), n * parts)
+
+  share = rational.binary(parts, -bits)
+  rational.times_keeps_order(y, unit.scaled(n), share)
+  rational.substitute_both(x, unit.scaled(m), y.times(share), unit.scaled(n).times(share))
+  rational.times_keeps_order(rational.binary(m, 0), share.scaled(n), unit)
+  rational.cross(rational.binary(m, 0), n * parts, -bits)
+}

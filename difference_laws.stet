@@ -1,0 +1,92 @@
+// The rules of subtraction that are about several calls, and the lemmas that its claims use.
+
+part of unlike
+
+// The difference is the gap with a sign, and the gap is zero just when the two are equal.
+proof fn is_signed_gap(a: Number, b: Number, places: Int) {
+  spec order = a.value().compare(b.value())
+  spec count = difference(a.value(), b.value(), places)
+
+  claim if order == 0 {
+    count is some(x) and x.top == 0
+  } else if not a.is_finite() or not b.is_finite() {
+    count is none
+  } else if order < 0 {
+    are_finite_and_rising(a, b)
+      and gap_between(a, b, places).top > 0
+      and count == gap_between(a, b, places).negated()
+  } else {
+    are_finite_and_rising(b, a) and count == gap_between(b, a, places)
+  }
+
+  is_exact_value(a)
+  is_exact_value(b)
+  rational.antisymmetric(a.exact(), b.exact())
+  rational.sign_of_difference(a.exact(), b.exact())
+  rational.commutes(b.exact(), a.exact().negated())
+  rational.commutes(b.exact().negated(), a.exact())
+}
+
+proof fn sum_compares_gap(
+  low: Number,
+  high: Number,
+  places: Int,
+  halves: Int,
+  mark: Term,
+  first: Term,
+  second: Term,
+) {
+  require mark.value() == Rational { top: halves, bottom: 2 }.times_ten_to(-places)
+  require first.value().compare(low.exact()) == 0
+  require second.value().negated().compare(high.exact()) == 0
+
+  claim total([mark, first, second]).top.sign()
+    == -gap_between(low, high, places).versus(halves, -1)
+
+  (x, half) = (high.exact().minus(low.exact()), Rational { top: halves, bottom: 2 })
+  sums.total_of_one(mark)
+  sums.total_of_both([mark], [first, second], mark.value())
+  within.absolute_sum(mark.value(), low.exact(), high.exact(), first, second)
+  rational.in_places(mark.value(), x, places)
+  rational.cross(half, halves, -1)
+  rational.substitute(half, rational.binary(halves, -1), x.times_ten_to(places))
+  rational.antisymmetric(x.times_ten_to(places), rational.binary(halves, -1))
+}
+
+proof fn terms_make_gap(low: Number, high: Number, places: Int, first: Term, second: Term) {
+  spec sum = first.value().plus(second.value())
+  spec (x, y) = (sum.times_ten_to(places), gap_between(low, high, places))
+
+  require are_finite_and_rising(low, high), first.value().compare(high.exact()) == 0
+  require second.value().negated().compare(low.exact()) == 0
+
+  claim sum.top > 0 and x.compare(y) == 0
+  claim rounding.is_beyond_ints(x) == rounding.is_beyond_ints(y)
+  claim first.value().size().compare(high.size()) == 0
+  claim second.value().size().compare(low.size()) == 0
+
+  is_exact_value(low)
+  is_exact_value(high)
+  rational.signs(first.value(), high.exact())
+  rational.signs(second.value().negated(), low.exact())
+  rational.equal_differences(first.value(), high.exact(), second.value().negated(), low.exact())
+  rational.antisymmetric(high.exact(), low.exact())
+  rational.sign_of_difference(high.exact(), low.exact())
+  rational.signs(sum, high.exact().minus(low.exact()))
+  rational.in_places(sum, high.exact().minus(low.exact()), places)
+  rational.substitute(x, y, rational.binary(3, 62))
+}
+
+proof fn stays_large(sum: Rational, term: Rational, n: Number, places: Int) {
+  require sum.top > 0, sums.keeps_most_of(sum, term), term.size().compare(n.size()) == 0
+
+  claim if is_large(n, places) { rounding.is_beyond_ints(sum.times_ten_to(places)) }
+
+  x = term.size().times_ten_to(places)
+  rational.in_places(term.size(), n.size(), places)
+  rational.substitute(x, n.size().times_ten_to(places), rational.binary(1, 64))
+  rational.scale(x, 1, 64, 3)
+  rational.shift(x.scaled(3), 3, 64, -2)
+  rational.in_places(sum, term.size().scaled(3).shifted(-2), places)
+  rational.transitive(sum.times_ten_to(places), x.scaled(3).shifted(-2), rational.binary(3, 62))
+}
