@@ -2,6 +2,79 @@
 
 part of unlike
 
+// A number minus any zero is what it converts to.
+pub proof fn minus_zero_converts(a: Number, nothing: Number, places: Int, mode: Round) {
+  require nothing.value().is_exactly(Rational { top: 0 })
+
+  claim if a.minus(nothing, places, mode) returns found {
+    if a.to_decimal(places, mode) returns expected { found == expected }
+  }
+
+  is_exact_value(a)
+  is_exact_value(nothing)
+  rational.signs(nothing.exact(), Rational { top: 0 })
+  rational.plus_zero(a.exact(), nothing.exact().negated())
+  x = a.exact().minus(nothing.exact())
+  rational.in_places(x, a.exact(), places)
+  prove every n: Int {
+    is_count(difference(a.value(), nothing.value(), places), n) == a.is_count(n, places)
+      and rounds_to(difference(a.value(), nothing.value(), places), n, mode)
+        == a.rounds_to(n, places, mode)
+  } by {
+    rounding.rounds_alike(x.times_ten_to(places), a.exact().times_ten_to(places), mode, n)
+  }
+}
+
+// It doesn't matter how either number is written.
+pub proof fn minus_goes_by_value(
+  a: Number,
+  b: Number,
+  c: Number,
+  d: Number,
+  places: Int,
+  mode: Round,
+) {
+  require a.value().compare(c.value()) == 0, b.value().compare(d.value()) == 0
+
+  claim if a.minus(b, places, mode) returns found {
+    if c.minus(d, places, mode) returns expected { found == expected }
+  }
+
+  (first, second) =
+    (difference(a.value(), b.value(), places), difference(c.value(), d.value(), places))
+  prove every n: Int {
+    is_count(first, n) == is_count(second, n)
+      and rounds_to(first, n, mode) == rounds_to(second, n, mode)
+  } by {
+    if a.value() is :finite(w)
+        and b.value() is :finite(x)
+        and c.value() is :finite(y)
+        and d.value() is :finite(z) {
+      rational.equal_differences(w, y, x, z)
+      rational.in_places(w.minus(x), y.minus(z), places)
+      rounding.rounds_alike(
+        w.minus(x).times_ten_to(places),
+        y.minus(z).times_ten_to(places),
+        mode,
+        n,
+      )
+    }
+  }
+}
+
+// No discrepancy is passed off as an exact zero, however small it is, and none is made up.
+pub proof fn only_equals_differ_by_zero(a: Number, b: Number, places: Int, mode: Round) {
+  claim if a.minus(b, places, mode) returns found {
+    (found == :exact(0)) == (a.value().compare(b.value()) == 0)
+  }
+
+  is_signed_gap(a, b, places)
+  rational.sign_of_difference(a.exact(), b.exact())
+  if difference(a.value(), b.value(), places) is some(x) {
+    rational.signs(x, rational.binary(0, 0))
+  }
+}
+
 // The difference is the gap with a sign, and the gap is zero just when the two are equal.
 proof fn is_signed_gap(a: Number, b: Number, places: Int) {
   spec order = a.value().compare(b.value())
