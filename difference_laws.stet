@@ -10,9 +10,6 @@ pub proof fn minus_zero_converts(a: Number, nothing: Number, places: Int, mode: 
     if a.to_decimal(places, mode) returns expected { found == expected }
   }
 
-  is_exact_value(a)
-  is_exact_value(nothing)
-  rational.signs(nothing.exact(), Rational { top: 0 })
   rational.plus_zero(a.exact(), nothing.exact().negated())
   x = a.exact().minus(nothing.exact())
   rational.in_places(x, a.exact(), places)
@@ -51,7 +48,6 @@ pub proof fn minus_goes_by_value(
         and c.value() is :finite(y)
         and d.value() is :finite(z) {
       rational.equal_differences(w, y, x, z)
-      rational.in_places(w.minus(x), y.minus(z), places)
       rounding.rounds_alike(
         w.minus(x).times_ten_to(places),
         y.minus(z).times_ten_to(places),
@@ -68,7 +64,6 @@ pub proof fn only_equals_differ_by_zero(a: Number, b: Number, places: Int, mode:
     (found == :exact(0)) == (a.value().compare(b.value()) == 0)
   }
 
-  is_signed_gap(a, b, places)
   rational.sign_of_difference(a.exact(), b.exact())
   if difference(a.value(), b.value(), places) is some(x) {
     rational.signs(x, rational.binary(0, 0))
@@ -93,7 +88,6 @@ proof fn is_signed_gap(a: Number, b: Number, places: Int) {
   }
 
   is_exact_value(a)
-  is_exact_value(b)
   rational.antisymmetric(a.exact(), b.exact())
   rational.sign_of_difference(a.exact(), b.exact())
   rational.commutes(b.exact(), a.exact().negated())
@@ -138,8 +132,6 @@ proof fn terms_make_gap(low: Number, high: Number, places: Int, first: Term, sec
   claim first.value().size().compare(high.size()) == 0
   claim second.value().size().compare(low.size()) == 0
 
-  is_exact_value(low)
-  is_exact_value(high)
   rational.signs(first.value(), high.exact())
   rational.signs(second.value().negated(), low.exact())
   rational.equal_differences(first.value(), high.exact(), second.value().negated(), low.exact())
@@ -156,8 +148,9 @@ proof fn stays_large(sum: Rational, term: Rational, n: Number, places: Int) {
   claim if is_large(n, places) { rounding.is_beyond_ints(sum.times_ten_to(places)) }
 
   x = term.size().times_ten_to(places)
-  rational.in_places(term.size(), n.size(), places)
   rational.substitute(x, n.size().times_ten_to(places), rational.binary(1, 64))
+
+  // Three quarters of 2^64 is 3 * 2^62.
   rational.scale(x, 1, 64, 3)
   rational.shift(x.scaled(3), 3, 64, -2)
   rational.in_places(sum, term.size().scaled(3).shifted(-2), places)

@@ -42,6 +42,7 @@ pub inline fn Split.quarters(self, is_negative: Bool) -> i128 {
   claim every x: Rational {
     if @is_of(x) { is_quarters(result, x.with_sign(is_negative)) }
   } by {
+    // The split places the number against the half below it, and the one above.
     side_of(self, x, is_negative, result >> 1)
     side_of(self, x, is_negative, (result >> 1) + 1)
   }
@@ -57,7 +58,6 @@ pub inline fn of_quarters(count: i128) -> Split? {
       if result is some(found) { found.is_of(x) } else { x.versus(1, 64) >= 0 }
     }
   } by {
-    rational.signs(x, rational.binary((count >> 1) + 1, -1))
     rational.move(x, count >> 1, -1, 1, 64)
   }
 

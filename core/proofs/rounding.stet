@@ -110,7 +110,6 @@ pub proof fn quarters_subtract(x: Rational, m: Int, y: Rational, n: Int) {
 proof fn halves_subtract(x: Rational, m: Int, y: Rational, n: Int) {
   claim rational.adds_up(x.versus(m, -1), -y.versus(n, -1), x.minus(y).versus(m - n, -1))
 
-  rational.signs(y, rational.binary(n, -1))
   rational.add_counts(x, m, y.negated(), -n, rational.binary(1, -1))
 }
 
@@ -126,7 +125,6 @@ pub proof fn beyond_ints(x: Rational, is_negative: Bool, mode: Round, n: Int) {
 
   halves = if is_negative { -2 * n } else { 2 * n }
   rational.move(x, 3, 62, halves, -1)
-  rational.move(x, 3, 62, halves + 1, -1)
   rational.move(x, 3, 62, halves + 2, -1)
   rational.signs(x, rational.binary(halves, -1))
   rational.signs(x, rational.binary(halves + 1, -1))

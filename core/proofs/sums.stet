@@ -172,9 +172,9 @@ pub proof fn far_terms_never_cancel(a: Term, b: Term) {
 
   claim keeps_most_of(sum, a.value()) and keeps_most_of(sum, b.value())
 
+  // Either may be the larger.
   little_cancels(a.value(), b.value())
   little_cancels(b.value(), a.value())
-  rational.commutes(a.value(), b.value())
 }
 
 pub spec fn keeps_most_of(sum: Rational, x: Rational) -> Bool {
@@ -190,7 +190,6 @@ proof fn little_cancels(x: Rational, y: Rational) {
   rational.in_shared_unit(x, y)
   rational.by_counts(x, m, y, n, unit)
   rational.by_counts(y, n, x, m, unit)
-  rational.by_counts(x.plus(y), m + n, x, m, unit)
   against_share(y.size(), max(n, -n), x.size(), max(m, -m), unit, 1, margin_bits)
   against_share(x.plus(y).size(), max(m + n, -m - n), x.size(), max(m, -m), unit, 3, 2)
   against_share(x.plus(y).size(), max(m + n, -m - n), y.size(), max(n, -n), unit, 3, 2)
@@ -211,7 +210,6 @@ proof fn against_share(
   claim x.compare(y.scaled(parts).shifted(-bits)) == rational.order_of(m * (1 << bits), n * parts)
 
   share = rational.binary(parts, -bits)
-  rational.times_keeps_order(y, unit.scaled(n), share)
   rational.substitute_both(x, unit.scaled(m), y.times(share), unit.scaled(n).times(share))
   rational.times_keeps_order(rational.binary(m, 0), share.scaled(n), unit)
   rational.cross(rational.binary(m, 0), n * parts, -bits)
