@@ -31,6 +31,7 @@ demo/main.stet joins, deduplicates and sorts two columns. Build it with `stet bu
 | `a.compare(b)`, `a == b` | Compares values. `compare` gives -1, 0 or 1. |
 | `n.hash()` | Gives the value's remainder modulo the prime 2^61 - 1, or the prime itself if there's none. |
 | `n.to_float()`, `to_int(mode)`, `to_u64(mode)`, `to_decimal(places, mode)`, `to_fraction(max_denominator)` | Gives `:exact(value)`, `:rounded(value)` or `:out_of_range`. Each rounds to the nearest by default. `.if_exact()` keeps only an exact one. |
+| `a.minus(b, places, mode)` | Counts a - b in units of 10^-places, and answers as `to_decimal` does. The true difference is rounded once at most, and only the count has to fit in an Int. |
 | `unlike.sort(edit numbers)`, `sorted_positions(numbers)` | Sorts, and keeps equal numbers in their order. |
 | `unlike.without_duplicates(numbers)`, `first_equals(numbers)` | Keeps the first of each value, or says where it is. |
 | `unlike.join(left, right)` | Lists the pairs of positions that hold equal values. |
@@ -65,12 +66,24 @@ fn main() {
   Console.print("{settled.pairs}")  // [(0, 1), (1, 3), (2, 0)]
   Console.print("unpaid: {settled.unpaired_left}")  // unpaid: [3]
   Console.print("unexplained: {settled.unpaired_right}")  // unexplained: [2, 4]
+
+  for (i, j) in settled.pairs {
+    cents = match invoices[i].minus(payments[j], 2) {
+      :exact(n) => "exactly {n}"
+      :rounded(n) => "about {n}"
+      :out_of_range => "too many"
+    }
+
+    Console.print("cents owed on invoice {i}: {cents}")  // about 0, exactly 1, and about 1
+  }
 }
 ```
 
 `pair_off` takes the free matching pair with the smallest difference, until none is left, even where another choice would make more pairs. A tie goes to the smaller left number, then the smaller right number, then the earlier left position, and then the earlier right.
 
 Matching isn't equality, and isn't transitive: within 1, both 4 and 6 match 5. It goes by a double's true value too, so the double 19.99, which is a little low, isn't within a cent of 20.00.
+
+Report a discrepancy with `minus`, since converting each number to cents first rounds twice: 0.014 and 0.006 both round to 1 cent, but differ by about 1. The two numbers needn't match. Equal numbers differ by exactly zero, even two NaNs or two infinities of one sign, and any other difference with an infinity or NaN is out of range.
 
 ## How it works
 A Number is 16 bytes: a *key*, which has its sign, its bit length and its first 85 bits, and a *form*, which says how it was written. That's enough to get an everyday number back exactly. Only a longer one allocates.
@@ -84,6 +97,8 @@ Each step of a comparison runs only if those before it can't tell.
 To sort, group or join a long column, it's dealt into buckets by value, and each bucket is sorted in one core's cache. Columns that are already sorted are grouped and joined by merging. Among close calls, the sort and the merge both skip ahead in doubling steps, so that a long number isn't compared with every neighbor.
 
 A match is tried on the keys first. A close call is settled by an exact sum, in which only terms of much the same size are added, so an enormous exponent is never multiplied out. To join or pair off, both columns are sorted together, and each value then matches one run of its neighbors. Pairing off follows each number to its nearest match until two are each other's nearest, and never lists the matching pairs. A long number or tolerance is stood in for by short bounds, which are narrowed after each call that they can't settle.
+
+To subtract, each number is placed at or between two multiples of half a unit. If either is right at one, that places the difference too, and otherwise one exact sum does. If a number is 2^64 units or more, the two are subtracted in full when they're of much the same size, and otherwise the difference is out of range.
 
 ## Speed
 bench/reconcile.stet reconciles two mixed columns of 3 million numbers in about a second and 200 MB, on four cores of a Xeon. Nearly all of that memory is the columns and the answers. bench/main.stet times single calls and tiny lists.
@@ -103,8 +118,10 @@ Numbers that have the same key are far slower, as each comparison is a close cal
 
 bench/matching.stet joins and pairs off two shuffled columns of a million. Prices as doubles and as decimals take about half a second, even if every number matches every other. If every difference ties with the tolerance and with its neighbors, the join takes 2 s and pairing off 3 s. Pairing off needs about 100 bytes a number.
 
+bench/differences.stet subtracts a million everyday pairs in about half a second, or in 40 ms if one of each pair is a whole number of units.
+
 ## What's proved
-The claims are about a number's *true value*, an exact fraction that core/rational.stet defines. The longer arguments are in core/proofs/, core/within.stet, laws.stet and tolerance_laws.stet. Each proof covers every call that returns, and takes the claims of Stet's own libraries as given.
+The claims are about a number's *true value*, an exact fraction that core/rational.stet defines. The longer arguments are in core/proofs/, core/within.stet, laws.stet, tolerance_laws.stet and difference_laws.stet. Each proof covers every call that returns, and takes the claims of Stet's own libraries as given.
 
 | Rule in NOTES.md | Proved | Only tested |
 |-|-|-|
@@ -112,15 +129,16 @@ The claims are about a number's *true value*, an exact fraction that core/ration
 | 1. Order | `compare` and `==` give the true order of any two numbers, and that order is transitive. | |
 | 2. Hashes | `hash` is the value's remainder, or the prime if it has none, so equal numbers hash alike. | |
 | 3. Shortcuts | Whenever keys, forms, bit lengths, single words or leading words decide, they're right. Every number gets its true key, and every estimate is within its error. The last three shortcuts never allocate. | That they decide as often as they should, which only affects speed. |
-| 4. Exponents | Powers are multiplied out by one function. Whatever the exponent of a number or a tolerance is, the exponents that reach it are at most 3,000 plus a third of the bits in the digits at hand. | The bytes that a call really allocates, and that no other code multiplies out a power. |
+| 4. Exponents | Powers are multiplied out by one function. Whatever the exponent of a number or a tolerance is, and however many places are asked for, the exponents that reach it are at most 3,000 plus a third of the bits in the digits at hand. | The bytes that a call really allocates, and that no other code multiplies out a power. |
 | 5. Conversions | Each is called exact just when the value fits with nothing lost, and then gives that value. `to_int`, `to_u64` and `to_decimal` otherwise give the right rounding in each mode, or are out of range just when that doesn't fit. | What `to_float` and `to_fraction` give when something is lost, that a fraction is in lowest terms and within its limit, even if it's called exact, and `if_exact`. |
 | 6. Lists | Two inner steps. The search for a bucket gives equal numbers the same one, and never gives a greater number an earlier one. Sorting one bucket lists each of its numbers once, in true order, and marks just where the value changes. | The answers of `sort`, `join` and the other calls on lists, including that equal numbers keep their order. |
 | 7. Long numbers in a column | | That a call on n numbers multiplies a long one out no more than about log(n)^2 times, and that a long tolerance is seldom multiplied out. |
 | 8. Matching | Making a tolerance fails just when a part is out of range, and names that part. `matches` is true just when the true difference is within the tolerance, whichever number comes first. With both parts zero, that's equality. A number that's between two that match matches both. | The answers of `join_within`, and that it and `pair_off` agree with `matches`. They call the same proved test, but finding which numbers to try is only tested. |
 | 9. Pairing off | Each position of either column is listed just once, in a pair or as unpaired. That a right position isn't used twice is checked on every call. | That the pairs match, that no two unpaired numbers do, that the closest go first, how ties go, and the order of the lists. |
+| 10 and 11. Differences | `minus` is exact just when the true difference is a whole number of units that fits, and then gives that count. It otherwise gives the true difference rounded in the chosen mode, or is out of range just when that doesn't fit. It's exactly zero just when the numbers are equal, and any other difference with an infinity or NaN is out of range. How either number is written makes no difference, and a number minus zero gives what `to_decimal` gives. | That it never panics, that its default mode is that of `to_decimal`, and the time and memory that it takes. |
 
 Every loop is proved to end. `stet add` looks only briefly, and still counts two.
 
 **Checked at run time.** No proof rules out a panic. About 280 overflows, indexes and ranges are checked as the code runs, and there are 15 calls of `panic`. None is known to be reachable, apart from a `max_denominator` below 1. Five proofs above lean on such a check: that Euclid's algorithm finds an inverse, as it must for a prime, that the sort has put a run of close calls in order, that only terms of much the same size are added, that pairing off hands out no right position twice, and that its search stays within its limit of steps.
 
-**Tests.** Comparisons, hashes, conversions, sorts and joins are checked against plain fractions of big integers (tests/plain.tests), on numbers that are drawn to be close or equal, and on the closest calls, which tests/close_calls.tests solves for. lists.tests does so with tiny buckets, so that short columns take the paths of long ones. tests/exponents.tests measures the memory that enormous exponents take. test/large.stet runs numbers of 200,000 digits and one of 23 million, columns whose hashes or keys are all the same, one long number among 200,000 close ones, and a long mixed column on several threads. Matching, the join within a tolerance and pairing off are checked against the same plain fractions, with tolerances that two of the numbers are right at the edge of. test/large_matching.stet runs them on a million rows, and with numbers and tolerances of 200,000 digits.
+**Tests.** Comparisons, hashes, conversions, sorts and joins are checked against plain fractions of big integers (tests/plain.tests), on numbers that are drawn to be close or equal, and on the closest calls, which tests/close_calls.tests solves for. lists.tests does so with tiny buckets, so that short columns take the paths of long ones. tests/exponents.tests measures the memory that enormous exponents take. test/large.stet runs numbers of 200,000 digits and one of 23 million, columns whose hashes or keys are all the same, one long number among 200,000 close ones, and a long mixed column on several threads. Matching, the join within a tolerance and pairing off are checked against the same plain fractions, with tolerances that two of the numbers are right at the edge of. test/large_matching.stet runs them on a million rows, and with numbers and tolerances of 200,000 digits. `minus` is checked against plain fractions in every mode, near wholes, halves and the ends of an Int, and test/large_differences.stet runs it on a million pairs and on numbers of 200,000 digits.
