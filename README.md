@@ -121,24 +121,31 @@ bench/matching.stet joins and pairs off two shuffled columns of a million. Price
 bench/differences.stet subtracts a million everyday pairs in about half a second, or in 40 ms if one of each pair is a whole number of units.
 
 ## What's proved
-The claims are about a number's *true value*, an exact fraction that core/rational.stet defines. The longer arguments are in core/proofs/, core/within.stet, laws.stet, tolerance_laws.stet and difference_laws.stet. Each proof covers every call that returns, and takes the claims of Stet's own libraries as given.
+The proofs are about a number's *true value*, which is an exact fraction. They say that an answer is right if the call returns one, and they take the claims of Stet's own libraries as given. The table's numbers are those of the rules in NOTES.md.
 
-| Rule in NOTES.md | Proved | Only tested |
+| Rule | Proved | Only tested |
 |-|-|-|
 | Making a number | `integer`, `float`, `decimal`, `fraction` and the `big_` calls give exactly the value that they were given, and only a zero denominator fails. | `fixed_point`, and reading and writing text. |
 | 1. Order | `compare` and `==` give the true order of any two numbers, and that order is transitive. | |
 | 2. Hashes | `hash` is the value's remainder, or the prime if it has none, so equal numbers hash alike. | |
-| 3. Shortcuts | Whenever keys, forms, bit lengths, single words or leading words decide, they're right. Every number gets its true key, and every estimate is within its error. The last three shortcuts never allocate. | That they decide as often as they should, which only affects speed. |
-| 4. Exponents | Powers are multiplied out by one function. Whatever the exponent of a number or a tolerance is, and however many places are asked for, the exponents that reach it are at most 3,000 plus a third of the bits in the digits at hand. | The bytes that a call really allocates, and that no other code multiplies out a power. |
-| 5. Conversions | Each is called exact just when the value fits with nothing lost, and then gives that value. `to_int`, `to_u64` and `to_decimal` otherwise give the right rounding in each mode, or are out of range just when that doesn't fit. | What `to_float` and `to_fraction` give when something is lost, that a fraction is in lowest terms and within its limit, even if it's called exact, and `if_exact`. |
-| 6. Lists | Two inner steps. The search for a bucket gives equal numbers the same one, and never gives a greater number an earlier one. Sorting one bucket lists each of its numbers once, in true order, and marks just where the value changes. | The answers of `sort`, `join` and the other calls on lists, including that equal numbers keep their order. |
-| 7. Long numbers in a column | | That a call on n numbers multiplies a long one out no more than about log(n)^2 times, and that a long tolerance is seldom multiplied out. |
-| 8. Matching | Making a tolerance fails just when a part is out of range, and names that part. `matches` is true just when the true difference is within the tolerance, whichever number comes first. With both parts zero, that's equality. A number that's between two that match matches both. | The answers of `join_within`, and that it and `pair_off` agree with `matches`. They call the same proved test, but finding which numbers to try is only tested. |
-| 9. Pairing off | Each position of either column is listed just once, in a pair or as unpaired. That a right position isn't used twice is checked on every call. | That the pairs match, that no two unpaired numbers do, that the closest go first, how ties go, and the order of the lists. |
-| 10 and 11. Differences | `minus` is exact just when the true difference is a whole number of units that fits, and then gives that count. It otherwise gives the true difference rounded in the chosen mode, or is out of range just when that doesn't fit. It's exactly zero just when the numbers are equal, and any other difference with an infinity or NaN is out of range. How either number is written makes no difference, and a number minus zero gives what `to_decimal` gives. | That it never panics, that its default mode is that of `to_decimal`, and the time and memory that it takes. |
+| 3. Shortcuts | Whenever a shortcut settles a comparison, it's right. Comparing bit lengths, single words or leading words never allocates. | That the shortcuts settle as many comparisons as they should, which only affects speed. |
+| 4. Enormous exponents | The function that multiplies out powers is never given an enormous one, whatever the numbers, the tolerance or the places are. Its exponents are at most 3,000 plus about the number of digits being worked on. | That no other code multiplies out a power. |
+| 5. Conversions | An exact answer is the true value, and a value that fits with nothing lost is always called exact. Otherwise `to_int`, `to_u64` and `to_decimal` round correctly in each mode, and are out of range just when the rounded value doesn't fit. | How `to_float` and `to_fraction` round, and when they're out of range. That any fraction, even an exact one, is in lowest terms and within `max_denominator`. `if_exact`. |
+| 6. Lists | Only two inner steps. A greater number is never given an earlier bucket, and equal numbers are given the same one. Sorting one bucket lists each of its numbers once, in true order, and finds which are equal. Among close calls, that order is checked on every call. | The answers of `sort`, `join` and the other calls on lists, including that equal numbers keep their order. |
+| 7. Long numbers in a column | Nothing. | That one long number, or a long tolerance, doesn't slow a whole column. Two long numbers can slow `pair_off`, as REVIEWS.md shows. |
+| 8. Matching | Making a tolerance fails just when a part is out of range, and names that part. `matches` is true just when the true difference is within the tolerance, whichever number comes first. With both parts zero, only equal numbers match. If two numbers match, any number between them matches both. | The answers of `join_within`, and that it and `pair_off` agree with `matches`. They test a pair with the same proved code, but choosing which pairs to test isn't proved. |
+| 9. Pairing off | Each position of either column is listed just once, in a pair or as unpaired. That a right position isn't used twice is checked on every call. | Which positions are paired: that each pair matches, that no match is left among the unpaired, that the closest go first, and how ties go. The order of the lists. |
+| 10 and 11. Differences | `minus` gives the true difference, which is exact if it's a whole number of units, and otherwise rounded once in the chosen mode. It's out of range just when that count doesn't fit. It's exactly zero just when the numbers are equal, and any other difference with an infinity or NaN is out of range. It doesn't matter how either number is written, and a number minus zero gives what `to_decimal` gives. | |
 
-Every loop is proved to end. `stet add` looks only briefly, and still counts two.
+For every call, the time and the memory that it takes are only tested, and so is its default rounding mode if it has one. Every loop is proved to end, though `stet add`, which only takes a quick look, reports two that may not.
 
-**Checked at run time.** No proof rules out a panic. About 280 overflows, indexes and ranges are checked as the code runs, and there are 15 calls of `panic`. None is known to be reachable, apart from a `max_denominator` below 1. Five proofs above lean on such a check: that Euclid's algorithm finds an inverse, as it must for a prime, that the sort has put a run of close calls in order, that only terms of much the same size are added, that pairing off hands out no right position twice, and that its search stays within its limit of steps.
+**Checked at run time.** No proof rules out a panic. About 280 overflows, indexes and ranges are checked as the code runs, and there are 15 calls of `panic`. The only known way to cause one is a `max_denominator` below 1. Five of the proofs lean on such a check, so a bug there would give a panic and not a wrong answer:
+- Hashing checks that it has found an inverse modulo the prime.
+- An exact sum checks that it only adds terms of much the same size, which rule 4 relies on.
+- Sorting checks that it has put close calls in order.
+- Pairing off checks that it uses no right position twice.
+- Pairing off checks that its search stays within a limit of steps.
+
+To read the proofs, start with core/rational.stet, which defines true values. The longer arguments are in core/proofs/, core/within.stet, laws.stet, tolerance_laws.stet and difference_laws.stet.
 
 **Tests.** Comparisons, hashes, conversions, sorts and joins are checked against plain fractions of big integers (tests/plain.tests), on numbers that are drawn to be close or equal, and on the closest calls, which tests/close_calls.tests solves for. lists.tests does so with tiny buckets, so that short columns take the paths of long ones. tests/exponents.tests measures the memory that enormous exponents take. test/large.stet runs numbers of 200,000 digits and one of 23 million, columns whose hashes or keys are all the same, one long number among 200,000 close ones, and a long mixed column on several threads. Matching, the join within a tolerance and pairing off are checked against the same plain fractions, with tolerances that two of the numbers are right at the edge of. test/large_matching.stet runs them on a million rows, and with numbers and tolerances of 200,000 digits. `minus` is checked against plain fractions in every mode, near wholes, halves and the ends of an Int, and test/large_differences.stet runs it on a million pairs and on numbers of 200,000 digits.
