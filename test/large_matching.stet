@@ -78,8 +78,35 @@ fn long_numbers() {
   })
 }
 
+// Each of these takes well under a second. The limit leaves room for a slow, busy machine.
+fn check_quick<E>(name: Str, holds: fn() -> Bool fails E) {
+  start = Clock.monotonic()
+  check(name, holds)
+  if Clock.monotonic() - start > 10s { panic("too slow: {name}") }
+}
+
+fn long_among_tiny() {
+  size = 19_000
+  ones = List.filled(size, Number.integer(1))
+  tiny = List.filled_by(size, i => Number.parse("{"1".repeat(45)}e-{50 * (i + 2)}"))
+  two = Tolerance(Number.integer(2))
+
+  too_far = Number.parse("1.{"9".repeat(million)}")
+  check_quick("a long number that's further than each tiny one", () => {
+    pair_off(ones, tiny + [too_far], two)
+      == Pairing { ..all_paired(size, i => i), unpaired_right: [size] }
+  })
+
+  halfway = Number.parse("1.{"9".repeat(million / 2)}")
+  check_quick("and one that's nearer than half of them", () => {
+    expected = all_paired(size, i => if i == 9999 { size } else { i - Int(i > 9999) })
+    pair_off(ones, tiny + [halfway], two) == Pairing { ..expected, unpaired_right: [size - 1] }
+  })
+}
+
 fn main() {
   prices()
   all_match()
   long_numbers()
+  long_among_tiny()
 }

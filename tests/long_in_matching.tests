@@ -97,3 +97,18 @@ test "a long number that's just too far, each time that a repeated one looks for
     Inputs { left, right: nearer + [with_threes(sign * 3 * step, places)], tolerance }
   })
 }
+
+// The number just under 2 that has so many nines, and then so many zeros.
+fn under_two(nines: Int, zeros: Int) -> Number {
+  Number.parse("1.{"9".repeat(nines)}{"0".repeat(zeros)}")
+}
+
+test "a long number that's a hair too far, beside ever tinier ones of 45 digits" {
+  left = List.filled(size, Number.integer(1))
+  tiny = List.filled_by(size, i => Number.parse("{"1".repeat(45)}e-{50 * (i + 2)}"))
+  tolerance = Tolerance(Number.integer(2))
+  expect pair_off(left, tiny + [under_two(52_000, 0)], tolerance).unpaired_right == [size]
+  expect_few_long_sums(zeros => {
+    Inputs { left, right: tiny + [under_two(52_000, zeros)], tolerance }
+  })
+}
