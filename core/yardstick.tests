@@ -70,3 +70,28 @@ test "nor do sums that dwarf it, each far less than the last" {
 
   expect all / once < 50
 }
+
+// The sums agree with the long term in ever more digits, or differ from a third by ever less.
+test "nor does any series of sums, whatever their length" (seed: Int) {
+  var rng = random.new(seed)
+  minus_a_third = sums.term(true, :fraction(1, 3))
+  (length, places) = (1 + rng.below(1 << rng.below(13)), 1 + rng.below(100))
+  (is_growing, d) = (rng.below(2) == 0, [1, -1, 7, -7][rng.below(4)])
+  series = List<List<Term>>.filled_by(100, k => if is_growing {
+    digits = 1 + length * k / 100
+    [decimal("-{"3".repeat(digits)}", -digits)]
+  } else {
+    digits = 1 + length % 400
+    [minus_a_third, decimal("1".repeat(digits), -digits - places * k).over(sums.whole(d))]
+  })
+
+  // Lengthening the term changes no answer, so what that adds is the cost of multiplying it out.
+  costs = [20_000, 30_000].map(digits => {
+    long = decimal("{"3".repeat(digits)}4", -digits - 1)
+    var yardstick = Yardstick(long)
+    once = sim.bytes_allocated(() => { _ = sign_of([long, minus_a_third]) })
+    (once, series.sum(others => sim.bytes_allocated(() => { _ = yardstick.sign_with(others) })))
+  })
+
+  expect (costs[1].1 - costs[0].1) / (costs[1].0 - costs[0].0) < 50
+}

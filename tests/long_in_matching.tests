@@ -112,3 +112,38 @@ test "a long number that's a hair too far, beside ever tinier ones of 45 digits"
     Inputs { left, right: tiny + [under_two(52_000, zeros)], tolerance }
   })
 }
+
+// Each row is smaller than the last by a drawn number of places, and has a drawn number of digits.
+// Only they keep the long number from a tie, whichever part it plays.
+test "a long number beside rows of any length and any size" (seed: Int) {
+  var rng = random.new(seed)
+  (length, places) = ([1, 30, 45, 120, 400][rng.below(5)], [1, 20, 50][rng.below(3)])
+  coefficient = "{["", "-"][rng.below(2)]}{"{1 + rng.below(9)}".repeat(length)}"
+  nines = [1, places * size / 2, places * (size + 40)][rng.below(3)]
+  (part, is_swapped) = (rng.below(3), rng.below(2) == 0)
+
+  // A relative part is close to the ratios of neighbors, so there it's those that shrink.
+  tiny = List.filled_by(size, i => {
+    shrunk = if part == 2 { (i + 30) * (i + 31) / 2 } else { i + 30 }
+    Number.parse("{coefficient}e-{length + places * shrunk}")
+  })
+
+  (ones, twos) = (List.filled(size, Number.integer(1)), List.filled(size, Number.integer(2)))
+  three = Tolerance(Number.integer(3))
+  expect_few_long_sums(zeros => {
+    (left, right, tolerance) = match part {
+      0 => (ones, tiny + [under_two(nines, zeros)], three)
+      1 => (ones + [Number.parse("1.{"0".repeat(zeros)}")], tiny + twos, three)
+      else => {
+        share = Number.parse("0.{"9".repeat(nines)}{"0".repeat(zeros)}")
+        (ones, tiny, Tolerance(relative: share))
+      }
+    }
+
+    if is_swapped {
+      Inputs { left: right, right: left, tolerance }
+    } else {
+      Inputs { left, right, tolerance }
+    }
+  })
+}
