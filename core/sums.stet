@@ -117,16 +117,16 @@ fn Term.top_over(self, factor: Nat, tens: Int) -> Integer {
   Integer.from_sign_and_magnitude(@top.negative, scaled_up(@top.magnitude.mul(factor), tens, tens))
 }
 
-const kept_digits = 40
+// The decimals of about this many digits that are next to the term, below it and above. Both are
+// the term itself if that's one of them.
+pub fn Term.shortened(self, digits: Size) -> (Term, Term) {
+  spec bits = @bits() + 3 * digits
 
-// The decimals of about `kept_digits` digits that are next to the term, below it and above. Both
-// are the term itself if that's one of them.
-pub fn Term.shortened(self) -> (Term, Term) {
   claim result.0.value().compare(@value()) <= 0 and @value().compare(result.1.value()) <= 0
-  claim before scaled_up(_, twos, fives) { is_modest(twos, @bits()) and is_modest(fives, @bits()) }
+  claim before scaled_up(_, twos, fives) { is_modest(twos, bits) and is_modest(fives, bits) }
 
   // A bit is about 0.30103 of a digit.
-  dropped = (@bit_length() * 30_103).floor_div(100_000) - kept_digits
+  dropped = (@bit_length() * 30_103).floor_div(100_000) - digits
   (one, tens) = (Nat.from_u64(1), @tens + dropped)
   divisor = scaled_up(@bottom, dropped, dropped).to_integer()
   division = @top_over(one, -dropped).div_rem_floor(divisor) else panic("a denominator isn't zero")

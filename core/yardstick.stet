@@ -3,7 +3,8 @@
 // Leading digits alone wouldn't do, since 0.33...34 agrees with a third until its last one. So
 // after a close call, the long term is written as the short sum that nearly canceled it, plus the
 // first digits of what was left. That settles any later call, unless it's closer still by all of
-// those.
+// those. Only what's long is rounded. Rounding a short term would leave a doubt of that term's own
+// size, which a series of ever smaller ones could each fall into.
 
 import ./magnitude { Order }
 import ./rational { Rational }
@@ -26,6 +27,13 @@ pub spec fn Yardstick.value(self) -> Rational { @term.value() }
 // Multiplying out this many bits is about as quick as trying a bracket.
 pub const short_bits = 1024
 
+// Whether so many bits are too many to multiply out for each sum that takes `others_bits`.
+fn is_long(bits: Int, others_bits: Int) -> Bool { bits > short_bits + 4 * others_bits }
+
+// A bracket keeps this many more digits than the short sums have, so that few of them can creep up
+// on it in turn.
+const spare_digits = 40
+
 pub fn Yardstick.new(take term: Term) -> Yardstick {
   claim result.value() == (old term).value()
 
@@ -39,12 +47,12 @@ pub fn Yardstick.sign_with(edit self, others: [Term]) -> Order {
   proof sums.total_of_one(@term)
   proof sums.total_of_both([@term], others, @value())
   bits = others.sum(term => term.bits())
-  if @term.bits() <= short_bits + 4 * bits { return sign_of([@term] + others) }
+  if not is_long(@term.bits(), bits) { return sign_of([@term] + others) }
 
   length = (bits / short_bits).bit_width()
   proof rational.plus_zero(@value(), total([]))
   proof rational.transitive(total([@term]), @value(), @value().plus(total([])))
-  if not @brackets.has(length) { @brackets[length] = bracket_of([@term], []) }
+  if not @brackets.has(length) { @brackets[length] = bracket_of([@term], [], bits) }
   bracket = @brackets.get(length) else panic("it was just added")
   prove bracket.holds(@value())
   prove total(bracket.high).compare(@value()) >= 0 by {
@@ -59,12 +67,12 @@ pub fn Yardstick.sign_with(edit self, others: [Term]) -> Order {
   left_over = sums.spread([@term] + others)
   proof rational.signs(total(left_over), total([@term] + others))
   proof rational.transitive(total(left_over), total([@term] + others), @value().plus(total(others)))
-  @brackets[length] = bracket_of(left_over, others)
+  @brackets[length] = bracket_of(left_over, others, bits)
   sign_of(left_over)
 }
 
-// Brackets the sum of `left_over`, less that of `others`.
-fn bracket_of(left_over: [Term], others: [Term]) -> Bracket {
+// Brackets the sum of `left_over`, less that of `others`, for short sums of about so many bits.
+fn bracket_of(left_over: [Term], others: [Term], bits: Int) -> Bracket {
   claim every x: Rational {
     if total(left_over).compare(x.plus(total(others))) == 0 { result.holds(x) }
   } by {
@@ -79,7 +87,12 @@ fn bracket_of(left_over: [Term], others: [Term]) -> Bracket {
     invariant total(low).plus(total(others)).compare(total(left_over[..done])) <= 0
     invariant total(high).plus(total(others)).compare(total(left_over[..done])) >= 0
 
-    (below, above) = term.shortened()
+    (below, above) = if is_long(term.bits(), bits) {
+      term.shortened(spare_digits + bits / 3)
+    } else {
+      (term, term)
+    }
+
     proof {
       prove left_over[..done + 1][..done] == left_over[..done]
       one_more(low, below, total(others), total(left_over[..done]), term.value())
