@@ -104,9 +104,25 @@ fn long_among_tiny() {
   })
 }
 
+fn two_long_numbers() {
+  size = 100_000
+  two: i128 = 2_000_000_000_000_000_000_000_000_000_000_000_000
+  left = List.filled_by(size, i => Number.decimal(two + i - size / 2, -36))
+  right = List.filled(size, Number.integer(1))
+    + List.filled(size, Number.integer(3))
+    + [1, 3].map(n => Number.parse("{n}.{"0".repeat(digits)}"))
+  check_quick("two long numbers that every row is about halfway between", () => {
+    found = pair_off(left, right, Tolerance(Number.integer(2)))
+    found.pairs == pairs_by(size, i => if i <= size / 2 { i } else { 2 * size - 1 - i })
+      and found.unpaired_right.size == size + 2
+      and found.unpaired_right[size..] == [2 * size, 2 * size + 1]
+  })
+}
+
 fn main() {
   prices()
   all_match()
   long_numbers()
   long_among_tiny()
+  two_long_numbers()
 }

@@ -147,3 +147,12 @@ test "a long number beside rows of any length and any size" (seed: Int) {
     }
   })
 }
+
+test "two long numbers that every row is about halfway between" {
+  left = List.filled_by(size, i => Number.decimal(20 * step + i - size / 2, -36))
+  ends = List.filled(size, Number.integer(1)) + List.filled(size, Number.integer(3))
+  expect_few_long_sums(zeros => {
+    long = [1, 3].map(n => Number.parse("{n}.{"0".repeat(zeros)}"))
+    Inputs { left, right: ends + long, tolerance: Tolerance(Number.integer(2)) }
+  })
+}
