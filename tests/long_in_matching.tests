@@ -156,3 +156,49 @@ test "two long numbers that every row is about halfway between" {
     Inputs { left, right: ends + long, tolerance: Tolerance(Number.integer(2)) }
   })
 }
+
+// So many tenths, and then so many zeros.
+fn padded(tenths: Int, zeros: Int) -> Number {
+  Number.parse("{tenths}{"0".repeat(zeros)}e-{zeros + 1}")
+}
+
+// Three points are a tenth apart, and the middle one is in a column of its own. One point has a
+// tight cluster of rows, and each of the others has a repeated value, which may be written long.
+data Points { first: Int, cluster: Int, rows: List<Number>, is_swapped: Bool }
+
+fn any_points(edit rng: random.Rng) -> Points {
+  (first, cluster, is_shrinking) = (rng.below(4) - 2, rng.below(3), rng.below(2) == 0)
+  rows = List.filled_by(size, i => if first + cluster == 0 and is_shrinking {
+    Number.decimal([step, -step][i % 2] + 1, -70 - 50 * i)
+  } else {
+    Number.decimal((first + cluster) * step + i - size / 2, -36)
+  })
+
+  Points { first, cluster, rows, is_swapped: rng.below(2) == 0 }
+}
+
+// `zeros` says how long each point is written, and then the tolerance.
+fn Points.inputs(self, zeros: [Int]) -> Inputs {
+  at = List.filled_by(3, k => if k == @cluster {
+    copy @rows
+  } else {
+    List.filled(size, padded(@first + k, 0)) + [padded(@first + k, zeros[k])]
+  })
+
+  (left, right) = if @is_swapped { (at[1], at[0] + at[2]) } else { (at[0] + at[2], at[1]) }
+  Inputs { left, right, tolerance: Tolerance(padded(2, zeros[3])) }
+}
+
+test "a few long numbers, of like or unlike lengths, in a column of close calls" (seed: Int) {
+  var rng = random.new(seed)
+  points = any_points(edit rng)
+  percents = List.filled_by(4, _ => [0, 5, 30, 100, 100, 200][rng.below(6)])
+  expect_few_long_sums(zeros => points.inputs(percents.map(percent => zeros * percent / 100)))
+
+  answers = [0, 20].map(factor => {
+    Inputs { left, right, tolerance } = points.inputs(percents.map(percent => factor * percent))
+    pair_off(left, right, tolerance)
+  })
+
+  expect answers[0] == answers[1]
+}
