@@ -10,7 +10,7 @@ None.
 4. An enormous exponent, in a number, a tolerance or a count of places, never causes an enormous allocation.
 5. A conversion is called exact only if nothing was lost, and is called so whenever nothing was.
 6. Sorting, joining and removing duplicates agree on which numbers are equal.
-7. One long number doesn't slow a whole column, whatever its other rows hold. The calls on lists multiply it out about log(n)^2 times at worst, and not once for each number that's close to it. That goes for a long part of a tolerance too.
+7. A few long numbers don't slow a whole column, whatever its other rows hold. The calls on lists multiply each out about log(n)^2 times at worst, and not once for each number that's close to it. That goes for a long part of a tolerance too.
 8. Two numbers match just when their true difference is within the tolerance, whichever comes first and however they're written. The test, the join and pairing off agree on that.
 9. Pairing off uses no position twice, accounts for every position, and never leaves a left and a right number unpaired that match.
 10. One number minus another is their true difference, rounded once at most, however they're written. It's called exact just when nothing was lost.

@@ -69,14 +69,16 @@ fn pairing_of(partners: [Size?], left_size: Size, right_size: Size) -> Pairing {
   Pairing { pairs, unpaired_left, unpaired_right }
 }
 
-// A lineup that's being paired off. `partners` has an item for each left position.
+// A lineup that's being paired off. `partners` has an item for each left position. `spent` has, for
+// two long values, how many bits of the shorter have been multiplied out beside the longer.
 type Market {
   values: List<Number>,
   ends: List<Size>,
   left: Pool,
   right: Pool,
   partners: List<Size?>,
-  yardsticks: Map<Multiple, Yardstick> = Map(),
+  yardsticks: Map<List<Multiple>, Yardstick> = Map(),
+  spent: Map<(Multiple, Multiple), Int> = Map(),
 }
 
 fn Market.new(take lineup: Lineup) -> Market {
@@ -136,22 +138,36 @@ fn Market.is_nearer_above(edit self, below: Size, middle: Size, above: Size) -> 
 
   // The gap below, less the gap above, is the sum of these values times these factors.
   var multiples: List<Multiple> = [(middle, 2), (below, -1), (above, -1)]
-  at = multiples.find_max_by(((v, _)) => @values[v].boxed_bits()) else panic("there are three")
-  if @values[multiples[at].0].boxed_bits() <= yardstick.short_bits {
-    return sums.sign_of(multiples.map(multiple => term_of(@values, multiple))) > 0
+  if multiples.all(multiple => @bits_of(multiple) <= yardstick.short_bits) {
+    return sums.sign_of(terms_of(@values, multiples)) > 0
   }
 
-  // A long number may be one of the three again and again, while its neighbors are used up.
-  long = multiples.remove(at)
-  edit kept = @yardsticks.get_or_insert_by(long, () => Yardstick(term_of(@values, long)))
-  kept.sign_with(multiples.map(multiple => term_of(@values, multiple))) > 0
+  // One or two long numbers may be among the three again and again, while their neighbors are used
+  // up. The same three never meet twice.
+  multiples.sort_by_int(multiple => -@bits_of(multiple))
+  others = multiples.split_off(if @shares_yardstick(multiples[0], multiples[1]) { 2 } else { 1 })
+  edit kept = @yardsticks.get_or_insert_by(multiples, () => Yardstick(terms_of(@values, multiples)))
+  kept.sign_with(terms_of(@values, others)) > 0
 }
+
+// Counts a meeting of two values, and says whether they now get a yardstick together. A new one
+// multiplies out the longer, which many rows of middling length mustn't each cause. So it waits
+// until doing without it has cost as much.
+fn Market.shares_yardstick(edit self, longer: Multiple, shorter: Multiple) -> Bool {
+  (price, bits) = (@bits_of(longer), @bits_of(shorter))
+  if bits <= yardstick.short_bits { return false }
+  edit spent = @spent.get_or_insert((longer, shorter), 0)
+  spent += bits
+  spent > price
+}
+
+fn Market.bits_of(self, multiple: Multiple) -> Int { @values[multiple.0].boxed_bits() }
 
 // A value's index, and a factor.
 type Multiple = (Size, Int)
 
-fn term_of(values: [Number], multiple: Multiple) -> Term {
-  values[multiple.0].term().times(multiple.1)
+fn terms_of(values: [Number], multiples: [Multiple]) -> List<Term> {
+  multiples.map(((v, factor)) => values[v].term().times(factor))
 }
 
 // Compares the gap below the middle number with the one above it. Returns none for a close call.

@@ -166,7 +166,7 @@ fn sign_with(edit kept: Yardstick?, part: Number, others: [Term]) -> Order {
     measures(kept, part) and result == part.exact().plus(total(others)).top.sign()
   }
 
-  var yardstick = kept.take() else Yardstick(part.term())
+  var yardstick = kept.take() else Yardstick([part.term()])
   proof rational.plus_keeps_order(yardstick.value(), part.exact(), total(others))
   proof rational.signs(yardstick.value().plus(total(others)), part.exact().plus(total(others)))
   order = yardstick.sign_with(others)

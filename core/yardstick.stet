@@ -1,7 +1,7 @@
-// Adds one long term to many short sums, and seldom multiplies it out.
+// Adds one long sum to many short ones, and seldom multiplies it out.
 //
 // Leading digits alone wouldn't do, since 0.33...34 agrees with a third until its last one. So
-// after a close call, the long term is written as the short sum that nearly canceled it, plus the
+// after a close call, the long sum is written as the short one that nearly canceled it, plus the
 // first digits of what was left. That settles any later call, unless it's closer still by all of
 // those. Only what's long is rounded. Rounding a short term would leave a doubt of that term's own
 // size, which a series of ever smaller ones could each fall into.
@@ -12,17 +12,17 @@ import ./sums { Term, sign_of, total }
 
 // There's a bracket for each rough length of the short sums, so that one of middling length can't
 // leave a bracket that slows the shortest.
-pub type Yardstick { term: Term, brackets: Map<Int, Bracket> }
-  claim every _, bracket in @brackets { bracket.holds(@term.value()) }
+pub type Yardstick { terms: List<Term>, brackets: Map<Int, Bracket> }
+  claim every _, bracket in @brackets { bracket.holds(total(@terms)) }
 
-// Two short sums that the long term is between.
+// Two short sums that the long one is between.
 data Bracket { low: List<Term>, high: List<Term> }
 
 spec fn Bracket.holds(self, x: Rational) -> Bool {
   total(@low).compare(x) <= 0 and x.compare(total(@high)) <= 0
 }
 
-pub spec fn Yardstick.value(self) -> Rational { @term.value() }
+pub spec fn Yardstick.value(self) -> Rational { total(@terms) }
 
 // Multiplying out this many bits is about as quick as trying a bracket.
 pub const short_bits = 1024
@@ -34,25 +34,24 @@ fn is_long(bits: Int, others_bits: Int) -> Bool { bits > short_bits + 4 * others
 // on it in turn.
 const spare_digits = 40
 
-pub fn Yardstick.new(take term: Term) -> Yardstick {
-  claim result.value() == (old term).value()
+pub fn Yardstick.new(take terms: List<Term>) -> Yardstick {
+  claim result.value() == total(old terms)
 
-  Yardstick { term, brackets: Map() }
+  Yardstick { terms, brackets: Map() }
 }
 
-// The sign of the sum of its own term and these.
+// The sign of the sum of its own terms and these.
 pub fn Yardstick.sign_with(edit self, others: [Term]) -> Order {
   claim result == @value().plus(total(others)).top.sign() and @value() == (old self).value()
 
-  proof sums.total_of_one(@term)
-  proof sums.total_of_both([@term], others, @value())
+  proof sums.total_of_both(@terms, others, @value())
   bits = others.sum(term => term.bits())
-  if not is_long(@term.bits(), bits) { return sign_of([@term] + others) }
+  if not is_long(@terms.sum(term => term.bits()), bits) { return sign_of(@terms + others) }
 
   length = (bits / short_bits).bit_width()
   proof rational.plus_zero(@value(), total([]))
-  proof rational.transitive(total([@term]), @value(), @value().plus(total([])))
-  if not @brackets.has(length) { @brackets[length] = bracket_of([@term], [], bits) }
+  proof rational.antisymmetric(@value(), @value().plus(total([])))
+  if not @brackets.has(length) { @brackets[length] = bracket_of(@terms, [], bits) }
   bracket = @brackets.get(length) else panic("it was just added")
   prove bracket.holds(@value())
   prove total(bracket.high).compare(@value()) >= 0 by {
@@ -64,9 +63,9 @@ pub fn Yardstick.sign_with(edit self, others: [Term]) -> Order {
   order = sign_of(bracket.low + others)
   if order == sign_of(bracket.high + others) { return order }
 
-  left_over = sums.spread([@term] + others)
-  proof rational.signs(total(left_over), total([@term] + others))
-  proof rational.transitive(total(left_over), total([@term] + others), @value().plus(total(others)))
+  left_over = sums.spread(@terms + others)
+  proof rational.signs(total(left_over), total(@terms + others))
+  proof rational.transitive(total(left_over), total(@terms + others), @value().plus(total(others)))
   @brackets[length] = bracket_of(left_over, others, bits)
   sign_of(left_over)
 }

@@ -25,7 +25,14 @@ test "it gives each sum's true sign, whatever it was asked before" (seed: Int) {
     tens: 0,
   }
 
-  var yardstick = Yardstick(long)
+  // A second long term, if there's one, is far smaller, or takes the sevenths away again.
+  tiny = Term { top: padding.mul_int(-sevenths), bottom: padding.mul_int(7).magnitude, tens: 0 }
+  terms = match rng.below(3) {
+    0 => List.filled(1, long)
+    else => [long, Term { ..tiny, tens: [-1000, -1100, Int.min_value()][rng.below(3)] }]
+  }
+
+  var yardstick = Yardstick(terms)
   for _ in 0..20 {
     near = if rng.below(2) == 0 { center } else { magnitude_near(edit rng, value_of(center)) }
     nudge = if rng.below(2) == 0 {
@@ -37,7 +44,7 @@ test "it gives each sum's true sign, whatever it was asked before" (seed: Int) {
     }
 
     others = [sums.term(not is_negative, near), nudge]
-    expect yardstick.sign_with(others) == sign_of([long] + others)
+    expect yardstick.sign_with(others) == sign_of(terms + others)
   }
 }
 
@@ -46,7 +53,7 @@ test "sums that creep up on it don't each multiply it out" {
   minus_a_third = sums.term(true, :fraction(1, 3))
   once = sim.bytes_allocated(() => { _ = sign_of([long, minus_a_third]) })
 
-  var yardstick = Yardstick(long)
+  var yardstick = Yardstick([long])
   all = sim.bytes_allocated(() => {
     for k in reverse -500..500 {
       expect yardstick.sign_with([minus_a_third, decimal("{k}", -40_000)])
@@ -61,7 +68,7 @@ test "nor do sums that dwarf it, each far less than the last" {
   long = decimal("{"3".repeat(50_000)}4", -50_001)
   once = sim.bytes_allocated(() => { _ = sign_of([long, sums.whole(-1)]) })
 
-  var yardstick = Yardstick(long)
+  var yardstick = Yardstick([long])
   all = sim.bytes_allocated(() => {
     for k in reverse 1..1000 {
       expect yardstick.sign_with([decimal("-1", 100 * k).over(sums.whole(3))]) == -1
@@ -88,7 +95,7 @@ test "nor does any series of sums, whatever their length" (seed: Int) {
   // Lengthening the term changes no answer, so what that adds is the cost of multiplying it out.
   costs = [20_000, 30_000].map(digits => {
     long = decimal("{"3".repeat(digits)}4", -digits - 1)
-    var yardstick = Yardstick(long)
+    var yardstick = Yardstick([long])
     once = sim.bytes_allocated(() => { _ = sign_of([long, minus_a_third]) })
     (once, series.sum(others => sim.bytes_allocated(() => { _ = yardstick.sign_with(others) })))
   })
