@@ -42,7 +42,41 @@ fn long_numbers() {
   })
 }
 
+// Each of these takes well under a second. The limit leaves room for a slow, busy machine.
+fn check_quick(name: Str, holds: fn(Int) -> Bool) {
+  start = Clock.monotonic()
+  check(name, () => 100_000.all_below(holds))
+  if Clock.monotonic() - start > 5s { panic("too slow: {name}") }
+}
+
+fn a_long_third() {
+  third = Number.parse("0.{"3".repeat(digits)}")
+  check_quick("prices less a third", k => Number.decimal(k, -2).minus(third, 2) == :rounded(k - 33))
+  check_quick("a third in cents", _ => third.to_decimal(2) == :rounded(33))
+  check_quick("a third as an integer", _ => third.to_int() == :rounded(0))
+}
+
+fn close_calls() {
+  (zeros, two_cents) = ("0".repeat(digits), Number.decimal(2, -2))
+  (half, over) = (Number.parse("0.005{zeros}"), Number.parse("0.005{zeros}1"))
+  whole = Number.parse("0.25{zeros}")
+  check(
+    "a long half",
+    () => half.to_decimal(2) == :rounded(0) and two_cents.minus(half, 2) == :rounded(2),
+  )
+  check(
+    "just over it",
+    () => over.to_decimal(2) == :rounded(1) and two_cents.minus(over, 2) == :rounded(1),
+  )
+  check(
+    "a long whole",
+    () => whole.to_decimal(2) == :exact(25) and two_cents.minus(whole, 2) == :exact(-23),
+  )
+}
+
 fn main() {
   amounts()
   long_numbers()
+  a_long_third()
+  close_calls()
 }
