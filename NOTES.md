@@ -15,6 +15,7 @@ None.
 9. Pairing off uses no position twice, accounts for every position, and never leaves a left and a right number unpaired that match.
 10. One number minus another is their true difference, rounded once at most, however they're written. It's called exact just when nothing was lost.
 11. A finite number minus zero gives just what converting it to decimals gives.
+12. Long arithmetic is only for close calls, in differences and in conversions to decimals and integers, as it is in comparisons. A call is close if two numbers nearly cancel, or the answer is very near a whole or a half unit.
 
 ## Other rules
 - The binary floats are doubles, and singles, which widen to doubles exactly. So only a decimal can have an enormous exponent, which may be any 64-bit integer.

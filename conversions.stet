@@ -151,18 +151,20 @@ inline fn Number.split(self, places: Int) -> Split? {
 
   proof has_its_key(self)
   if not @is_finite() { return none }
-  if @stored is :packed(_, _, _, _) and FewPlaces.of(places) is some(few) {
-    match @key().count(few, form.is_loose(@form())) {
+  if FewPlaces.of(places) is some(few) {
+    is_loose = @stored is :boxed(_) or form.is_loose(@form())
+    match @key().count(few, is_loose) {
       :split(split) => return split
       :too_many => return none
       :unsure => {}
     }
   }
 
-  @split_by_division(places)
+  @split_by_digits(places)
 }
 
-fn Number.split_by_division(self, places: Int) -> Split? {
+// A long number is only divided out if its leading words leave a doubt.
+fn Number.split_by_digits(self, places: Int) -> Split? {
   spec x = @size().times_ten_to(places)
 
   claim if @is_finite() {
@@ -176,6 +178,14 @@ fn Number.split_by_division(self, places: Int) -> Split? {
     }
   } by {
     rational.substitute(size.value().times_ten_to(places), x, rational.binary(n, twos))
+  }
+
+  if size is :long(long) and rough.of_count(size, i128(long.tens) + places) is some(bounds) {
+    match bounds.split() {
+      :split(split) => return split
+      :too_many => return none
+      :unsure => {}
+    }
   }
 
   rounding.split(size, places)

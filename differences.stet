@@ -88,6 +88,15 @@ spec fn are_finite_and_rising(low: Number, high: Number) -> Bool {
 fn split_gap(low: Number, high: Number, places: Int) -> Split? {
   claim if are_finite_and_rising(low, high) { is_split_gap(result, low, high, places) }
 
+  // Placing a long number by itself may be a close call, even if placing the gap isn't.
+  if low.boxed_bits() + high.boxed_bits() > 0 {
+    match split_gap_roughly(low, high, places) {
+      :split(split) => return split
+      :too_many => return none
+      :unsure => {}
+    }
+  }
+
   from = low.quarters(places) else return split_large_gap(low, high, places)
   to = high.quarters(places) else return split_large_gap(low, high, places)
 
@@ -105,6 +114,32 @@ fn split_gap(low: Number, high: Number, places: Int) -> Split? {
   }
 
   rounding.of_quarters(quarters)
+}
+
+// Goes by the two numbers' leading words.
+fn split_gap_roughly(low: Number, high: Number, places: Int) -> Counted {
+  claim if are_finite_and_rising(low, high) { result.is_of(gap_between(low, high, places)) }
+
+  // Enormous counts are taken in larger units. If there are too many of those, that settles it.
+  fewer = min(i128(places), rough.most_tens - i128(max(low.tens(), high.tens())))
+  from = low.rough_count(fewer) else return :unsure
+  to = high.rough_count(fewer) else return :unsure
+  found = to.minus(from).split()
+  if fewer == places or found is :too_many { found } else { :unsure }
+}
+
+// The exponent of the last digit that was written, or 0 if it isn't a decimal.
+fn Number.tens(self) -> Int {
+  if @magnitude() is some(size) { size.tens() } else { 0 }
+}
+
+// The bounds of a finite number times 10^places.
+fn Number.rough_count(self, places: i128) -> Rough? {
+  claim if @is_finite() and result is some(bounds) { bounds.holds(@exact().times_ten_to(places)) }
+
+  size = @magnitude() else return Rough { low: 0, high: 0, twos: rough.tiny_twos }
+  found = try rough.of_count(size, places + size.tens())
+  if @is_negative() { found.negated() } else { found }
 }
 
 spec fn is_large(n: Number, places: Int) -> Bool {

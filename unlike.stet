@@ -31,7 +31,7 @@ import ./core/numerals { Line, most_in_word, word_tens }
 import ./core/form { Denominator, Form, Tens, coefficient_limit }
 import ./core/fractions
 import ./core/gallop
-import ./core/key { FewPlaces, Key }
+import ./core/key { Counted, FewPlaces, Key }
 import ./core/magnitude { Magnitude, Word, long }
 import ./core/ordering
 import ./core/rational { Rational, Value }

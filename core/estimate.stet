@@ -4,7 +4,7 @@ part proofs/estimate
 
 import big { Nat }
 import u128 { U128, mul_wide }
-import ./magnitude { PositiveNat }
+import ./magnitude { Magnitude, PositiveNat }
 import ./rational { Rational, binary, five_to }
 
 // About digits * 2^twos, where the top bit of `digits` is set. The true number differs from that by
@@ -12,7 +12,7 @@ import ./rational { Rational, binary, five_to }
 pub data Estimate { digits: U128, twos: Int, error: Int }
 
 // An error this large says nothing. Below it, the product of two errors is too small to count.
-const useless_error = 1 << 60
+pub const useless_error = 1 << 60
 
 pub spec fn Estimate.holds(self, x: Rational) -> Bool {
   x.top > 0
@@ -92,6 +92,21 @@ pub fn of_nat(n: PositiveNat) -> Estimate {
   digits = leading.digits.bit_or(U128 { low: next })
   proof three_limbs(n, leading.digits, digits)
   Estimate { ..leading, digits, error: 1 }
+}
+
+// A magnitude, with 10^tens in place of its own power of ten.
+pub fn of_magnitude(size: Magnitude, tens: Int) -> Estimate {
+  claim result.holds(size.with_tens(tens))
+
+  digits = match size {
+    :binary(significand, twos) => of_words(U128 { low: significand }, twos)
+    :decimal(coefficient, _) => of_words(U128 { low: coefficient })
+    :fraction(n, d) => of_words(U128 { low: n }).over(of_words(U128 { low: d }))
+    :long(long) => of_nat(long.numerator).over(of_nat(long.denominator)).shifted(long.twos)
+  }
+
+  prove digits.holds(size.with_tens(0))
+  digits.times_power_of_ten(tens)
 }
 
 pub fn Estimate.times(self, other: Estimate) -> Estimate {

@@ -258,10 +258,7 @@ fn by_leading_words(size: Magnitude) -> Key? {
     }
     :decimal(n, tens) => of_decimal(U128 { low: n }, tens)
     :fraction(n, d) => of_fraction(n, d)
-    :long(long) => {
-      ratio = estimate.of_nat(long.numerator).over(estimate.of_nat(long.denominator))
-      of_estimate(ratio.shifted(long.twos).times_power_of_ten(long.tens))
-    }
+    :long(long) => of_estimate(estimate.of_magnitude(size, long.tens))
   }
 }
 

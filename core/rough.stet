@@ -1,9 +1,11 @@
-// Sums and products of what keys show, rounded outward. They settle most questions about a
-// difference, and never look at a number's digits.
+// Sums and products of what keys or leading words show, rounded outward. They settle most questions
+// about a difference or a count, and take no longer for a long number.
 
-import ./key { Key }
-import ./magnitude { Order }
+import ./estimate
+import ./key { Counted, Key }
+import ./magnitude { Magnitude, Order, scale_of }
 import ./rational { Rational, binary }
+import ./rounding { Split }
 
 pub data Rough { low: i128, high: i128, twos: Int }
 
@@ -31,6 +33,31 @@ pub inline fn of_key(found: Key) -> Rough? {
   (digits, margin) = (found.digits(), Int(not found.is_exact()))
   size = Rough { low: digits - margin, high: digits + margin, twos: found.twos() }
   if found.is_negative() { size.negated() } else { size }
+}
+
+// A count that's below 2^tiny_twos is only known to be that small.
+pub const tiny_twos = -128
+
+// Up to this power of ten, a magnitude's bounds are still good to 80 bits.
+pub const most_tens = 1 << 40
+
+// The bounds of a count: a magnitude, with 10^tens in place of its own power of ten. Returns none
+// if that's too large a power.
+pub fn of_count(size: Magnitude, tens: i128) -> Rough? {
+  claim if result is some(bounds) { bounds.holds(size.with_tens(tens)) }
+  claim never allocates
+
+  if scale_of(size.bit_length(), tens).high <= tiny_twos {
+    return Rough { low: 0, high: 1, twos: tiny_twos }
+  }
+
+  if tens.abs() > most_tens { return none }
+  found = estimate.of_magnitude(size, Int(tens))
+  if found.error >= estimate.useless_error { return none }
+
+  // Dropping three bits leaves room to add two counts.
+  digits = found.digits.shr(3).wrap_to_i128()
+  Rough { low: digits - found.error, high: digits + 1 + found.error, twos: found.twos + 3 }
 }
 
 pub inline fn Rough.negated(self) -> Rough {
@@ -110,6 +137,24 @@ pub inline fn Rough.sign(self) -> Order? {
   }
 
   if @low > 0 { 1 } else if @high < 0 { -1 } else if @low == @high { 0 } else { none }
+}
+
+// Splits a positive count at its point, unless a multiple of a half is within the bounds.
+pub fn Rough.split(self) -> Counted {
+  claim every x: Rational {
+    if x.top > 0 and @holds(x) { result.is_of(x) }
+  }
+
+  if @twos >= 0 {
+    return if @low >= 1 << 64 { :too_many } else { :unsure }
+  }
+
+  // The count is strictly between these multiples of a half.
+  around = Rough { low: @low - 1, high: @high + 1, twos: @twos }.coarsened(-1)
+  halves = max(around.low, 0)
+  whole = u64.of(halves >> 1) else return :too_many
+  if around.high > halves + 1 { return :unsure }
+  :split(Split { whole, rest: 2 * Int(halves & 1) + 1 })
 }
 
 proof fn sum_holds(a: Rough, x: Rational, b: Rough, y: Rational) {

@@ -1,6 +1,6 @@
 import random { Rng }
 import ../tests/plain { Ratio, power, whole }
-import ../tests/samples { any_magnitude, magnitude_near, value_of }
+import ../tests/samples { any_exponent, any_magnitude, any_word, magnitude_near, value_of }
 
 fn expect_inside(found: Rough, value: Ratio) {
   unit = power(2, found.twos)
@@ -40,4 +40,31 @@ test "keys tell a double from its decimal, and show that whole numbers tie" {
   expect rough[0].minus(rough[1]).sign() == -1
   expect rough[2].minus(rough[3]).minus(rough[3].plus(rough[3])).sign() == 0
   expect rough[1].minus(rough[1]).sign() is none
+}
+
+test "so is a count, whose bounds only split it as dividing it out does" (seed: Int) {
+  var rng = random.new(seed)
+  for _ in 0..10 {
+    places = any_exponent(edit rng, 400)
+    halves = whole(any_word(edit rng)).over(whole(2))
+    size = if rng.below(2) == 0 {
+      any_magnitude(edit rng)
+    } else {
+      magnitude_near(edit rng, halves.over(power(10, places)))
+    }
+
+    bounds = of_count(size, size.tens() + places) else panic("the power is modest")
+    expect_inside(bounds, value_of(size).times(power(10, places)))
+    match bounds.split() {
+      :split(split) => expect rounding.split(size, places) == split
+      :too_many => expect rounding.split(size, places) is none
+      :unsure => {}
+    }
+  }
+}
+
+test "bounds that only touch a half leave a doubt" {
+  expect Rough { low: 16, high: 20, twos: -5 }.split() is :unsure
+  expect Rough { low: 20, high: 32, twos: -5 }.split() is :unsure
+  expect Rough { low: 18, high: 30, twos: -5 }.split() == :split(Split { whole: 0, rest: 3 })
 }
