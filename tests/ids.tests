@@ -2,8 +2,10 @@
 // arithmetic allocates, so the bytes that a call asks for show whether it did any.
 
 import big { Integer }
+import random { Rng }
 import sim
-import unlike { Number, Tolerance }
+import unlike { Number, Tolerance, join_within, pair_off }
+import ./samples { any_nat, between }
 
 const size = 1000
 
@@ -25,4 +27,52 @@ test "consecutive ids take about the memory to reconcile that small integers do"
   })
 
   expect costs[1] < 3 * costs[0]
+}
+
+// Makes it in one of the ways that an integer can arrive.
+fn written(edit rng: Rng, n: Integer) -> Number {
+  if rng.below(3) == 0 { return Number.parse(n.decimal()) }
+  if rng.below(2) == 0 and n.to_i128() is some(short) { return Number.integer(short) }
+  Number.big_integer(n)
+}
+
+// The first of some ids, which have 64 to 128 bits and either sign. They may be the very greatest,
+// or cross from one leading word to the next.
+fn any_first(edit rng: Rng, span: Int) -> Integer {
+  bits = [128, between(edit rng, 64, 128)][rng.below(2)]
+  last = match rng.below(3) {
+    0 => any_nat(edit rng, bits).to_integer()
+    1 => Integer.from_int(1).shl(bits).sub_int(1)
+    else => Integer.from_int(1).shl(bits - 1).add_int(span / 2)
+  }
+
+  if rng.below(2) == 0 { last.sub_int(span) } else { last.neg() }
+}
+
+test "any two such integers are compared rightly, with no memory" (seed: Int) {
+  var rng = random.new(seed)
+  span = 1 << rng.below(62)
+  first = any_first(edit rng, span)
+  (m, n) = (rng.below(span + 1), rng.below(span + 1))
+  (a, b) = (written(edit rng, first.add_int(m)), written(edit rng, first.add_int(n)))
+  expect sim.bytes_allocated(() => { expect a.compare(b) == (m - n).sign() and a == a }) == 0
+}
+
+// Moving both columns by the same amount changes no order and no difference.
+test "any ids are reconciled as their offsets are, and take about as much memory" (seed: Int) {
+  var rng = random.new(seed)
+  (step, count) = (1 + rng.below(1 << rng.below(50)), [3, 100, 1000][rng.below(3)])
+  first = any_first(edit rng, step * count)
+  offsets = List.filled_by(2, _ => List.filled_by(200, _ => step * rng.below(count)))
+  small = offsets.map(column => column.map(n => Number.integer(n)))
+  ids = offsets.map(column => column.map(n => written(edit rng, first.add_int(n))))
+  tolerance = Tolerance(Number.fraction(step * rng.below(5), 2))
+
+  expect unlike.sorted_positions(ids[0]) == unlike.sorted_positions(small[0])
+  expect unlike.first_equals(ids[0]) == unlike.first_equals(small[0])
+  expect unlike.join(ids[0], ids[1]) == unlike.join(small[0], small[1])
+  expect join_within(ids[0], ids[1], tolerance) == join_within(small[0], small[1], tolerance)
+  expect pair_off(ids[0], ids[1], tolerance) == pair_off(small[0], small[1], tolerance)
+  expect bytes_to_reconcile(ids[0], ids[1], tolerance)
+    < 3 * bytes_to_reconcile(small[0], small[1], tolerance)
 }
