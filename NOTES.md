@@ -33,4 +33,5 @@ None.
 - It's the exponent of a decimal's last digit that has to fit in 64 bits, so "1.0e-9223372036854775808" is refused.
 - If both parts of a tolerance are wrong, the error names the absolute one.
 - Two columns of a million everyday numbers are joined or paired off in seconds at most. Only the join's time and memory may grow with the number of matching pairs.
+- Integers of up to 128 bits, signed or not, are everyday numbers. Sorting a million, removing their duplicates, and joining or pairing off two such columns each take about 3 s at most. The same value with a point or an exponent is a decimal, and may be a close call.
 - A million everyday pairs are subtracted in a second or two at most.

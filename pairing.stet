@@ -172,8 +172,7 @@ fn terms_of(values: [Number], multiples: [Multiple]) -> List<Term> {
 
 // Compares the gap below the middle number with the one above it. Returns none for a close call.
 fn gaps_by_keys(below: Number, middle: Number, above: Number) -> Order? {
-  center = try middle.rough()
-  center.minus(try below.rough()).minus((try above.rough()).minus(center)).sign()
+  (try rough_gap(below, middle)).minus(try rough_gap(middle, above)).sign()
 }
 
 type Skip = Int where it >= 1

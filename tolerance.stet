@@ -182,16 +182,37 @@ fn absolute_by_keys(part: Number, low: Number, high: Number) -> Order? {
   }
 
   proof rational.sign_of_difference(part.exact(), high.exact().minus(low.exact()))
-  difference = (try high.rough()).minus(try low.rough())
+  difference = try rough_gap(low, high)
   (try part.rough()).minus(difference).sign()
 }
 
 fn relative_by_keys(part: Number, near: Number, far: Number) -> Order? {
-  claim if result is some(order) { order == share_order(part.exact(), near.size(), far.size()) }
+  claim if result is some(order) and is_inside(near.exact(), far.exact()) {
+    order == share_order(part.exact(), near.size(), far.size())
+  }
 
   proof rational.sign_of_difference(part.exact().times(far.size()), far.size().minus(near.size()))
-  (smaller, larger) = (try near.rough_size(), try far.rough_size())
-  (try part.rough()).times(larger).minus(larger.minus(smaller)).sign()
+  difference = try if far.is_negative() { rough_gap(far, near) } else { rough_gap(near, far) }
+  (try part.rough()).times(try far.rough_size()).minus(difference).sign()
+}
+
+// The bounds of high - low.
+inline fn rough_gap(low: Number, high: Number) -> Rough? {
+  claim if result is some(bounds) { bounds.holds(high.exact().minus(low.exact())) }
+
+  if gap_of_ids(low, high) is some(word) { return rough.of_key(key.of_word(word)) }
+  (try high.rough()).minus(try low.rough())
+}
+
+// Returns high - low if both are ids, and it's positive and fits in a word. Their keys may not show
+// so small a gap at all.
+inline fn gap_of_ids(low: Number, high: Number) -> Word? {
+  claim if result is some(word) { high.exact().minus(low.exact()) == rational.binary(word, 0) }
+
+  (m, n) = (try low.id(), try high.id())
+  if low.is_negative() != high.is_negative() { return none }
+  apart = try if low.is_negative() { m.checked_sub(n) } else { n.checked_sub(m) }
+  if apart.high == 0 { Word.of(apart.low) } else { none }
 }
 
 inline fn Number.rough(self) -> Rough? {

@@ -68,6 +68,11 @@ pub type Number { stored: Stored }
   claim match @stored {
     :packed(low, high, tail, bits) => form.fits(Key { bits, tail }, form_of(low, high))
     :boxed(parts) => parts.key.holds(parts.magnitude.value())
+      and if parts.id is some(n) {
+        parts.magnitude.value() == rational.binary(n.value(), 0)
+      } else {
+        true
+      }
   }
 
 type Stored =
@@ -75,7 +80,9 @@ type Stored =
   | packed(u8, u16, u32, u64)
   | boxed(Frozen<Boxed>)
 
-data Boxed { key: Key, magnitude: Magnitude }
+// An *id* is an integer of up to 128 bits that's too long to be packed. Neighbors share a key, so
+// an id's absolute value is kept beside it, where comparing it follows no more pointers.
+data Boxed { key: Key, id: U128?, magnitude: Magnitude }
 
 spec fn form_of(low: u8, high: u16) -> Form { u32(high) * 256 + low }
 
@@ -287,12 +294,23 @@ fn Number.compare_closely(self, other: Number) -> Order {
   if @key().compare(other.key()) is some(order) { return order }
 
   // They have the same key, and so the same sign.
-  a = @magnitude() else panic("zero, the infinities and NaN have exact keys")
-  b = other.magnitude() else panic("zero, the infinities and NaN have exact keys")
-  order = ordering.compare(a, b)
-  proof rational.substitute_both(a.value(), @size(), b.value(), other.size())
+  order = if @id() is some(m) and other.id() is some(n) {
+    Int(n.less(m)) - Int(m.less(n))
+  } else {
+    @compare_magnitudes(other)
+  }
+
   proof rational.signs(@size(), other.size())
   if @is_negative() { -order } else { order }
+}
+
+fn Number.compare_magnitudes(self, other: Number) -> Order {
+  claim result == @size().compare(other.size())
+
+  a = @magnitude() else panic("zero, the infinities and NaN have exact keys")
+  b = other.magnitude() else panic("zero, the infinities and NaN have exact keys")
+  proof rational.substitute_both(a.value(), @size(), b.value(), other.size())
+  ordering.compare(a, b)
 }
 
 // The value's remainder modulo `hash_prime`, so equal numbers hash alike whatever their types. A
@@ -339,6 +357,12 @@ inline fn Number.form(self) -> Form {
   (u32(high) << 8) | u32(low)
 }
 
+inline fn Number.id(self) -> U128? {
+  claim if result is some(n) { @size() == rational.binary(n.value(), 0) }
+
+  if @stored is :boxed(parts) { parts.id } else { none }
+}
+
 // Zero, the infinities and NaN have none.
 fn Number.magnitude(self) -> Magnitude? {
   claim (result is none) == (not @is_finite() or @size().top == 0)
@@ -375,7 +399,7 @@ fn boxed(is_negative: Bool, take size: Magnitude) -> Number {
   unsigned = key.of_magnitude(size)
   found = unsigned.with_sign(is_negative)
   proof rational.antisymmetric(x.with_sign(is_negative), x.with_sign(is_negative))
-  Number { stored: :boxed(Frozen.of(Boxed { key: found, magnitude: size })) }
+  Number { stored: :boxed(Frozen.of(Boxed { key: found, id: size.two_words(), magnitude: size })) }
 }
 
 inline fn zero() -> Number {

@@ -18,7 +18,7 @@ pub inline fn count_leading<T: Any>(items: [T], passes: fn(T) -> Bool) -> Size {
 }
 
 // With so few items, it doesn't matter if one meets all of the others.
-const few = 16
+pub const few = 16
 
 // Each item is in about log(n)^2 comparisons at worst. No two may tie, if their order matters.
 // allow(deep-input): each call halves the list, so there are fewer than 56

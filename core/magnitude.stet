@@ -84,6 +84,16 @@ pub fn Magnitude.short(self) -> Short? {
   }
 }
 
+// The magnitude, if it's written as an integer of two words.
+pub fn Magnitude.two_words(self) -> U128? {
+  claim if result is some(n) { @value() == rational.binary(n.value(), 0) }
+
+  :long(long) = self else return none
+  if long.twos != 0 or long.tens != 0 or long.denominator.to_u64() != 1 { return none }
+  [low, high] = long.numerator.limbs else return none
+  U128 { high, low }
+}
+
 pub fn Magnitude.widened(self) -> Frozen<Long> {
   claim result.with_tens(result.tens) == @value()
 

@@ -48,7 +48,19 @@ fn reconcile(twos: Size) {
   check("pairing", timed("pairing off", () => unlike.pair_off(left, right, exactly)) == all_paired)
 }
 
+// Every difference ties with the tolerance, and with the next difference.
+fn neighbors() {
+  (even, odd) = (ids(127, i => 2 * (7919 * i % million)), ids(127, i => 2 * i + 1))
+  one = Tolerance(Number.integer(1))
+  found = timed("pairing off neighbors", () => unlike.pair_off(even, odd, one))
+  check(
+    "neighbors",
+    found.pairs == List.filled_by(million, i => (Size(i), Size(7919 * i % million))),
+  )
+}
+
 fn main() {
   reconcile(125)
   reconcile(127)
+  neighbors()
 }

@@ -55,7 +55,8 @@ test "any two such integers are compared rightly, with no memory" (seed: Int) {
   first = any_first(edit rng, span)
   (m, n) = (rng.below(span + 1), rng.below(span + 1))
   (a, b) = (written(edit rng, first.add_int(m)), written(edit rng, first.add_int(n)))
-  expect sim.bytes_allocated(() => { expect a.compare(b) == (m - n).sign() and a == a }) == 0
+  expect a.compare(b) == (m - n).sign() and a == a
+  expect sim.bytes_allocated(() => { _ = (a.compare(b), a == a) }) == 0
 }
 
 // Moving both columns by the same amount changes no order and no difference.
