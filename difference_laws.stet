@@ -94,6 +94,22 @@ proof fn is_signed_gap(a: Number, b: Number, places: Int) {
   rational.commutes(b.exact().negated(), a.exact())
 }
 
+// In larger units the gap is still positive, and there are no more of them.
+proof fn gap_in_larger_units(low: Number, high: Number, fewer: Int, places: Int) {
+  spec (x, y) = (gap_between(low, high, fewer), gap_between(low, high, places))
+
+  require are_finite_and_rising(low, high), fewer <= places
+
+  claim x == high.exact().times_ten_to(fewer).minus(low.exact().times_ten_to(fewer)) and x.top > 0
+  claim if x.versus(1, 64) >= 0 { y.versus(1, 64) >= 0 }
+
+  rational.in_places(high.exact(), low.exact(), fewer)
+  rational.antisymmetric(high.exact(), low.exact())
+  rational.sign_of_difference(high.exact(), low.exact())
+  prove y.compare(x) >= 0 by { unfold y.compare(x) }
+  rational.transitive(y, x, rational.binary(1, 64))
+}
+
 proof fn sum_compares_gap(
   low: Number,
   high: Number,

@@ -90,6 +90,7 @@ fn split_gap(low: Number, high: Number, places: Int) -> Split? {
 
   // Placing a long number by itself may be a close call, even if placing the gap isn't.
   if low.boxed_bits() + high.boxed_bits() > 0 {
+    proof rational.move(gap_between(low, high, places), 1, 64, 3, 62)
     match split_gap_roughly(low, high, places) {
       :split(split) => return split
       :too_many => return none
@@ -125,6 +126,7 @@ fn split_gap_roughly(low: Number, high: Number, places: Int) -> Counted {
   from = low.rough_count(fewer) else return :unsure
   to = high.rough_count(fewer) else return :unsure
   found = to.minus(from).split()
+  proof if are_finite_and_rising(low, high) { gap_in_larger_units(low, high, fewer, places) }
   if fewer == places or found is :too_many { found } else { :unsure }
 }
 
@@ -137,8 +139,11 @@ fn Number.tens(self) -> Int {
 fn Number.rough_count(self, places: i128) -> Rough? {
   claim if @is_finite() and result is some(bounds) { bounds.holds(@exact().times_ten_to(places)) }
 
+  proof rational.signs(@exact().times_ten_to(places), rational.binary(0, rough.tiny_twos))
   size = @magnitude() else return Rough { low: 0, high: 0, twos: rough.tiny_twos }
   found = try rough.of_count(size, places + size.tens())
+  proof rational.in_places(size.value(), @size(), places)
+  proof rough.holds_equal(found, size.value().times_ten_to(places), @size().times_ten_to(places))
   if @is_negative() { found.negated() } else { found }
 }
 

@@ -166,12 +166,21 @@ fn sign_with(edit kept: Yardstick?, part: Number, others: [Term]) -> Order {
     measures(kept, part) and result == part.exact().plus(total(others)).top.sign()
   }
 
-  var yardstick = kept.take() else Yardstick([part.term()])
+  var yardstick = kept.take() else yardstick_of(part)
   proof rational.plus_keeps_order(yardstick.value(), part.exact(), total(others))
   proof rational.signs(yardstick.value().plus(total(others)), part.exact().plus(total(others)))
   order = yardstick.sign_with(others)
   kept = yardstick
   order
+}
+
+fn yardstick_of(part: Number) -> Yardstick {
+  claim if part.is_finite() { result.value().compare(part.exact()) == 0 }
+
+  term = part.term()
+  proof sums.total_of_one(term)
+  proof rational.transitive(total([term]), term.value(), part.exact())
+  Yardstick([term])
 }
 
 // These compare what a part allows with the difference, and return none for a close call.

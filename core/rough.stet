@@ -1,7 +1,7 @@
 // Sums and products of what keys or leading words show, rounded outward. They settle most questions
 // about a difference or a count, and take no longer for a long number.
 
-import ./estimate
+import ./estimate { Estimate }
 import ./key { Counted, Key }
 import ./magnitude { Magnitude, Order, scale_of }
 import ./rational { Rational, binary }
@@ -47,9 +47,11 @@ pub fn of_count(size: Magnitude, tens: i128) -> Rough? {
   claim if result is some(bounds) { bounds.holds(size.with_tens(tens)) }
   claim never allocates
 
-  if scale_of(size.bit_length(), tens).high <= tiny_twos {
-    return Rough { low: 0, high: 1, twos: tiny_twos }
-  }
+  scale = scale_of(size.bit_length(), tens)
+  proof magnitude.inside_scale(size, size.bit_length(), tens, scale)
+  proof rational.move(size.with_tens(tens), 1, scale.high, 1, tiny_twos)
+  proof rational.signs(size.with_tens(tens), binary(0, tiny_twos))
+  if scale.high <= tiny_twos { return Rough { low: 0, high: 1, twos: tiny_twos } }
 
   if tens.abs() > most_tens { return none }
   found = estimate.of_magnitude(size, Int(tens))
@@ -57,6 +59,7 @@ pub fn of_count(size: Magnitude, tens: i128) -> Rough? {
 
   // Dropping three bits leaves room to add two counts.
   digits = found.digits.shr(3).wrap_to_i128()
+  proof within_error(found, size.with_tens(tens), digits)
   Rough { low: digits - found.error, high: digits + 1 + found.error, twos: found.twos + 3 }
 }
 
@@ -143,6 +146,8 @@ pub inline fn Rough.sign(self) -> Order? {
 pub fn Rough.split(self) -> Counted {
   claim every x: Rational {
     if x.top > 0 and @holds(x) { result.is_of(x) }
+  } by {
+    rational.move(x, @low, @twos, 1, 64)
   }
 
   if @twos >= 0 {
@@ -152,9 +157,46 @@ pub fn Rough.split(self) -> Counted {
   // The count is strictly between these multiples of a half.
   around = Rough { low: @low - 1, high: @high + 1, twos: @twos }.coarsened(-1)
   halves = max(around.low, 0)
+  prove every x: Rational {
+    if x.top > 0 and @holds(x) {
+      x.versus(halves, -1) > 0
+        and (around.high > halves + 1 or x.versus(halves + 1, -1) < 0)
+        and (halves < 1 << 65 or x.versus(1, 64) >= 0)
+    }
+  } by {
+    rational.signs(x, binary(0, -1))
+    rational.move(x, @low, @twos, around.low, -1)
+    rational.move(x, @high, @twos, around.high, -1)
+    rational.move(x, around.high, -1, halves + 1, -1)
+    rational.move(x, halves, -1, 1, 64)
+  }
+
   whole = u64.of(halves >> 1) else return :too_many
   if around.high > halves + 1 { return :unsure }
   :split(Split { whole, rest: 2 * Int(halves & 1) + 1 })
+}
+
+pub proof fn holds_equal(bounds: Rough, x: Rational, y: Rational) {
+  require x.compare(y) == 0
+
+  claim bounds.holds(x) == bounds.holds(y)
+
+  rational.substitute(x, y, binary(bounds.low, bounds.twos))
+  rational.substitute(x, y, binary(bounds.high, bounds.twos))
+}
+
+// A part in 2^127 of two words is less than one of their eights.
+proof fn within_error(found: Estimate, x: Rational, eights: Int) {
+  spec (n, twos, error) = (found.digits.value(), found.twos, found.error)
+
+  require found.holds(x), error < estimate.useless_error, eights == n / 8
+
+  claim x.versus(eights - error, twos + 3) >= 0 and x.versus(eights + 1 + error, twos + 3) <= 0
+
+  unfold estimate.is_near(x, n, twos, error)
+  mul_monotonic(n, 1 << 128, error)
+  rational.move(x, n * ((1 << 127) - error), twos - 127, eights - error, twos + 3)
+  rational.move(x, n * ((1 << 127) + error), twos - 127, eights + 1 + error, twos + 3)
 }
 
 proof fn sum_holds(a: Rough, x: Rational, b: Rough, y: Rational) {
