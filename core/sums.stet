@@ -120,10 +120,10 @@ fn Term.top_over(self, factor: Nat, tens: Int) -> Integer {
 // The decimals of about this many digits that are next to the term, below it and above. Both are
 // the term itself if that's one of them.
 pub fn Term.shortened(self, digits: Size) -> (Term, Term) {
-  spec bits = @bits() + 3 * digits
+  require digits <= 1000 + @bits() / 32
 
   claim result.0.value().compare(@value()) <= 0 and @value().compare(result.1.value()) <= 0
-  claim before scaled_up(_, twos, fives) { is_modest(twos, bits) and is_modest(fives, bits) }
+  claim before scaled_up(_, twos, fives) { is_modest(twos, @bits()) and is_modest(fives, @bits()) }
 
   // A bit is about 0.30103 of a digit.
   dropped = (@bit_length() * 30_103).floor_div(100_000) - digits

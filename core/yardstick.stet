@@ -30,9 +30,8 @@ pub const short_bits = 1024
 // Whether so many bits are too many to multiply out for each sum that takes `others_bits`.
 fn is_long(bits: Int, others_bits: Int) -> Bool { bits > short_bits + 4 * others_bits }
 
-// A bracket keeps this many more digits than the short sums have, so that few of them can creep up
-// on it in turn.
-const spare_digits = 40
+// A bracket keeps more digits for longer sums, so that few of them can creep up on it in turn.
+fn kept_digits(others_bits: Int) -> Int { 40 + others_bits / 8 }
 
 pub fn Yardstick.new(take terms: List<Term>) -> Yardstick {
   claim result.value() == total(old terms)
@@ -87,7 +86,7 @@ fn bracket_of(left_over: [Term], others: [Term], bits: Int) -> Bracket {
     invariant total(high).plus(total(others)).compare(total(left_over[..done])) >= 0
 
     (below, above) = if is_long(term.bits(), bits) {
-      term.shortened(spare_digits + bits / 3)
+      term.shortened(kept_digits(bits))
     } else {
       (term, term)
     }
