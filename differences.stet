@@ -139,10 +139,8 @@ fn Number.tens(self) -> Int {
 fn Number.rough_count(self, places: i128) -> Rough? {
   claim if @is_finite() and result is some(bounds) { bounds.holds(@exact().times_ten_to(places)) }
 
-  proof rational.signs(@exact().times_ten_to(places), rational.binary(0, rough.tiny_twos))
   size = @magnitude() else return Rough { low: 0, high: 0, twos: rough.tiny_twos }
   found = try rough.of_count(size, places + size.tens())
-  proof rational.in_places(size.value(), @size(), places)
   proof rough.holds_equal(found, size.value().times_ten_to(places), @size().times_ten_to(places))
   if @is_negative() { found.negated() } else { found }
 }

@@ -398,7 +398,6 @@ fn boxed(is_negative: Bool, take size: Magnitude) -> Number {
 
   unsigned = key.of_magnitude(size)
   found = unsigned.with_sign(is_negative)
-  proof rational.antisymmetric(x.with_sign(is_negative), x.with_sign(is_negative))
   Number { stored: :boxed(Frozen.of(Boxed { key: found, id: size.two_words(), magnitude: size })) }
 }
 

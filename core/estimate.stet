@@ -105,7 +105,6 @@ pub fn of_magnitude(size: Magnitude, tens: Int) -> Estimate {
     :long(long) => of_nat(long.numerator).over(of_nat(long.denominator)).shifted(long.twos)
   }
 
-  prove digits.holds(size.with_tens(0))
   digits.times_power_of_ten(tens)
 }
 

@@ -50,7 +50,6 @@ pub fn of_count(size: Magnitude, tens: i128) -> Rough? {
   scale = scale_of(size.bit_length(), tens)
   proof magnitude.inside_scale(size, size.bit_length(), tens, scale)
   proof rational.move(size.with_tens(tens), 1, scale.high, 1, tiny_twos)
-  proof rational.signs(size.with_tens(tens), binary(0, tiny_twos))
   if scale.high <= tiny_twos { return Rough { low: 0, high: 1, twos: tiny_twos } }
 
   if tens.abs() > most_tens { return none }
@@ -193,8 +192,6 @@ proof fn within_error(found: Estimate, x: Rational, eights: Int) {
 
   claim x.versus(eights - error, twos + 3) >= 0 and x.versus(eights + 1 + error, twos + 3) <= 0
 
-  unfold estimate.is_near(x, n, twos, error)
-  mul_monotonic(n, 1 << 128, error)
   rational.move(x, n * ((1 << 127) - error), twos - 127, eights - error, twos + 3)
   rational.move(x, n * ((1 << 127) + error), twos - 127, eights + 1 + error, twos + 3)
 }
@@ -225,7 +222,6 @@ proof fn product_holds(a: Rough, x: Rational, b: Rough, y: Rational) {
   rational.signs(x, binary(a.high, a.twos))
   rational.signs(y, binary(b.low, b.twos))
   rational.signs(y, binary(b.high, b.twos))
-  rational.signs(x.times(y), binary(a.low * b.low, twos))
   if a.low > 0 and y.top > 0 { rational.multiply(x, a.low, a.twos, y, b.low, b.twos) }
   if a.high > 0 and y.top > 0 { rational.multiply(x, a.high, a.twos, y, b.high, b.twos) }
 }
