@@ -10,7 +10,7 @@ None.
 4. An enormous exponent, in a number, a tolerance or a count of places, never causes an enormous allocation.
 5. A conversion is called exact only if nothing was lost, and is called so whenever nothing was.
 6. Sorting, joining and removing duplicates agree on which numbers are equal.
-7. A few long numbers don't slow a whole column, whatever its other rows hold. The calls on lists multiply each out about log(n)^2 times at worst, and not once for each number that's close to it. That goes for a long part of a tolerance too.
+7. A few long numbers don't slow a whole column, whatever its other rows hold. The calls on lists multiply each out about log(n)^2 times at worst, and not once for each number that's close to it. That goes for a long part of a tolerance too. Each row that holds a long number counts as one of its own.
 8. Two numbers match just when their true difference is within the tolerance, whichever comes first and however they're written. The test, the join and pairing off agree on that.
 9. Pairing off uses no position twice, accounts for every position, and never leaves a left and a right number unpaired that match.
 10. One number minus another is their true difference, rounded once at most, however they're written. It's called exact just when nothing was lost.
@@ -22,7 +22,6 @@ None.
 - -0.0 converts back to 0.0 with nothing reported lost.
 - The package's own calls go by the order, and needn't use the hash. `hash` is for a caller's own tables, which agree with them.
 - A column of nothing but close calls may be as slow as README.md says.
-- `parse` has no limit on digits, and 10 million take 0.7 s. A server that reads untrusted text has to limit its size.
 - A `max_denominator` below 1 is the caller's mistake, so `to_fraction` panics, and doesn't fail.
 - A finite number that would round to an infinite double is out of range, and one that's too small for any double is rounded to zero.
 - NaN and the infinities convert exactly to doubles, and are out of range for every other type.
