@@ -196,32 +196,34 @@ fn absolute_by_keys(part: Number, low: Number, high: Number) -> Order? {
 }
 
 fn relative_by_keys(part: Number, near: Number, far: Number) -> Order? {
-  claim if result is some(order) and is_inside(near.exact(), far.exact()) {
-    order == share_order(part.exact(), near.size(), far.size())
-  }
+  claim if result is some(order) { order == share_order(part.exact(), near.size(), far.size()) }
 
   proof rational.sign_of_difference(part.exact().times(far.size()), far.size().minus(near.size()))
-  difference = try if far.is_negative() { rough_gap(far, near) } else { rough_gap(near, far) }
-  (try part.rough()).times(try far.rough_size()).minus(difference).sign()
+  (smaller, larger) = (try near.rough_size(), try far.rough_size())
+  difference = gap_of_ids(near, far) else larger.minus(smaller)
+  (try part.rough()).times(larger).minus(difference).sign()
 }
 
 // The bounds of high - low.
 inline fn rough_gap(low: Number, high: Number) -> Rough? {
   claim if result is some(bounds) { bounds.holds(high.exact().minus(low.exact())) }
 
-  if gap_of_ids(low, high) is some(word) { return rough.of_key(key.of_word(word)) }
+  if low.is_negative() == high.is_negative() {
+    of_ids = if low.is_negative() { gap_of_ids(high, low) } else { gap_of_ids(low, high) }
+    if of_ids is not none { return of_ids }
+  }
+
   (try high.rough()).minus(try low.rough())
 }
 
-// Returns high - low if both are ids, and it's positive and fits in a word. Their keys may not show
-// so small a gap at all.
-inline fn gap_of_ids(low: Number, high: Number) -> Word? {
-  claim if result is some(word) { high.exact().minus(low.exact()) == rational.binary(word, 0) }
+// How much further from zero `far` is, if both are ids, and that's positive and fits in a word.
+// Their keys may not show so small a gap at all.
+inline fn gap_of_ids(near: Number, far: Number) -> Rough? {
+  claim if result is some(bounds) { bounds.holds(far.size().minus(near.size())) }
 
-  (m, n) = (try low.id(), try high.id())
-  if low.is_negative() != high.is_negative() { return none }
-  apart = try if low.is_negative() { m.checked_sub(n) } else { n.checked_sub(m) }
-  if apart.high == 0 { Word.of(apart.low) } else { none }
+  apart = try (try far.id()).checked_sub(try near.id())
+  if apart.high != 0 { return none }
+  rough.of_key(key.of_word(try Word.of(apart.low)))
 }
 
 inline fn Number.rough(self) -> Rough? {

@@ -5,7 +5,9 @@ import big { Integer }
 import random { Rng }
 import sim
 import unlike { Number, Tolerance, join_within, pair_off }
+import ./plain { Ratio, whole }
 import ./samples { any_nat, between }
+import ./tolerances { at_the_edge }
 
 const size = 1000
 
@@ -76,4 +78,15 @@ test "any ids are reconciled as their offsets are, and take about as much memory
   expect pair_off(ids[0], ids[1], tolerance) == pair_off(small[0], small[1], tolerance)
   expect bytes_to_reconcile(ids[0], ids[1], tolerance)
     < 3 * bytes_to_reconcile(small[0], small[1], tolerance)
+}
+
+test "ids that are close match just as plain fractions do, by either part" (seed: Int) {
+  var rng = random.new(seed)
+  first = any_first(edit rng, 1 << 61)
+  apart = any_nat(edit rng, between(edit rng, 1, 66)).to_integer()
+  (m, n) = (first, if rng.below(8) == 0 { first.neg() } else { first.sub(apart) })
+  (x, y) = (Ratio { ..whole(1), numerator: m }, Ratio { ..whole(1), numerator: n })
+  drawn = at_the_edge(edit rng, x, y)
+  (a, b) = (written(edit rng, m), written(edit rng, n))
+  expect drawn.tolerance.matches(a, b) == drawn.allowance.matches(x, y)
 }
