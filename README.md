@@ -27,7 +27,7 @@ demo/main.stet joins, deduplicates and sorts two columns. Build it with `stet bu
 | `Number.integer(n)`, `float(x)`, `decimal(coefficient, exponent)`, `fraction(n, d)` | Makes a number. Only a zero denominator fails. |
 | `Number.fixed_point(amount)` | Makes one from a `Decimal(2)` or the like. |
 | `Number.big_integer`, `big_decimal`, `big_fraction` | Makes one from `big.Integer`s of any size. |
-| `Number.parse(text)`, `"{n}"` | Reads and writes `-12`, `12.50`, `1e-400`, `22/7`, `inf` and `nan`, with no rounding. |
+| `Number.parse(text)`, `"{n}"` | Reads and writes `-12`, `12.50`, `1e-400`, `22/7`, `inf` and `nan`, with no rounding. So "0.1" is exactly a tenth, and a float is written with all of its digits. |
 | `a.compare(b)`, `a == b` | Compares values. `compare` gives -1, 0 or 1. |
 | `n.hash()` | Gives the value's remainder modulo the prime 2^61 - 1, or the prime itself if there's none. |
 | `n.to_float()`, `to_int(mode)`, `to_u64(mode)`, `to_decimal(places, mode)`, `to_fraction(max_denominator)` | Gives `:exact(value)`, `:rounded(value)` or `:out_of_range`. Each rounds to the nearest by default. `.if_exact()` keeps only an exact one. |
@@ -40,7 +40,7 @@ demo/main.stet joins, deduplicates and sorts two columns. Build it with `stet bu
 | `unlike.join_within(left, right, tolerance)` | Lists the pairs of positions whose numbers match, by left position and then right. |
 | `unlike.pair_off(left, right, tolerance)` | Pairs each position at most once, closest first. Gives `pairs`, `unpaired_left` and `unpaired_right`, each in ascending order. |
 
-A small integer hashes to itself, and anyone can make numbers whose hashes collide, so don't key a table of untrusted numbers by `hash` alone.
+`hash` is for your own tables, which then agree with the calls on lists. Those go by the order, and don't use it. A small integer hashes to itself, and anyone can make numbers whose hashes collide, so don't key a table of untrusted numbers by `hash` alone.
 
 Both zeros are zero. NaN equals itself, and comes after infinity. A Number can't be a Map's key: group by `first_equals`, which takes n log n comparisons at worst. The calls on lists use all cores for a long column, and give the same answers on any number of them. Those that take a tolerance only do so to sort.
 
@@ -127,6 +127,8 @@ A few long numbers don't slow the calls on lists, whatever the other rows hold. 
 ## Limits
 - **A single call that's close may pay for a long number's digits every time.** That's about a millisecond for 200,000 digits. A call is close if two numbers nearly cancel, if a count is very near a whole or a half unit, or if a pair is right at the edge of a tolerance. `to_fraction` may pay for them in any call, and so may `matches` if a number is beyond a double's range.
 - **Each row that holds a long number counts as a long number of its own,** even if many rows hold the same one. A column that has one in every other row is slow.
+- **An id that's written as a decimal is slow.** With a point or an exponent, a 128-bit id isn't an integer, and may be a close call.
+- **-0.0 loses its sign.** It converts back to an exact 0.0.
 - **Writing a number has no limit on digits, as reading has none.** Ten million digits take about 1 s to read and 3 s to write, so limit the size of text that you don't trust.
 
 ## What's proved
@@ -144,8 +146,8 @@ The proofs are about a number's *true value*, which is an exact fraction. They s
 | 7. Long numbers in a column | Nothing. | That a few long numbers, or a long tolerance, don't slow a whole column. |
 | 8. Matching | Making a tolerance fails just when a part is out of range, and names that part. `matches` is true just when the true difference is within the tolerance, whichever number comes first. With both parts zero, only equal numbers match. If two numbers match, any number between them matches both. | The answers of `join_within`, and that it and `pair_off` agree with `matches`. They test a pair with the same proved code, but choosing which pairs to test isn't proved. |
 | 9. Pairing off | Each position of either column is listed just once, in a pair or as unpaired. That a right position isn't used twice is checked on every call. | Which positions are paired: that each pair matches, that no match is left among the unpaired, that the closest go first, and how ties go. The order of the lists. |
-| 10 and 11. Differences | `minus` gives the true difference, which is exact if it's a whole number of units, and otherwise rounded once in the chosen mode. It's out of range just when that count doesn't fit. It's exactly zero just when the numbers are equal, and any other difference with an infinity or NaN is out of range. It doesn't matter how either number is written, and a number minus zero gives what `to_decimal` gives. | |
-| 12. Long numbers in a count | Bounding one number by its leading words never allocates. | That a difference or a conversion only goes on to long arithmetic in a close call. |
+| 5. Differences | `minus` gives the true difference, which is exact if it's a whole number of units, and otherwise rounded once in the chosen mode. It's out of range just when that count doesn't fit. It's exactly zero just when the numbers are equal, and any other difference with an infinity or NaN is out of range. It doesn't matter how either number is written, and a number minus zero gives what `to_decimal` gives. | |
+| 7. Long numbers in a count | Bounding one number by its leading words never allocates. | That a difference or a conversion only goes on to long arithmetic in a close call. |
 
 For every call, the time and the memory that it takes are only tested, and so is its default rounding mode if it has one. Every loop is proved to end, though `stet add`, which only takes a quick look, reports two that may not.
 
