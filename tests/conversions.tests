@@ -42,6 +42,14 @@ test "a float comes back as it was" (x: F64) {
   expect back == x or (back.is_nan() and x.is_nan())
 }
 
+test "a negative zero loses its sign, but a tiny negative number keeps it" {
+  zero = Number.float(-0.0)
+  expect not zero.is_negative() and "{zero}" == "0"
+  expect zero.to_float() is :exact(x) and x.bits() == 0
+  expect Number.decimal(-1, -400).to_float() is :rounded(y) and y.bits() == 1 << 63
+  expect Number.decimal(1, -400).to_float() is :rounded(z) and z.bits() == 0
+}
+
 expect Number.integer((1 << 53) + 1).to_float() == :rounded(9_007_199_254_740_992.0)
 expect Number.integer((1 << 53) + 3).to_float() == :rounded(9_007_199_254_740_996.0)
 expect Number.decimal(1, Int.max_value()).to_float() == :out_of_range
@@ -145,6 +153,23 @@ test "the ends of each integer type are in range, and no more" (seed: Int) {
   for edge in [whole(1 << 63), whole(-1 << 63), whole(1 << 64), whole(-1).over(whole(2))] {
     expect_right_rounding(sample_near(edit rng, edge), 0)
   }
+}
+
+fn to_u64(text: Str) -> Converted<u64> {
+  found = Number.parse(text).to_u64()
+  expect found.if_exact() is none
+  found
+}
+
+// A number is rounded before its range is checked.
+test to_u64 {
+  "2.5"                    => :rounded(2)
+  "3.5"                    => :rounded(4)
+  "-0.25"                  => :rounded(0)
+  "-0.5"                   => :rounded(0)
+  "-0.75"                  => :out_of_range
+  "18446744073709551614.5" => :rounded(18_446_744_073_709_551_614)
+  "18446744073709551615.5" => :out_of_range
 }
 
 test "enormous exponents are converted without being multiplied out" {

@@ -73,3 +73,11 @@ expect Number.decimal(1, -19).to_fraction() == :rounded(fraction(1, Int.max_valu
 expect Number.decimal(1, Int.min_value()).to_fraction() == :rounded(fraction(0, 1))
 expect Number.decimal(1, Int.max_value()).to_fraction() == :out_of_range
 expect Number.float(F64.nan()).to_fraction() == :out_of_range
+
+test "a fraction is written as it came, but converts to its lowest terms" {
+  found = Number.fraction(-6, -4)
+  expect "{found}" == "6/4" and found.to_fraction() == :exact(fraction(3, 2))
+}
+
+// It's as near to 1/3 as to 1/2, and a tie goes to the smaller denominator.
+expect Number.fraction(5, 12).to_fraction(3) == :rounded(fraction(1, 2))

@@ -90,3 +90,28 @@ test "ids that are close match just as plain fractions do, by either part" (seed
   (a, b) = (written(edit rng, m), written(edit rng, n))
   expect drawn.tolerance.matches(a, b) == drawn.allowance.matches(x, y)
 }
+
+test "the greatest id takes its place among other spellings, and the integers just beyond it" {
+  limit = Integer.from_int(1).shl(128)
+  numbers = [
+    Number.big_integer(limit.add_int(1)),
+    Number.parse("{limit}.0"),
+    Number.big_integer(limit.sub_int(1)),
+    Number.float(1.0.ldexp(128)),
+    Number.big_integer(limit),
+    Number.big_fraction(limit.mul_int(2).sub_int(2), Integer.from_int(2)),
+  ]
+
+  expect unlike.sorted_positions(numbers) == [2, 5, 1, 3, 4, 0]
+  expect unlike.first_equals(numbers) == [0, 1, 2, 1, 1, 2]
+  expect numbers.map(number => number.hash()) == [65, 64, 63, 64, 64, 63]
+}
+
+test "the two ends of an i128 are matched and subtracted exactly" {
+  (least, most) = (Number.integer(i128.min_value()), Number.integer(i128.max_value()))
+  apart = Integer.from_int(1).shl(128).sub_int(1)
+  expect Tolerance(Number.big_integer(apart)).matches(least, most)
+  expect not Tolerance(Number.big_integer(apart.sub_int(1))).matches(least, most)
+  expect least.minus(most, 0) == :out_of_range
+  expect least.minus(most, -20) == :rounded(-3_402_823_669_209_384_635)
+}

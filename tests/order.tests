@@ -140,6 +140,20 @@ test "one value is equal however it's written" {
   expect Number.float(F64.nan()) == Number.float(-F64.nan())
 }
 
+type Whole = Decimal(0)
+type Ether = Decimal(18)
+
+test "a fixed-point amount keeps its value, with no places or with 18" {
+  debt: Whole = -7
+  expect Number.fixed_point(debt) == Number.integer(-7)
+
+  balance: Ether = 1.000000000000000001
+  found = Number.fixed_point(balance)
+  expect "{found}" == "1.000000000000000001" and found.compare(Number.integer(1)) == 1
+  expect found.to_decimal(18) == :exact(1_000_000_000_000_000_001)
+  expect found.to_float() == :rounded(1.0)
+}
+
 test "a fraction over zero is refused" {
   expect Number.fraction(each(0, 1), 0) fails ZeroDenominator {}
   expect Number.big_fraction(Integer.from_int(1), Integer.from_int(0)) fails ZeroDenominator {}

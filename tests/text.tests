@@ -73,3 +73,15 @@ test "anything else is refused, with the reason" {
     expect Number.parse(text) fails :exponent_out_of_range
   }
 }
+
+fn refusal(text: Str) -> Text {
+  "{Number.parse(text)}" catch e { "{e}" }
+}
+
+test refusal {
+  "1,000"                 => "it isn't an integer, a decimal or a fraction"
+  "1/0"                   => "its denominator is zero"
+  "1e9223372036854775808" => "its exponent doesn't fit in 64 bits"
+}
+
+expect ("{Number.fraction(1, 0)}" catch e { "{e}" }) == "a fraction's denominator is zero"
