@@ -3,7 +3,8 @@
 import random { Rng }
 import sim
 import ./tests/everyday { everyday_crowd }
-import ./tests/numbers as drawn { Sample, crowd }
+import ./tests/literals { texts, with_threes }
+import ./tests/numbers as drawn { Sample, crowd, numbers_of }
 
 fn any_sizes(edit rng: Rng) -> Sizes {
   Sizes { block: 1 + rng.below(30), bucket: 1 + rng.below(20) }
@@ -15,17 +16,13 @@ fn any_samples(edit rng: Rng) -> List<Sample> {
   samples
 }
 
-fn column_of(samples: [Sample]) -> List<Number> { samples.map(sample => sample.number) }
-
-fn texts(numbers: [Number]) -> List<Text> { numbers.map(number => "{number}") }
-
 test "sorting by buckets agrees with a stable sort of the true values" (seed: Int) {
   var rng = random.new(seed)
   (samples, sizes) = (any_samples(edit rng), any_sizes(edit rng))
   var expected: List<Size> = List.filled_by(samples.size, at => at)
   expected.sort_with((a, b) => samples[a].value.compare(samples[b].value) < 0)
 
-  var column = column_of(samples)
+  var column = numbers_of(samples)
   expect positions_by_value(column, sizes) == expected
   sort_column(edit column, sizes)
   expect texts(column) == expected.map(at => "{samples[at].number}")
@@ -52,7 +49,7 @@ test "a column with as many buckets as there can be is sorted, grouped and joine
 fn is_same(a: Sample, b: Sample) -> Bool { a.value.compare(b.value) == 0 }
 
 fn expect_plain_groups(samples: [Sample], sizes: Sizes) {
-  column = column_of(samples)
+  column = numbers_of(samples)
   var firsts = List<Size>(), kept = List<Number>()
   for at, sample in samples {
     first = samples.find_where(other => is_same(other, sample)) else panic("it equals itself")
@@ -72,7 +69,7 @@ fn expect_plain_join(left: [Sample], right: [Sample], sizes: Sizes) {
     }
   }
 
-  expect joined(column_of(left), column_of(right), sizes) == expected
+  expect joined(numbers_of(left), numbers_of(right), sizes) == expected
 }
 
 test "grouping by buckets agrees with a search from the start" (seed: Int) {
@@ -122,7 +119,7 @@ test "a long run of close calls with many ties is sorted, grouped and joined" (s
   var expected: List<Size> = List.filled_by(samples.size, at => at)
   expected.sort_with((a, b) => samples[a].value.compare(samples[b].value) < 0)
   sizes = any_sizes(edit rng)
-  expect positions_by_value(column_of(samples), sizes) == expected
+  expect positions_by_value(numbers_of(samples), sizes) == expected
   expect_plain_groups(samples, sizes)
 
   rest = samples.split_off(rng.below(samples.size + 1))
@@ -145,14 +142,6 @@ fn bytes_for(call: Call, column: [Number], other: [Number], sizes: Sizes) -> Int
     :join_on_left => { _ = joined(column, other, sizes) }
     :join_on_right => { _ = joined(other, column, sizes) }
   })
-}
-
-// So many units of 10^-36, and then a 3 in each further place.
-fn with_threes(units: i128, places: Int, is_fraction: Bool) -> Number {
-  digits = "{units}{"3".repeat(places)}"
-  Number.parse(
-    if is_fraction { "{digits}/1{"0".repeat(36 + places)}" } else { "{digits}e-{36 + places}" }
-  )
 }
 
 // The numbers are too close for their keys to tell apart, with many ties or few, and in any order.

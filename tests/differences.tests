@@ -2,10 +2,11 @@ import random { Rng }
 import unlike { Converted, Number, pair_off }
 import ./conversions { plain_to_int }
 import ./everyday
-import ./numbers { Sample }
+import ./literals { column, number }
+import ./numbers { Sample, any_number, close_to }
 import ./plain { Ratio, power, whole }
 import ./samples { any_exponent, any_word }
-import ./tolerances { any_number, close_to, column, number, tolerance }
+import ./tolerances { tolerance }
 
 fn minus(a: Str, b: Str, places: Int) -> Converted<Int> { number(a).minus(number(b), places) }
 

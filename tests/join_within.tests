@@ -1,6 +1,8 @@
 import random
 import unlike { Tolerance, join_within }
-import ./tolerances { any_columns, column, numbers_of, tolerance }
+import ./literals { column }
+import ./numbers { numbers_of }
+import ./tolerances { any_columns, tolerance }
 
 test "a join lists every matching pair, by left position and then right" {
   (left, right) = (column("1.00 nan 1.02 inf"), column("101/100 inf 1 nan -inf 0.99"))

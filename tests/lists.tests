@@ -1,6 +1,7 @@
 import random
 import unlike { Number }
-import ./numbers { Sample, crowd }
+import ./literals { column, texts }
+import ./numbers { Sample, crowd, numbers_of }
 import ./plain { whole }
 
 test "sorting agrees with a stable sort of the true values" (seed: Int) {
@@ -9,18 +10,14 @@ test "sorting agrees with a stable sort of the true values" (seed: Int) {
   var expected: List<Size> = List.filled_by(samples.size, at => at)
   expected.sort_with((a, b) => samples[a].value.compare(samples[b].value) < 0)
 
-  var numbers = samples.map(sample => sample.number)
+  var numbers = numbers_of(samples)
   expect unlike.sorted_positions(numbers) == expected
   unlike.sort(edit numbers)
   expect texts(numbers) == expected.map(at => "{samples[at].number}")
 }
 
-fn parsed(line: Str) -> List<Number> { line.words().map(word => Number.parse(word)) }
-
-fn texts(numbers: [Number]) -> List<Text> { numbers.map(number => "{number}") }
-
 fn sorted_line(line: Str) -> Text {
-  var numbers = parsed(line)
+  var numbers = column(line)
   unlike.sort(edit numbers)
   texts(numbers).join(" ")
 }
@@ -52,7 +49,7 @@ fn is_same(a: Sample, b: Sample) -> Bool { a.value.compare(b.value) == 0 }
 test "exactly the duplicates are removed, even when hashes collide" (seed: Int) {
   var rng = random.new(seed)
   samples = with_collisions(edit rng)
-  numbers = samples.map(sample => sample.number)
+  numbers = numbers_of(samples)
   var kept = List<Number>()
   for at, first in unlike.first_equals(numbers) {
     expect samples.find_where(other => is_same(other, samples[at])) == first
@@ -73,13 +70,13 @@ test "a join finds what two nested loops do" (seed: Int) {
     }
   }
 
-  expect unlike.join(left.map(a => a.number), right.map(b => b.number)) == expected
+  expect unlike.join(numbers_of(left), numbers_of(right)) == expected
 }
 
 test "NaN and the infinities share a hash, and each matches only itself" {
-  numbers = parsed("nan inf -inf 1/2305843009213693951 inf nan")
+  numbers = column("nan inf -inf 1/2305843009213693951 inf nan")
   expect unlike.first_equals(numbers) == [0, 1, 2, 3, 1, 0]
-  expect unlike.join(parsed("-inf nan"), numbers) == [(0, 2), (1, 0), (1, 5)]
+  expect unlike.join(column("-inf nan"), numbers) == [(0, 2), (1, 0), (1, 5)]
 }
 
 expect unlike.join([], []).is_empty() and unlike.without_duplicates([]).is_empty()

@@ -6,10 +6,10 @@ import random { Rng }
 import sim
 import unlike { Number }
 import ./conversions { plain_to_int }
-import ./numbers { Sample }
+import ./literals { number }
+import ./numbers { Sample, any_number, close_to }
 import ./plain { Ratio, divided, power, whole }
 import ./samples { any_exponent, any_word, rough_log2 }
-import ./tolerances { any_number, close_to, number }
 
 fn expect_no_long_arithmetic(work: fn()) { expect sim.bytes_allocated(work) < 400 }
 

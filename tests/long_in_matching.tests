@@ -4,16 +4,12 @@
 import random
 import sim
 import unlike { Number, Tolerance, join_within, pair_off }
+import ./literals { with_threes }
 
 const size = 1000
 
 // A tenth, in units of 10^-36.
 const step: i128 = 100_000_000_000_000_000_000_000_000_000_000_000
-
-// So many units of 10^-36, and then a 3 in each further place.
-fn with_threes(units: i128, places: Int) -> Number {
-  Number.parse("{units}{"3".repeat(places)}e-{36 + places}")
-}
 
 data Inputs { left: List<Number>, right: List<Number>, tolerance: Tolerance }
 

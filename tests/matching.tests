@@ -1,8 +1,10 @@
 import random
 import sim
 import unlike { Number, Tolerance, ToleranceError }
+import ./literals { number }
+import ./numbers { any_number, close_to }
 import ./plain { power, whole }
-import ./tolerances { any_number, at_the_edge, close_to, number, tolerance }
+import ./tolerances { at_the_edge, tolerance }
 
 // The answer has to be the same whichever comes first.
 fn matches(absolute: Str, relative: Str, a: Str, b: Str) -> Bool {

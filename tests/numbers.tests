@@ -4,10 +4,13 @@ import big { Integer }
 import random { Rng }
 import unlike { Number }
 import ../core/magnitude { Magnitude }
+import ./everyday { any_everyday, everyday_near }
 import ./plain { Ratio, whole }
-import ./samples { any_magnitude, magnitude_near, value_of }
+import ./samples { any_magnitude, magnitude_near, rough_log2, value_of }
 
 pub data Sample { number: Number, value: Ratio }
+
+pub fn numbers_of(samples: [Sample]) -> List<Number> { samples.map(sample => sample.number) }
 
 pub fn sample_of(magnitude: Magnitude, is_negative: Bool) -> Sample {
   sign: i128 = if is_negative { -1 } else { 1 }
@@ -43,6 +46,29 @@ pub fn any_sample(edit rng: Rng) -> Sample {
 pub fn sample_near(edit rng: Rng, value: Ratio) -> Sample {
   size = Ratio { ..value, numerator: value.numerator.abs() }
   sample_of(magnitude_near(edit rng, size), value.numerator.negative)
+}
+
+pub fn zero() -> Sample { Sample { number: Number.integer(0), value: whole(0) } }
+
+// Does what `sample_near` does, but takes zero too, and often gives an everyday number.
+pub fn close_to(edit rng: Rng, value: Ratio) -> Sample {
+  if value.numerator.is_zero() { return zero() }
+  if rng.below(2) == 0 and rough_log2(value).abs() < 900 {
+    // A step away from a small fraction may be on the other side of zero.
+    near = everyday_near(edit rng, value).sample
+    if near.value.numerator.negative == value.numerator.negative { return near }
+  }
+
+  sample_near(edit rng, value)
+}
+
+// Zero, an everyday number or any other.
+pub fn any_number(edit rng: Rng) -> Sample {
+  match rng.below(12) {
+    0 => zero()
+    1..=4 => any_sample(edit rng)
+    else => any_everyday(edit rng).sample
+  }
 }
 
 // A few clusters of numbers that are close or equal, and some zeros, in no order.

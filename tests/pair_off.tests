@@ -1,7 +1,9 @@
 import big { Integer }
 import random
 import unlike { Number, Pairing, Tolerance, join_within, pair_off }
-import ./tolerances { Columns, any_columns, column, numbers_of, tolerance }
+import ./literals { column }
+import ./numbers { numbers_of }
+import ./tolerances { Columns, any_columns, tolerance }
 
 // The pairs, then the unpaired left positions, and then the right ones.
 fn paired(absolute: Str, relative: Str, left: Str, right: Str) -> Text {

@@ -3,45 +3,15 @@
 import big { Integer }
 import random { Rng }
 import unlike { Number, Tolerance }
-import ./everyday { any_everyday, everyday_crowd, everyday_near }
-import ./numbers { Sample, any_sample, crowd, sample_near }
+import ./everyday { any_everyday, everyday_crowd }
+import ./literals { number }
+import ./numbers { Sample, close_to, crowd, zero }
 import ./plain { Allowance, Ratio, power, whole }
-import ./samples { rough_log2 }
 
 pub data Drawn { tolerance: Tolerance, allowance: Allowance }
 
-// Reads a number as `parse` does, except that "~0.1" is the double that's nearest to a tenth.
-pub fn number(text: Str) -> Number {
-  digits = text.strip_prefix("~") else return Number.parse(text)
-  Number.float(digits.to_float() else panic("it's a double"))
-}
-
-pub fn column(line: Str) -> List<Number> { line.words().map(word => number(word)) }
-
 pub fn tolerance(absolute: Str, relative: Str) -> Tolerance {
   Tolerance(number(absolute), number(relative))
-}
-
-pub fn zero() -> Sample { Sample { number: Number.integer(0), value: whole(0) } }
-
-// A number of any type that's close to `value`, on its side of zero, and is often equal to it.
-pub fn close_to(edit rng: Rng, value: Ratio) -> Sample {
-  if value.numerator.is_zero() { return zero() }
-  if rng.below(2) == 0 and rough_log2(value).abs() < 900 {
-    // A step away from a small fraction may be on the other side of zero.
-    near = everyday_near(edit rng, value).sample
-    if near.value.numerator.negative == value.numerator.negative { return near }
-  }
-
-  sample_near(edit rng, value)
-}
-
-pub fn any_number(edit rng: Rng) -> Sample {
-  match rng.below(12) {
-    0 => zero()
-    1..=4 => any_sample(edit rng)
-    else => any_everyday(edit rng).sample
-  }
 }
 
 // Now and then gives the same number in thousands of bits, or one that's a hair further from zero.
@@ -107,8 +77,6 @@ pub fn any_columns(edit rng: Rng) -> Columns {
   right = left.split_off(rng.below(left.size + 1))
   Columns { left, right, drawn }
 }
-
-pub fn numbers_of(samples: [Sample]) -> List<Number> { samples.map(sample => sample.number) }
 
 pub fn Columns.matching_pairs(self) -> List<(Size, Size)> {
   var pairs = List<(Size, Size)>()
