@@ -4,7 +4,8 @@ import random { Rng }
 import sim
 import ./tests/everyday { everyday_crowd }
 import ./tests/literals { texts, with_threes }
-import ./tests/numbers as drawn { Sample, crowd, numbers_of }
+import ./tests/numbers as drawn { Sample, crowd, numbers_of, values_of }
+import ./tests/plain
 
 fn any_sizes(edit rng: Rng) -> Sizes {
   Sizes { block: 1 + rng.below(30), bucket: 1 + rng.below(20) }
@@ -19,8 +20,7 @@ fn any_samples(edit rng: Rng) -> List<Sample> {
 test "sorting by buckets agrees with a stable sort of the true values" (seed: Int) {
   var rng = random.new(seed)
   (samples, sizes) = (any_samples(edit rng), any_sizes(edit rng))
-  var expected: List<Size> = List.filled_by(samples.size, at => at)
-  expected.sort_with((a, b) => samples[a].value.compare(samples[b].value) < 0)
+  expected = plain.sorted_positions(values_of(samples))
 
   var column = numbers_of(samples)
   expect positions_by_value(column, sizes) == expected
@@ -46,30 +46,16 @@ test "a column with as many buckets as there can be is sorted, grouped and joine
   expect joined(column, column, sizes) == List.filled_by(size, at => (Size(at), Size(at)))
 }
 
-fn is_same(a: Sample, b: Sample) -> Bool { a.value.compare(b.value) == 0 }
-
 fn expect_plain_groups(samples: [Sample], sizes: Sizes) {
-  column = numbers_of(samples)
-  var firsts = List<Size>(), kept = List<Number>()
-  for at, sample in samples {
-    first = samples.find_where(other => is_same(other, sample)) else panic("it equals itself")
-    firsts.push(first)
-    if first == at { kept.push(sample.number) }
-  }
-
-  expect first_positions(column, sizes) == firsts
-  expect texts(distinct_in(column, sizes)) == texts(kept)
+  (column, values) = (numbers_of(samples), values_of(samples))
+  expect first_positions(column, sizes) == plain.first_equals(values)
+  expect texts(distinct_in(column, sizes))
+    == plain.distinct_positions(values).map(at => "{column[at]}")
 }
 
 fn expect_plain_join(left: [Sample], right: [Sample], sizes: Sizes) {
-  var expected = List<Pair>()
-  for i, a in left {
-    for j, b in right {
-      if is_same(a, b) { expected.push((i, j)) }
-    }
-  }
-
-  expect joined(numbers_of(left), numbers_of(right), sizes) == expected
+  expect joined(numbers_of(left), numbers_of(right), sizes)
+    == plain.join(values_of(left), values_of(right))
 }
 
 test "grouping by buckets agrees with a search from the start" (seed: Int) {
@@ -116,8 +102,7 @@ test "a long run of close calls with many ties is sorted, grouped and joined" (s
     everyday.decimal((base + rng.below(values)) * Int(10).pow(zeros), -zeros).sample
   })
 
-  var expected: List<Size> = List.filled_by(samples.size, at => at)
-  expected.sort_with((a, b) => samples[a].value.compare(samples[b].value) < 0)
+  expected = plain.sorted_positions(values_of(samples))
   sizes = any_sizes(edit rng)
   expect positions_by_value(numbers_of(samples), sizes) == expected
   expect_plain_groups(samples, sizes)

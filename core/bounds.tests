@@ -24,7 +24,7 @@ test "a long number's bounds are as tight as can be" (seed: Int) {
   var rng = random.new(seed)
   n = any_long_nat(edit rng).shl(rng.below(130))
   bounds = of_nat(n)
-  expect_inside(bounds, Ratio { ..whole(1), numerator: n.to_integer() })
+  expect_inside(bounds, plain.of_integer(n.to_integer()))
   expect bounds.high - bounds.low <= 1
 }
 

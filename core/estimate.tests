@@ -4,7 +4,7 @@ import u128 { U128 }
 import ../tests/plain { Ratio, power, whole }
 import ../tests/samples { any_exponent, any_long_nat }
 
-fn exactly(n: Nat) -> Ratio { Ratio { ..whole(1), numerator: n.to_integer() } }
+fn exactly(n: Nat) -> Ratio { plain.of_integer(n.to_integer()) }
 
 fn value_of(estimate: Estimate) -> Ratio {
   digits = Nat.from_limbs([estimate.digits.low, estimate.digits.high])
@@ -13,7 +13,7 @@ fn value_of(estimate: Estimate) -> Ratio {
 
 fn expect_within_error(estimate: Estimate, value: Ratio) {
   expect estimate.digits.bit_width() == 128
-  parts_off = value.over(value_of(estimate)).plus(whole(-1)).times(power(2, 127))
+  parts_off = value.over(value_of(estimate)).minus(whole(1)).times(power(2, 127))
   expect parts_off.compare(whole(estimate.error)) <= 0
   expect parts_off.compare(whole(-estimate.error)) >= 0
 }

@@ -41,7 +41,7 @@ test "a key has a magnitude's first 85 bits, in whatever form it comes" (seed: I
 test "keys hold at and beside the points where they change" (seed: Int) {
   var rng = random.new(seed)
   for _ in 0..10 {
-    digits = Ratio { ..whole(1), numerator: any_nat(edit rng, 84).to_integer() }
+    digits = plain.of_integer(any_nat(edit rng, 84).to_integer())
     edge = digits.times(power(2, between(edit rng, -200, 60)))
     expect_true_key(magnitude_near(edit rng, edge))
   }

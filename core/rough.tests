@@ -22,7 +22,7 @@ test "sums, differences and products are inside their bounds" (seed: Int) {
     x = of_key(key.of_magnitude(a)) else continue
     y = of_key(key.of_magnitude(b)) else continue
     minus_b = of_key(key.of_magnitude(b).with_sign(true)) else panic("only its sign differs")
-    difference = value_of(a).plus(value_of(b).times(whole(-1)))
+    difference = value_of(a).minus(value_of(b))
     expect_inside(x.plus(y), value_of(a).plus(value_of(b)))
     expect_inside(x.minus(y), difference)
     expect_inside(x.plus(minus_b), difference)

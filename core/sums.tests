@@ -1,5 +1,5 @@
 import random { Rng }
-import ../tests/plain { Ratio }
+import ../tests/plain
 import ../tests/samples { any_magnitude, magnitude_near, value_of }
 
 test "a sum has its true sign, however much of it cancels" (seed: Int) {
@@ -9,11 +9,7 @@ test "a sum has its true sign, however much of it cancels" (seed: Int) {
     // Most terms take away all or nearly all of the sum so far.
     cancels = not sum.numerator.is_zero() and rng.below(4) != 0
     is_negative = if cancels { not sum.numerator.negative } else { rng.below(2) == 0 }
-    size = if cancels {
-      magnitude_near(edit rng, Ratio { ..sum, numerator: sum.numerator.abs() })
-    } else {
-      any_magnitude(edit rng)
-    }
+    size = if cancels { magnitude_near(edit rng, sum.size()) } else { any_magnitude(edit rng) }
 
     terms.push(term(is_negative, size))
     sum = sum.plus(value_of(size).times(plain.whole(if is_negative { -1 } else { 1 })))

@@ -4,20 +4,15 @@ import ./numbers { Sample, any_sample, sample_near }
 import ./plain { Ratio, divided, whole }
 import ./samples { any_word }
 
-fn distance(a: Ratio, b: Ratio) -> Ratio {
-  difference = a.plus(b.times(whole(-1)))
-  Ratio { ..difference, numerator: difference.numerator.abs() }
-}
-
 // Tries every denominator, and keeps the first of the closest.
 fn plain_to_fraction(value: Ratio, max_denominator: Int) -> Converted<Fraction> {
   (least, most) = (Int.min_value(), Int.max_value())
   if value.compare(whole(least)) < 0 or value.compare(whole(most)) > 0 { return :out_of_range }
-  var best = Fraction { numerator: 0, denominator: 1 }, error = distance(value, whole(0))
+  var best = Fraction { numerator: 0, denominator: 1 }, error = value.distance_to(whole(0))
   for denominator in 1..=max_denominator {
     nearest = divided(value.numerator.mul_int(denominator), value.denominator, :half_down)
     numerator = nearest.to_int() else if nearest.negative { least } else { most }
-    miss = distance(value, whole(numerator).over(whole(denominator)))
+    miss = value.distance_to(whole(numerator).over(whole(denominator)))
     if miss.compare(error) < 0 { (best, error) = (Fraction { numerator, denominator }, miss) }
   }
 

@@ -85,7 +85,7 @@ test "ids that are close match just as plain fractions do, by either part" (seed
   first = any_first(edit rng, 1 << 61)
   apart = any_nat(edit rng, between(edit rng, 1, 66)).to_integer()
   (m, n) = (first, if rng.below(8) == 0 { first.neg() } else { first.sub(apart) })
-  (x, y) = (Ratio { ..whole(1), numerator: m }, Ratio { ..whole(1), numerator: n })
+  (x, y) = (plain.of_integer(m), plain.of_integer(n))
   drawn = at_the_edge(edit rng, x, y)
   (a, b) = (written(edit rng, m), written(edit rng, n))
   expect drawn.tolerance.matches(a, b) == drawn.allowance.matches(x, y)

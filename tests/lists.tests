@@ -1,14 +1,13 @@
 import random
 import unlike { Number }
 import ./literals { column, texts }
-import ./numbers { Sample, crowd, numbers_of }
+import ./numbers { Sample, crowd, numbers_of, values_of }
 import ./plain { whole }
 
 test "sorting agrees with a stable sort of the true values" (seed: Int) {
   var rng = random.new(seed)
   samples = crowd(edit rng)
-  var expected: List<Size> = List.filled_by(samples.size, at => at)
-  expected.sort_with((a, b) => samples[a].value.compare(samples[b].value) < 0)
+  expected = plain.sorted_positions(values_of(samples))
 
   var numbers = numbers_of(samples)
   expect unlike.sorted_positions(numbers) == expected
@@ -44,33 +43,21 @@ fn with_collisions(edit rng: random.Rng) -> List<Sample> {
   samples
 }
 
-fn is_same(a: Sample, b: Sample) -> Bool { a.value.compare(b.value) == 0 }
-
 test "exactly the duplicates are removed, even when hashes collide" (seed: Int) {
   var rng = random.new(seed)
   samples = with_collisions(edit rng)
-  numbers = numbers_of(samples)
-  var kept = List<Number>()
-  for at, first in unlike.first_equals(numbers) {
-    expect samples.find_where(other => is_same(other, samples[at])) == first
-    if first == at { kept.push(numbers[at]) }
-  }
-
-  expect texts(unlike.without_duplicates(numbers)) == texts(kept)
+  (numbers, values) = (numbers_of(samples), values_of(samples))
+  expect unlike.first_equals(numbers) == plain.first_equals(values)
+  expect texts(unlike.without_duplicates(numbers))
+    == plain.distinct_positions(values).map(at => "{numbers[at]}")
 }
 
 test "a join finds what two nested loops do" (seed: Int) {
   var rng = random.new(seed)
   var left = with_collisions(edit rng)
   right = left.split_off(rng.below(left.size + 1))
-  var expected = List<(Size, Size)>()
-  for i, a in left {
-    for j, b in right {
-      if is_same(a, b) { expected.push((i, j)) }
-    }
-  }
-
-  expect unlike.join(numbers_of(left), numbers_of(right)) == expected
+  expect unlike.join(numbers_of(left), numbers_of(right))
+    == plain.join(values_of(left), values_of(right))
 }
 
 test "NaN and the infinities share a hash, and each matches only itself" {

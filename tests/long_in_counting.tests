@@ -48,7 +48,7 @@ fn long_near(edit rng: Rng, value: Ratio) -> Sample {
   digits = divided(units.numerator, units.denominator, :down)
   Sample {
     number: Number.big_decimal(digits, tens),
-    value: Ratio { ..whole(1), numerator: digits }.times(power(10, tens)),
+    value: plain.of_integer(digits).times(power(10, tens)),
   }
 }
 

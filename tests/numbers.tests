@@ -12,6 +12,8 @@ pub data Sample { number: Number, value: Ratio }
 
 pub fn numbers_of(samples: [Sample]) -> List<Number> { samples.map(sample => sample.number) }
 
+pub fn values_of(samples: [Sample]) -> List<Ratio> { samples.map(sample => sample.value) }
+
 pub fn sample_of(magnitude: Magnitude, is_negative: Bool) -> Sample {
   sign: i128 = if is_negative { -1 } else { 1 }
   value = value_of(magnitude).times(whole(sign))
@@ -44,8 +46,7 @@ pub fn any_sample(edit rng: Rng) -> Sample {
 
 // A number of any type that's close to `value`, which isn't zero, and is often equal to it.
 pub fn sample_near(edit rng: Rng, value: Ratio) -> Sample {
-  size = Ratio { ..value, numerator: value.numerator.abs() }
-  sample_of(magnitude_near(edit rng, size), value.numerator.negative)
+  sample_of(magnitude_near(edit rng, value.size()), value.numerator.negative)
 }
 
 pub fn zero() -> Sample { Sample { number: Number.integer(0), value: whole(0) } }

@@ -3,7 +3,7 @@ import random
 import unlike { Number, ZeroDenominator }
 import ./close_calls { any_odd_denominator, moved_near, numerator_missing_by }
 import ./everyday { everyday_crowd }
-import ./numbers { Sample, crowd, numbers_of }
+import ./numbers { Sample, crowd, numbers_of, values_of }
 import ./plain { divided, power }
 
 fn expect_true_order(samples: [Sample]) {
@@ -15,9 +15,7 @@ fn expect_true_order(samples: [Sample]) {
   }
 
   // Grouping has a shortcut of its own for equal keys.
-  for at, first in unlike.first_equals(numbers_of(samples)) {
-    expect samples.find_where(other => other.value.compare(samples[at].value) == 0) == first
-  }
+  expect unlike.first_equals(numbers_of(samples)) == plain.first_equals(values_of(samples))
 }
 
 test "numbers compare as their true values do" (seed: Int) {

@@ -2,7 +2,7 @@ import big { Integer }
 import random
 import unlike { Number, Pairing, Tolerance, join_within, pair_off }
 import ./literals { column }
-import ./numbers { numbers_of }
+import ./numbers { numbers_of, values_of }
 import ./tolerances { Columns, any_columns, tolerance }
 
 // The pairs, then the unpaired left positions, and then the right ones.
@@ -42,7 +42,7 @@ test paired {
 
 // Ranks every matching pair, in the ticket's words, and takes each whose positions are free.
 fn plain_pairing(columns: Columns) -> Pairing {
-  (left, right) = (columns.left.map(a => a.value), columns.right.map(b => b.value))
+  (left, right) = (values_of(columns.left), values_of(columns.right))
   var ranked = columns.matching_pairs().map(((i, j)) => (left[i].distance_to(right[j]), i, j))
   ranked.sort_with(((d, i, j), (e, k, l)) => {
     (d.compare(e), left[i].compare(left[k]), right[j].compare(right[l]), i - k, j - l)

@@ -11,10 +11,12 @@ pub fn ratio(numerator: Integer, denominator: Integer) -> Ratio {
   Ratio { numerator, denominator }
 }
 
-pub fn whole(n: i128) -> Ratio { ratio(Integer.from_i128(n), Integer.from_int(1)) }
+pub fn of_integer(n: Integer) -> Ratio { ratio(n, Integer.from_int(1)) }
+
+pub fn whole(n: i128) -> Ratio { of_integer(Integer.from_i128(n)) }
 
 pub fn power(base: Int, exponent: Int) -> Ratio {
-  product = ratio(Integer.from_int(base).pow(exponent.abs()), Integer.from_int(1))
+  product = of_integer(Integer.from_int(base).pow(exponent.abs()))
   if exponent < 0 { whole(1).over(product) } else { product }
 }
 
@@ -63,6 +65,48 @@ pub fn Ratio.size(self) -> Ratio { ratio(@numerator.abs(), @denominator) }
 pub fn Ratio.minus(self, other: Ratio) -> Ratio { @plus(other.times(whole(-1))) }
 
 pub fn Ratio.distance_to(self, other: Ratio) -> Ratio { @minus(other).size() }
+
+// The sort is stable, so equal values keep their order.
+pub fn sorted_positions(values: [Ratio]) -> List<Size> {
+  var positions: List<Size> = List.filled_by(values.size, at => at)
+  positions.sort_with((a, b) => values[a].compare(values[b]) < 0)
+  positions
+}
+
+pub fn first_equals(values: [Ratio]) -> List<Size> {
+  values.map(value => {
+    values.find_where(other => other.compare(value) == 0) else panic("it equals itself")
+  })
+}
+
+// The position of the first of each value.
+pub fn distinct_positions(values: [Ratio]) -> List<Size> {
+  var positions = List<Size>()
+  for at, first in first_equals(values) {
+    if first == at { positions.push(at) }
+  }
+
+  positions
+}
+
+pub fn pairs_where(
+  left: [Ratio],
+  right: [Ratio],
+  is_pair: fn(Ratio, Ratio) -> Bool,
+) -> List<(Size, Size)> {
+  var pairs = List<(Size, Size)>()
+  for i, a in left {
+    for j, b in right {
+      if is_pair(a, b) { pairs.push((i, j)) }
+    }
+  }
+
+  pairs
+}
+
+pub fn join(left: [Ratio], right: [Ratio]) -> List<(Size, Size)> {
+  pairs_where(left, right, (a, b) => a.compare(b) == 0)
+}
 
 pub data Allowance { absolute: Ratio, relative: Ratio }
 

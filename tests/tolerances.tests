@@ -5,7 +5,7 @@ import random { Rng }
 import unlike { Number, Tolerance }
 import ./everyday { any_everyday, everyday_crowd }
 import ./literals { number }
-import ./numbers { Sample, close_to, crowd, zero }
+import ./numbers { Sample, close_to, crowd, values_of, zero }
 import ./plain { Allowance, Ratio, power, whole }
 
 pub data Drawn { tolerance: Tolerance, allowance: Allowance }
@@ -79,12 +79,5 @@ pub fn any_columns(edit rng: Rng) -> Columns {
 }
 
 pub fn Columns.matching_pairs(self) -> List<(Size, Size)> {
-  var pairs = List<(Size, Size)>()
-  for i, a in @left {
-    for j, b in @right {
-      if @drawn.allowance.matches(a.value, b.value) { pairs.push((i, j)) }
-    }
-  }
-
-  pairs
+  plain.pairs_where(values_of(@left), values_of(@right), (a, b) => @drawn.allowance.matches(a, b))
 }
