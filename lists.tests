@@ -1,7 +1,7 @@
 // Runs short columns in tiny blocks and buckets, so that they take the paths that long ones do.
 
 import random { Rng }
-import sim
+import ./tests/costs { Meter }
 import ./tests/everyday { everyday_crowd }
 import ./tests/literals { texts, with_threes }
 import ./tests/numbers as drawn { Sample, crowd, numbers_of, values_of }
@@ -114,9 +114,8 @@ test "a long run of close calls with many ties is sorted, grouped and joined" (s
 
 type Call = sort | positions | firsts | distinct | join_on_left | join_on_right
 
-// A close call allocates for all of its digits, so this shows how many digits were multiplied out.
-fn bytes_for(call: Call, column: [Number], other: [Number], sizes: Sizes) -> Int {
-  sim.bytes_allocated(() => match call {
+fn Call.run(self, column: [Number], other: [Number], sizes: Sizes) {
+  match self {
     :sort => {
       var sorted = copy column
       sort_column(edit sorted, sizes)
@@ -126,7 +125,7 @@ fn bytes_for(call: Call, column: [Number], other: [Number], sizes: Sizes) -> Int
     :distinct => { _ = distinct_in(column, sizes) }
     :join_on_left => { _ = joined(column, other, sizes) }
     :join_on_right => { _ = joined(other, column, sizes) }
-  })
+  }
 }
 
 // The numbers are too close for their keys to tell apart, with many ties or few, and in any order.
@@ -156,9 +155,10 @@ test "no call on lists compares one long number with more than a few others" (se
   short[at] = with_threes(units[at], 1, is_fraction)
   long[at] = with_threes(units[at], 2000, is_fraction)
 
-  one_comparison = sim.bytes_allocated(() => { _ = long[at].compare(other[0]) })
+  meter = Meter(() => { _ = long[at].compare(other[0]) })
   for call in Call.all {
-    added = bytes_for(call, long, other, sizes) - bytes_for(call, short, other, sizes)
-    expect added / one_comparison <= 2 * size.bit_width().pow(2)
+    cost =
+      meter.cost_of(() => call.run(long, other, sizes), beyond: () => call.run(short, other, sizes))
+    expect cost <= 2 * size.bit_width().pow(2)
   }
 }

@@ -1,6 +1,6 @@
 import big { Integer, Nat }
 import random
-import sim
+import ../tests/costs { Meter }
 import ../tests/plain { power, whole }
 import ../tests/samples { any_magnitude, magnitude_near, value_of }
 
@@ -48,34 +48,40 @@ test "it gives each sum's true sign, whatever it was asked before" (seed: Int) {
   }
 }
 
+fn over_a_third(threes: Int) -> Term { decimal("{"3".repeat(threes)}4", -threes - 1) }
+
 test "sums that creep up on it don't each multiply it out" {
-  long = decimal("{"3".repeat(50_000)}4", -50_001)
+  long = over_a_third(50_000)
   minus_a_third = sums.term(true, :fraction(1, 3))
-  once = sim.bytes_allocated(() => { _ = sign_of([long, minus_a_third]) })
+  meter = Meter(() => { _ = sign_of([long, minus_a_third]) })
 
   var yardstick = Yardstick([long])
-  all = sim.bytes_allocated(() => {
+  cost = meter.cost_of(() => {
     for k in reverse -500..500 {
       expect yardstick.sign_with([minus_a_third, decimal("{k}", -40_000)])
         == if k < 0 { -1 } else { 1 }
     }
   })
 
-  expect all / once < 50
+  expect cost < 50
 }
 
 test "nor do sums that dwarf it, each far less than the last" {
-  long = decimal("{"3".repeat(50_000)}4", -50_001)
-  once = sim.bytes_allocated(() => { _ = sign_of([long, sums.whole(-1)]) })
+  long = over_a_third(50_000)
+  meter = Meter(() => { _ = sign_of([long, sums.whole(-1)]) })
 
   var yardstick = Yardstick([long])
-  all = sim.bytes_allocated(() => {
+  cost = meter.cost_of(() => {
     for k in reverse 1..1000 {
       expect yardstick.sign_with([decimal("-1", 100 * k).over(sums.whole(3))]) == -1
     }
   })
 
-  expect all / once < 50
+  expect cost < 50
+}
+
+fn ask_each(edit yardstick: Yardstick, series: [List<Term>]) {
+  for others in series { _ = yardstick.sign_with(others) }
 }
 
 // The sums agree with the long term in ever more digits, or differ from a third by ever less.
@@ -93,12 +99,10 @@ test "nor does any series of sums, whatever their length" (seed: Int) {
   })
 
   // Lengthening the term changes no answer, so what that adds is the cost of multiplying it out.
-  costs = [20_000, 30_000].map(digits => {
-    long = decimal("{"3".repeat(digits)}4", -digits - 1)
-    var yardstick = Yardstick([long])
-    once = sim.bytes_allocated(() => { _ = sign_of([long, minus_a_third]) })
-    (once, series.sum(others => sim.bytes_allocated(() => { _ = yardstick.sign_with(others) })))
-  })
-
-  expect (costs[1].1 - costs[0].1) / (costs[1].0 - costs[0].0) < 50
+  added = over_a_third(10_000)
+  meter = Meter(() => { _ = sign_of([added, minus_a_third]) })
+  var shorter = Yardstick([over_a_third(20_000)]), longer = Yardstick([over_a_third(30_000)])
+  cost =
+    meter.cost_of(() => ask_each(edit longer, series), beyond: () => ask_each(edit shorter, series))
+  expect cost < 50
 }

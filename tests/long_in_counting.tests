@@ -1,17 +1,14 @@
-// A long number is only multiplied out to count it, or a difference with it, in a close call. Long
-// arithmetic allocates for all of its digits, which here take over 800 bytes.
+// A long number is only multiplied out to count it, or a difference with it, in a close call.
 
 import big { Integer }
 import random { Rng }
-import sim
 import unlike { Number }
 import ./conversions { plain_to_int }
+import ./costs { expect_no_long_arithmetic }
 import ./literals { number }
 import ./numbers { Sample, any_number, close_to }
 import ./plain { Ratio, divided, power, whole }
 import ./samples { any_exponent, any_word, rough_log2 }
-
-fn expect_no_long_arithmetic(work: fn()) { expect sim.bytes_allocated(work) < 400 }
 
 test "a long third is converted, and taken from prices, without being multiplied out" {
   third = number("0.{"3".repeat(2000)}")

@@ -1,9 +1,8 @@
-// One long number, in a column or a tolerance, is multiplied out only a few times. As in
-// long_among_short.tests, the bytes that a call asks for show how often.
+// One long number, in a column or a tolerance, is multiplied out only a few times.
 
 import random
-import sim
 import unlike { Number, Tolerance, join_within, pair_off }
+import ./costs { Meter }
 import ./literals { with_threes }
 
 const size = 1000
@@ -13,17 +12,15 @@ const step: i128 = 100_000_000_000_000_000_000_000_000_000_000_000
 
 data Inputs { left: List<Number>, right: List<Number>, tolerance: Tolerance }
 
+fn Inputs.pair(self) { _ = pair_off(@left, @right, @tolerance) }
+
 // Lengthening the number changes no answer, so what that adds is the cost of multiplying it out.
 // The join's arithmetic is all in lining up the columns, which pairing off does too.
 fn expect_few_long_sums(inputs_with: fn(Int) -> Inputs) {
   (number, third) = (with_threes(1, 10_000), Number.fraction(4, 30 * step))
-  once = sim.bytes_allocated(() => { _ = number.compare(third) })
-  costs = [2000, 10_000].map(places => {
-    Inputs { left, right, tolerance } = inputs_with(places)
-    sim.bytes_allocated(() => { _ = pair_off(left, right, tolerance) })
-  })
-
-  expect (costs[1] - costs[0]) / once < size / 3
+  meter = Meter(() => { _ = number.compare(third) })
+  (shorter, longer) = (inputs_with(2000), inputs_with(10_000))
+  expect meter.cost_of(() => longer.pair(), beyond: () => shorter.pair()) < size / 3
 }
 
 test "a long absolute part that every difference is a close call with" {
