@@ -26,15 +26,15 @@ test "the fast parser agrees with the general one, on numbers and on damaged one
   }
 }
 
-test "it agrees on any bytes" (text: Text) { expect_same_parse(text) }
+test "the two parsers agree on any bytes" (text: Text) { expect_same_parse(text) }
 
-test "it agrees on runs of every length" {
+test "the two parsers agree on runs of every length" {
   (left, right) = ("9".repeat(each(0..22)), "9".repeat(each(0..40)))
   for mark in [".", "/"] { expect_same_parse("{left}{mark}{right}") }
 }
 
 // These have an end that's exact in binary, but only some of them are doubles.
-test "it agrees on long binary fractions, on both sides of a double's 53 bits" {
+test "the two parsers agree on long binary fractions, on both sides of a double's 53 bits" {
   places = each(20, 52, 53, 54, 63, 64, 65, 127, 128, 129)
   for top_bit in [1, 51, 52, 53, 54, 64, places, places + 1, places + 40, places + 62] {
     numerator = Integer.from_int(1).shl(top_bit).add_int(1)

@@ -1,12 +1,12 @@
 import random
 
-test "it counts the items that pass, for every count and size" {
+test "galloping counts the items that pass, for every count and size" {
   size = each(0..40)
   items = List.filled_by(size, i => Int(i))
   for count in 0..=size { expect count_leading(items, item => item < count) == count }
 }
 
-test "it sorts as std does, and no item is in many comparisons" (seed: Int) {
+test "the galloping sort agrees with std's, and no item is in many comparisons" (seed: Int) {
   var rng = random.new(seed)
   size = rng.below(2000)
   var items = List.filled_by(size, i => u64(i))

@@ -42,7 +42,7 @@ test "keys tell a double from its decimal, and show that whole numbers tie" {
   expect rough[1].minus(rough[1]).sign() is none
 }
 
-test "so is a count, whose bounds only split it as dividing it out does" (seed: Int) {
+test "a count is inside its bounds, which only split it as dividing it out does" (seed: Int) {
   var rng = random.new(seed)
   for _ in 0..10 {
     places = any_exponent(edit rng, 400)

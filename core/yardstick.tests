@@ -9,7 +9,7 @@ fn decimal(digits: Str, tens: Int) -> Term {
   Term { top, bottom: Nat.from_u64(1), tens }
 }
 
-test "it gives each sum's true sign, whatever it was asked before" (seed: Int) {
+test "a yardstick gives each sum's true sign, whatever it was asked before" (seed: Int) {
   var rng = random.new(seed)
   (center, is_negative) = (any_magnitude(edit rng), rng.below(2) == 0)
 
@@ -50,7 +50,7 @@ test "it gives each sum's true sign, whatever it was asked before" (seed: Int) {
 
 fn over_a_third(threes: Int) -> Term { decimal("{"3".repeat(threes)}4", -threes - 1) }
 
-test "sums that creep up on it don't each multiply it out" {
+test "sums that creep up on a long term don't each multiply it out" {
   long = over_a_third(50_000)
   minus_a_third = sums.term(true, :fraction(1, 3))
   meter = Meter(() => { _ = sign_of([long, minus_a_third]) })
@@ -66,7 +66,7 @@ test "sums that creep up on it don't each multiply it out" {
   expect cost < 50
 }
 
-test "nor do sums that dwarf it, each far less than the last" {
+test "ever smaller sums that dwarf a long term don't each multiply it out" {
   long = over_a_third(50_000)
   meter = Meter(() => { _ = sign_of([long, sums.whole(-1)]) })
 
@@ -85,7 +85,7 @@ fn ask_each(edit yardstick: Yardstick, series: [List<Term>]) {
 }
 
 // The sums agree with the long term in ever more digits, or differ from a third by ever less.
-test "nor does any series of sums, whatever their length" (seed: Int) {
+test "no series of sums, of any length, multiplies out a long term for each" (seed: Int) {
   var rng = random.new(seed)
   minus_a_third = sums.term(true, :fraction(1, 3))
   (length, places) = (1 + rng.below(1 << rng.below(13)), 1 + rng.below(100))

@@ -130,7 +130,7 @@ test "a fraction that only just misses a whole or a half isn't taken for it" (se
 // This fraction has the same key as the decimal that it rounds to.
 expect Number.fraction(42_519_835, 5_958_989).to_decimal(18) == :rounded(7_135_410_889_330_388_091)
 
-test "nor is the longest packed decimal, whose last digit is all that misses" (seed: Int) {
+test "a packed decimal that misses a half by its last digit isn't taken for it" (seed: Int) {
   var rng = random.new(seed)
   for places in 0..=18 {
     halves = 17_999_999_999_999_999_999 - i128(rng.below(1 << 62))

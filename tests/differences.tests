@@ -86,7 +86,7 @@ test "any two numbers differ as plain fractions do, near wholes and halves too" 
   }
 }
 
-test "so do numbers and differences at the ends of an Int and of a word" (seed: Int) {
+test "numbers differ as plain fractions do at the ends of an Int and of a word" (seed: Int) {
   var rng = random.new(seed)
   places = any_exponent(edit rng, 400)
   for edge in [whole(0), whole(1 << 63), whole(1 << 64), whole(-1 << 64), whole(1 << 70)] {

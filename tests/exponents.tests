@@ -43,7 +43,7 @@ test "making and converting a number takes little memory, whatever its exponent"
   }
 }
 
-test "so does counting an everyday number in enormous or tiny units" {
+test "counting an everyday number in enormous or tiny units takes little memory" {
   number =
     each(Number.integer(3), Number.float(0.1), Number.decimal(125, -2), Number.fraction(1, 3))
   for places in enormous {
@@ -51,7 +51,7 @@ test "so does counting an everyday number in enormous or tiny units" {
   }
 }
 
-test "so does comparing, even where the keys are the same" {
+test "comparing enormous exponents takes little memory, even where the keys are the same" {
   others = spellings(each(enormous)) + [Number.float(5e-324), Number.float(F64.max_value())]
   for a in spellings(each(enormous)) {
     for b in others {
@@ -60,7 +60,7 @@ test "so does comparing, even where the keys are the same" {
   }
 }
 
-test "so does matching, with such an exponent in either number or in the tolerance" {
+test "matching takes little memory, with an enormous exponent in a number or the tolerance" {
   (limit, exponent) = (each(enormous), each(enormous))
   tolerance = Tolerance(Number.decimal(7, limit), Number.decimal(7, min(limit, -1)))
   for a in spellings(exponent) {
@@ -70,7 +70,7 @@ test "so does matching, with such an exponent in either number or in the toleran
   }
 }
 
-test "so does subtracting, with such an exponent in either number or in the places" {
+test "subtracting takes little memory, with an enormous exponent in a number or the places" {
   (first, second) = (each(enormous), each(enormous))
   for a in spellings(first) {
     for b in spellings(second) + [Number.float(5e-324), Number.fraction(-1, 3)] {
@@ -82,7 +82,7 @@ test "so does subtracting, with such an exponent in either number or in the plac
   }
 }
 
-test "and so do joining and pairing off" {
+test "joining and pairing off take little memory, whatever the exponents" {
   column = enormous.flat_map(exponent => spellings(exponent)) + [Number.integer(0)]
   others =
     enormous.flat_map(exponent => [Number.decimal(3, exponent), Number.decimal(-3, exponent)])

@@ -51,7 +51,7 @@ fn any_first(edit rng: Rng, span: Int) -> Integer {
   if rng.below(2) == 0 { last.sub_int(span) } else { last.neg() }
 }
 
-test "any two such integers are compared rightly, with no memory" (seed: Int) {
+test "any two integers of 64 to 128 bits are compared rightly, with no memory" (seed: Int) {
   var rng = random.new(seed)
   span = 1 << rng.below(62)
   first = any_first(edit rng, span)

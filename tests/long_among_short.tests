@@ -16,7 +16,7 @@ test "a long decimal is sorted among many thirds without being multiplied out fo
   expect cost < thirds / 10
 }
 
-test "nor is it for each value of a sorted column that it's joined with, on either side" {
+test "a long decimal is joined with a sorted column without being multiplied out for each row" {
   long = just_over_a_third()
   threes: i128 = 333_333_333_333_333_333_333_333_333_333_333_333
   just_under = List.filled_by(2 * thirds, i => Number.decimal(threes - 2 * thirds + i, -36))

@@ -90,7 +90,7 @@ test "any long number is converted rightly, and only multiplied out in a close c
 }
 
 // The long number may be right at a half, as long as the difference isn't.
-test "so is any difference with one, or between two" (seed: Int) {
+test "any difference with a long number is right, and only multiplied out if close" (seed: Int) {
   var rng = random.new(seed)
   (places, units, apart) = (any_exponent(edit rng, 400), any_count(edit rng), any_count(edit rng))
   a = long_near(edit rng, units.over(power(10, places)))

@@ -40,7 +40,8 @@ test paired {
   "1e500", "0.9", "nan inf nan -inf", "1e400 nan" => "[(0, 1)] [1, 2, 3] [0]"
 }
 
-// Ranks every matching pair, in the ticket's words, and takes each whose positions are free.
+// Ranks every matching pair by its difference, and then by the rules for ties. Takes each in turn
+// whose positions are both free.
 fn plain_pairing(columns: Columns) -> Pairing {
   (left, right) = (values_of(columns.left), values_of(columns.right))
   var ranked = columns.matching_pairs().map(((i, j)) => (left[i].distance_to(right[j]), i, j))

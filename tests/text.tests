@@ -11,7 +11,7 @@ test "a number's text parses to the same value" (seed: Int) {
   }
 }
 
-test "so does a float's, and a decimal's of any exponent" (x: F64, coefficient: i128, tens: Int) {
+test "any float's or decimal's text parses back" (x: F64, coefficient: i128, tens: Int) {
   expect Number.parse("{Number.float(x)}") == Number.float(x)
   expect Number.parse("{Number.decimal(coefficient, tens)}") == Number.decimal(coefficient, tens)
 }
