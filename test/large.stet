@@ -4,15 +4,10 @@
 import big { Integer }
 import random
 import unlike { Fraction, Number }
+import ./checks { check }
 
 const digits = 200_000
 const column_size = 200_000
-
-fn check(name: Str, holds: fn() -> Bool) {
-  start = Clock.monotonic()
-  if not holds() { panic("wrong: {name}") }
-  Console.print("{name}: {(Clock.monotonic() - start).ms()} ms")
-}
 
 fn long_digits() {
   third = Number.fraction(1, 3)

@@ -2,15 +2,10 @@
 
 import big { Integer }
 import unlike { Number }
+import ./checks { check, check_quick }
 
 const million = 1_000_000
 const digits = 200_000
-
-fn check<E>(name: Str, holds: fn() -> Bool fails E) {
-  start = Clock.monotonic()
-  if not holds() { panic("wrong: {name}") }
-  Console.print("{name}: {(Clock.monotonic() - start).ms()} ms")
-}
 
 // Rounding each of these to cents first would often be a cent out.
 fn amounts() {
@@ -42,18 +37,23 @@ fn long_numbers() {
   })
 }
 
-// Each of these takes well under a second. The limit leaves room for a slow, busy machine.
-fn check_quick(name: Str, holds: fn(Int) -> Bool) {
-  start = Clock.monotonic()
-  check(name, () => 100_000.all_below(holds))
-  if Clock.monotonic() - start > 5s { panic("too slow: {name}") }
-}
-
 fn a_long_third() {
-  third = Number.parse("0.{"3".repeat(digits)}")
-  check_quick("prices less a third", k => Number.decimal(k, -2).minus(third, 2) == :rounded(k - 33))
-  check_quick("a third in cents", _ => third.to_decimal(2) == :rounded(33))
-  check_quick("a third as an integer", _ => third.to_int() == :rounded(0))
+  (third, calls, limit) = (Number.parse("0.{"3".repeat(digits)}"), 100_000, 5s)
+  check_quick(
+    "prices less a third",
+    () => calls.all_below(k => Number.decimal(k, -2).minus(third, 2) == :rounded(k - 33)),
+    limit,
+  )
+  check_quick(
+    "a third in cents",
+    () => calls.all_below(_ => third.to_decimal(2) == :rounded(33)),
+    limit,
+  )
+  check_quick(
+    "a third as an integer",
+    () => calls.all_below(_ => third.to_int() == :rounded(0)),
+    limit,
+  )
 }
 
 fn close_calls() {

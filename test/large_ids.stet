@@ -2,22 +2,9 @@
 
 import big { Integer }
 import unlike { Number, Pairing, Tolerance }
+import ./checks { check, check_quick }
 
 const million = 1_000_000
-
-// Each call takes about a second at most. The limit leaves room for a slow, busy machine.
-fn timed<T>(name: Str, call: fn() -> T) -> T {
-  start = Clock.monotonic()
-  answer = call()
-  taken = Clock.monotonic() - start
-  Console.print("{name}: {taken.ms()} ms")
-  if taken > 10s { panic("too slow: {name}") }
-  answer
-}
-
-fn check(name: Str, holds: Bool) {
-  if not holds { panic("wrong: {name}") }
-}
 
 fn ids(twos: Size, offset_at: fn(Int) -> Int) -> List<Number> {
   first = Integer.from_int(1).shl(twos)
@@ -35,28 +22,29 @@ fn reconcile(twos: Size) {
   (left, right) = (ids(twos, i => 7919 * i % million), ids(twos, i => 104_729 * i % million))
   on_right = positions_of(104_729)
   pairs = List.filled_by(million, i => (Size(i), on_right[7919 * i % million]))
-  check("the first pairs", pairs[..3] == [(0, 0), (1, 327_111), (2, 654_222)])
-  check("the last pair", pairs[million - 1] == (999_999, 672_889))
+  check("the first pairs", () => pairs[..3] == [(0, 0), (1, 327_111), (2, 654_222)])
+  check("the last pair", () => pairs[million - 1] == (999_999, 672_889))
 
   var sorted = copy left
-  timed("sorting", () => unlike.sort(edit sorted))
-  check("sorting", sorted == positions_of(7919).map(at => left[at]))
-  check("duplicates", timed("removing duplicates", () => unlike.without_duplicates(left)) == left)
-  check("the join", timed("joining", () => unlike.join(left, right)) == pairs)
+  ascending = positions_of(7919).map(at => left[at])
+  check_quick("sorting", () => {
+    unlike.sort(edit sorted)
+    sorted == ascending
+  })
+
+  check_quick("removing duplicates", () => unlike.without_duplicates(left) == left)
+  check_quick("joining", () => unlike.join(left, right) == pairs)
 
   (exactly, all_paired) = (Tolerance(), Pairing { pairs, unpaired_left: [], unpaired_right: [] })
-  check("pairing", timed("pairing off", () => unlike.pair_off(left, right, exactly)) == all_paired)
+  check_quick("pairing off", () => unlike.pair_off(left, right, exactly) == all_paired)
 }
 
 // Every difference ties with the tolerance, and with the next difference.
 fn neighbors() {
   (even, odd) = (ids(127, i => 2 * (7919 * i % million)), ids(127, i => 2 * i + 1))
   one = Tolerance(Number.integer(1))
-  found = timed("pairing off neighbors", () => unlike.pair_off(even, odd, one))
-  check(
-    "neighbors",
-    found.pairs == List.filled_by(million, i => (Size(i), Size(7919 * i % million))),
-  )
+  pairs = List.filled_by(million, i => (Size(i), Size(7919 * i % million)))
+  check_quick("pairing off neighbors", () => unlike.pair_off(even, odd, one).pairs == pairs)
 }
 
 fn main() {

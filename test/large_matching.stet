@@ -2,16 +2,11 @@
 // multiplying out a long number for each row, would take many minutes.
 
 import unlike { Number, Pairing, Tolerance, join_within, pair_off }
+import ./checks { check, check_quick }
 
 const million = 1_000_000
 const digits = 200_000
 const column_size = 200_000
-
-fn check<E>(name: Str, holds: fn() -> Bool fails E) {
-  start = Clock.monotonic()
-  if not holds() { panic("wrong: {name}") }
-  Console.print("{name}: {(Clock.monotonic() - start).ms()} ms")
-}
 
 // Left position i has the partner that the function gives.
 fn pairs_by(size: Size, partner: fn(Int) -> Int) -> List<(Size, Size)> {
@@ -76,13 +71,6 @@ fn long_numbers() {
     join_within([over_a_third], others, Tolerance(Number.decimal(2 * third - column_size, -36)))
       .is_empty()
   })
-}
-
-// Each of these takes well under a second. The limit leaves room for a slow, busy machine.
-fn check_quick<E>(name: Str, holds: fn() -> Bool fails E) {
-  start = Clock.monotonic()
-  check(name, holds)
-  if Clock.monotonic() - start > 10s { panic("too slow: {name}") }
 }
 
 fn long_among_tiny() {
