@@ -180,7 +180,7 @@ fn Number.split_by_digits(self, places: Int) -> Split? {
     rational.substitute(size.value().times_ten_to(places), x, rational.binary(n, twos))
   }
 
-  if size is :long(long) and rough.of_count(size, i128(long.tens) + places) is some(bounds) {
+  if size is :wide(wide) and rough.of_count(size, i128(wide.tens) + places) is some(bounds) {
     match bounds.split() {
       :split(split) => return split
       :too_many => return none

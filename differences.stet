@@ -196,7 +196,7 @@ fn split_large_gap(low: Number, high: Number, places: Int) -> Split? {
   }
 
   Term { top, bottom, tens } = first.plus(second)
-  found = rounding.split(long(top.magnitude, bottom, Int(tens)), places)
+  found = rounding.split(wide(top.magnitude, bottom, Int(tens)), places)
   proof if are_finite_and_rising(low, high) {
     rational.move(x, 1, 64, 3, 62)
     if found is some(split) {

@@ -70,7 +70,7 @@ fn magnitude_text(size: Magnitude) -> Text {
     }
     :decimal(coefficient, tens) => decimal_text("{coefficient}", tens)
     :fraction(numerator, denominator) => "{numerator}/{denominator}"
-    :long(parts) => if parts.denominator.to_u64() == 1 {
+    :wide(parts) => if parts.denominator.to_u64() == 1 {
       decimal_text(parts.numerator.decimal(), parts.tens)
     } else {
       "{parts.numerator}/{parts.denominator}"

@@ -243,8 +243,8 @@ inline fn Number.rough_size(self) -> Rough? {
 // How many bits its digits take, if it's too long to be packed.
 fn Number.boxed_bits(self) -> Int {
   :boxed(parts) = @stored else return 0
-  :long(long) = parts.magnitude else return 0
-  long.numerator.bit_length() + long.denominator.bit_length()
+  :wide(wide) = parts.magnitude else return 0
+  wide.numerator.bit_length() + wide.denominator.bit_length()
 }
 
 // The number has to be finite.

@@ -32,7 +32,7 @@ import ./core/form { Denominator, Form, Tens, coefficient_limit }
 import ./core/fractions
 import ./core/gallop
 import ./core/key { Counted, FewPlaces, Key }
-import ./core/magnitude { Magnitude, Word, long }
+import ./core/magnitude { Magnitude, Word, wide }
 import ./core/ordering
 import ./core/rational { Rational, Value }
 import ./core/residue
@@ -244,7 +244,7 @@ pub fn Number.big_decimal(take coefficient: Integer, exponent: Int) -> Number {
   claim result.value().is_exactly(rational.decimal(coefficient.value(), exponent))
 
   if coefficient.to_i128() is some(n) { return Number.decimal(n, exponent) }
-  boxed(coefficient.negative, long(coefficient.magnitude, Nat.from_u64(1), exponent))
+  boxed(coefficient.negative, wide(coefficient.magnitude, Nat.from_u64(1), exponent))
 }
 
 pub fn Number.big_fraction(take numerator: Integer, take denominator: Integer) -> Number
@@ -261,7 +261,7 @@ pub fn Number.big_fraction(take numerator: Integer, take denominator: Integer) -
     return word_fraction(is_negative, top, bottom)
   }
 
-  boxed(is_negative, long(numerator.magnitude, denominator.magnitude, 0))
+  boxed(is_negative, wide(numerator.magnitude, denominator.magnitude, 0))
 }
 
 // Orders any two numbers by their true values. NaN equals itself, and comes after everything else.

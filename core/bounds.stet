@@ -78,7 +78,7 @@ pub fn of_magnitude(size: Magnitude, tens: Int) -> Bounds {
     :binary(significand, twos) => of_word(significand).shifted(twos)
     :decimal(coefficient, _) => of_word(coefficient)
     :fraction(numerator, denominator) => of_word(numerator).over(of_word(denominator))
-    :long(long) => of_nat(long.numerator).over(of_nat(long.denominator)).shifted(long.twos)
+    :wide(wide) => of_nat(wide.numerator).over(of_nat(wide.denominator)).shifted(wide.twos)
   }
 
   prove digits.holds(size.with_tens(0))

@@ -1,6 +1,6 @@
 import random
 import ../tests/plain { Ratio, power, whole }
-import ../tests/samples { any_exponent, any_long_nat, any_magnitude, value_of }
+import ../tests/samples { any_exponent, any_magnitude, any_wide_nat, value_of }
 
 fn expect_inside(bounds: Bounds, value: Ratio) {
   in_units = value.over(power(2, bounds.shift))
@@ -22,7 +22,7 @@ test "a magnitude is inside its bounds, and they're narrow" (seed: Int) {
 
 test "a long number's bounds are as tight as can be" (seed: Int) {
   var rng = random.new(seed)
-  n = any_long_nat(edit rng).shl(rng.below(130))
+  n = any_wide_nat(edit rng).shl(rng.below(130))
   bounds = of_nat(n)
   expect_inside(bounds, plain.of_integer(n.to_integer()))
   expect bounds.high - bounds.low <= 1

@@ -102,7 +102,7 @@ pub fn of_magnitude(size: Magnitude, tens: Int) -> Estimate {
     :binary(significand, twos) => of_words(U128 { low: significand }, twos)
     :decimal(coefficient, _) => of_words(U128 { low: coefficient })
     :fraction(n, d) => of_words(U128 { low: n }).over(of_words(U128 { low: d }))
-    :long(long) => of_nat(long.numerator).over(of_nat(long.denominator)).shifted(long.twos)
+    :wide(wide) => of_nat(wide.numerator).over(of_nat(wide.denominator)).shifted(wide.twos)
   }
 
   digits.times_power_of_ten(tens)

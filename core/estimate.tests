@@ -2,7 +2,7 @@ import big { Nat }
 import random
 import u128 { U128 }
 import ../tests/plain { Ratio, power, whole }
-import ../tests/samples { any_exponent, any_long_nat }
+import ../tests/samples { any_exponent, any_wide_nat }
 
 fn exactly(n: Nat) -> Ratio { plain.of_integer(n.to_integer()) }
 
@@ -21,7 +21,7 @@ fn expect_within_error(estimate: Estimate, value: Ratio) {
 test "an estimate is within its error, which stays small" (seed: Int) {
   var rng = random.new(seed)
   for _ in 0..10 {
-    (a, b) = (any_long_nat(edit rng), any_long_nat(edit rng))
+    (a, b) = (any_wide_nat(edit rng), any_wide_nat(edit rng))
     tens = any_exponent(edit rng, 2000)
     expect_within_error(of_nat(a), exactly(a))
     expect_within_error(of_nat(a).times(of_nat(b)), exactly(a).times(exactly(b)))

@@ -258,7 +258,7 @@ fn by_leading_words(size: Magnitude) -> Key? {
     }
     :decimal(n, tens) => of_decimal(U128 { low: n }, tens)
     :fraction(n, d) => of_fraction(n, d)
-    :long(long) => of_estimate(estimate.of_magnitude(size, long.tens))
+    :wide(wide) => of_estimate(estimate.of_magnitude(size, wide.tens))
   }
 }
 

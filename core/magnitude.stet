@@ -15,18 +15,19 @@ pub type PositiveNat = Nat where it.limbs.size > 0
 // The exponents of doubles, and of the points halfway between them.
 pub type Twos = Int where -1075 <= it <= 971
 
-// Nothing is reduced to lowest terms, since that would cost more than most comparisons do.
+// Nothing is reduced to lowest terms, since that would cost more than most comparisons do. The
+// first three forms are *narrow*, as each part is one word, and the last is *wide*.
 pub type Magnitude =
   | binary(Word, Twos)  // A significand times a power of two. An integer's exponent is 0.
   | decimal(Word, Int)  // A coefficient times a power of ten.
   | fraction(Word, Word)
-  | long(Frozen<Long>)
+  | wide(Frozen<Wide>)
 
 // The number numerator / denominator * 2^twos * 10^tens. Every magnitude can be written so.
-pub data Long { numerator: PositiveNat, denominator: PositiveNat, twos: Twos, tens: Int }
+pub data Wide { numerator: PositiveNat, denominator: PositiveNat, twos: Twos, tens: Int }
 
 // The same, for a magnitude whose numerator and denominator are one word each.
-pub data Short { numerator: Word, denominator: Word = 1, twos: Twos = 0, tens: Int = 0 }
+pub data Narrow { numerator: Word, denominator: Word = 1, twos: Twos = 0, tens: Int = 0 }
 
 pub spec fn Magnitude.value(self) -> Rational {
   claim result.top > 0
@@ -35,7 +36,7 @@ pub spec fn Magnitude.value(self) -> Rational {
     :binary(significand, twos) => rational.binary(significand, twos)
     :decimal(coefficient, tens) => rational.decimal(coefficient, tens)
     :fraction(numerator, denominator) => Rational { top: numerator, bottom: denominator }
-    :long(long) => long.with_tens(long.tens)
+    :wide(wide) => wide.with_tens(wide.tens)
   }
 }
 
@@ -55,7 +56,7 @@ pub spec fn is_modest(exponent: Int, bits: Int) -> Bool {
   max(exponent, -exponent) <= bits / 3 + 3000
 }
 
-pub spec fn Long.with_tens(self, tens: Int) -> Rational {
+pub spec fn Wide.with_tens(self, tens: Int) -> Rational {
   claim result.top > 0
 
   proof is_positive(@numerator)
@@ -64,23 +65,23 @@ pub spec fn Long.with_tens(self, tens: Int) -> Rational {
   Rational { top: @numerator.value(), bottom: @denominator.value(), twos: @twos }.times_ten_to(tens)
 }
 
-pub fn long(take numerator: PositiveNat, take denominator: PositiveNat, tens: Int) -> Magnitude {
-  :long(Frozen.of(Long { numerator, denominator, twos: 0, tens }))
+pub fn wide(take numerator: PositiveNat, take denominator: PositiveNat, tens: Int) -> Magnitude {
+  :wide(Frozen.of(Wide { numerator, denominator, twos: 0, tens }))
 }
 
 pub fn decimal(coefficient: U128, tens: Int) -> Magnitude {
   claim result.value() == rational.decimal(coefficient.value(), tens)
 
   if coefficient.high == 0 { return :decimal(coefficient.low, tens) }
-  long(Nat.from_limbs([coefficient.low, coefficient.high]), Nat.from_u64(1), tens)
+  wide(Nat.from_limbs([coefficient.low, coefficient.high]), Nat.from_u64(1), tens)
 }
 
-pub fn Magnitude.short(self) -> Short? {
+pub fn Magnitude.narrow(self) -> Narrow? {
   match self {
-    :binary(numerator, twos) => Short { numerator, twos }
-    :decimal(numerator, tens) => Short { numerator, tens }
-    :fraction(numerator, denominator) => Short { numerator, denominator }
-    :long(_) => none
+    :binary(numerator, twos) => Narrow { numerator, twos }
+    :decimal(numerator, tens) => Narrow { numerator, tens }
+    :fraction(numerator, denominator) => Narrow { numerator, denominator }
+    :wide(_) => none
   }
 }
 
@@ -88,22 +89,22 @@ pub fn Magnitude.short(self) -> Short? {
 pub fn Magnitude.two_words(self) -> U128? {
   claim if result is some(n) { @value() == rational.binary(n.value(), 0) }
 
-  :long(long) = self else return none
-  if long.twos != 0 or long.tens != 0 or long.denominator.to_u64() != 1 { return none }
-  [low, high] = long.numerator.limbs else return none
+  :wide(wide) = self else return none
+  if wide.twos != 0 or wide.tens != 0 or wide.denominator.to_u64() != 1 { return none }
+  [low, high] = wide.numerator.limbs else return none
   U128 { high, low }
 }
 
-pub fn Magnitude.widened(self) -> Frozen<Long> {
+pub fn Magnitude.widened(self) -> Frozen<Wide> {
   claim result.with_tens(result.tens) == @value()
 
-  if self is :long(long) { return long }
-  short = @short() else panic("every other form is short")
-  Frozen.of(Long {
-    numerator: Nat.from_u64(short.numerator),
-    denominator: Nat.from_u64(short.denominator),
-    twos: short.twos,
-    tens: short.tens,
+  if self is :wide(wide) { return wide }
+  narrow = @narrow() else panic("every other form is narrow")
+  Frozen.of(Wide {
+    numerator: Nat.from_u64(narrow.numerator),
+    denominator: Nat.from_u64(narrow.denominator),
+    twos: narrow.twos,
+    tens: narrow.tens,
   })
 }
 
@@ -113,7 +114,7 @@ pub fn Magnitude.tens(self) -> Int {
   match self {
     :binary(_, _) | :fraction(_, _) => 0
     :decimal(_, tens) => tens
-    :long(long) => long.tens
+    :wide(wide) => wide.tens
   }
 }
 
@@ -127,7 +128,7 @@ pub fn Magnitude.bit_length(self) -> Int {
     :binary(significand, twos) => significand.bit_width() - 1 + twos
     :decimal(coefficient, _) => coefficient.bit_width() - 1
     :fraction(numerator, denominator) => numerator.bit_width() - denominator.bit_width()
-    :long(long) => long.numerator.bit_length() - long.denominator.bit_length() + long.twos
+    :wide(wide) => wide.numerator.bit_length() - wide.denominator.bit_length() + wide.twos
   }
 }
 

@@ -2,7 +2,7 @@
 
 import big
 import ./bounds
-import ./magnitude { Long, Magnitude, Order, is_modest, scale_of, scaled_up, word_product }
+import ./magnitude { Magnitude, Order, Wide, is_modest, scale_of, scaled_up, word_product }
 import ./rational { order_of }
 
 pub fn compare(a: Magnitude, b: Magnitude) -> Order {
@@ -50,7 +50,7 @@ fn by_word_products(a: Magnitude, b: Magnitude, tens: Int) -> Order? {
   claim if result is some(order) { order == true_order(a, b, tens) }
   claim never allocates
 
-  (x, y) = (try a.short(), try b.short())
+  (x, y) = (try a.narrow(), try b.narrow())
   left = try word_product(x.numerator, y.denominator, tens)
   right = try word_product(y.numerator, x.denominator, -tens)
   twos = x.twos - y.twos + tens
@@ -88,7 +88,7 @@ fn by_leading_words(a: Magnitude, b: Magnitude, tens: Int) -> Order? {
   bounds.of_magnitude(a, max(tens, 0)).compare(bounds.of_magnitude(b, max(-tens, 0)))
 }
 
-fn by_long_products(a: Long, b: Long, tens: Int) -> Order {
+fn by_long_products(a: Wide, b: Wide, tens: Int) -> Order {
   claim result == order_of(cleared(a, b, tens), cleared(b, a, -tens))
   claim result == a.with_tens(tens).compare(b.with_tens(0)) by {
     unfold a.with_tens(tens).compare(b.with_tens(0))
@@ -113,7 +113,7 @@ fn by_long_products(a: Long, b: Long, tens: Int) -> Order {
 
 // The side that `a` is on, once the comparison with `b` is cleared of fractions and negative
 // powers.
-spec fn cleared(a: Long, b: Long, tens: Int) -> Int {
+spec fn cleared(a: Wide, b: Wide, tens: Int) -> Int {
   a.numerator.value() * b.denominator.value() * big.power(5, tens)
     * big.power(2, a.twos - b.twos + tens)
 }

@@ -1,6 +1,6 @@
 import big { Nat }
 import random
-import ./magnitude { long }
+import ./magnitude { wide }
 import ../tests/samples { any_magnitude, magnitude_near, value_of }
 
 fn expect_true_order(a: Magnitude, b: Magnitude) {
@@ -34,13 +34,13 @@ test "enormous exponents are settled by size, or canceled" {
 
   digits = Nat.from_u64(10).pow(100)
   one = Nat.from_u64(1)
-  expect compare(long(digits, one, least), :decimal(1, least + 100)) == 0
-  expect compare(long(digits.add(one), one, most - 100), :decimal(1, most)) == 1
+  expect compare(wide(digits, one, least), :decimal(1, least + 100)) == 0
+  expect compare(wide(digits.add(one), one, most - 100), :decimal(1, most)) == 1
 }
 
 test "leading words settle what bit lengths can't, even with long digits" {
   one = Nat.from_u64(1)
-  digits = long(Nat.from_u64(10).pow(2000).mul(Nat.from_u64(1_000_000_000_000_001)), one, 0)
+  digits = wide(Nat.from_u64(10).pow(2000).mul(Nat.from_u64(1_000_000_000_000_001)), one, 0)
   same_length = Magnitude.decimal(1, 2015)
   expect by_bit_lengths(digits, same_length, -2015) is none
   expect by_leading_words(digits, same_length, -2015) == 1

@@ -98,11 +98,11 @@ pub fn of_magnitude(size: Magnitude) -> Residue? {
     :binary(significand, twos) => doubled(of_word(significand), twos)
     :decimal(coefficient, tens) => multiply(of_word(coefficient), power_of_ten(tens))
     :fraction(numerator, denominator) => of_word_fraction(numerator, denominator)
-    :long(long) => {
-      spec x = size.with_tens(0).shifted(-long.twos)
-      proof powers_change_nothing(x, long.twos, long.tens)
-      digits = try of_long_fraction(long.numerator, long.denominator)
-      doubled(multiply(digits, power_of_ten(long.tens)), long.twos)
+    :wide(wide) => {
+      spec x = size.with_tens(0).shifted(-wide.twos)
+      proof powers_change_nothing(x, wide.twos, wide.tens)
+      digits = try of_wide_fraction(wide.numerator, wide.denominator)
+      doubled(multiply(digits, power_of_ten(wide.tens)), wide.twos)
     }
   }
 }
@@ -192,8 +192,8 @@ fn of_word_fraction(numerator: Word, denominator: Word) -> Residue? {
   divide(top, bottom, proof_only(x))
 }
 
-fn of_long_fraction(numerator: PositiveNat, denominator: PositiveNat) -> Residue? {
-  spec x = magnitude.Long { numerator, denominator, twos: 0, tens: 0 }.with_tens(0)
+fn of_wide_fraction(numerator: PositiveNat, denominator: PositiveNat) -> Residue? {
+  spec x = magnitude.Wide { numerator, denominator, twos: 0, tens: 0 }.with_tens(0)
 
   claim is_remainder(result, x)
 

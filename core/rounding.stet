@@ -110,9 +110,9 @@ pub fn long_ratio(size: Magnitude, tens: Int) -> (Nat, Nat) {
     multiplied_out(size.with_tens(tens))
   }
 
-  long = size.widened()
-  twos = long.twos + tens
-  (scaled_up(long.numerator, twos, tens), scaled_up(long.denominator, -twos, -tens))
+  wide = size.widened()
+  twos = wide.twos + tens
+  (scaled_up(wide.numerator, twos, tens), scaled_up(wide.denominator, -twos, -tens))
 }
 
 // The same, if each fits in two words.
@@ -121,10 +121,10 @@ pub fn word_ratio(size: Magnitude, tens: Int) -> (U128, U128)? {
     is_ratio(top.value(), bottom.value(), size.with_tens(tens))
   }
 
-  short = try size.short()
-  top = try word_product(short.numerator, 1, tens)
-  bottom = try word_product(short.denominator, 1, -tens)
-  twos = short.twos + tens
+  narrow = try size.narrow()
+  top = try word_product(narrow.numerator, 1, tens)
+  bottom = try word_product(narrow.denominator, 1, -tens)
+  twos = narrow.twos + tens
   if twos > top.leading_zeros() or -twos > bottom.leading_zeros() { return none }
   proof {
     magnitude.shift_fits(top, max(twos, 0))

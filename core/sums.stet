@@ -34,11 +34,11 @@ pub fn term(is_negative: Bool, size: Magnitude) -> Term {
 
   claim before scaled_up(_, twos, fives) { is_modest(twos, 0) and fives == 0 }
 
-  long = size.widened()
+  wide = size.widened()
   Term {
-    top: Integer.from_sign_and_magnitude(is_negative, scaled_up(long.numerator, long.twos, 0)),
-    bottom: scaled_up(long.denominator, -long.twos, 0),
-    tens: long.tens,
+    top: Integer.from_sign_and_magnitude(is_negative, scaled_up(wide.numerator, wide.twos, 0)),
+    bottom: scaled_up(wide.denominator, -wide.twos, 0),
+    tens: wide.tens,
   }
 }
 

@@ -29,8 +29,8 @@ pub fn sample_of(magnitude: Magnitude, is_negative: Bool) -> Sample {
     }
     :decimal(n, tens) => Number.decimal(sign * n, tens)
     :fraction(n, d) => Number.fraction(n, sign * d) catch _ { panic("d isn't zero") }
-    :long(long) => if long.denominator.to_u64() == 1 {
-      Number.big_decimal(Integer.from_sign_and_magnitude(is_negative, long.numerator), long.tens)
+    :wide(wide) => if wide.denominator.to_u64() == 1 {
+      Number.big_decimal(Integer.from_sign_and_magnitude(is_negative, wide.numerator), wide.tens)
     } else {
       Number.big_fraction(value.numerator, value.denominator) catch _ { panic("it isn't zero") }
     }

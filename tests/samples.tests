@@ -3,7 +3,7 @@
 
 import big { Integer, Nat }
 import random { Rng }
-import ../core/magnitude { Long, Magnitude, long }
+import ../core/magnitude { Magnitude, Wide, wide }
 import ./plain { Ratio, power, ratio, whole }
 
 pub fn between(edit rng: Rng, low: Int, high: Int) -> Int { low + rng.below(high - low + 1) }
@@ -31,7 +31,7 @@ pub fn any_word(edit rng: Rng) -> u64 {
   any_nat(edit rng, bits).to_u64() else panic("it has at most 64 bits")
 }
 
-pub fn any_long_nat(edit rng: Rng) -> Nat {
+pub fn any_wide_nat(edit rng: Rng) -> Nat {
   bits = between(edit rng, 1, 260)
   any_nat(edit rng, bits)
 }
@@ -47,9 +47,9 @@ pub fn any_magnitude(edit rng: Rng) -> Magnitude {
     0 => :binary(any_word(edit rng), any_exponent(edit rng, 971))
     1 => :decimal(any_word(edit rng), any_exponent(edit rng, 420))
     2 => :fraction(any_word(edit rng), any_word(edit rng))
-    else => :long(Frozen.of(Long {
-      numerator: any_long_nat(edit rng),
-      denominator: any_long_nat(edit rng),
+    else => :wide(Frozen.of(Wide {
+      numerator: any_wide_nat(edit rng),
+      denominator: any_wide_nat(edit rng),
       twos: 0,
       tens: any_exponent(edit rng, 420),
     }))
@@ -61,9 +61,9 @@ pub fn value_of(magnitude: Magnitude) -> Ratio {
     :binary(significand, twos) => whole(significand).times(power(2, twos))
     :decimal(coefficient, tens) => whole(coefficient).times(power(10, tens))
     :fraction(numerator, denominator) => whole(numerator).over(whole(denominator))
-    :long(long) => ratio(long.numerator.to_integer(), long.denominator.to_integer())
-      .times(power(2, long.twos))
-      .times(power(10, long.tens))
+    :wide(wide) => ratio(wide.numerator.to_integer(), wide.denominator.to_integer())
+      .times(power(2, wide.twos))
+      .times(power(10, wide.tens))
   }
 }
 
@@ -100,12 +100,12 @@ pub fn magnitude_near(edit rng: Rng, value: Ratio) -> Magnitude {
       }
       3 => {
         n = units_in(edit rng, value, power(10, tens))
-        if n.sign() > 0 { return long(n.magnitude, Nat.from_u64(1), tens) }
+        if n.sign() > 0 { return wide(n.magnitude, Nat.from_u64(1), tens) }
       }
       else => {
-        factor = any_long_nat(edit rng)
+        factor = any_wide_nat(edit rng)
         n = value.numerator.magnitude.mul(factor).add(Nat.from_u64(u64(rng.below(2))))
-        return long(n, value.denominator.magnitude.mul(factor), 0)
+        return wide(n, value.denominator.magnitude.mul(factor), 0)
       }
     }
   }

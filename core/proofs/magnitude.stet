@@ -82,11 +82,11 @@ proof fn has_bit_length(size: Magnitude) {
   spec x = size.with_tens(0)
 
   claim x.is_between(size.length() - 1, size.length() + 1)
-  claim if size is not :long(_) {
+  claim if size is not :wide(_) {
     size.length() == u64(x.top).bit_width() - u64(x.bottom).bit_width() + x.twos
   }
 
-  if size is :long(long) { nat_width(long.numerator) } else { word_bit_size(u64(x.top)) }
+  if size is :wide(wide) { nat_width(wide.numerator) } else { word_bit_size(u64(x.top)) }
 
   ratio_size(x, big.bit_size(x.top), big.bit_size(x.bottom))
 }
