@@ -89,7 +89,7 @@ fn split_gap(low: Number, high: Number, places: Int) -> Split? {
   claim if are_finite_and_rising(low, high) { is_split_gap(result, low, high, places) }
 
   // Placing a long number by itself may be a close call, even if placing the gap isn't.
-  if low.boxed_bits() + high.boxed_bits() > 0 {
+  if low.is_stored_wide() or high.is_stored_wide() {
     proof rational.move(gap_between(low, high, places), 1, 64, 3, 62)
     match split_gap_roughly(low, high, places) {
       :split(split) => return split
@@ -128,21 +128,6 @@ fn split_gap_roughly(low: Number, high: Number, places: Int) -> Counted {
   found = to.minus(from).split()
   proof if are_finite_and_rising(low, high) { gap_in_larger_units(low, high, fewer, places) }
   if fewer == places or found is :too_many { found } else { :unsure }
-}
-
-// The exponent of the last digit that was written, or 0 if it isn't a decimal.
-fn Number.tens(self) -> Int {
-  if @magnitude() is some(size) { size.tens() } else { 0 }
-}
-
-// The bounds of a finite number times 10^places.
-fn Number.rough_count(self, places: i128) -> Rough? {
-  claim if @is_finite() and result is some(bounds) { bounds.holds(@exact().times_ten_to(places)) }
-
-  size = @magnitude() else return Rough { low: 0, high: 0, twos: rough.tiny_twos }
-  found = try rough.of_count(size, places + size.tens())
-  proof rough.holds_equal(found, size.value().times_ten_to(places), @size().times_ten_to(places))
-  if @is_negative() { found.negated() } else { found }
 }
 
 spec fn is_large(n: Number, places: Int) -> Bool {

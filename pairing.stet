@@ -132,7 +132,7 @@ fn Market.nearest_match(edit self, v: Size) -> Size? {
 }
 
 fn Market.is_nearer_above(edit self, below: Size, middle: Size, above: Size) -> Bool {
-  if gaps_by_keys(@values[below], @values[middle], @values[above]) is some(order) {
+  if compare_gaps_roughly(@values[below], @values[middle], @values[above]) is some(order) {
     return order > 0
   }
 
@@ -161,7 +161,7 @@ fn Market.shares_yardstick(edit self, longer: Multiple, shorter: Multiple) -> Bo
   spent > price
 }
 
-fn Market.bits_of(self, multiple: Multiple) -> Int { @values[multiple.0].boxed_bits() }
+fn Market.bits_of(self, multiple: Multiple) -> Int { @values[multiple.0].wide_bits() }
 
 // A value's index, and a factor.
 type Multiple = (Size, Int)
@@ -171,7 +171,7 @@ fn terms_of(values: [Number], multiples: [Multiple]) -> List<Term> {
 }
 
 // Compares the gap below the middle number with the one above it. Returns none for a close call.
-fn gaps_by_keys(below: Number, middle: Number, above: Number) -> Order? {
+fn compare_gaps_roughly(below: Number, middle: Number, above: Number) -> Order? {
   (try rough_gap(below, middle)).minus(try rough_gap(middle, above)).sign()
 }
 

@@ -12,9 +12,6 @@ spec fn is_relative_part(part: Value) -> Bool {
   part is :finite(x) and x.top >= 0 and x.versus(1, 0) < 0
 }
 
-// A finite number's true value.
-spec fn Number.exact(self) -> Rational { @size().with_sign(@key().is_negative()) }
-
 // What it means for two numbers to match.
 spec fn Tolerance.allows(self, a: Number, b: Number) -> Bool {
   opaque
@@ -121,7 +118,7 @@ fn Matcher.within_absolute(edit self, low: Number, high: Number) -> Bool {
   proof rational.sign_of_difference(high.exact(), low.exact())
   proof rational.signs(high.exact().minus(low.exact()), part.exact())
   if part.key() == key.zero { return false }
-  if absolute_by_keys(part, low, high) is some(order) { return order >= 0 }
+  if compare_absolute_roughly(part, low, high) is some(order) { return order >= 0 }
   terms = [low.term(), high.term().times(-1)]
   proof within.absolute_sum(part.exact(), low.exact(), high.exact(), terms[0], terms[1])
   sign_with(edit @absolute, part, terms) >= 0
@@ -143,7 +140,7 @@ fn Matcher.within_relative(edit self, near: Number, far: Number) -> Bool {
   proof is_exact_value(near)
   proof within.no_share(part.exact(), near.size(), far.size())
   if part.key() == key.zero { return false }
-  if relative_by_keys(part, near, far) is some(order) { return order >= 0 }
+  if compare_relative_roughly(part, near, far) is some(order) { return order >= 0 }
 
   // The difference, as a share of the larger size, is 1 - near / far.
   (top, bottom) = (near.term(), far.term())
@@ -183,9 +180,10 @@ fn yardstick_of(part: Number) -> Yardstick {
   Yardstick([term])
 }
 
-// These compare what a part allows with the difference, and return none for a close call.
+// These compare what a part allows with the difference, by their rough bounds. They return none for
+// a close call.
 
-fn absolute_by_keys(part: Number, low: Number, high: Number) -> Order? {
+fn compare_absolute_roughly(part: Number, low: Number, high: Number) -> Order? {
   claim if result is some(order) {
     order == part.exact().compare(high.exact().minus(low.exact()))
   }
@@ -195,66 +193,11 @@ fn absolute_by_keys(part: Number, low: Number, high: Number) -> Order? {
   (try part.rough()).minus(difference).sign()
 }
 
-fn relative_by_keys(part: Number, near: Number, far: Number) -> Order? {
+fn compare_relative_roughly(part: Number, near: Number, far: Number) -> Order? {
   claim if result is some(order) { order == share_order(part.exact(), near.size(), far.size()) }
 
   proof rational.sign_of_difference(part.exact().times(far.size()), far.size().minus(near.size()))
   (smaller, larger) = (try near.rough_size(), try far.rough_size())
   difference = gap_of_ids(near, far) else larger.minus(smaller)
   (try part.rough()).times(larger).minus(difference).sign()
-}
-
-// The bounds of high - low.
-inline fn rough_gap(low: Number, high: Number) -> Rough? {
-  claim if result is some(bounds) { bounds.holds(high.exact().minus(low.exact())) }
-
-  if low.is_negative() == high.is_negative() {
-    of_ids = if low.is_negative() { gap_of_ids(high, low) } else { gap_of_ids(low, high) }
-    if of_ids is not none { return of_ids }
-  }
-
-  (try high.rough()).minus(try low.rough())
-}
-
-// How much further from zero `far` is, if both are ids, and that's positive and fits in a word.
-// Their keys may not show so small a gap at all.
-inline fn gap_of_ids(near: Number, far: Number) -> Rough? {
-  claim if result is some(bounds) { bounds.holds(far.size().minus(near.size())) }
-
-  apart = try (try far.id()).checked_sub(try near.id())
-  if apart.high != 0 { return none }
-  rough.of_key(key.of_word(try Word.of(apart.low)))
-}
-
-inline fn Number.rough(self) -> Rough? {
-  claim if result is some(bounds) { bounds.holds(@exact()) }
-
-  proof has_its_key(self)
-  rough.of_key(@key())
-}
-
-inline fn Number.rough_size(self) -> Rough? {
-  claim if result is some(bounds) { bounds.holds(@size()) }
-
-  found = try @rough()
-  if @is_negative() { found.negated() } else { found }
-}
-
-// How many bits its digits take, if it's too long to be packed.
-fn Number.boxed_bits(self) -> Int {
-  :boxed(parts) = @stored else return 0
-  :wide(wide) = parts.magnitude else return 0
-  wide.numerator.bit_length() + wide.denominator.bit_length()
-}
-
-// The number has to be finite.
-fn Number.term(self) -> Term {
-  claim if @is_finite() { result.value().compare(@exact()) == 0 } by {
-    if @magnitude() is some(size) {
-      rational.signs(size.value(), @size())
-      rational.transitive(result.value(), size.value().with_sign(@is_negative()), @exact())
-    }
-  }
-
-  if @magnitude() is some(size) { sums.term(@is_negative(), size) } else { sums.whole(0) }
 }

@@ -17,6 +17,7 @@ part joins
 part laws
 part lineup
 part lists
+part operands
 part pairing
 part ranking
 part text
