@@ -45,16 +45,6 @@ inline fn rough_gap(low: Number, high: Number) -> Rough? {
   (try high.rough()).minus(try low.rough())
 }
 
-// How much further from zero `far` is, if both are ids, and that's positive and fits in a word.
-// Their keys may not show so small a gap at all.
-inline fn gap_of_ids(near: Number, far: Number) -> Rough? {
-  claim if result is some(bounds) { bounds.holds(far.size().minus(near.size())) }
-
-  apart = try (try far.id()).checked_sub(try near.id())
-  if apart.high != 0 { return none }
-  rough.of_key(key.of_word(try Word.of(apart.low)))
-}
-
 // The bounds of a finite number times 10^places, from its leading words.
 fn Number.rough_count(self, places: i128) -> Rough? {
   claim if @is_finite() and result is some(bounds) { bounds.holds(@exact().times_ten_to(places)) }

@@ -185,11 +185,7 @@ fn sort_exactly(edit words: [u64], edit is_first: [Bool], index_mask: u64, numbe
     order_at(numbers, words[k - 1] & index_mask, words[k] & index_mask) == -Int(is_first[k])
   }
 
-  // Sorting ids by their bits first leaves the comparisons little to do.
-  if words.size > gallop.few
-      and words.any(word => numbers[Int(word & index_mask)].id() is not none) {
-    words.sort_by(word => id_rank(numbers[Int(word & index_mask)]))
-  }
+  presort_ids(edit words, index_mask, numbers)
 
   // The words have the same leading bits, so of two equal numbers the earlier has the smaller word.
   gallop.sort(
@@ -202,12 +198,6 @@ fn sort_exactly(edit words: [u64], edit is_first: [Bool], index_mask: u64, numbe
     if order > 0 { panic("they were just sorted") }
     is_first[k] = order < 0
   }
-}
-
-// Ascends as ids of one sign do. Any other number comes first.
-fn id_rank(number: Number) -> U128 {
-  id = number.id() else return u128.zero
-  if number.is_negative() { id.bit_not() } else { id }
 }
 
 inline fn compare_at(numbers: [Number], i: u64, j: u64) -> Order {

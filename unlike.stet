@@ -13,6 +13,7 @@ part buckets
 part conversions
 part difference_laws
 part differences
+part ids
 part joins
 part laws
 part lineup
@@ -81,8 +82,7 @@ type Stored =
   | packed(u8, u16, u32, u64)
   | boxed(Frozen<Boxed>)
 
-// An *id* is an integer of up to 128 bits that's too long to be packed. Neighbors share a key, so
-// an id's absolute value is kept beside it, where comparing it follows no more pointers.
+// `id` is a shortcut for some integers, which ids.stet explains.
 data Boxed { key: Key, id: U128?, magnitude: Magnitude }
 
 spec fn form_of(low: u8, high: u16) -> Form { u32(high) * 256 + low }
@@ -295,12 +295,7 @@ fn Number.compare_closely(self, other: Number) -> Order {
   if @key().compare(other.key()) is some(order) { return order }
 
   // They have the same key, and so the same sign.
-  order = if @id() is some(m) and other.id() is some(n) {
-    Int(n.less(m)) - Int(m.less(n))
-  } else {
-    @compare_magnitudes(other)
-  }
-
+  order = compare_ids(self, other) else @compare_magnitudes(other)
   proof rational.signs(@size(), other.size())
   if @is_negative() { -order } else { order }
 }
@@ -358,12 +353,6 @@ inline fn Number.form(self) -> Form {
   (u32(high) << 8) | u32(low)
 }
 
-inline fn Number.id(self) -> U128? {
-  claim if result is some(n) { @size() == rational.binary(n.value(), 0) }
-
-  if @stored is :boxed(parts) { parts.id } else { none }
-}
-
 // Zero, the infinities and NaN have none.
 fn Number.magnitude(self) -> Magnitude? {
   claim (result is none) == (not @is_finite() or @size().top == 0)
@@ -399,7 +388,7 @@ fn boxed(is_negative: Bool, take size: Magnitude) -> Number {
 
   unsigned = key.of_magnitude(size)
   found = unsigned.with_sign(is_negative)
-  Number { stored: :boxed(Frozen.of(Boxed { key: found, id: size.two_words(), magnitude: size })) }
+  Number { stored: :boxed(Frozen.of(Boxed { key: found, id: id_of(size), magnitude: size })) }
 }
 
 inline fn zero() -> Number {

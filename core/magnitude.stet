@@ -85,16 +85,6 @@ pub fn Magnitude.narrow(self) -> Narrow? {
   }
 }
 
-// The magnitude, if it's written as an integer of two words.
-pub fn Magnitude.two_words(self) -> U128? {
-  claim if result is some(n) { @value() == rational.binary(n.value(), 0) }
-
-  :wide(wide) = self else return none
-  if wide.twos != 0 or wide.tens != 0 or wide.denominator.to_u64() != 1 { return none }
-  [low, high] = wide.numerator.limbs else return none
-  U128 { high, low }
-}
-
 pub fn Magnitude.widened(self) -> Frozen<Wide> {
   claim result.with_tens(result.tens) == @value()
 
