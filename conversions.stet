@@ -127,7 +127,7 @@ inline fn Number.in_units(self, places: Int, mode: Round) -> (i128, Bool)? {
   } by {
     x = @size().times_ten_to(places)
     if @is_finite() {
-      if @split(places) is some(found) {
+      if @count(places) is :split(found) {
         rounding.rounds_rightly(found, x, @is_negative(), mode, n)
       } else {
         rounding.beyond_words(x, @is_negative(), mode, n)
@@ -136,59 +136,8 @@ inline fn Number.in_units(self, places: Int, mode: Round) -> (i128, Bool)? {
   }
 
   proof has_its_key(self)
-  split = try @split(places)
+  :split(split) = @count(places) else return none
   (with_sign(@is_negative(), split.rounded(mode, @is_negative())), split.rest == 0)
-}
-
-inline fn Number.split(self, places: Int) -> Split? {
-  spec x = @size().times_ten_to(places)
-
-  claim if result is some(split) {
-    @is_finite() and split.is_of(x)
-  } else {
-    not @is_finite() or x.versus(1, 64) >= 0
-  }
-
-  proof has_its_key(self)
-  if not @is_finite() { return none }
-  if FewPlaces.of(places) is some(few) {
-    is_loose = @stored is :boxed(_) or form.is_loose(@form())
-    match @key().count(few, is_loose) {
-      :split(split) => return split
-      :too_many => return none
-      :unsure => {}
-    }
-  }
-
-  @split_by_digits(places)
-}
-
-// A long number is only divided out if its leading words leave a doubt.
-fn Number.split_by_digits(self, places: Int) -> Split? {
-  spec x = @size().times_ten_to(places)
-
-  claim if @is_finite() {
-    if result is some(split) { split.is_of(x) } else { x.versus(1, 64) >= 0 }
-  }
-
-  size = @magnitude() else return Split { whole: 0, rest: 0 }
-  prove every n in 0..=1 << 65 {
-    every twos: Int {
-      size.value().times_ten_to(places).versus(n, twos) == x.versus(n, twos)
-    }
-  } by {
-    rational.substitute(size.value().times_ten_to(places), x, rational.binary(n, twos))
-  }
-
-  if size is :wide(wide) and rough.of_count(size, i128(wide.tens) + places) is some(bounds) {
-    match bounds.split() {
-      :split(split) => return split
-      :too_many => return none
-      :unsure => {}
-    }
-  }
-
-  rounding.split(size, places)
 }
 
 fn converted<T>(take value: T, is_exact: Bool) -> Converted<T> {

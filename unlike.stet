@@ -11,6 +11,7 @@ must terminate
 part ascending
 part buckets
 part conversions
+part counting
 part difference_laws
 part differences
 part ids
@@ -33,13 +34,13 @@ import ./core/numerals { Line, most_in_word, word_tens }
 import ./core/form { Denominator, Form, Tens, coefficient_limit }
 import ./core/fractions
 import ./core/gallop
-import ./core/key { Counted, FewPlaces, Key }
+import ./core/key { FewPlaces, Key }
 import ./core/magnitude { Magnitude, Word, wide }
 import ./core/ordering
 import ./core/rational { Rational, Value }
 import ./core/residue
 import ./core/rough { Rough }
-import ./core/rounding { Split }
+import ./core/rounding { Counted, Split }
 import ./core/splitters { Splitters, lanes }
 import ./core/sums { Term, total }
 import ./core/within { is_inside, is_within, share_order }
@@ -49,7 +50,7 @@ import ./core/yardstick { Yardstick }
 claim never uses magnitude.scaled_up except [
   ordering.compare,
   key.of_magnitude,
-  rounding.split,
+  rounding.count_by_division,
   fractions.closest,
   magnitude_text,
   sums.term,

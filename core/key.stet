@@ -8,7 +8,7 @@ import u128 { U128, mul_wide }
 import ./estimate { Estimate }
 import ./magnitude { Magnitude, Order, Twos, Word, is_modest, scale_of, scaled_up, word_fives }
 import ./rational { Rational, binary, order_of }
-import ./rounding { Split }
+import ./rounding { Counted, Split }
 
 // `bits` are those of the next double toward zero, and `tail` has the 32 bits that follow them. The
 // last of those is set if anything was cut off. So an even tail is exact, and with an odd one the
@@ -442,26 +442,16 @@ pub inline fn Key.digits_times(self, factor: Divisor) -> U128 {
   u128.wrap(@digits()).wrapping_mul(U128 { low: factor })
 }
 
-pub type Counted = split(Split) | too_many | unsure
-
-pub spec fn Counted.is_of(self, x: Rational) -> Bool {
-  match self {
-    :split(split) => split.is_of(x)
-    :too_many => x.versus(1, 64) >= 0
-    :unsure => true
-  }
-}
-
 pub spec fn Key.may_count(self, x: Rational, is_loose: Bool) -> Bool {
   @holds(x) and (is_loose or @tail % 2 == 0 or is_short_decimal(x))
 }
 
-// Splits the number's magnitude times 10^places at its point. The key has to be finite. `is_loose`
-// says that the number may differ from a short decimal that has the same key.
-pub inline fn Key.count(self, places: FewPlaces, is_loose: Bool) -> Counted {
-  claim if @significand() == 0 { result is :unsure }
+// Counts the number's magnitude in units of 10^-places, or returns none if the key can't tell. It
+// has to be finite. `is_loose` says that the number may differ from a short decimal with that key.
+pub inline fn Key.count(self, places: FewPlaces, is_loose: Bool) -> Counted? {
+  claim if @significand() == 0 { result is none }
   claim every x: Rational {
-    if @may_count(x, is_loose) { result.is_of(x.times_ten_to(places)) }
+    if @may_count(x, is_loose) and result is some(found) { found.is_of(x.times_ten_to(places)) }
   }
 
   half_bit = -@twos() - places - 1
@@ -472,7 +462,7 @@ pub inline fn Key.count(self, places: FewPlaces, is_loose: Bool) -> Counted {
   }
 
   if half_bit < 0 { return :too_many }
-  if half_bit > 126 { return :unsure }
+  if half_bit > 126 { return none }
 
   // The true product is less than `margin + 1` from the key's. So the number is on the same side of
   // each multiple of a half as the key is, unless that multiple has this very key.
@@ -481,7 +471,7 @@ pub inline fn Key.count(self, places: FewPlaces, is_loose: Bool) -> Counted {
   raised = @digits_times(fives).wrapping_add(U128 { low: margin }).wrap_to_i128()
   halves = raised >> half_bit
   is_at_half = raised - (halves <<% half_bit) <= 2 * margin
-  if is_at_half & is_loose { return :unsure }
+  if is_at_half & is_loose { return none }
   proof {
     few_fives(places)
     prove margin == if @tail % 2 == 0 { 0 } else { fives - 1 }

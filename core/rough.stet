@@ -2,10 +2,10 @@
 // about a difference or a count, and take no longer for a long number.
 
 import ./estimate { Estimate }
-import ./key { Counted, Key }
+import ./key { Key }
 import ./magnitude { Magnitude, Order, scale_of }
 import ./rational { Rational, binary }
-import ./rounding { Split }
+import ./rounding { Counted, Split }
 
 pub data Rough { low: i128, high: i128, twos: Int }
 
@@ -141,16 +141,16 @@ pub inline fn Rough.sign(self) -> Order? {
   if @low > 0 { 1 } else if @high < 0 { -1 } else if @low == @high { 0 } else { none }
 }
 
-// Splits a positive count at its point, unless a multiple of a half is within the bounds.
-pub fn Rough.split(self) -> Counted {
+// Counts the units in a positive number. Returns none if a multiple of a half is within the bounds.
+pub fn Rough.count(self) -> Counted? {
   claim every x: Rational {
-    if x.top > 0 and @holds(x) { result.is_of(x) }
+    if x.top > 0 and @holds(x) and result is some(found) { found.is_of(x) }
   } by {
     rational.move(x, @low, @twos, 1, 64)
   }
 
   if @twos >= 0 {
-    return if @low >= 1 << 64 { :too_many } else { :unsure }
+    return if @low >= 1 << 64 { :too_many } else { none }
   }
 
   // The count is strictly between these multiples of a half.
@@ -171,7 +171,7 @@ pub fn Rough.split(self) -> Counted {
   }
 
   whole = u64.of(halves >> 1) else return :too_many
-  if around.high > halves + 1 { return :unsure }
+  if around.high > halves + 1 { return none }
   :split(Split { whole, rest: 2 * Int(halves & 1) + 1 })
 }
 

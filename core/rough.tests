@@ -55,16 +55,12 @@ test "a count is inside its bounds, which only split it as dividing it out does"
 
     bounds = of_count(size, size.tens() + places) else panic("the power is modest")
     expect_inside(bounds, value_of(size).times(power(10, places)))
-    match bounds.split() {
-      :split(split) => expect rounding.split(size, places) == split
-      :too_many => expect rounding.split(size, places) is none
-      :unsure => {}
-    }
+    if bounds.count() is some(found) { expect found == rounding.count_by_division(size, places) }
   }
 }
 
 test "bounds that only touch a half leave a doubt" {
-  expect Rough { low: 16, high: 20, twos: -5 }.split() is :unsure
-  expect Rough { low: 20, high: 32, twos: -5 }.split() is :unsure
-  expect Rough { low: 18, high: 30, twos: -5 }.split() == :split(Split { whole: 0, rest: 3 })
+  expect Rough { low: 16, high: 20, twos: -5 }.count() is none
+  expect Rough { low: 20, high: 32, twos: -5 }.count() is none
+  expect Rough { low: 18, high: 30, twos: -5 }.count() == :split(Split { whole: 0, rest: 3 })
 }

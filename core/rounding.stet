@@ -10,10 +10,21 @@ import ./rational { Rational, order_of }
 // What's left after a whole part: 0 for nothing, and 1, 2 or 3 for under, at or over a half.
 pub type Rest = Int where 0 <= it <= 3
 
+// A count that's split at its point.
 pub data Split { whole: u64, rest: Rest }
 
 pub spec fn Split.is_of(self, x: Rational) -> Bool {
   x.top >= 0 and x.starts_with(2 * @whole + @rest / 2, -1, @rest % 2 == 1)
+}
+
+// What every step of counting gives. A shortcut gives a `Counted?`, which is none if it can't tell.
+pub type Counted = split(Split) | too_many
+
+pub spec fn Counted.is_of(self, x: Rational) -> Bool {
+  match self {
+    :split(split) => split.is_of(x)
+    :too_many => x.versus(1, 64) >= 0
+  }
 }
 
 // The whole part, or one more. For a fixed mode this takes no branch.
@@ -51,24 +62,23 @@ pub inline fn Split.quarters(self, is_negative: Bool) -> i128 {
   if is_negative { -count } else { count }
 }
 
-// Returns none if the count is negative, or its whole part doesn't fit in a word.
-pub inline fn of_quarters(count: i128) -> Split? {
+// The count has to be positive.
+pub inline fn of_quarters(count: i128) -> Counted {
   claim every x: Rational {
-    if x.top > 0 and is_quarters(count, x) {
-      if result is some(found) { found.is_of(x) } else { x.versus(1, 64) >= 0 }
-    }
+    if x.top > 0 and is_quarters(count, x) { result.is_of(x) }
   } by {
     rational.move(x, count >> 1, -1, 1, 64)
   }
 
-  Split { whole: try u64.of(count >> 2), rest: Int(count & 3) }
+  whole = u64.of(count >> 2) else return :too_many
+  :split(Split { whole, rest: Int(count & 3) })
 }
 
-// Splits size * 10^places at its point. Returns none if the whole part doesn't fit in a word.
-pub fn split(size: Magnitude, places: Int) -> Split? {
+// Counts a magnitude in units of 10^-places. It's only divided out if its size leaves a doubt.
+pub fn count_by_division(size: Magnitude, places: Int) -> Counted {
   spec x = size.value().times_ten_to(places)
 
-  claim if result is some(found) { found.is_of(x) } else { x.versus(1, 64) >= 0 }
+  claim result.is_of(x)
   claim before scaled_up(_, twos, fives) {
     is_modest(twos, size.bits()) and is_modest(fives, size.bits())
   }
@@ -77,26 +87,24 @@ pub fn split(size: Magnitude, places: Int) -> Split? {
   scale = scale_of(size.bit_length(), tens)
   proof magnitude.inside_scale(size, size.bit_length(), tens, scale)
   proof settled_by_size(x, scale.low, scale.high)
-  if scale.low >= 64 { return none }
-  if scale.high <= -1 { return Split { whole: 0, rest: 1 } }
+  if scale.low >= 64 { return :too_many }
+  if scale.high <= -1 { return :split(Split { whole: 0, rest: 1 }) }
 
   if word_ratio(size, Int(tens)) is some((top, bottom)) {
     (whole, left) = top.divmod(bottom) else panic("a denominator isn't zero")
     proof divided(x, top.value(), bottom.value(), whole.value(), left.value())
-    if whole.high != 0 { return none }
+    if whole.high != 0 { return :too_many }
     missing = bottom.wrapping_sub(left)
     rest = Int(left > missing) - Int(left < missing)
-    return Split { whole: whole.low, rest: if left == u128.zero { 0 } else { 2 + rest } }
+    return :split(Split { whole: whole.low, rest: if left == u128.zero { 0 } else { 2 + rest } })
   }
 
   (top, bottom) = long_ratio(size, Int(tens))
   division = top.div_rem(bottom) else panic("a denominator isn't zero")
   left = division.remainder
   proof divided(x, top.value(), bottom.value(), division.quotient.value(), left.value())
-  Split {
-    whole: try division.quotient.to_u64(),
-    rest: if left.is_zero() { 0 } else { 2 + left.shl(1).compare(bottom) },
-  }
+  whole = division.quotient.to_u64() else return :too_many
+  :split(Split { whole, rest: if left.is_zero() { 0 } else { 2 + left.shl(1).compare(bottom) } })
 }
 
 pub spec fn is_ratio(top: Int, bottom: Int, x: Rational) -> Bool {

@@ -5,5 +5,5 @@ test "a ratio that's one bit too long for two words goes to long arithmetic" {
   expect word_ratio(:binary(most, -128), 0) is none
 
   // This is 5^27 / 2^64, or about 0.4.
-  expect split(:binary(most, -155), 27) == Split { whole: 0, rest: 1 }
+  expect count_by_division(:binary(most, -155), 27) == :split(Split { whole: 0, rest: 1 })
 }
