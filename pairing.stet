@@ -30,8 +30,8 @@ pub fn pair_off(left: [Number], right: [Number], tolerance: Tolerance) -> Pairin
   claim result.accounts_for(left.size, right.size)
 
   var market = Market(Lineup(left, right, tolerance))
-  for v in 0..market.values.size { market.pair(v, v) }
-  for v in 0..market.values.size { market.settle(v) }
+  for v in 0..market.ends.size { market.pair(v, v) }
+  for v in 0..market.ends.size { market.settle(v) }
   pairing_of(market.partners, left.size, right.size)
 }
 
@@ -69,22 +69,14 @@ fn pairing_of(partners: [Size?], left_size: Size, right_size: Size) -> Pairing {
   Pairing { pairs, unpaired_left, unpaired_right }
 }
 
-// A lineup that's being paired off. `partners` has an item for each left position. `spent` has, for
-// two long values, how many bits of the shorter have been multiplied out beside the longer.
-type Market {
-  values: List<Number>,
-  ends: List<Size>,
-  left: Pool,
-  right: Pool,
-  partners: List<Size?>,
-  yardsticks: Map<List<Multiple>, Yardstick> = Map(),
-  spent: Map<(Multiple, Multiple), Int> = Map(),
-}
+// A lineup that's being paired off. The ruler has its values, and `partners` has an item for each
+// left position.
+type Market { ruler: Ruler, ends: List<Size>, left: Pool, right: Pool, partners: List<Size?> }
 
 fn Market.new(take lineup: Lineup) -> Market {
   Lineup { values, ends, left, right } = take lineup
   partners = List<Size?>.filled(left.positions.size, none)
-  Market { values, ends, left: Pool(left), right: Pool(right), partners }
+  Market { ruler: Ruler { values }, ends, left: Pool(left), right: Pool(right), partners }
 }
 
 // Pairs as many of two values' free positions as it can, earliest first.
@@ -102,7 +94,7 @@ fn Market.settle(edit self, start: Size) {
 
   // Each value here is the nearest match of the one before it, so the differences only shrink.
   var chain: List<Size> = [start]
-  for _ in 0..=3 * @values.size {
+  for _ in 0..=3 * @ends.size {
     v = chain.last() else return
     nearest = @nearest_match(v) else return
     if chain.get(chain.size - 2) != nearest {
@@ -128,51 +120,7 @@ fn Market.nearest_match(edit self, v: Size) -> Size? {
   }
 
   if below < 0 or v >= @ends[below] { return above }
-  if @is_nearer_above(below, v, above) { above } else { below }
-}
-
-fn Market.is_nearer_above(edit self, below: Size, middle: Size, above: Size) -> Bool {
-  if compare_gaps_roughly(@values[below], @values[middle], @values[above]) is some(order) {
-    return order > 0
-  }
-
-  // The gap below, less the gap above, is the sum of these values times these factors.
-  var multiples: List<Multiple> = [(middle, 2), (below, -1), (above, -1)]
-  if multiples.all(multiple => @bits_of(multiple) <= yardstick.short_bits) {
-    return sums.sign_of(terms_of(@values, multiples)) > 0
-  }
-
-  // One or two long numbers may be among the three again and again, while their neighbors are used
-  // up. The same three never meet twice.
-  multiples.sort_by_int(multiple => -@bits_of(multiple))
-  others = multiples.split_off(if @shares_yardstick(multiples[0], multiples[1]) { 2 } else { 1 })
-  edit kept = @yardsticks.get_or_insert_by(multiples, () => Yardstick(terms_of(@values, multiples)))
-  kept.sign_with(terms_of(@values, others)) > 0
-}
-
-// Counts a meeting of two values, and says whether they now get a yardstick together. A new one
-// multiplies out the longer, which many rows of middling length mustn't each cause. So it waits
-// until doing without it has cost as much.
-fn Market.shares_yardstick(edit self, longer: Multiple, shorter: Multiple) -> Bool {
-  (price, bits) = (@bits_of(longer), @bits_of(shorter))
-  if bits <= yardstick.short_bits { return false }
-  edit spent = @spent.get_or_insert((longer, shorter), 0)
-  spent += bits
-  spent > price
-}
-
-fn Market.bits_of(self, multiple: Multiple) -> Int { @values[multiple.0].wide_bits() }
-
-// A value's index, and a factor.
-type Multiple = (Size, Int)
-
-fn terms_of(values: [Number], multiples: [Multiple]) -> List<Term> {
-  multiples.map(((v, factor)) => values[v].term().times(factor))
-}
-
-// Compares the gap below the middle number with the one above it. Returns none for a close call.
-fn compare_gaps_roughly(below: Number, middle: Number, above: Number) -> Order? {
-  (try rough_gap(below, middle)).minus(try rough_gap(middle, above)).sign()
+  if @ruler.is_nearer_above(below, v, above) { above } else { below }
 }
 
 type Skip = Int where it >= 1

@@ -22,6 +22,7 @@ part lists
 part operands
 part pairing
 part ranking
+part ruler
 part text
 part tolerance
 part tolerance_laws

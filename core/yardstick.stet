@@ -25,10 +25,13 @@ spec fn Bracket.holds(self, x: Rational) -> Bool {
 pub spec fn Yardstick.value(self) -> Rational { total(@terms) }
 
 // Multiplying out this many bits is about as quick as trying a bracket.
-pub const short_bits = 1024
+const short_bits = 1024
+
+// A number is *long* if its digits take too many bits to multiply out for each row of a column.
+pub fn is_long(bits: Int) -> Bool { bits > short_bits }
 
 // Whether so many bits are too many to multiply out for each sum that takes `others_bits`.
-fn is_long(bits: Int, others_bits: Int) -> Bool { bits > short_bits + 4 * others_bits }
+fn is_long_beside(bits: Int, others_bits: Int) -> Bool { is_long(bits - 4 * others_bits) }
 
 // A bracket keeps more digits for longer sums, so that few of them can creep up on it in turn.
 fn kept_digits(others_bits: Int) -> Int { 40 + others_bits / 8 }
@@ -45,7 +48,7 @@ pub fn Yardstick.sign_with(edit self, others: [Term]) -> Order {
 
   proof sums.total_of_both(@terms, others, @value())
   bits = others.sum(term => term.bits())
-  if not is_long(@terms.sum(term => term.bits()), bits) { return sign_of(@terms + others) }
+  if not is_long_beside(@terms.sum(term => term.bits()), bits) { return sign_of(@terms + others) }
 
   length = (bits / short_bits).bit_width()
   proof rational.plus_zero(@value(), total([]))
@@ -85,7 +88,7 @@ fn bracket_of(left_over: [Term], others: [Term], bits: Int) -> Bracket {
     invariant total(low).plus(total(others)).compare(total(left_over[..done])) <= 0
     invariant total(high).plus(total(others)).compare(total(left_over[..done])) >= 0
 
-    (below, above) = if is_long(term.bits(), bits) {
+    (below, above) = if is_long_beside(term.bits(), bits) {
       term.shortened(kept_digits(bits))
     } else {
       (term, term)
