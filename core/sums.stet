@@ -117,10 +117,14 @@ fn Term.top_over(self, factor: Nat, tens: Int) -> Integer {
   Integer.from_sign_and_magnitude(@top.negative, scaled_up(@top.magnitude.mul(factor), tens, tens))
 }
 
+// The most digits that a term of so many bits may be shortened to. That multiplies out a power of
+// up to 0.30103 * bits + digits, and `is_modest` allows a third of the bits, so a 32nd is to spare.
+pub fn most_digits(bits: Int) -> Int { 1000 + bits / 32 }
+
 // The decimals of about this many digits that are next to the term, below it and above. Both are
 // the term itself if that's one of them.
 pub fn Term.shortened(self, digits: Size) -> (Term, Term) {
-  require digits <= 1000 + @bits() / 32
+  require digits <= most_digits(@bits())
 
   claim result.0.value().compare(@value()) <= 0 and @value().compare(result.1.value()) <= 0
   claim before scaled_up(_, twos, fives) { is_modest(twos, @bits()) and is_modest(fives, @bits()) }

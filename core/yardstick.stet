@@ -34,7 +34,17 @@ pub fn is_long(bits: Int) -> Bool { bits > short_bits }
 fn is_long_beside(bits: Int, others_bits: Int) -> Bool { is_long(bits - 4 * others_bits) }
 
 // A bracket keeps more digits for longer sums, so that few of them can creep up on it in turn.
-fn kept_digits(others_bits: Int) -> Int { 40 + others_bits / 8 }
+fn kept_digits(others_bits: Int) -> Int {
+  // This ties the figures here to those above. Any term that's long enough to be shortened can be
+  // shortened to this many digits.
+  claim every bits: Size {
+    if 0 <= others_bits <= bits and is_long_beside(bits, others_bits) {
+      result <= sums.most_digits(bits)
+    }
+  }
+
+  40 + others_bits / 8
+}
 
 pub fn Yardstick.new(take terms: List<Term>) -> Yardstick {
   claim result.value() == total(old terms)
