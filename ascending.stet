@@ -80,14 +80,14 @@ fn merge_block(left: Ascending, block: Run, right: Ascending) -> Merge {
   )
 
   // Every step writes a link, and only a match keeps it, so there's no branch on the order.
-  var firsts = List<Link>.filled(on_left.size, 0), count = 0, pair_count = 0, a = 0, b = 0
+  var firsts = List.filled(on_left.size, Link.to(0)), count = 0, pair_count = 0, a = 0, b = 0
   while a + 1 < on_left.size and b + 1 < on_right.size {
     decreases on_left.size + on_right.size - a - b
 
     (i, j) = (on_left[a], on_right[b])
     (x, y) = (left.numbers[i], right.numbers[j])
     order = x.compare(y)
-    firsts[count] = (j << 16) | (i - block.start)
+    firsts[count] = Link.to(j).from(i - block.start)
     count += Int(order == 0)
     pair_count += Int(order == 0) * (on_left[a + 1] - i) * (on_right[b + 1] - j)
     a += Int(order <= 0)
@@ -109,7 +109,7 @@ fn merge_block(left: Ascending, block: Run, right: Ascending) -> Merge {
 fn write_runs(left: Ascending, block: Run, right: Ascending, firsts: [Link], edit pairs: [Pair]) {
   var count = 0
   for link in firsts {
-    (first_i, first_j) = (block.start + (link & 0xffff), link >> 16)
+    (first_i, first_j) = (block.start + link.place(), link.position())
     end_j = right.run_end(first_j, right.numbers.size)
     for i in first_i..left.run_end(first_i, block.end) {
       for j in first_j..end_j {

@@ -6,7 +6,9 @@
 part of unlike
 
 // Tests use small sizes, so that a short column has many blocks and buckets.
-data Sizes { block: Int where 1 <= it <= 1 << 16 = 1 << 16, bucket: Int where it >= 1 = 4096 }
+data Sizes { block: Int where 1 <= it <= max_block = max_block, bucket: Int where it >= 1 = 4096 }
+
+const max_block = 1 << place_bits
 
 data Run { start: Size = 0, end: Size = 0 }
 

@@ -55,9 +55,6 @@ fn matches_of(take left: List<Number>, take right: List<Number>) -> Matches {
   Matches { order, runs }
 }
 
-// A pair in one word: a position on the right, above 16 bits for a place in a block on the left.
-type Link = Int
-
 fn links_by_bucket(left: [Number], right: [Number], sizes: Sizes) -> List<ByBlock<Link>> {
   among = splitters_for(left, right, sizes)
   (on_left, on_right) = (Deal(left, among, sizes), Deal(right, among, sizes))
@@ -73,16 +70,16 @@ fn links_in(bucket: Size, left: Deal, right: Deal) -> ByBlock<Link> {
   matches = matches_of(left.numbers_at(on_left), right.numbers_at(on_right))
   runs = matches.runs[on_right.size..]
   positions = on_right + on_left
-  var targets: List<Link> = matches.order.map(i => positions[Int(i)] << 16)
-  targets.grow_by(usual_run, 0)
+  var targets = matches.order.map(i => Link.to(positions[Int(i)]))
+  targets.grow_by(usual_run, Link.to(0))
 
-  var links = List<Link>.filled(runs.sum(run => run.end - run.start) + usual_run, 0)
+  var links = List.filled(runs.sum(run => run.end - run.start) + usual_run, Link.to(0))
   var bounds: List<Int> = [0], count = 0, i = 0
   for block in left.blocks {
     for place in block.places_in(bucket) {
       Run { start, end } = runs[i]
-      for k in 0..usual_run { links[count + k] = targets[start + k] | place }
-      for k in usual_run..end - start { links[count + k] = targets[start + k] | place }
+      for k in 0..usual_run { links[count + k] = targets[start + k].from(place) }
+      for k in usual_run..end - start { links[count + k] = targets[start + k].from(place) }
       count += end - start
       i += 1
     }
@@ -97,14 +94,14 @@ fn links_in(bucket: Size, left: Deal, right: Deal) -> ByBlock<Link> {
 fn write_links(links: [ByBlock<Link>], k: Size, sizes: Sizes, edit pairs: [Pair]) {
   var next = List.filled(sizes.block + 1, 0)
   for found in links {
-    for link in found.of_block(k) { next[(link & 0xffff) + 1] += 1 }
+    for link in found.of_block(k) { next[link.place() + 1] += 1 }
   }
 
   for place in 1..next.size { next[place] += next[place - 1] }
   for found in links {
     for link in found.of_block(k) {
-      place = link & 0xffff
-      pairs[next[place]] = (k * sizes.block + place, link >> 16)
+      place = link.place()
+      pairs[next[place]] = (k * sizes.block + place, link.position())
       next[place] += 1
     }
   }

@@ -36,6 +36,7 @@ import ./core/form { Denominator, Form, Tens, coefficient_limit }
 import ./core/fractions
 import ./core/gallop
 import ./core/key { FewPlaces, Key }
+import ./core/link { Link, place_bits }
 import ./core/magnitude { Magnitude, Word, wide }
 import ./core/ordering
 import ./core/rational { Rational, Value }
