@@ -31,6 +31,9 @@ pub const nan = Key { bits: infinity_bits | (1 << 51), tail: 0 }
 const too_large = Key { bits: infinity_bits - 1, tail: 0xffff_ffff }
 const too_small = Key { bits: 0, tail: 1 }
 
+// What the last bit is worth in the largest finite keys, whose first of 85 bits is worth 2^1023.
+pub const largest_twos = 1023 - 84
+
 // Without its sign, a finite key stands for significand * 2^last_bit, as a double of 85 bits would.
 pub spec fn Key.exponent_field(self) -> Int { @bits % sign_bit / (1 << 52) }
 

@@ -29,7 +29,7 @@ pub inline fn of_key(found: Key) -> Rough? {
     if found.is_negative() { bounds.high <= 0 } else { bounds.low >= 0 }
   }
 
-  if found.twos() >= 939 { return none }
+  if found.twos() >= key.largest_twos { return none }
   (digits, margin) = (found.digits(), Int(not found.is_exact()))
   size = Rough { low: digits - margin, high: digits + margin, twos: found.twos() }
   if found.is_negative() { size.negated() } else { size }

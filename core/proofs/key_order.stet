@@ -56,7 +56,9 @@ pub proof fn is_normal_inside(found: Key, x: Rational) {
   gap = found.tail % 2
   within_one(found, x)
   if found.exponent_field() == 0 { rational.move(x, found.significand() + gap, -1106, 1, -1020) }
-  if found.exponent_field() == 2046 { rational.move(x, found.significand() - gap, 939, 1, 1020) }
+  if found.exponent_field() == 2046 {
+    rational.move(x, found.significand() - gap, largest_twos, 1, 1020)
+  }
 }
 
 // One unit is more than one part in 2^83 of a short count, and a key's gap is less than that.
