@@ -24,6 +24,7 @@ pub const few = 16
 // allow(deep-input): each call halves the list, so there are fewer than 56
 pub fn sort(edit items: [u64], before: fn(u64, u64) -> Bool) {
   claim is_permutation(items, old items) and items.size == old items.size
+  claim terminates
 
   if items.size <= few {
     items.sort_with(before)
