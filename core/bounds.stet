@@ -1,5 +1,6 @@
 // Arithmetic on the leading word of a positive number. Each result is rounded outward, so the true
 // value is inside its bounds however many steps it took, and no error has to be estimated.
+// estimate.stet says what each kind of approximate number is for.
 
 import big { Nat }
 import ./magnitude { Magnitude, Order, PositiveNat, Word }
@@ -36,7 +37,7 @@ fn exact_five(exponent: Size) -> Bounds {
   of_nat(Nat.from_u64(5).pow(exponent))
 }
 
-pub fn of_word(word: Word) -> Bounds {
+fn of_word(word: Word) -> Bounds {
   claim result.holds(binary(word, 0))
 
   zeros = word.leading_zeros()
@@ -46,7 +47,7 @@ pub fn of_word(word: Word) -> Bounds {
   Bounds { low: top >> 1, high: (top >> 1) + (top & 1), shift: 1 - zeros }
 }
 
-pub fn of_nat(n: PositiveNat) -> Bounds {
+fn of_nat(n: PositiveNat) -> Bounds {
   claim result.holds(binary(n.value(), 0))
 
   last = n.limbs.size - 1

@@ -46,6 +46,15 @@ test "leading words settle what bit lengths can't, even with long digits" {
   expect by_leading_words(digits, same_length, -2015) == 1
 }
 
+// An estimate couldn't, which is why this step has bounds of its own.
+test "leading words can show that a wide number equals another, or only just passes it" {
+  (one, digits) = (Nat.from_u64(1), Nat.from_u64(10).pow(20))
+  expect by_leading_words(wide(digits, one, 900), :decimal(1, 920), -20) == 0
+
+  power = one.shl(2000)
+  expect by_leading_words(wide(power.add(one), one, 0), wide(power, one, 0), 0) == 1
+}
+
 test "close calls between everyday numbers need no long arithmetic" {
   most = u64.max_value()
   expect by_word_products(:decimal(1, -1), :fraction(1, 10), -1) == 0

@@ -1,5 +1,6 @@
 // Sums and products of what keys or leading words show, rounded outward. They settle most questions
 // about a difference or a count, and take no longer for a long number.
+// estimate.stet says what each kind of approximate number is for.
 
 import ./estimate { Estimate }
 import ./key { Key }
