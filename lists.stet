@@ -1,5 +1,8 @@
 // Sorts, groups and removes duplicates. Number isn't a Map's key or Ordered, since the language
 // would then go by its fields.
+//
+// A short column is sorted by ranking.stet. A longer one is first dealt into such columns by
+// buckets.stet, unless ascending.stet finds that it can be grouped or joined as it is.
 
 part of unlike
 

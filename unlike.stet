@@ -80,6 +80,11 @@ pub type Number { stored: Stored }
       }
   }
 
+// An everyday number is *packed* as a key, which has its sign, its bit length and its first 85
+// bits, and a form, which says how it was written. Any other is *boxed*, with its magnitude.
+//
+// That magnitude is *wide* if its numerator or denominator needs more than a word. Only a number of
+// hundreds of digits is *long*, by `yardstick.is_long`. *Long arithmetic* is that of big integers.
 type Stored =
   // A key and a form. They're taken apart so that the case's tag fits beside them.
   | packed(u8, u16, u32, u64)
@@ -291,6 +296,8 @@ inline fn Number.is_plainly(self, other: Number) -> Bool {
   (a.bits == b.bits) & (a.tail == b.tail) & form.key_settles(@form(), other.form())
 }
 
+// The keys usually tell two numbers apart, and if they're the same, the forms usually show that the
+// numbers are equal. Failing that, two ids go by their words, and the rest by core/ordering.stet.
 fn Number.compare_closely(self, other: Number) -> Order {
   claim result == @value().compare(other.value())
 
