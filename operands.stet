@@ -1,5 +1,5 @@
-// Turns a Number into something to calculate with, for matching, pairing off and subtracting. Each
-// of those tries rough bounds first, which are quick, and adds exact terms only in a close call.
+// Turns a Number into something to calculate with, for matching, pairing off and subtracting. Rough
+// bounds are quick but may leave a doubt, and terms are exact but take long arithmetic.
 
 part of unlike
 

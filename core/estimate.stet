@@ -2,16 +2,16 @@
 //
 // There are three kinds of approximate number, as each does a job that the others can't.
 // - An `Estimate` has 128 bits, which is enough to find a key's 85, or to get a coefficient back
-//   from a key. It's only positive, and it can't show that a result is exact.
+//   from a key. It's only positive, and each product or quotient adds to its error.
 // - A `Rough`, in rough.stet, has a sign, so it can be added and subtracted. That's for matching
 //   and counting. It starts from a key or an estimate, and so has no powers of its own.
 // - `Bounds`, in bounds.stet, have only 63 bits, but stay exact while nothing is cut off. So they
-//   can show that two numbers are equal, or only touch. That's for ordering.stet, where a key says
-//   nothing about numbers beyond a double's range. With estimates in their place, such a tie goes
-//   on to long arithmetic, and takes up to 2.5 times as long.
+//   can show that two numbers are equal, or only touch. That's for ordering.stet, which gets the
+//   numbers that are beyond a key's range. With estimates in their place, a tie there went on to
+//   long arithmetic, and took 2.5 times as long.
 //
 // Estimates and bounds are built by like steps, but share none, since they round differently at
-// each one. An estimate adds to its error, and bounds move outward.
+// each one.
 
 part proofs/estimate
 
